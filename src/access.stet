@@ -1,0 +1,49 @@
+// Who is calling, and which rows they may reach. A statement takes each table from one of these
+// functions, so a handler can only write what its caller's role allows.
+
+import json { Json }
+import keys
+import sql { Row }
+import server/auth
+import server/http { Staff }
+import server/tables
+
+// ## Callers
+
+// An account has one job, and no role includes another's.
+pub type Role = storefront | catalog | merchandiser | editor
+pub Role is Json
+pub Role is Row
+
+// The library knows a role by its number. The admin, who is its `Staff`, has no account.
+pub const admin_role: Int = Role.all.size
+
+data TokenOwner is Row { id: Int, role: Role }
+
+// The admin's token is a setting. Every other is stored, as its hash.
+pub fn sign_in(request: http.SignInRequest, admin_token: keys.Key) -> auth.SignIn<Text> {
+  proof = auth.verify_key("ADMIN_TOKEN", request.bearer(), admin_token) catch e {
+    return auth.key_unavailable(e)
+  }
+
+  if proof is not none {
+    return auth.by_proof_lookup(proof, _ => :found("admin", admin_role))
+  }
+
+  auth.by_hash(request.bearer(), hash => {
+    owner = Accounts.whole().find_by_token<TokenOwner>("token_hash", hash) else return :unknown
+    :found("{owner.id}", Int(owner.role))
+  })
+}
+
+// ## Tables
+// The service has one retailer, so no row has an owner.
+
+pub type Accounts {}
+
+Accounts is tables.Shared {
+  name = "account"
+  fixed = ["role"]
+}
+
+pub fn accounts_for(_: Staff<Text>) -> sql.Writable<Accounts, sql.Everyone> { Accounts.rows() }
