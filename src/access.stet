@@ -1,12 +1,14 @@
 // Who is calling, and which rows they may reach. A statement takes each table from one of these
 // functions, so a handler can only write what its caller's role allows.
 
+import error
 import json { Json }
 import keys
 import sql { Row }
 import server/auth
-import server/http { Staff }
+import server/http { SignedIn, Staff }
 import server/tables
+import server/verbs { NoDatabase }
 
 // ## Callers
 
@@ -36,6 +38,21 @@ pub fn sign_in(request: http.SignInRequest, admin_token: keys.Key) -> auth.SignI
   })
 }
 
+fn require_role(caller: SignedIn<Text>, allowed: [Role]) {
+  if not allowed.any(role => Int(role) == caller.role) { fail error.forbidden() }
+}
+
+// One of the teams that look after products and offers.
+pub check CatalogTeam {}
+
+pub CatalogTeam is verbs.Caller<Text> {
+  checks = ["catalog"]
+  fn admit(take by: SignedIn<Text>, _given: (), edit _tx: NoDatabase) -> CatalogTeam {
+    require_role(by, [:catalog])
+    CatalogTeam {}
+  }
+}
+
 // ## Tables
 // The service has one retailer, so no row has an owner.
 
@@ -47,3 +64,10 @@ Accounts is tables.Shared {
 }
 
 pub fn accounts_for(_: Staff<Text>) -> sql.Writable<Accounts, sql.Everyone> { Accounts.rows() }
+
+pub type Items {}
+Items is tables.Shared { name = "item" }
+
+pub fn items() -> sql.Rows<Items> { Items.rows().read_only() }
+
+pub fn items_for(_: CatalogTeam) -> sql.Writable<Items, sql.Everyone> { Items.rows() }

@@ -22,5 +22,15 @@ pub Migrations is db.Schema {
           token_hash bytea unique)
         """,
     ),
+    db.step(
+      "create_item",
+      """
+        create table item (
+          kind text not null check (kind in ('product', 'offer')),
+          key text not null,
+          availability jsonb not null,
+          primary key (kind, key))
+        """,
+    ),
   ]
 }

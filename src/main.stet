@@ -9,11 +9,13 @@ import server/config
 import server/db { Db, Tx }
 import server/http
 import ./access
-import ./accounts
+import ./routes/accounts
 import ./database
+import ./routes/items
 
 fn add_routes(edit router: http.Router<Text>) {
   accounts.add_routes(edit router)
+  items.add_routes(edit router)
   router.health("/healthz", () => true)
 }
 

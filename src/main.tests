@@ -41,3 +41,48 @@ test "only the admin hands out tokens, and a new token ends the last one" {
     expect admin().post("/accounts", `{"name":"eve","role":"admin"}`).status() == 400
   })
 }
+
+// ## Products and offers
+
+// A day in March 2027, at midnight. The 5th is next Friday.
+fn march(day: Int) -> Text { "2027-03-{day.zero_pad(2)}T00:00:00.000Z" }
+
+fn days(first: Int, end: Int) -> Text {
+  json.object().put("starts_at", march(first)).put("ends_at", march(end)).finish()
+}
+
+fn available(dates: [Text]) -> Text { "\{\"available\":[{dates.join(",")}]}" }
+
+test "a product and an offer each keep the dates that they were last given" {
+  with_server(() => {
+    team = add_account(:catalog)
+    expect team.get("/products/boots").status() == 404
+    expect team.put("/products/boots", available([days(1, 9)])).status() == 204
+    expect team.put("/offers/boots", available([days(5, 6), days(2, 5)])).status() == 204
+    expect team.get("/products/boots").body == available([days(1, 9)])
+    expect team.get("/offers/boots").body == available([days(5, 6), days(2, 5)])
+
+    expect team.put("/products/boots", available([])).status() == 204
+    expect team.get("/products/boots").body == available([])
+  })
+}
+
+test "dates are kept to the microsecond, and may have no end" {
+  with_server(() => {
+    team = add_account(:catalog)
+    _ = team.put("/offers/sale", available([`{"starts_at":"2027-03-05T09:00:00.000001+01:00"}`]))
+    expect team.get("/offers/sale").body
+      == available([`{"starts_at":"2027-03-05T08:00:00.000001Z"}`])
+  })
+}
+
+test "dates that are empty, backward or overlapping are refused" {
+  with_server(() => {
+    team = add_account(:catalog)
+    expect team.put("/offers/sale", available([days(5, 5)])).contains("end after it starts")
+    expect team.put("/offers/sale", available([days(6, 5)])).status() == 400
+    expect team.put("/offers/sale", available([days(4, 6), days(1, 5)])).contains("overlap")
+    expect team.put("/offers/sale", `{}`).status() == 400
+    expect team.get("/offers/sale").status() == 404
+  })
+}

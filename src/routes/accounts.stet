@@ -6,7 +6,7 @@ import server/db { Tx }
 import server/http { Created, Staff }
 import server/row
 import server/verbs { Verbs }
-import ./access { Role }
+import /src/access { Role }
 
 pub fn add_routes(edit router: http.Router<Text>) {
   router.change("POST /accounts", add_account)

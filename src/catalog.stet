@@ -1,0 +1,33 @@
+// The products and offers that banners mention, and when each is available.
+import json { Json }
+import ./dates { Dates }
+import ./names { Slug }
+
+pub type Item = product(Slug) | offer(Slug)
+pub Item is Json
+
+pub fn Item.kind(self) -> Str {
+  match self {
+    :product(_) => "product"
+    :offer(_) => "offer"
+  }
+}
+
+pub fn Item.key(self) -> Str {
+  match self {
+    :product(key) | :offer(key) => key
+  }
+}
+
+// The dates may be in any order. With none, the item is never available.
+pub data Availability { available: List<Dates> }
+  where available.size <= 100, "can have at most 100 dates",
+    are_apart(available), "can't have dates that overlap"
+
+pub Availability is Json { is_saved = true }
+
+fn are_apart(all: [Dates]) -> Bool {
+  every i in 0..all.size {
+    every j in 0..i { not all[i].overlaps(all[j]) }
+  }
+}
