@@ -71,3 +71,10 @@ Items is tables.Shared { name = "item" }
 pub fn items() -> sql.Rows<Items> { Items.rows().read_only() }
 
 pub fn items_for(_: CatalogTeam) -> sql.Writable<Items, sql.Everyone> { Items.rows() }
+
+pub type Pages {}
+Pages is tables.Shared { name = "page" }
+
+pub fn pages() -> sql.Rows<Pages> { Pages.rows().read_only() }
+
+pub fn pages_for(_: Staff<Text>) -> sql.Writable<Pages, sql.Everyone> { Pages.rows() }

@@ -32,5 +32,11 @@ pub Migrations is db.Schema {
           primary key (kind, key))
         """,
     ),
+    db.step(
+      "create_page",
+      """
+        create table page (name text primary key, positions text[] not null)
+        """,
+    ),
   ]
 }

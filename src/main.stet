@@ -12,10 +12,12 @@ import ./access
 import ./routes/accounts
 import ./database
 import ./routes/items
+import ./routes/pages
 
 fn add_routes(edit router: http.Router<Text>) {
   accounts.add_routes(edit router)
   items.add_routes(edit router)
+  pages.add_routes(edit router)
   router.health("/healthz", () => true)
 }
 

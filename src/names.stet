@@ -10,3 +10,9 @@ pub type Slug = Text
 fn is_slug(text: Str) -> Bool {
   1 <= text.size <= 64 and text.bytes.all(byte => slug_characters.has(byte))
 }
+
+pub fn are_distinct(names: [Slug]) -> Bool {
+  every i in 0..names.size {
+    every j in 0..i { names[i] != names[j] }
+  }
+}
