@@ -53,6 +53,33 @@ pub CatalogTeam is verbs.Caller<Text> {
   }
 }
 
+pub check Merchandiser { pub readonly id: Int }
+
+pub Merchandiser is verbs.Caller<Text> {
+  checks = ["merchandiser"]
+  fn admit(take by: SignedIn<Text>, _given: (), edit _tx: NoDatabase) -> Merchandiser {
+    require_role(by, [:merchandiser])
+    Merchandiser { id: account_id(by) }
+  }
+}
+
+// A merchandiser or an editor. Only they see plans that haven't been approved.
+pub check Planner { pub readonly id: Int }
+
+pub Planner is verbs.Caller<Text> {
+  checks = ["merchandiser or editor"]
+  fn admit(take by: SignedIn<Text>, _given: (), edit _tx: NoDatabase) -> Planner {
+    require_role(by, [:merchandiser, :editor])
+    Planner { id: account_id(by) }
+  }
+}
+
+pub fn Merchandiser.as_planner(self) -> Planner { Planner { id: @id } }
+
+fn account_id(caller: SignedIn<Text>) -> Int {
+  caller.id.to_int() else panic("everyone but the admin has an account")
+}
+
 // ## Tables
 // The service has one retailer, so no row has an owner.
 
@@ -78,3 +105,17 @@ Pages is tables.Shared { name = "page" }
 pub fn pages() -> sql.Rows<Pages> { Pages.rows().read_only() }
 
 pub fn pages_for(_: Staff<Text>) -> sql.Writable<Pages, sql.Everyone> { Pages.rows() }
+
+pub type Campaigns {}
+Campaigns is tables.Shared { name = "campaign" }
+
+pub fn campaigns_for(_: Merchandiser) -> sql.Writable<Campaigns, sql.Everyone> { Campaigns.rows() }
+
+pub type Revisions {}
+
+Revisions is tables.Shared {
+  name = "revision"
+  fixed = ["campaign", "revision", "author", "name", "plan"]
+}
+
+pub fn revisions_for(_: Planner) -> sql.Writable<Revisions, sql.Everyone> { Revisions.rows() }

@@ -38,5 +38,23 @@ pub Migrations is db.Schema {
         create table page (name text primary key, positions text[] not null)
         """,
     ),
+    db.step(
+      "create_campaign",
+      """
+        create table campaign (id bigserial primary key);
+        create table revision (
+          campaign bigint not null references campaign,
+          revision bigint not null,
+          status text not null default 'pending'
+            check (status in ('pending', 'approved', 'replaced', 'withdrawn')),
+          author bigint not null references account,
+          written_at timestamptz not null default now(),
+          name text not null,
+          plan jsonb not null,
+          primary key (campaign, revision));
+        create unique index one_pending on revision (campaign) where status = 'pending';
+        create unique index one_approved on revision (campaign) where status = 'approved'
+        """,
+    ),
   ]
 }

@@ -13,11 +13,13 @@ import ./routes/accounts
 import ./database
 import ./routes/items
 import ./routes/pages
+import ./routes/campaigns
 
 fn add_routes(edit router: http.Router<Text>) {
   accounts.add_routes(edit router)
   items.add_routes(edit router)
   pages.add_routes(edit router)
+  campaigns.add_routes(edit router)
   router.health("/healthz", () => true)
 }
 

@@ -2,6 +2,7 @@
 // clock starts on Monday 2027-03-01, just after 09:00 UTC.
 import json
 import keys { FakeKeys }
+import tasks
 import server/db { Schema }
 import server/scenarios { TestClient, anonymous, as_user }
 import server/test_db
@@ -96,5 +97,63 @@ test "a page keeps the positions that it was last given, and none can repeat" {
     expect admin().put("/pages/home", `{"positions":["hero","hero"]}`).status() == 400
     expect admin().put("/pages/home", `{"positions":["the top"]}`).status() == 400
     expect admin().get("/pages").json_at("items") == `[{"name":"home","positions":["hero","side"]}]`
+  })
+}
+
+// ## Campaigns
+
+// A campaign with one banner, which has the campaign's name, in the home page's hero position.
+fn hero_plan(name: Str, dates: Str, priority: Int = 1, depends_on: Str = "") -> Text {
+  """
+    \{"name":"{name}",
+     "banners":[\{"key":"{name}","headline":"{name}","image":"/a.png","link":"/a",
+                 "depends_on":[{depends_on}]}],
+     "placements":[\{"page":"home","slots":[\{"position":"hero","banner":"{name}"}],
+                    "dates":{dates},"priority":{priority}}]}
+    """
+}
+
+fn statuses(planner: TestClient) -> List<Text> {
+  listed = planner.get("/revisions?campaign=1")
+  List.filled_by(listed.int_at("items.size"), i => listed.text_at("items.{i}.status"))
+}
+
+test "a new revision replaces the pending one, which can still be read" {
+  with_server(() => {
+    author = add_account(:merchandiser)
+    expect author.post("/campaigns", hero_plan("first", days(1, 9))).body
+      == `{"campaign":1,"revision":1,"status":"pending"}`
+
+    second = hero_plan("second", days(1, 9))
+    expect author.put("/campaigns/1/revisions/{each(1, 3)}", second).status() == 409
+    expect author.put("/campaigns/2/revisions/1", second).status() == 404
+    expect author.put("/campaigns/1/revisions/2", second).status() == 201
+    expect statuses(author) == ["replaced", "pending"]
+    expect author.get("/revisions?status=pending").text_at("items.0.name") == "second"
+    expect author.get("/campaigns/1/revisions/1").text_at("plan.banners.0.key") == "first"
+  })
+}
+
+test "when two merchandisers revise a campaign at once, one is told" {
+  with_server(() => {
+    authors = [add_account(:merchandiser), add_account(:merchandiser)]
+    _ = authors[0].post("/campaigns", hero_plan("first", days(1, 9)))
+    replies = tasks.map_index(2, i => {
+      authors[i].put("/campaigns/1/revisions/2", hero_plan("by{i}", days(1, 9))).status()
+    })
+
+    expect replies.sorted() == [201, 409]
+    expect authors[0].get("/campaigns/1/revisions/2").text_at("plan.name")
+      == if replies[0] == 201 { "by0" } else { "by1" }
+  })
+}
+
+test "a retry doesn't add a campaign twice, even if a reply is lost" {
+  with_server(() => {
+    author = add_account(:merchandiser).with_header("idempotency-key", "k")
+    sale = hero_plan("sale", days(1, 9))
+    _ = simulate(only: [:lost_reply], () => author.post("/campaigns", sale))
+    expect author.post("/campaigns", sale).status() == 201
+    expect author.get("/revisions").int_at("items.size") == 1
   })
 }

@@ -1,0 +1,105 @@
+// Merchandisers write campaigns. A plan is never edited: each change is a new, numbered revision.
+import error
+import json { AsText, Json }
+import sql { Row }
+import server/db { Page, Tx }
+import server/http { Created }
+import server/owned
+import server/row
+import server/verbs { Verbs }
+import /src/access { Merchandiser, Planner }
+import /src/plan { Plan }
+
+pub fn add_routes(edit router: http.Router<Text>) {
+  router.with(http.Options { max_body: 1 << 20 }, group => {
+    group.change("POST /campaigns", add_campaign)
+    group.change("PUT /campaigns/:campaign/revisions/:revision", revise)
+  })
+
+  router.read("GET /campaigns/:campaign/revisions/:revision", show_revision)
+  router.read("GET /revisions", list_revisions)
+}
+
+// A campaign has at most one revision that's pending, and one that's approved. Shoppers see that.
+pub type Status = pending | approved | replaced | withdrawn
+pub Status is Json
+pub Status is Row
+
+pub data Receipt is Json { campaign: Int, revision: Int, status: Status }
+
+fn add_campaign(author: Merchandiser, edit tx: Tx, plan: Plan) -> Created<Receipt> {
+  campaign = row.required(
+    tx.execute_one<Int>(
+      "insert into {access.campaigns_for(author)} (id) values (default) returning id"
+    )
+  )
+  Created(add_revision(author, edit tx, campaign, 1, plan))
+}
+
+// The author says which number comes next, so that they can't replace a revision that they've
+// never seen.
+fn revise(
+  author: Merchandiser,
+  edit tx: Tx,
+  campaign: Int,
+  revision: Int,
+  plan: Plan,
+) -> Created<Receipt> {
+  revisions = access.revisions_for(author.as_planner())
+  latest = error.found(
+    tx.one<Int>(
+      "select revision from {revisions} where campaign = {campaign} order by revision desc limit 1"
+    )
+  )
+  if revision != latest + 1 {
+    fail error.conflict("the next revision is {latest + 1}", code: "not_next_revision")
+  }
+
+  tx.execute(
+    "update {revisions} set status = 'replaced' where campaign = {campaign} and status = 'pending'"
+  )
+  Created(add_revision(author, edit tx, campaign, revision, plan))
+}
+
+fn add_revision(
+  author: Merchandiser,
+  edit tx: Tx,
+  campaign: Int,
+  revision: Int,
+  plan: Plan,
+) -> Receipt {
+  tx.execute("""
+    insert into {access.revisions_for(author.as_planner())} (campaign, revision, author, name, plan)
+    values ({campaign}, {revision}, {author.id}, {plan.name}, {AsText(plan)})
+    """)
+  Receipt { campaign, revision, status: :pending }
+}
+
+data Summary is Json, Row {
+  campaign: Int,
+  revision: Int,
+  status: Status,
+  name: Text,
+  author: Int,
+  written_at: Moment,
+}
+
+data StoredRevision is Row { summary: Summary, plan: AsText<Plan> }
+data Revision is Json { summary: Summary, plan: Plan }
+
+fn show_revision(planner: Planner, campaign: Int, revision: Int) -> Revision {
+  stored = error.found(db.one<StoredRevision>("""
+    select * from {access.revisions_for(planner)}
+    where campaign = {campaign} and revision = {revision}
+    """))
+  Revision { summary: stored.summary, plan: stored.plan.value }
+}
+
+data Filter is http.Query { campaign: Int? = none, status: Status? = none }
+
+fn list_revisions(planner: Planner, filter: Filter, paging: owned.Wanted<100>) -> Page<Summary> {
+  var rows = access.revisions_for(planner).read_only()
+  if filter.campaign is some(campaign) { rows = rows.where("campaign = {campaign}") }
+  if filter.status is some(status) { rows = rows.where("status = {status}") }
+  db.page<Summary>(rows, "campaign, revision", paging.page())
+}
