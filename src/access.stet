@@ -63,18 +63,29 @@ pub Merchandiser is verbs.Caller<Text> {
   }
 }
 
+pub check Editor { pub readonly id: Int }
+
+pub Editor is verbs.Caller<Text> {
+  checks = ["editor"]
+  fn admit(take by: SignedIn<Text>, _given: (), edit _tx: NoDatabase) -> Editor {
+    require_role(by, [:editor])
+    Editor { id: account_id(by) }
+  }
+}
+
 // A merchandiser or an editor. Only they see plans that haven't been approved.
-pub check Planner { pub readonly id: Int }
+pub check Planner {}
 
 pub Planner is verbs.Caller<Text> {
   checks = ["merchandiser or editor"]
   fn admit(take by: SignedIn<Text>, _given: (), edit _tx: NoDatabase) -> Planner {
     require_role(by, [:merchandiser, :editor])
-    Planner { id: account_id(by) }
+    Planner {}
   }
 }
 
-pub fn Merchandiser.as_planner(self) -> Planner { Planner { id: @id } }
+pub fn Merchandiser.as_planner(self) -> Planner { Planner {} }
+pub fn Editor.as_planner(self) -> Planner { Planner {} }
 
 fn account_id(caller: SignedIn<Text>) -> Int {
   caller.id.to_int() else panic("everyone but the admin has an account")

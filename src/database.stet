@@ -1,5 +1,6 @@
 // The tables.
 import server/db
+import server/db_rules
 import server/idempotency_sql
 
 pub type Migrations {}
@@ -56,5 +57,20 @@ pub Migrations is db.Schema {
         create unique index one_approved on revision (campaign) where status = 'approved'
         """,
     ),
+    db.step(
+      "add_approver",
+      """
+        alter table revision add approver bigint references account
+        """,
+    ),
+    db_rules.always(
+      "approved_by_an_editor",
+      "revision",
+      """
+        status <> 'approved'
+          or exists (select 1 from account where id = revision.approver and role = 'editor')
+        """,
+    ),
+    db_rules.on_update("plan_is_final", "revision", "new.plan = old.plan"),
   ]
 }

@@ -14,12 +14,14 @@ import ./database
 import ./routes/items
 import ./routes/pages
 import ./routes/campaigns
+import ./routes/approvals
 
 fn add_routes(edit router: http.Router<Text>) {
   accounts.add_routes(edit router)
   items.add_routes(edit router)
   pages.add_routes(edit router)
   campaigns.add_routes(edit router)
+  approvals.add_routes(edit router)
   router.health("/healthz", () => true)
 }
 

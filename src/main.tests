@@ -1,10 +1,11 @@
 // These tests run the real server beside an empty database, on a simulated network and clock. The
 // clock starts on Monday 2027-03-01, just after 09:00 UTC.
+import error
 import json
 import keys { FakeKeys }
 import tasks
 import server/db { Schema }
-import server/scenarios { TestClient, anonymous, as_user }
+import server/scenarios { Reply, TestClient, anonymous, as_user }
 import server/test_db
 import ./access { Role }
 
@@ -155,5 +156,101 @@ test "a retry doesn't add a campaign twice, even if a reply is lost" {
     _ = simulate(only: [:lost_reply], () => author.post("/campaigns", sale))
     expect author.post("/campaigns", sale).status() == 201
     expect author.get("/revisions").int_at("items.size") == 1
+  })
+}
+
+// ## Approval
+
+data Team { catalog: TestClient, author: TestClient, editor: TestClient, storefront: TestClient }
+
+// Makes an account for each role, and the home page.
+fn set_up() -> Team {
+  expect admin().put("/pages/home", `{"positions":["hero","side"]}`).status() == 204
+  Team {
+    catalog: add_account(:catalog),
+    author: add_account(:merchandiser),
+    editor: add_account(:editor),
+    storefront: add_account(:storefront),
+  }
+}
+
+fn Team.approve(self, campaign: Int, revision: Int = 1) -> Reply {
+  @editor.post("/campaigns/{campaign}/revisions/{revision}/approve", "")
+}
+
+fn Team.withdraw(self, campaign: Int, revision: Int = 1) -> Reply {
+  @author.post("/campaigns/{campaign}/revisions/{revision}/withdraw", "")
+}
+
+fn Team.revise(self, revision: Int) -> Reply {
+  @author.put("/campaigns/1/revisions/{revision}", hero_plan("v{revision}", days(1, 9)))
+}
+
+test "an approved revision stays until another is approved, or it's withdrawn" {
+  with_server(() => {
+    team = set_up()
+    _ = team.author.post("/campaigns", hero_plan("v1", days(1, 9)))
+    expect team.approve(1).status() == 200 and team.approve(1).status() == 200
+    expect team.author.get("/campaigns/1/revisions/1").int_at("summary.approver") == 3
+
+    _ = team.revise(2)
+    _ = team.revise(3)
+    expect team.approve(1, 2).text_at("code") == "replaced"
+    expect team.withdraw(1, 3).status() == 200
+    expect team.approve(1, 3).text_at("code") == "withdrawn"
+    expect statuses(team.editor) == ["approved", "replaced", "withdrawn"]
+
+    _ = team.revise(4)
+    expect team.approve(1, 4).status() == 200
+    expect team.withdraw(1, 1).text_at("code") == "replaced"
+    expect statuses(team.editor) == ["replaced", "replaced", "withdrawn", "approved"]
+    expect team.approve(1, 5).status() == 404 and team.withdraw(2).status() == 404
+  })
+}
+
+test "an approval that races a revision never covers the new plan" {
+  with_server(() => {
+    team = set_up()
+    _ = team.author.post("/campaigns", hero_plan("v1", days(1, 9)))
+    first = each(0, 1)
+    replies = tasks.map_index(2, i => {
+      if i == first { team.approve(1).status() } else { team.revise(2).status() }
+    })
+
+    expect replies[1 - first] == 201
+    expect (replies[first], statuses(team.editor))
+      == if replies[first] == 200 {
+        (200, ["approved", "pending"])
+      } else {
+        (409, ["replaced", "pending"])
+      }
+  })
+}
+
+test "a withdrawal that races an approval always stands" {
+  with_server(() => {
+    team = set_up()
+    _ = team.author.post("/campaigns", hero_plan("v1", days(1, 9)))
+    first = each(0, 1)
+    replies = tasks.map_index(2, i => {
+      if i == first { team.approve(1).status() } else { team.withdraw(1).status() }
+    })
+
+    expect replies[1 - first] == 200
+    expect statuses(team.editor) == ["withdrawn"]
+  })
+}
+
+test "the database refuses a changed plan, and an approval that isn't an editor's" {
+  with_server(() => {
+    _ = set_up().author.post("/campaigns", hero_plan("v1", days(1, 9)))
+    with db.Pool = db.new_pool(), db.Db = test_db.of_scene() {
+      expect db.execute("update revision set plan = '[]'") fails error.Error { .. }
+      expect db.execute("update revision set status = 'approved'") fails error.Error { .. }
+      expect db.execute(
+        "update revision set status = 'approved', approver = author"
+      ) fails error.Error { .. }
+      expect db.execute("update revision set status = 'approved', approver = 3") == 1
+    }
   })
 }

@@ -82,6 +82,7 @@ data Summary is Json, Row {
   name: Text,
   author: Int,
   written_at: Moment,
+  approver: Int?,
 }
 
 data StoredRevision is Row { summary: Summary, plan: AsText<Plan> }
