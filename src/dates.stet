@@ -12,3 +12,79 @@ pub fn Dates.ends_after(self, at: Moment) -> Bool { @ends_at is not some(end) or
 pub fn Dates.overlaps(self, other: Dates) -> Bool {
   @ends_after(other.starts_at) and other.ends_after(@starts_at)
 }
+
+// The dates that hold just one moment.
+pub fn instant(at: Moment) -> Dates { Dates { starts_at: at, ends_at: at + 1us } }
+
+pub fn covers(all: [Dates], at: Moment) -> Bool { all.any(dates => dates.has(at)) }
+
+pub fn any_overlap(first: [Dates], second: [Dates]) -> Bool {
+  first.any(one => second.any(other => one.overlaps(other)))
+}
+
+pub fn Dates.shared_with(self, other: Dates) -> Dates? {
+  claim every at: Moment {
+    (result is some(shared) and shared.has(at)) == (@has(at) and other.has(at))
+  }
+
+  if not @overlaps(other) { return none }
+  ends_at = if @ends_at is some(end) and other.ends_after(end) {
+    @ends_at
+  } else {
+    other.ends_at else @ends_at
+  }
+
+  Dates { starts_at: max(@starts_at, other.starts_at), ends_at }
+}
+
+// The times that are in both lists.
+pub fn intersect(first: [Dates], second: [Dates]) -> List<Dates> {
+  claim every at: Moment {
+    covers(result, at) == (covers(first, at) and covers(second, at))
+  }
+
+  var both = List<Dates>()
+  for one in first {
+    for other in second {
+      if one.shared_with(other) is some(shared) { both.push(shared) }
+    }
+  }
+
+  both
+}
+
+// The times in `all` that aren't in `taken`.
+pub fn subtract(all: [Dates], taken: [Dates]) -> List<Dates> {
+  claim every at: Moment {
+    covers(result, at) == (covers(all, at) and not covers(taken, at))
+  }
+
+  var left = copy all
+  for gap in taken {
+    if left.any(dates => dates.overlaps(gap)) { left = cut(left, gap) }
+  }
+
+  left
+}
+
+fn cut(all: [Dates], gap: Dates) -> List<Dates> {
+  claim every at: Moment { covers(result, at) == (covers(all, at) and not gap.has(at)) }
+
+  var left = List<Dates>()
+  for dates in all {
+    if not dates.overlaps(gap) {
+      left.push(dates)
+      continue
+    }
+
+    if dates.starts_at < gap.starts_at {
+      left.push(Dates { starts_at: dates.starts_at, ends_at: gap.starts_at })
+    }
+
+    if gap.ends_at is some(end) and dates.ends_after(end) {
+      left.push(Dates { starts_at: end, ends_at: dates.ends_at })
+    }
+  }
+
+  left
+}
