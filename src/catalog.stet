@@ -31,3 +31,13 @@ fn are_apart(all: [Dates]) -> Bool {
     every j in 0..i { not all[i].overlaps(all[j]) }
   }
 }
+
+pub data Catalog { items: Map<Item, Availability> }
+
+// An item that nobody has entered yet is never available.
+pub fn Catalog.dates_of(self, item: Item) -> [Dates] {
+  from self
+
+  availability = @items.get(item) else return []
+  availability.available
+}

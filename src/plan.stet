@@ -88,3 +88,20 @@ fn is_banner_or_whole_set(placement: Placement, banners: [Banner]) -> Bool {
   lead = banners.first_where(banner => banner.key == placement.slots[0].banner) else return false
   banners.all(banner => placement.shows(banner.key) == banner.goes_with(lead))
 }
+
+// The products and offers that the placement's banners depend on.
+pub fn Plan.needs(self, placement: Placement) -> List<Item> {
+  var items = List<Item>()
+  for banner in @banners {
+    if placement.shows(banner.key) { items.extend(banner.depends_on) }
+  }
+
+  items
+}
+
+pub fn Plan.banner(self, key: Str) -> read Banner {
+  from self
+
+  @banners.first_where(banner => banner.key == key)
+    else panic("a slot names one of its plan's banners")
+}

@@ -1,0 +1,41 @@
+// Decides when each bid for a page is shown. It works on whole stretches of time, so one contest
+// can answer for a moment, a week or all of the future.
+import ./dates { Dates }
+import ./names { Slug }
+import ./schedule { Bid }
+
+pub data Win { bid: read Bid, shown: List<Dates> }
+
+// Two bids clash if they want the same position, or would show the same banner.
+pub fn clash(first: Bid, second: Bid) -> Bool {
+  is_same_campaign = first.campaign.id == second.campaign.id
+  first.placement().slots.any(one => second.placement().slots.any(other => {
+    one.position == other.position or (is_same_campaign and one.banner == other.banner)
+  }))
+}
+
+// `bids` is in order, best first. Each gets the times that no better, clashing bid has won.
+pub fn award(bids: [Bid], audience: Slug?) -> List<Win> {
+  from bids
+
+  var wins = List<Win>()
+  for bid in bids {
+    if not bid.placement().is_for(audience) { continue }
+    shown = left_for(bid, wins)
+    if not shown.is_empty() { wins.push(Win { bid, shown }) }
+  }
+
+  wins
+}
+
+fn left_for(bid: Bid, better: [Win]) -> List<Dates> {
+  var left = copy bid.open
+  for win in better {
+    if dates.any_overlap(left, win.shown) and clash(bid, win.bid) {
+      left = dates.subtract(left, win.shown)
+      if left.is_empty() { break }
+    }
+  }
+
+  left
+}
