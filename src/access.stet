@@ -130,3 +130,17 @@ Revisions is tables.Shared {
 }
 
 pub fn revisions_for(_: Planner) -> sql.Writable<Revisions, sql.Everyone> { Revisions.rows() }
+
+// All that shoppers may be shown.
+pub fn approved_revisions() -> sql.Rows<Revisions> {
+  Revisions.rows().where("status = 'approved'").read_only()
+}
+
+pub type Placements {}
+Placements is tables.Shared { name = "placement" }
+
+pub fn placements() -> sql.Rows<Placements> { Placements.rows().read_only() }
+
+pub fn placements_for(_: Merchandiser) -> sql.Writable<Placements, sql.Everyone> {
+  Placements.rows()
+}

@@ -72,5 +72,21 @@ pub Migrations is db.Schema {
         """,
     ),
     db_rules.on_update("plan_is_final", "revision", "new.plan = old.plan"),
+    // A revision's plan has its placements in full. These rows are for finding the plans that
+    // matter to a page and a time, without reading the rest.
+    db.step(
+      "create_placement",
+      """
+        create table placement (
+          campaign bigint not null,
+          revision bigint not null,
+          page text not null,
+          starts_at timestamptz not null,
+          ends_at timestamptz,
+          foreign key (campaign, revision) references revision);
+        create index placement_by_page on placement (page, coalesce(ends_at, 'infinity'));
+        create index placement_by_revision on placement (campaign, revision)
+        """,
+    ),
   ]
 }

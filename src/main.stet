@@ -15,6 +15,7 @@ import ./routes/items
 import ./routes/pages
 import ./routes/campaigns
 import ./routes/approvals
+import ./routes/storefront
 
 fn add_routes(edit router: http.Router<Text>) {
   accounts.add_routes(edit router)
@@ -22,6 +23,7 @@ fn add_routes(edit router: http.Router<Text>) {
   pages.add_routes(edit router)
   campaigns.add_routes(edit router)
   approvals.add_routes(edit router)
+  storefront.add_routes(edit router)
   router.health("/healthz", () => true)
 }
 

@@ -5,7 +5,7 @@ import json
 import keys { FakeKeys }
 import tasks
 import server/db { Schema }
-import server/scenarios { Reply, TestClient, anonymous, as_user }
+import server/scenarios { Reply, TestClient, anonymous, as_user, kill, start }
 import server/test_db
 import ./access { Role }
 
@@ -252,5 +252,69 @@ test "the database refuses a changed plan, and an approval that isn't an editor'
       ) fails error.Error { .. }
       expect db.execute("update revision set status = 'approved', approver = 3") == 1
     }
+  })
+}
+
+// ## The lineup
+
+fn Team.launch(self, plan: Str) {
+  expect @approve(@author.post("/campaigns", plan).int_at("campaign")).status() == 200
+}
+
+fn Team.hero(self, query: Str) -> Text {
+  reply = @storefront.get("/pages/home/lineup?{query}")
+  if reply.json_at("positions.0.banner") == "null" { return "nothing" }
+  reply.text_at("positions.0.banner.key")
+}
+
+test "next Friday's lineup follows the offer as another team changes it" {
+  with_server(() => {
+    team = set_up()
+    team.launch(hero_plan("plain", `{"starts_at":"2027-01-01T00:00:00Z"}`))
+    team.launch(hero_plan("sale", days(4, 9), 5, `{"offer":"spring"},{"product":"boots"}`))
+    friday = "at={march(5)}"
+    _ = team.catalog.put("/products/boots", available([days(1, 20)]))
+    _ = team.catalog.put("/products/spring", available([days(1, 20)]))
+    expect team.hero(friday) == "plain"
+
+    _ = team.catalog.put("/offers/spring", available([days(1, 6)]))
+    expect team.storefront.get("/pages/home/lineup?{friday}").body
+      == `{"at":"2027-03-05T00:00:00.000Z","positions":[{"position":"hero","banner":`
+        + `{"campaign":2,"revision":1,"key":"sale","headline":"sale","image":"/a.png","link":"/a"}},`
+        + `{"position":"side","banner":null}]}`
+    expect team.hero("at={march(4)}") == "sale" and team.hero("at={march(6)}") == "plain"
+
+    _ = team.catalog.put("/offers/spring", available([days(1, 5)]))
+    expect team.hero(friday) == "plain"
+  })
+}
+
+test "shoppers see a revision only while it's approved" {
+  with_server(() => {
+    team = set_up()
+    _ = team.author.post("/campaigns", hero_plan("v1", days(1, 9)))
+    expect team.hero("") == "nothing"
+    _ = team.approve(1)
+    _ = team.revise(2)
+    expect team.hero("") == "v1"
+    _ = team.approve(1, 2)
+    expect team.hero("") == "v2"
+
+    kill()
+    start([])
+    expect team.hero("") == "v2"
+    _ = team.withdraw(1, 2)
+    expect team.hero("") == "nothing"
+  })
+}
+
+test "the lineup answers for the first and the last moment that can be written" {
+  with_server(() => {
+    team = set_up()
+    team.launch(hero_plan("always", `{"starts_at":"0000-01-01T00:00:00Z"}`))
+    expect team.hero("at=0000-01-01T00:00:00Z") == "always"
+    expect team.hero("at=9999-12-31T23:59:59.999999Z") == "always"
+    expect team.storefront.get("/pages/home/lineup?at=friday").status() == 400
+    expect team.storefront.get("/pages/cart/lineup").status() == 404
   })
 }

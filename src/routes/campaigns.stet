@@ -8,6 +8,7 @@ import server/owned
 import server/row
 import server/verbs { Verbs }
 import /src/access { Merchandiser, Planner }
+import /src/dates { Dates }
 import /src/plan { Plan }
 
 pub fn add_routes(edit router: http.Router<Text>) {
@@ -61,6 +62,8 @@ fn revise(
   Created(add_revision(author, edit tx, campaign, revision, plan))
 }
 
+data PlacementRow is Row { campaign: Int, revision: Int, page: Text, dates: Dates }
+
 fn add_revision(
   author: Merchandiser,
   edit tx: Tx,
@@ -72,6 +75,15 @@ fn add_revision(
     insert into {access.revisions_for(author.as_planner())} (campaign, revision, author, name, plan)
     values ({campaign}, {revision}, {author.id}, {plan.name}, {AsText(plan)})
     """)
+  _ = tx.insert_all(
+    access.placements_for(author),
+    plan.placements.map(each => PlacementRow {
+      campaign,
+      revision,
+      page: each.page,
+      dates: each.dates,
+    }),
+  )
   Receipt { campaign, revision, status: :pending }
 }
 
