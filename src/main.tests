@@ -318,3 +318,28 @@ test "the lineup answers for the first and the last moment that can be written" 
     expect team.storefront.get("/pages/cart/lineup").status() == 404
   })
 }
+
+// ## The timeline
+
+test "the timeline has the first lineup and each change after it" {
+  with_server(() => {
+    team = set_up()
+    team.launch(hero_plan("plain", days(1, 20)))
+    team.launch(hero_plan("sale", days(4, 9), 5, `{"offer":"spring"}`))
+    _ = team.catalog.put("/offers/spring", available([days(1, 6)]))
+
+    all = team.author.get("/pages/home/timeline")
+    expect all.text_at("first.positions.0.banner.key") == "plain"
+    expect all.int_at("changes.size") == 3
+    expect all.text_at("changes.0.at") == march(4) and all.text_at("changes.0.banner.key") == "sale"
+    expect all.text_at("changes.1.at") == march(6)
+      and all.text_at("changes.1.banner.key") == "plain"
+    expect all.json_at("changes.2")
+      == `{"at":"2027-03-20T00:00:00.000Z","position":"hero","banner":null}`
+
+    part = team.author.get("/pages/home/timeline?starts_at={march(4)}&ends_at={march(6)}")
+    expect part.text_at("first.positions.0.banner.key") == "sale"
+      and part.json_at("changes") == "[]"
+    expect team.author.get("/pages/home/timeline?ends_at={march(1)}").status() == 400
+  })
+}
