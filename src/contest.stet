@@ -7,11 +7,16 @@ import ./schedule { Bid }
 pub data Win { bid: read Bid, shown: List<Dates> }
 
 // Two bids clash if they want the same position, or would show the same banner.
-pub fn clash(first: Bid, second: Bid) -> Bool {
+fn clash(first: Bid, second: Bid) -> Bool {
   is_same_campaign = first.campaign.id == second.campaign.id
   first.placement().slots.any(one => second.placement().slots.any(other => {
     one.position == other.position or (is_same_campaign and one.banner == other.banner)
   }))
+}
+
+// Whether this win keeps the bid from being shown at any of these times.
+pub fn Win.blocks(self, bid: Bid, times: [Dates]) -> Bool {
+  dates.any_overlap(times, @shown) and clash(bid, @bid)
 }
 
 // `bids` is in order, best first. Each gets the times that no better, clashing bid has won.
@@ -31,7 +36,7 @@ pub fn award(bids: [Bid], audience: Slug?) -> List<Win> {
 fn left_for(bid: Bid, better: [Win]) -> List<Dates> {
   var left = copy bid.open
   for win in better {
-    if dates.any_overlap(left, win.shown) and clash(bid, win.bid) {
+    if win.blocks(bid, left) {
       left = dates.subtract(left, win.shown)
       if left.is_empty() { break }
     }

@@ -16,6 +16,7 @@ import ./routes/pages
 import ./routes/campaigns
 import ./routes/approvals
 import ./routes/storefront
+import ./routes/reports
 
 fn add_routes(edit router: http.Router<Text>) {
   accounts.add_routes(edit router)
@@ -24,6 +25,7 @@ fn add_routes(edit router: http.Router<Text>) {
   campaigns.add_routes(edit router)
   approvals.add_routes(edit router)
   storefront.add_routes(edit router)
+  reports.add_routes(edit router)
   router.health("/healthz", () => true)
 }
 

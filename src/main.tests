@@ -343,3 +343,28 @@ test "the timeline has the first lineup and each change after it" {
     expect team.author.get("/pages/home/timeline?ends_at={march(1)}").status() == 400
   })
 }
+
+// ## Campaigns that will never be seen
+
+test "the report follows approvals and changes to offers" {
+  with_server(() => {
+    team = set_up()
+    team.launch(hero_plan("plain", days(4, 6)))
+    team.launch(hero_plan("sale", days(4, 9), 5, `{"offer":"spring"}`))
+    team.launch(
+      hero_plan("over", `{"starts_at":"2026-01-01T00:00:00Z","ends_at":"2026-02-01T00:00:00Z"}`)
+    )
+    _ = team.author.post("/campaigns", hero_plan("draft", days(4, 6), 0))
+    expect team.editor.get("/reports/never-seen").json_at("campaigns")
+      == `[{"campaign":2,"revision":1,"name":"sale",`
+        + `"placements":[{"reason":"unavailable","items":[{"offer":"spring"}]}]}]`
+
+    _ = team.catalog.put("/offers/spring", available([days(1, 6)]))
+    expect team.editor.get("/reports/never-seen").json_at("campaigns")
+      == `[{"campaign":1,"revision":1,"name":"plain",`
+        + `"placements":[{"reason":"outranked","by_campaign":2}]}]`
+
+    _ = team.catalog.put("/offers/spring", available([days(1, 5)]))
+    expect team.editor.get("/reports/never-seen").json_at("campaigns") == "[]"
+  })
+}

@@ -18,6 +18,10 @@ pub fn for_page(edit tx: Tx, name: Slug, range: Dates) -> (Page, Schedule) {
   (page, read_schedule(edit tx, placed_in(range).where("page = {name}")))
 }
 
+pub fn for_all_pages(edit tx: Tx, range: Dates) -> (List<Page>, Schedule) {
+  (tx.all<Page>("select * from {access.pages()}"), read_schedule(edit tx, placed_in(range)))
+}
+
 fn placed_in(range: Dates) -> sql.Rows<access.Placements> {
   rows = access.placements().where("coalesce(ends_at, 'infinity') > {range.starts_at}")
   if range.ends_at is some(end) { rows.where("starts_at < {end}") } else { rows }
