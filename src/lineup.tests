@@ -1,3 +1,4 @@
+import ./model
 import ./samples { banner, campaign, day, days, home, place, schedule_of }
 
 fn shown(schedule: Schedule, at: Moment, audience: Slug? = none) -> Text {
@@ -71,4 +72,19 @@ test "a set isn't shown on a page that lacks one of its positions" {
   pair = [banner("left", set: "pair"), banner("right", set: "pair")]
   placement = place([("hero", "left"), ("gone", "right")], 1)
   expect shown(schedule_of([campaign(1, pair, [placement])]), day(1)) == ""
+}
+
+test "the lineup agrees with the model, on each side of every boundary" (seed: u64) {
+  schedule = model.random_schedule(seed)
+  for page in model.pages() {
+    for audience in model.audiences() {
+      for n in 0..=model.last_day {
+        for at in [day(n) - 1us, day(n)] {
+          held: List<model.Held> = resolve(schedule, page, audience, at)
+            .map(each => (copy each.position, each.campaign.id, copy each.banner.key))
+          expect held.sorted() == model.lineup(schedule, page, audience, at)
+        }
+      }
+    }
+  }
 }

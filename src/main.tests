@@ -8,6 +8,10 @@ import server/db { Schema }
 import server/scenarios { Reply, TestClient, anonymous, as_user, kill, start }
 import server/test_db
 import ./access { Role }
+import ./lineup
+import ./model
+import ./names
+import ./samples
 
 with scenarios
 
@@ -367,4 +371,47 @@ test "the report follows approvals and changes to offers" {
     _ = team.catalog.put("/offers/spring", available([days(1, 5)]))
     expect team.editor.get("/reports/never-seen").json_at("campaigns") == "[]"
   })
+}
+
+// ## The whole service
+
+test "schedules that are entered over HTTP resolve as the model says" {
+  set_time_limit(120s)
+  schedule = model.random_schedule(each(1, 2, 3, 4))
+  with_server(() => {
+    team = set_up()
+    for page in model.pages() {
+      _ = admin().put("/pages/{page.name}", json.object().put("positions", page.positions).finish())
+    }
+
+    for item, availability in schedule.catalog.items {
+      _ = team.catalog.put("/{item.kind()}s/{item.key()}", json.encode(availability))
+    }
+
+    for campaign in schedule.campaigns.sorted_by(entry => entry.id) {
+      team.launch(json.encode(campaign.plan))
+    }
+
+    for page in model.pages() {
+      for audience in model.audiences() {
+        for n in 0..=model.last_day {
+          at = samples.day(n)
+          reply =
+            team.storefront.get("/pages/{page.name}/lineup?at={at}&audience={audience else ""}")
+          expect held_in(reply) == model.lineup(schedule, page, audience, at)
+        }
+      }
+    }
+  })
+}
+
+data PositionSent is json.Json { position: names.Slug, banner: lineup.Card? }
+
+fn held_in(reply: Reply) -> List<model.Held> {
+  var held = List<model.Held>()
+  for sent in json.decode<List<PositionSent>>(reply.json_at("positions")) {
+    if sent.banner is some(card) { held.push((sent.position, card.campaign, card.key)) }
+  }
+
+  held.sorted()
 }

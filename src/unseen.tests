@@ -1,3 +1,4 @@
+import ./model
 import ./samples { banner, campaign, day, days, home, place, schedule_of }
 
 fn reasons(schedule: Schedule, now: Int = 0) -> List<(Int, List<Reason>)> {
@@ -61,4 +62,29 @@ test "a campaign for everyone may be seen only where an audience's banner breaks
   gold = campaign(3, [banner("a")], [place([("side", "a")], 9, audiences: ["gold"])])
   expect reasons(schedule_of([pair, alone(2, 1, days(0, 10))])).size == 1
   expect reasons(schedule_of([pair, alone(2, 1, days(0, 10)), gold])).is_empty()
+}
+
+type Day = Int where 0 <= it <= model.last_day
+
+test "a campaign is reported just when it has dates ahead and the model never shows it" (
+  seed: u64,
+  today: Day,
+) {
+  schedule = model.random_schedule(seed)
+  var seen = Set<Int>()
+  for page in model.pages() {
+    for audience in model.audiences() {
+      for n in today..model.last_day + 1 {
+        for (_, id, _) in model.lineup(schedule, page, audience, day(n)) { seen.add(id) }
+      }
+    }
+  }
+
+  expected = schedule.campaigns.filter(each => {
+    not seen.has(each.id)
+      and each.plan.placements.any(placement => (placement.dates.ends_at else day(99)) > day(today))
+  })
+
+  expect find(schedule, model.pages(), day(today)).map(each => each.campaign)
+    == expected.map(each => each.id)
 }
