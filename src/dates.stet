@@ -14,7 +14,13 @@ pub fn Dates.overlaps(self, other: Dates) -> Bool {
 }
 
 // The dates that hold just one moment.
-pub fn instant(at: Moment) -> Dates { Dates { starts_at: at, ends_at: at + 1us } }
+pub fn instant(at: Moment) -> Dates {
+  claim every other: Moment { result.has(other) == (other == at) }
+
+  // The last moment that there is has no next one.
+  next = at + 1us
+  Dates { starts_at: at, ends_at: if next > at { next } else { none } }
+}
 
 pub fn covers(all: [Dates], at: Moment) -> Bool { all.any(dates => dates.has(at)) }
 

@@ -415,3 +415,73 @@ fn held_in(reply: Reply) -> List<model.Held> {
 
   held.sorted()
 }
+
+test "each route lets in just the roles that it's for" {
+  with_server(() => {
+    team = set_up()
+    everyone = "admin catalog merchandiser editor storefront"
+    callers = [
+      ("admin", admin()),
+      ("catalog", team.catalog),
+      ("merchandiser", team.author),
+      ("editor", team.editor),
+      ("storefront", team.storefront),
+    ]
+    sale = hero_plan("sale", days(1, 9))
+
+    // A method, a path, a body, and who may send it. Each works once those above it have.
+    routes: List<(Text, Text, Text, Text)> = [
+      ("POST", "/accounts", `{"name":"ann","role":"editor"}`, "admin"),
+      ("POST", "/accounts/5/token", "", "admin"),
+      ("PUT", "/pages/cart", `{"positions":[]}`, "admin"),
+      ("GET", "/pages", "", everyone),
+      ("PUT", "/products/boots", available([]), "catalog"),
+      ("PUT", "/offers/spring", available([]), "catalog"),
+      ("GET", "/products/boots", "", everyone),
+      ("GET", "/offers/spring", "", everyone),
+      ("POST", "/campaigns", sale, "merchandiser"),
+      ("PUT", "/campaigns/1/revisions/2", sale, "merchandiser"),
+      ("GET", "/campaigns/1/revisions/2", "", "merchandiser editor"),
+      ("GET", "/revisions", "", "merchandiser editor"),
+      ("POST", "/campaigns/1/revisions/2/approve", "", "editor"),
+      ("POST", "/campaigns/1/revisions/2/withdraw", "", "merchandiser editor"),
+      ("GET", "/pages/home/lineup", "", everyone),
+      ("GET", "/pages/home/timeline", "", everyone),
+      ("GET", "/reports/never-seen", "", "merchandiser editor"),
+    ]
+    for (method, path, body, allowed) in routes {
+      expect anonymous().call(method, path, body).status() == 401
+      for (role, client) in callers {
+        status = client.call(method, path, body).status()
+        expect if allowed.contains(role) { 200 <= status <= 204 } else { status == 403 }
+      }
+    }
+  })
+}
+
+// A plan that was saved and couldn't be read back would take its whole page down.
+test "a time that's outside the years 0 to 9999 in UTC is saved and read back" {
+  with_server(() => {
+    team = set_up()
+    dates = each(
+      `{"starts_at":"2027-01-01T00:00:00Z","ends_at":"9999-12-31T23:59:59-23:00"}`,
+      `{"starts_at":"0000-01-01T00:00:00+23:00"}`,
+    )
+    team.launch(hero_plan("far", dates, 1, `{"offer":"far"}`))
+    expect team.catalog.put("/offers/far", available([dates])).status() == 204
+    expect team.hero("") == "far"
+  })
+}
+
+test "a time that the database can't hold is refused, and the very last moment resolves" {
+  with_server(() => {
+    team = set_up()
+    ancient = hero_plan("ancient", `{"starts_at":"-010000-01-01T00:00:00Z"}`)
+    expect team.author.post("/campaigns", ancient).status() == 400
+    expect team.storefront.get("/pages/home/lineup?at=-010000-01-01T00:00:00Z").status() == 400
+
+    team.launch(hero_plan("always", `{"starts_at":"2027-01-01T00:00:00Z"}`))
+    last = Moment.epoch() + Duration.from_ms(Int.max_value())
+    expect team.hero("at={"{last}".percent_encode()}") == "always"
+  })
+}
