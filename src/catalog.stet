@@ -41,3 +41,11 @@ pub fn Catalog.dates_of(self, item: Item) -> [Dates] {
   availability = @items.get(item) else return []
   availability.available
 }
+
+// The times in the range at which all of the items are available.
+pub fn Catalog.dates_of_all(self, items: [Item], range: Dates) -> List<Dates> {
+  var shared: List<Dates> = [range]
+  for item in items { shared = dates.intersect(shared, @dates_of(item)) }
+
+  shared
+}

@@ -39,7 +39,8 @@ fn main() {
     fail config.invalid("ADMIN_TOKEN", "it's under 16 bytes, so it could be guessed")
   }
 
-  http_config = http.Config { max_body: 65_536, staff_role: access.admin_role }
+  // The largest plan takes about a tenth of a second to read and resolve, and a page may have many.
+  http_config = http.Config { max_body: 65_536, cpu: 5s, staff_role: access.admin_role }
 
   // Check the settings first, since a migration can't be undone.
   http_config.validate(host)

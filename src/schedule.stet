@@ -17,27 +17,35 @@ pub fn Bid.placement(self) -> read Placement { @campaign.plan.placements[@number
 // The lowest goes first. A tie goes to the older campaign, and then to the order of its plan.
 pub fn Bid.rank(self) -> (Int, Int, Int) { (-Int(@placement().priority), @campaign.id, @number) }
 
-pub fn Schedule.open_dates(self, plan: Plan, placement: Placement, range: Dates) -> List<Dates> {
-  scheduled = placement.dates.shared_with(range) else return []
-  var open: List<Dates> = [scheduled]
-  for item in plan.needs(placement) { open = dates.intersect(open, @catalog.dates_of(item)) }
-
-  open
-}
-
 // The page's placements that are open at some time in the range, best first.
 pub fn Schedule.bids(self, page: Page, range: Dates) -> List<Bid> {
   from self
 
   var bids = List<Bid>()
-  for campaign in @campaigns {
-    for number, placement in campaign.plan.placements {
-      if not page.has_room_for(placement) { continue }
-      open = @open_dates(campaign.plan, placement, range)
-      if not open.is_empty() { bids.push(Bid { campaign, number, open }) }
-    }
-  }
+  for campaign in @campaigns { bids.append(bids_of(campaign, @catalog, page, range)) }
 
   bids.sort_by(bid => bid.rank())
+  bids
+}
+
+fn bids_of(campaign: Campaign, catalog: Catalog, page: Page, range: Dates) -> List<Bid> {
+  from campaign
+
+  plan = campaign.plan
+  if not plan.placements.any(placement => page.has_room_for(placement)) { return [] }
+
+  // Many placements can share a banner, so each banner's dates are worked out once.
+  promises = plan.banners.map(banner => catalog.dates_of_all(banner.depends_on, range))
+  var bids = List<Bid>()
+  for number, placement in plan.placements {
+    if not page.has_room_for(placement) { continue }
+    var open = dates.intersect([placement.dates], [range])
+    for i, banner in plan.banners {
+      if placement.shows(banner.key) { open = dates.intersect(open, promises[i]) }
+    }
+
+    if not open.is_empty() { bids.push(Bid { campaign, number, open }) }
+  }
+
   bids
 }

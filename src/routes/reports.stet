@@ -9,7 +9,9 @@ import /src/stored
 import /src/unseen { Unseen }
 
 pub fn add_routes(edit router: http.Router<Text>) {
-  router.read("GET /reports/never-seen", show_never_seen)
+  router.with(http.Options { slow: :finish }, group => {
+    group.read("GET /reports/never-seen", show_never_seen)
+  })
 }
 
 data NeverSeen is Json { as_of: Moment, campaigns: List<Unseen> }

@@ -14,7 +14,9 @@ import /src/timeline { Change }
 
 pub fn add_routes(edit router: http.Router<Text>) {
   router.read("GET /pages/:name/lineup", show_lineup)
-  router.read("GET /pages/:name/timeline", show_timeline)
+  router.with(http.Options { slow: :finish }, group => {
+    group.read("GET /pages/:name/timeline", show_timeline)
+  })
 }
 
 data Position { position: Text, banner: Card? }
