@@ -34,9 +34,17 @@ fn are_apart(all: [Dates]) -> Bool {
 
 pub data Catalog { items: Map<Item, Availability> }
 
+// Written from the spec's words, for claims. It shares nothing with the code that they check.
+pub spec fn Catalog.is_available(self, item: Item, at: Moment) -> Bool {
+  @items.get(item) is some(known) and any dates in known.available {
+    dates.starts_at <= at and (dates.ends_at is not some(end) or at < end)
+  }
+}
+
 // An item that nobody has entered yet is never available.
 pub fn Catalog.dates_of(self, item: Item) -> [Dates] {
   from self
+  claim every at: Moment { dates.covers(result, at) == @is_available(item, at) }
 
   availability = @items.get(item) else return []
   availability.available
@@ -44,6 +52,10 @@ pub fn Catalog.dates_of(self, item: Item) -> [Dates] {
 
 // The times in the range at which all of the items are available.
 pub fn Catalog.dates_of_all(self, items: [Item], range: Dates) -> List<Dates> {
+  claim every at: Moment {
+    dates.covers(result, at) == (range.has(at) and every item in items { @is_available(item, at) })
+  }
+
   var shared: List<Dates> = [range]
   for item in items { shared = dates.intersect(shared, @dates_of(item)) }
 

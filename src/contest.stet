@@ -22,6 +22,25 @@ pub fn Win.blocks(self, bid: Bid, times: [Dates]) -> Bool {
 // `bids` is in order, best first. Each gets the times that no better, clashing bid has won.
 pub fn award(bids: [Bid], audience: Slug?) -> List<Win> {
   from bids
+  claim every win in result {
+    bids.has(win.bid)
+      and win.bid.placement().is_for(audience)
+      and not win.shown.is_empty()
+      and every at: Moment {
+        if dates.covers(win.shown, at) { dates.covers(win.bid.open, at) }
+      }
+  }
+
+  // Clashing bids are never shown at the same moment.
+  claim every i in 0..result.size {
+    every j in 0..i {
+      every at: Moment {
+        if dates.covers(result[i].shown, at) and dates.covers(result[j].shown, at) {
+          not clash(result[i].bid, result[j].bid)
+        }
+      }
+    }
+  }
 
   var wins = List<Win>()
   for bid in bids {
@@ -34,6 +53,12 @@ pub fn award(bids: [Bid], audience: Slug?) -> List<Win> {
 }
 
 fn left_for(bid: Bid, better: [Win]) -> List<Dates> {
+  claim every at: Moment {
+    dates.covers(result, at)
+      == (dates.covers(bid.open, at)
+        and every win in better { not (dates.covers(win.shown, at) and clash(bid, win.bid)) })
+  }
+
   var left = copy bid.open
   for win in better {
     if win.blocks(bid, left) {

@@ -1,10 +1,11 @@
 // What a page shows to one audience at one moment.
 import json { Json }
+import ./catalog { Catalog }
 import ./contest
 import ./dates
 import ./names { Slug }
 import ./page { Page }
-import ./plan { Banner, Slot }
+import ./plan { Banner, Placement, Slot }
 import ./schedule { Campaign, Schedule }
 
 pub data Shown { position: Slug, campaign: read Campaign, banner: read Banner }
@@ -36,13 +37,82 @@ pub fn Shown.card(self) -> Card {
   }
 }
 
+// A banner never appears outside the dates of any offer or product that it depends on.
+spec fn keeps_promise(shown: Shown, catalog: Catalog, at: Moment) -> Bool {
+  every item in shown.banner.depends_on { catalog.is_available(item, at) }
+}
+
+// Each position holds at most one banner, and no banner appears twice on a page.
+spec fn has_no_repeats(lineup: [Shown]) -> Bool {
+  every i in 0..lineup.size {
+    every j in 0..i {
+      lineup[i].position != lineup[j].position
+        and (lineup[i].campaign.id != lineup[j].campaign.id
+          or lineup[i].banner.key != lineup[j].banner.key)
+    }
+  }
+}
+
+// Banners marked as a set appear together or not at all.
+spec fn has_whole_sets(lineup: [Shown]) -> Bool {
+  every shown in lineup {
+    every partner in shown.campaign.plan.banners {
+      if partner.set is not none and partner.set == shown.banner.set {
+        any other in lineup { other.campaign == shown.campaign and other.banner == partner }
+      }
+    }
+  }
+}
+
 pub fn resolve(schedule: Schedule, page: Page, audience: Slug?, at: Moment) -> List<Shown> {
   from schedule
+  claim every shown in result { keeps_promise(shown, schedule.catalog, at) }
+  claim has_no_repeats(result)
+  claim has_whole_sets(result)
 
   bids = schedule.bids(page, dates.instant(at))
+  wins = contest.award(bids, audience)
+  prove every win in wins { dates.covers(win.shown, at) } by {
+    prove dates.covers(win.shown, win.shown[0].starts_at)
+  }
+
   var lineup = List<Shown>()
-  for win in contest.award(bids, audience) {
-    for slot in win.bid.placement().slots { lineup.push(Shown(win.bid.campaign, slot)) }
+  for done, win in wins {
+    invariant every shown in lineup {
+      any earlier in wins[..done] { shown.is_from(earlier.bid.campaign, earlier.bid.placement()) }
+    }
+
+    invariant every shown in lineup { keeps_promise(shown, schedule.catalog, at) }
+    invariant has_no_repeats(lineup)
+    invariant has_whole_sets(lineup)
+
+    lineup.append(shown_by(win.bid.campaign, win.bid.number))
+  }
+
+  lineup
+}
+
+spec fn Shown.is_from(self, campaign: Campaign, placement: Placement) -> Bool {
+  @campaign == campaign
+    and campaign.plan.banners.has(@banner)
+    and any slot in placement.slots { slot.position == @position and slot.banner == @banner.key }
+}
+
+fn shown_by(campaign: Campaign, number: Size) -> List<Shown> {
+  from campaign
+  require number < campaign.plan.placements.size
+  claim every shown in result { shown.is_from(campaign, campaign.plan.placements[number]) }
+  claim has_no_repeats(result)
+  claim has_whole_sets(result)
+
+  placement = campaign.plan.placements[number]
+  proof plan.sets_are_whole(campaign.plan, number)
+  lineup = placement.slots.map(slot => Shown(campaign, slot))
+  prove every i in 0..lineup.size { lineup[i].banner.key == placement.slots[i].banner }
+  prove every banner in campaign.plan.banners {
+    if placement.shows(banner.key) {
+      any shown in lineup { shown.banner == banner }
+    }
   }
 
   lineup

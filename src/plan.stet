@@ -105,3 +105,14 @@ pub fn Plan.banner(self, key: Str) -> read Banner {
   @banners.first_where(banner => banner.key == key)
     else panic("a slot names one of its plan's banners")
 }
+
+pub proof fn sets_are_whole(plan: Plan, number: Size) {
+  require number < plan.placements.size
+  claim every one in plan.banners {
+    every other in plan.banners {
+      if one.goes_with(other) and plan.placements[number].shows(one.key) {
+        plan.placements[number].shows(other.key)
+      }
+    }
+  }
+}

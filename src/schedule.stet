@@ -17,9 +17,29 @@ pub fn Bid.placement(self) -> read Placement { @campaign.plan.placements[@number
 // The lowest goes first. A tie goes to the older campaign, and then to the order of its plan.
 pub fn Bid.rank(self) -> (Int, Int, Int) { (-Int(@placement().priority), @campaign.id, @number) }
 
+// The placement is scheduled for this moment, and all that its banners depend on is available.
+pub spec fn is_open(catalog: Catalog, plan: Plan, placement: Placement, at: Moment) -> Bool {
+  placement.dates.has(at) and every banner in plan.banners {
+    if placement.shows(banner.key) {
+      every item in banner.depends_on { catalog.is_available(item, at) }
+    }
+  }
+}
+
+// The bid is for this page, and is open at just the right moments of the range.
+pub spec fn Bid.is_exact(self, catalog: Catalog, page: Page, range: Dates) -> Bool {
+  page.has_room_for(@placement()) and every at: Moment {
+    dates.covers(@open, at)
+      == (range.has(at) and is_open(catalog, @campaign.plan, @placement(), at))
+  }
+}
+
 // The page's placements that are open at some time in the range, best first.
 pub fn Schedule.bids(self, page: Page, range: Dates) -> List<Bid> {
   from self
+  claim every bid in result {
+    @campaigns.has(bid.campaign) and bid.is_exact(@catalog, page, range)
+  }
 
   var bids = List<Bid>()
   for campaign in @campaigns { bids.append(bids_of(campaign, @catalog, page, range)) }
@@ -30,6 +50,9 @@ pub fn Schedule.bids(self, page: Page, range: Dates) -> List<Bid> {
 
 fn bids_of(campaign: Campaign, catalog: Catalog, page: Page, range: Dates) -> List<Bid> {
   from campaign
+  claim every bid in result {
+    bid.campaign == campaign and bid.is_exact(catalog, page, range)
+  }
 
   plan = campaign.plan
   if not plan.placements.any(placement => page.has_room_for(placement)) { return [] }
@@ -38,14 +61,41 @@ fn bids_of(campaign: Campaign, catalog: Catalog, page: Page, range: Dates) -> Li
   promises = plan.banners.map(banner => catalog.dates_of_all(banner.depends_on, range))
   var bids = List<Bid>()
   for number, placement in plan.placements {
+    invariant every bid in bids {
+      bid.campaign == campaign and bid.is_exact(catalog, page, range)
+    }
+
     if not page.has_room_for(placement) { continue }
-    var open = dates.intersect([placement.dates], [range])
-    for i, banner in plan.banners {
-      if placement.shows(banner.key) { open = dates.intersect(open, promises[i]) }
+    open = open_dates(plan, placement, promises, range)
+    prove every at: Moment {
+      dates.covers(open, at) == (range.has(at) and is_open(catalog, plan, placement, at))
     }
 
     if not open.is_empty() { bids.push(Bid { campaign, number, open }) }
   }
 
   bids
+}
+
+// `promises` has the dates on which each of the plan's banners may be shown.
+fn open_dates(
+  plan: Plan,
+  placement: Placement,
+  promises: [List<Dates>],
+  range: Dates,
+) -> List<Dates> {
+  require promises.size == plan.banners.size
+  claim every at: Moment {
+    dates.covers(result, at)
+      == (range.has(at) and placement.dates.has(at) and every i in 0..promises.size {
+        if placement.shows(plan.banners[i].key) { dates.covers(promises[i], at) }
+      })
+  }
+
+  var open = dates.intersect([placement.dates], [range])
+  for i, banner in plan.banners {
+    if placement.shows(banner.key) { open = dates.intersect(open, promises[i]) }
+  }
+
+  open
 }
