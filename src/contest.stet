@@ -19,9 +19,23 @@ pub fn Win.blocks(self, bid: Bid, times: [Dates]) -> Bool {
   dates.any_overlap(times, @shown) and clash(bid, @bid)
 }
 
+// Whenever the bid is open, it's shown itself, or one that clashes with it and ranks as high is.
+pub spec fn is_answered(bid: Bid, wins: [Win]) -> Bool {
+  every at: Moment {
+    if dates.covers(bid.open, at) {
+      any win in wins {
+        dates.covers(win.shown, at)
+          and clash(bid, win.bid)
+          and win.bid.placement().priority >= bid.placement().priority
+      }
+    }
+  }
+}
+
 // `bids` is in order, best first. Each gets the times that no better, clashing bid has won.
 pub fn award(bids: [Bid], audience: Slug?) -> List<Win> {
   from bids
+  proved require schedule.are_ranked(bids)
   claim every win in result {
     bids.has(win.bid)
       and win.bid.placement().is_for(audience)
@@ -42,8 +56,17 @@ pub fn award(bids: [Bid], audience: Slug?) -> List<Win> {
     }
   }
 
+  claim every bid in bids {
+    if bid.placement().is_for(audience) { is_answered(bid, result) }
+  }
+
   var wins = List<Win>()
-  for bid in bids {
+  for done, bid in bids {
+    invariant every win in wins { bids[..done].has(win.bid) }
+    invariant every earlier in bids[..done] {
+      if earlier.placement().is_for(audience) { is_answered(earlier, wins) }
+    }
+
     if not bid.placement().is_for(audience) { continue }
     shown = left_for(bid, wins)
     if not shown.is_empty() { wins.push(Win { bid, shown }) }

@@ -34,12 +34,40 @@ pub spec fn Bid.is_exact(self, catalog: Catalog, page: Page, range: Dates) -> Bo
   }
 }
 
+// Each of the campaign's placements that's open on the page at some time in the range has a bid.
+pub spec fn has_all_bids(
+  bids: [Bid],
+  campaign: Campaign,
+  catalog: Catalog,
+  page: Page,
+  range: Dates,
+) -> Bool {
+  every number, placement in campaign.plan.placements {
+    every at: Moment {
+      if page.has_room_for(placement)
+          and range.has(at)
+          and is_open(catalog, campaign.plan, placement, at) {
+        any bid in bids { bid.campaign == campaign and bid.number == number }
+      }
+    }
+  }
+}
+
+pub spec fn are_ranked(bids: [Bid]) -> Bool {
+  every i in 0..bids.size {
+    every j in 0..i { bids[j].placement().priority >= bids[i].placement().priority }
+  }
+}
+
 // The page's placements that are open at some time in the range, best first.
 pub fn Schedule.bids(self, page: Page, range: Dates) -> List<Bid> {
   from self
   claim every bid in result {
     @campaigns.has(bid.campaign) and bid.is_exact(@catalog, page, range)
   }
+
+  claim every campaign in @campaigns { has_all_bids(result, campaign, @catalog, page, range) }
+  claim are_ranked(result)
 
   var bids = List<Bid>()
   for campaign in @campaigns { bids.append(bids_of(campaign, @catalog, page, range)) }
@@ -54,6 +82,8 @@ fn bids_of(campaign: Campaign, catalog: Catalog, page: Page, range: Dates) -> Li
     bid.campaign == campaign and bid.is_exact(catalog, page, range)
   }
 
+  claim has_all_bids(result, campaign, catalog, page, range)
+
   plan = campaign.plan
   if not plan.placements.any(placement => page.has_room_for(placement)) { return [] }
 
@@ -63,6 +93,16 @@ fn bids_of(campaign: Campaign, catalog: Catalog, page: Page, range: Dates) -> Li
   for number, placement in plan.placements {
     invariant every bid in bids {
       bid.campaign == campaign and bid.is_exact(catalog, page, range)
+    }
+
+    invariant every done in 0..number {
+      every at: Moment {
+        if page.has_room_for(plan.placements[done])
+            and range.has(at)
+            and is_open(catalog, plan, plan.placements[done], at) {
+          any bid in bids { bid.number == done }
+        }
+      }
     }
 
     if not page.has_room_for(placement) { continue }

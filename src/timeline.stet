@@ -32,7 +32,7 @@ fn spells_in(position: Str, wins: [Win]) -> List<Spell> {
   for win in wins {
     slot = win.bid.placement().slots.first_where(each => each.position == position) else continue
     for dates in win.shown {
-      spells.push(Spell { dates, shown: Shown(win.bid.campaign, slot) })
+      spells.push(Spell { dates, shown: Shown(win.bid.campaign, win.bid.placement(), slot) })
     }
   }
 

@@ -57,6 +57,8 @@ pub fn find(schedule: Schedule, pages: [Page], now: Moment) -> List<Unseen> {
 data Results { seen: Set<Int> = Set(), rivals: Map<(Int, Int), Int> = Map() }
 
 fn Results.add_page(edit self, bids: [Bid]) {
+  proved require schedule.are_ranked(bids)
+
   for audience in audiences_of(bids) {
     in_doubt =
       bids.filter(bid => not @seen.has(bid.campaign.id) and bid.placement().is_for(audience))
