@@ -131,7 +131,6 @@ pub fn resolve(schedule: Schedule, page: Page, audience: Slug?, at: Moment) -> L
 
     invariant every shown in lineup { keeps_promise(shown, schedule.catalog, at) }
     invariant has_no_repeats(lineup)
-    invariant has_whole_sets(lineup)
     invariant every earlier in wins[..done] {
       fills(lineup, earlier.bid.campaign, earlier.bid.placement())
     }

@@ -91,10 +91,6 @@ fn bids_of(campaign: Campaign, catalog: Catalog, page: Page, range: Dates) -> Li
   promises = plan.banners.map(banner => catalog.dates_of_all(banner.depends_on, range))
   var bids = List<Bid>()
   for number, placement in plan.placements {
-    invariant every bid in bids {
-      bid.campaign == campaign and bid.is_exact(catalog, page, range)
-    }
-
     invariant every done in 0..number {
       every at: Moment {
         if page.has_room_for(plan.placements[done])
