@@ -9,14 +9,14 @@ import server/config
 import server/db { Db, Tx }
 import server/http
 import ./access
-import ./routes/accounts
 import ./database
+import ./routes/accounts
+import ./routes/approvals
+import ./routes/campaigns
 import ./routes/items
 import ./routes/pages
-import ./routes/campaigns
-import ./routes/approvals
-import ./routes/storefront
 import ./routes/reports
+import ./routes/storefront
 
 fn add_routes(edit router: http.Router<Text>) {
   accounts.add_routes(edit router)
