@@ -23,3 +23,22 @@ SPEC.md is a brief, so these were decided without the owner.
    wouldn't hold, the next in line takes its position.
 6. The timeline and the list of campaigns that will never be seen agree with the lineup at every
    moment.
+
+## Other rules
+- A campaign may name a page, a position, a product or an offer that doesn't exist yet. The
+  placement isn't shown until it does. The same goes for a position that's taken off a page.
+- Audiences aren't registered. The report assumes that every audience that a placement names has
+  shoppers, and that some shoppers are in none.
+- Names are case-sensitive, and have 1 to 64 ASCII letters, digits, hyphens, underscores or dots. A
+  product and an offer can have the same name.
+- A banner's image and link are each a path or an https URL. Its headline is plain text, which the
+  storefront has to escape.
+- A plan has at most 50 banners and 200 placements, in 1 MiB. A banner has at most 50 dependencies,
+  a placement 50 audiences, a page 50 positions, and a product or an offer 100 dates, which can't
+  overlap. A priority is a 32-bit integer.
+- The last write to a product, an offer or a page wins. None of them needs approval.
+- Approving a revision that's already approved, or withdrawing one that's already withdrawn, succeeds
+  and changes nothing. Doing either to one that has been replaced gets 409.
+- A withdrawn revision can't be approved, and withdrawing one doesn't bring back the one before it.
+- An account's role never changes. To shut someone out, the admin replaces their token.
+- A timeline has no change where a banner stays in its position under another of its placements.

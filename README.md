@@ -1,4 +1,105 @@
 # The Storefront Next Friday
 
 An HTTP service on Postgres that resolves scheduled banners for any moment and audience, and shows
-each only while the products and offers that it mentions are available.
+each only while the products and offers that it mentions are available. It also gives a timeline of
+each page's changes, and lists the campaigns that are scheduled but will never be seen.
+
+## Running it
+It needs Postgres 14 or later. `stet build` writes the program to tmp/main.
+
+    export ADMIN_TOKEN=$(openssl rand -hex 16)
+    kit/bin/with-database tmp/main &
+
+That serves http://127.0.0.1:8080, on a development database. In production, set DATABASE_URL and
+run the program by itself. HOST and PORT say where it listens, and HOSTS lists the names that it
+answers to. Several copies can share a database.
+
+## An example
+```sh
+call() { t=$1 m=$2 p=$3; shift 3; curl -s -X $m "127.0.0.1:8080$p" -H "Authorization: Bearer $t" "$@"; }
+account() {
+  id=$(call $ADMIN_TOKEN POST /accounts --json "{\"name\": \"$1\", \"role\": \"$2\"}" | tr -dc 0-9)
+  call $ADMIN_TOKEN POST /accounts/$id/token | cut -d '"' -f 4
+}
+offers=$(account offers catalog) ann=$(account ann merchandiser) bo=$(account bo editor)
+
+call $ADMIN_TOKEN PUT /pages/home --json '{"positions": ["hero", "side"]}'
+call $offers PUT /offers/spring --json '{"available": [
+  {"starts_at": "2030-03-01T00:00:00Z", "ends_at": "2030-03-09T00:00:00Z"}]}'
+
+call $ann POST /campaigns --json '{
+  "name": "Spring",
+  "banners": [
+    {"key": "sale", "headline": "20% off", "image": "/sale.png", "link": "/sale",
+     "depends_on": [{"offer": "spring"}]},
+    {"key": "new", "headline": "New in", "image": "/new.png", "link": "/new", "depends_on": []}],
+  "placements": [
+    {"page": "home", "slots": [{"position": "hero", "banner": "sale"}], "priority": 10,
+     "dates": {"starts_at": "2030-03-04T00:00:00Z"}, "audiences": ["members"]},
+    {"page": "home", "slots": [{"position": "hero", "banner": "new"}], "priority": 1,
+     "dates": {"starts_at": "2030-03-01T00:00:00Z"}}]}'
+call $bo POST /campaigns/1/revisions/1/approve
+
+call $bo GET '/pages/home/lineup?at=2030-03-08T12:00:00Z&audience=members'  # "20% off"
+call $bo GET '/pages/home/timeline?audience=members'  # "New in" is back on the 9th
+call $bo GET /reports/never-seen
+```
+
+## How a page is filled
+- A **campaign** has banners and placements. Each change to it is a new revision, and shoppers keep
+  seeing the approved one until an editor approves the next.
+- A **placement** puts one banner in one position. If banners have the same `"set": "name"`, a
+  placement has a slot for each of them. With no `audiences`, it's for everyone.
+- A placement is open while its own dates, and those of every `{"product": …}` and `{"offer": …}`
+  that its banners depend on, all hold. Dates include their start and not their end, and with no
+  `ends_at` they go on forever.
+- Open placements are taken from the highest `priority` down. A tie goes to the older campaign, and
+  then to the order of its plan. One is skipped if any of its positions is taken, or its banner is
+  already on the page. So a fallback is just a placement with a lower priority.
+
+## Routes
+Each takes a bearer token. An account's role is `merchandiser`, `editor`, `catalog` (the teams
+behind products and offers) or `storefront`. A write may have an `Idempotency-Key` header, apart from
+one for a token. The two lists take `limit` and `after`, which is the last reply's `next`.
+
+| Route | Who | What it does |
+|-|-|-|
+| `POST /accounts`, `POST /accounts/:id/token` | admin | Adds an account, and gives it a token in place of its last |
+| `PUT /pages/:name` | admin | Sets a page's positions |
+| `GET /pages` | any role | Lists the pages |
+| `PUT /products/:key`, `PUT /offers/:key` | catalog | Replaces the dates on which it's available |
+| `GET /products/:key`, `GET /offers/:key` | any role | Returns those dates |
+| `POST /campaigns` | merchandiser | Adds a campaign, with a pending revision 1 |
+| `PUT /campaigns/:id/revisions/:n` | merchandiser | Adds the next revision, or gets 409 if n isn't next |
+| `GET /campaigns/:id/revisions/:n` | merchandiser, editor | Returns a revision with its plan |
+| `GET /revisions?campaign=&status=` | merchandiser, editor | Lists revisions that are `pending`, `approved`, `replaced` or `withdrawn` |
+| `POST /campaigns/:id/revisions/:n/approve` | editor | Puts a pending revision on the storefront |
+| `POST /campaigns/:id/revisions/:n/withdraw` | merchandiser, editor | Rejects a pending revision, or takes down an approved one |
+| `GET /pages/:name/lineup?at=&audience=` | any role | Returns each position's banner, or null. `at` is now by default |
+| `GET /pages/:name/timeline?starts_at=&ends_at=&audience=` | any role | Returns the first lineup and each change after it, by default from now on |
+| `GET /reports/never-seen` | merchandiser, editor | Lists approved campaigns that have dates ahead, but that nobody will see |
+
+The report gives a reason for each placement: `ended`, `no_such_position`, `unavailable` (with the
+`items`), `never_available_together` or `outranked` (with `by_campaign`). `GET /healthz` needs no
+token.
+
+## What's proved, and what's tested
+**Proved,** of the lineup that's resolved from any campaigns, products and offers, for any page,
+moment and audience (src/lineup_rules.stet):
+- A banner never appears outside the dates of any offer or product that it depends on.
+- Each position holds at most one banner, and no banner appears twice on a page.
+- Banners marked as a set appear together or not at all.
+- A banner appears only where one of its campaign's placements puts it, in that placement's dates
+  and for its audiences.
+- An open placement that fits the page and the audience is left out only if one of its positions or
+  banners went to a placement whose priority is at least as high.
+
+**Checked at run time:** a plan that splits a set, or repeats a position or a banner in a placement,
+is refused whenever it's read. The database refuses a change to a saved plan, an approval that isn't
+an editor's, and a second approved revision of a campaign.
+
+**Only tested:** reading the right approved campaigns and dates from the database, turning a lineup
+into JSON, how ties are broken, the timeline, the never-seen report, roles, and approvals that race.
+The lineup, the timeline and the report are compared with a plain model on random schedules.
+test/large.py runs the built server on a year of 2,000 campaigns, and on a plan with every list at
+its limit.
