@@ -54,8 +54,7 @@ pub fn resolve(schedule: Schedule, page: Page, audience: Slug?, at: Moment) -> L
   // A placement that could be shown is only left out for a rival, so a fallback is never missed.
   claim every campaign in schedule.campaigns {
     every placement in campaign.plan.placements {
-      if page.has_room_for(placement)
-          and placement.is_for(audience)
+      if fits(placement, page, audience)
           and is_open(schedule.catalog, campaign.plan, placement, at) {
         is_served(result, campaign, placement)
       }

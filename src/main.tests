@@ -245,7 +245,7 @@ test "a withdrawal that races an approval always stands" {
   })
 }
 
-test "the database refuses a changed plan, and an approval that isn't an editor's" {
+test "the database refuses a changed plan, an approval that isn't an editor's, and a second one" {
   with_server(() => {
     _ = set_up().author.post("/campaigns", hero_plan("v1", days(1, 9)))
     with db.Pool = db.new_pool(), db.Db = test_db.of_scene() {
@@ -255,6 +255,10 @@ test "the database refuses a changed plan, and an approval that isn't an editor'
         "update revision set status = 'approved', approver = author"
       ) fails error.Error { .. }
       expect db.execute("update revision set status = 'approved', approver = 3") == 1
+      expect db.execute("""
+        insert into revision (campaign, revision, status, author, approver, name, plan)
+        select campaign, 2, status, author, approver, name, plan from revision
+        """) fails error.Error { status: 409, .. }
     }
   })
 }

@@ -20,7 +20,7 @@ pub fn Bid.rank(self) -> (Int, Int, Int) { (-Int(@placement().priority), @campai
 // The placement is scheduled for this moment, and all that its banners depend on is available.
 pub spec fn is_open(catalog: Catalog, plan: Plan, placement: Placement, at: Moment) -> Bool {
   placement.dates.has(at) and every banner in plan.banners {
-    if placement.shows(banner.key) {
+    if any slot in placement.slots { slot.banner == banner.key } {
       every item in banner.depends_on { catalog.is_available(item, at) }
     }
   }
