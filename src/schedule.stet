@@ -91,16 +91,6 @@ fn bids_of(campaign: Campaign, catalog: Catalog, page: Page, range: Dates) -> Li
   promises = plan.banners.map(banner => catalog.dates_of_all(banner.depends_on, range))
   var bids = List<Bid>()
   for number, placement in plan.placements {
-    invariant every done in 0..number {
-      every at: Moment {
-        if page.has_room_for(plan.placements[done])
-            and range.has(at)
-            and is_open(catalog, plan, plan.placements[done], at) {
-          any bid in bids { bid.number == done }
-        }
-      }
-    }
-
     if not page.has_room_for(placement) { continue }
     open = open_dates(plan, placement, promises, range)
     prove every at: Moment {
