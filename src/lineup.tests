@@ -80,9 +80,12 @@ test "the lineup agrees with the model, on each side of every boundary" (seed: u
     for audience in model.audiences() {
       for n in 0..=model.last_day {
         for at in [day(n) - 1us, day(n)] {
-          held: List<model.Held> = resolve(schedule, page, audience, at)
-            .map(each => (copy each.position, each.campaign.id, copy each.banner.key))
-          expect held.sorted() == model.lineup(schedule, page, audience, at)
+          lineup = resolve(schedule, page, audience, at)
+          expected = model.banners(schedule, page, audience, at)
+          expect lineup.size == expected.count(banner => banner is not none)
+          expect page.positions.map(
+            name => lineup.first_where(each => each.position == name)?.card()
+          ) == expected
         }
       }
     }

@@ -382,6 +382,7 @@ test "the report follows approvals and changes to offers" {
 test "schedules that are entered over HTTP resolve as the model says" {
   set_time_limit(120s)
   schedule = model.random_schedule(each(1, 2, 3, 4))
+  earlier = hero_plan("earlier", `{"starts_at":"1970-01-01T00:00:00Z"}`, 9)
   with_server(() => {
     team = set_up()
     for page in model.pages() {
@@ -393,7 +394,13 @@ test "schedules that are entered over HTTP resolve as the model says" {
     }
 
     for campaign in schedule.campaigns.sorted_by(entry => entry.id) {
-      team.launch(json.encode(campaign.plan))
+      // Each revision before the last is approved too, and then replaced.
+      team.launch(if campaign.revision == 1 { json.encode(campaign.plan) } else { earlier })
+      for revision in 2..=campaign.revision {
+        plan = if revision == campaign.revision { json.encode(campaign.plan) } else { earlier }
+        _ = team.author.put("/campaigns/{campaign.id}/revisions/{revision}", plan)
+        expect team.approve(campaign.id, revision).status() == 200
+      }
     }
 
     for page in model.pages() {
@@ -402,7 +409,9 @@ test "schedules that are entered over HTTP resolve as the model says" {
           at = samples.day(n)
           reply =
             team.storefront.get("/pages/{page.name}/lineup?at={at}&audience={audience else ""}")
-          expect held_in(reply) == model.lineup(schedule, page, audience, at)
+          sent = json.decode<List<PositionSent>>(reply.json_at("positions"))
+          expect sent.map(each => each.position) == page.positions
+          expect sent.map(each => each.banner) == model.banners(schedule, page, audience, at)
         }
       }
     }
@@ -410,15 +419,6 @@ test "schedules that are entered over HTTP resolve as the model says" {
 }
 
 data PositionSent is json.Json { position: names.Slug, banner: lineup.Card? }
-
-fn held_in(reply: Reply) -> List<model.Held> {
-  var held = List<model.Held>()
-  for sent in json.decode<List<PositionSent>>(reply.json_at("positions")) {
-    if sent.banner is some(card) { held.push((sent.position, card.campaign, card.key)) }
-  }
-
-  held.sorted()
-}
 
 test "each route lets in just the roles that it's for" {
   with_server(() => {

@@ -3,16 +3,18 @@
 import random
 import ./catalog { Item }
 import ./dates { Dates }
+import ./lineup { Card }
 import ./names { Slug }
 import ./page { Page }
 import ./plan { Audiences, Banner, Placement }
-import ./samples { banner, campaign, day, days, place, schedule_of }
+import ./samples { campaign, day, days, place, schedule_of }
 import ./schedule { Campaign, Schedule }
+import ./timeline { Change }
+import ./unseen { Missing, Reason, Rival, Unseen }
 
-// ## The model
+// ## The lineup
 
-// A position, a campaign and one of its banners.
-pub type Held = (Slug, Int, Slug)
+data Held { position: Slug, card: Card, priority: Int }
 
 fn is_during(dates: Dates, at: Moment) -> Bool {
   match dates.ends_at {
@@ -21,43 +23,151 @@ fn is_during(dates: Dates, at: Moment) -> Bool {
   }
 }
 
-fn promise_holds(schedule: Schedule, promise: Banner, at: Moment) -> Bool {
-  promise.depends_on.all(item => {
-    schedule.catalog.items.get(item) is some(known)
-      and known.available.any(dates => is_during(dates, at))
+fn is_available(schedule: Schedule, item: Item, at: Moment) -> Bool {
+  schedule.catalog.items.get(item) is some(known)
+    and known.available.any(dates => is_during(dates, at))
+}
+
+fn banner_of(entry: Campaign, key: Str) -> Banner {
+  entry.plan.banners.filter(each => each.key == key)[0]
+}
+
+fn needs(entry: Campaign, placement: Placement) -> List<Item> {
+  entry.plan.banners
+    .filter(each => placement.slots.any(slot => slot.banner == each.key))
+    .flat_map(each => each.depends_on)
+}
+
+fn is_open(schedule: Schedule, entry: Campaign, placement: Placement, at: Moment) -> Bool {
+  is_during(placement.dates, at)
+    and needs(entry, placement).all(item => is_available(schedule, item, at))
+}
+
+fn is_on(page: Page, placement: Placement) -> Bool {
+  placement.page == page.name and placement.slots.all(slot => page.positions.has(slot.position))
+}
+
+fn Held.is_in_way_of(self, entry: Campaign, placement: Placement) -> Bool {
+  placement.slots.any(slot => {
+    slot.position == @position or (entry.id == @card.campaign and slot.banner == @card.key)
   })
 }
 
-pub fn lineup(schedule: Schedule, page: Page, audience: Slug?, at: Moment) -> List<Held> {
+fn fill(schedule: Schedule, page: Page, audience: Slug?, at: Moment) -> List<Held> {
+  oldest_first = schedule.campaigns.sorted_by(each => each.id)
   var held = List<Held>()
   for priority in reverse lowest_priority..highest_priority + 1 {
-    for entry in schedule.campaigns.sorted_by(each => each.id) {
+    for entry in oldest_first {
       for placement in entry.plan.placements {
         is_wanted = match placement.audiences {
           some(named) => named.any(name => name == audience)
           none => true
         }
 
-        if Int(placement.priority) != priority or placement.page != page.name { continue }
-        if not is_wanted or not is_during(placement.dates, at) { continue }
+        if Int(placement.priority) != priority or not is_wanted { continue }
+        if not is_on(page, placement) or not is_open(schedule, entry, placement, at) { continue }
+        if held.any(each => each.is_in_way_of(entry, placement)) { continue }
 
-        fits = placement.slots.all(slot => {
-          page.positions.has(slot.position)
-            and not held.any(each => each.0 == slot.position)
-            and not held.any(each => each.1 == entry.id and each.2 == slot.banner)
-            and entry.plan.banners.any(
-              each => each.key == slot.banner and promise_holds(schedule, each, at)
-            )
-        })
-
-        if fits {
-          for slot in placement.slots { held.push((slot.position, entry.id, slot.banner)) }
+        for slot in placement.slots {
+          Banner { key, headline, image, link, .. } = banner_of(entry, slot.banner)
+          card = Card { campaign: entry.id, revision: entry.revision, key, headline, image, link }
+          held.push(Held { position: slot.position, card, priority })
         }
       }
     }
   }
 
-  held.sorted()
+  held
+}
+
+// The banner in each of the page's positions, in their order.
+pub fn banners(schedule: Schedule, page: Page, audience: Slug?, at: Moment) -> List<Card?> {
+  held = fill(schedule, page, audience, at)
+  page.positions.map(position => held.first_where(each => each.position == position)?.card)
+}
+
+// ## The timeline
+
+// The range's first moment, and each later one at which any of the schedule's dates start or end.
+// Nothing can change between two of them.
+pub fn turns(schedule: Schedule, range: Dates) -> List<Moment> {
+  all = schedule.campaigns.flat_map(entry => entry.plan.placements.map(each => each.dates))
+    + schedule.catalog.items.values().flat_map(known => known.available)
+  var moments = Set.of([range.starts_at])
+  for dates in all {
+    moments.add(dates.starts_at)
+    if dates.ends_at is some(end) { moments.add(end) }
+  }
+
+  moments.keys().filter(at => is_during(range, at)).sorted()
+}
+
+pub fn changes(schedule: Schedule, page: Page, audience: Slug?, range: Dates) -> List<Change> {
+  var found = List<Change>(), before = banners(schedule, page, audience, range.starts_at)
+  for at in turns(schedule, range) {
+    after = banners(schedule, page, audience, at)
+    for i, position in page.positions {
+      if after[i] != before[i] { found.push(Change { at, position, banner: after[i] }) }
+    }
+
+    before = after
+  }
+
+  found
+}
+
+// ## Campaigns that will never be seen
+
+pub fn never_seen(schedule: Schedule, all_pages: [Page], now: Moment) -> List<Unseen> {
+  future = turns(schedule, Dates { starts_at: now })
+  var seen = Set<Int>()
+  for page in all_pages {
+    for audience in audiences() {
+      for at in future {
+        for held in fill(schedule, page, audience, at) { seen.add(held.card.campaign) }
+      }
+    }
+  }
+
+  schedule.campaigns
+    .filter(entry => not seen.has(entry.id))
+    .map(entry => Unseen {
+      campaign: entry.id,
+      revision: entry.revision,
+      name: entry.plan.name,
+      placements: entry.plan.placements.map(
+        each => reason(schedule, all_pages, entry, each, future)
+      ),
+    })
+    .filter(row => row.placements.any(why => why is not :ended))
+}
+
+fn reason(
+  schedule: Schedule,
+  all_pages: [Page],
+  entry: Campaign,
+  placement: Placement,
+  future: [Moment],
+) -> Reason {
+  left = future.filter(at => is_during(placement.dates, at))
+  if left.is_empty() { return :ended }
+  page = all_pages.first_where(each => is_on(each, placement)) else return :no_such_position
+
+  var items = List<Item>()
+  for item in needs(entry, placement) {
+    if not left.any(at => is_available(schedule, item, at)) { items.push_unique(item) }
+  }
+
+  if not items.is_empty() { return :unavailable(Missing { items }) }
+
+  audience = placement.audiences.map(named => named[0])
+  rivals = left
+    .filter(at => is_open(schedule, entry, placement, at))
+    .flat_map(at => fill(schedule, page, audience, at))
+    .filter(held => held.is_in_way_of(entry, placement))
+  best = rivals.min_by(held => (-held.priority, held.card.campaign))
+    else return :never_available_together
+  :outranked(Rival { by_campaign: best.card.campaign })
 }
 
 // ## Random schedules
@@ -99,7 +209,16 @@ fn random_banner(edit rng: random.Rng, key: Slug, set: Slug?) -> Banner {
     if rng.below(5) == 0 { depends_on.push(item) }
   }
 
-  banner(key, depends_on, set)
+  // No two fields are alike, even between campaigns, so one that's sent for another is noticed.
+  n = rng.below(1_000_000)
+  Banner {
+    key,
+    headline: "<{n}> \"½\" off ",
+    image: "/{n}.png",
+    link: "/Sale?{n}",
+    depends_on,
+    set,
+  }
 }
 
 fn random_placement(edit rng: random.Rng) -> Placement {
@@ -124,7 +243,7 @@ fn random_placement(edit rng: random.Rng) -> Placement {
 }
 
 fn random_campaign(edit rng: random.Rng, id: Int) -> Campaign {
-  banners: List<Banner> = [
+  drawn: List<Banner> = [
     random_banner(edit rng, "a", none),
     random_banner(edit rng, "b", none),
     random_banner(edit rng, "left", "pair"),
@@ -133,7 +252,7 @@ fn random_campaign(edit rng: random.Rng, id: Int) -> Campaign {
   var placements = List<Placement>()
   for _ in 0..1 + rng.below(4) { placements.push(random_placement(edit rng)) }
 
-  campaign(id, banners, placements)
+  Campaign { ..campaign(id, drawn, placements), revision: 1 + rng.below(3) }
 }
 
 // The campaigns have the ids 1, 2, 3 and so on, in any order.

@@ -49,27 +49,7 @@ test "the timeline has exactly the differences between the model's days" (
   schedule = model.random_schedule(seed)
   range = Dates { starts_at: day(first), ends_at: more.map(n => day(first + 1 + n)) }
   for audience in model.audiences() {
-    var expected = List<(Moment, Slug, (Int, Text)?)>()
-    for n in first + 1..first + 1 + (more else model.last_day) {
-      before = model.lineup(schedule, home(), audience, day(n - 1))
-      after = model.lineup(schedule, home(), audience, day(n))
-      for position in home().positions {
-        if holder(before, position) != holder(after, position) {
-          expected.push((day(n), position, holder(after, position)))
-        }
-      }
-    }
-
-    found: List<(Moment, Slug, (Int, Text)?)> = changes(schedule, home(), audience, range)
-      .map(each => {
-        (each.at, copy each.position, each.banner.map(card => (card.campaign, copy card.key)))
-      })
-
-    expect found == expected
+    expect changes(schedule, home(), audience, range)
+      == model.changes(schedule, home(), audience, range)
   }
-}
-
-fn holder(lineup: [model.Held], position: Str) -> (Int, Text)? {
-  (_, id, key) = try lineup.first_where(each => each.0 == position)
-  (id, key)
 }

@@ -71,20 +71,6 @@ test "a campaign is reported just when it has dates ahead and the model never sh
   today: Day,
 ) {
   schedule = model.random_schedule(seed)
-  var seen = Set<Int>()
-  for page in model.pages() {
-    for audience in model.audiences() {
-      for n in today..model.last_day + 1 {
-        for (_, id, _) in model.lineup(schedule, page, audience, day(n)) { seen.add(id) }
-      }
-    }
-  }
-
-  expected = schedule.campaigns.filter(each => {
-    not seen.has(each.id)
-      and each.plan.placements.any(placement => (placement.dates.ends_at else day(99)) > day(today))
-  })
-
-  expect find(schedule, model.pages(), day(today)).map(each => each.campaign)
-    == expected.map(each => each.id)
+  expect find(schedule, model.pages(), day(today))
+    == model.never_seen(schedule, model.pages(), day(today))
 }
