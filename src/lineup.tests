@@ -78,8 +78,8 @@ test "the lineup agrees with the model, on each side of every boundary" (seed: u
   schedule = model.random_schedule(seed)
   for page in model.pages() {
     for audience in model.audiences() {
-      for n in 0..=model.last_day {
-        for at in [day(n) - 1us, day(n)] {
+      for n in 0..=model.last_moment {
+        for at in [model.moment(n) - 1us, model.moment(n)] {
           lineup = resolve(schedule, page, audience, at)
           expected = model.banners(schedule, page, audience, at)
           expect lineup.size == expected.count(banner => banner is not none)

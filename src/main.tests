@@ -8,10 +8,15 @@ import server/db { Schema }
 import server/scenarios { Reply, TestClient, anonymous, as_user, kill, start }
 import server/test_db
 import ./access { Role }
+import ./catalog { Availability, Item }
+import ./dates { Dates }
 import ./lineup
 import ./model
-import ./names
-import ./samples
+import ./names { Slug }
+import ./page { Page }
+import ./schedule { Campaign, Schedule }
+import ./timeline
+import ./unseen
 
 with scenarios
 
@@ -377,48 +382,113 @@ test "the report follows approvals and changes to offers" {
   })
 }
 
+test "the report and the timeline look as far ahead as a campaign is scheduled" {
+  with_server(() => {
+    team = set_up()
+    start = each("2027-04-15", "2028-06-01", "9000-01-01") + "T00:00:00.000Z"
+    far = json.object().put("starts_at", start).finish()
+    team.launch(hero_plan("plain", far))
+    team.launch(hero_plan("sale", far, 5))
+    expect team.editor.get("/reports/never-seen").json_at("campaigns")
+      == `[{"campaign":1,"revision":1,"name":"plain",`
+        + `"placements":[{"reason":"outranked","by_campaign":2}]}]`
+
+    ahead = team.author.get("/pages/home/timeline")
+    expect ahead.int_at("changes.size") == 1 and ahead.text_at("changes.0.at") == start
+    expect ahead.text_at("changes.0.banner.key") == "sale"
+  })
+}
+
 // ## The whole service
+
+fn put_page(page: Page) {
+  layout = json.object().put("positions", page.positions).finish()
+  expect admin().put("/pages/{page.name}", layout).status() == 204
+}
+
+fn Team.put_item(self, item: Item, availability: Availability) {
+  expect @catalog.put("/{item.kind()}s/{item.key()}", json.encode(availability)).status() == 204
+}
+
+// Each campaign's earlier revisions are approved too, and would take the hero position for good.
+fn Team.enter(self, schedule: Schedule) {
+  for page in model.pages() { put_page(page) }
+
+  for item, availability in schedule.catalog.items { @put_item(item, availability) }
+
+  earlier = hero_plan("earlier", `{"starts_at":"1970-01-01T00:00:00Z"}`, 9)
+  for campaign in schedule.campaigns.sorted_by(entry => entry.id) {
+    @launch(if campaign.revision == 1 { json.encode(campaign.plan) } else { earlier })
+    for revision in 2..=campaign.revision {
+      plan = if revision == campaign.revision { json.encode(campaign.plan) } else { earlier }
+      _ = @author.put("/campaigns/{campaign.id}/revisions/{revision}", plan)
+      expect @approve(campaign.id, revision).status() == 200
+    }
+  }
+}
+
+data PositionSent is json.Json { position: Slug, banner: lineup.Card? }
+data LineupSent is json.Json { at: Moment, positions: List<PositionSent> }
+data TimelineSent is json.Json { first: LineupSent, changes: List<timeline.Change> }
+data ReportSent is json.Json { as_of: Moment, campaigns: List<unseen.Unseen> }
+
+fn model_lineup(schedule: Schedule, page: Page, audience: Slug?, at: Moment) -> LineupSent {
+  banners = model.banners(schedule, page, audience, at)
+  positions = List.filled_by(banners.size, i => PositionSent {
+    position: page.positions[i],
+    banner: banners[i],
+  })
+
+  LineupSent { at, positions }
+}
+
+fn Team.check_lineup(self, schedule: Schedule, page: Page, audience: Slug?, at: Moment) {
+  reply = @storefront.get("/pages/{page.name}/lineup?at={at}&audience={audience else ""}")
+  expect json.decode<LineupSent>(reply.body) == model_lineup(schedule, page, audience, at)
+}
+
+// With no range, it asks for the default, which is from now on.
+fn Team.check_timeline(self, schedule: Schedule, page: Page, audience: Slug?, asked: Dates?) {
+  var path = "/pages/{page.name}/timeline?audience={audience else ""}"
+  if asked?.starts_at is some(start) { path.add("&starts_at={start}") }
+  if asked is some(dates) and dates.ends_at is some(end) { path.add("&ends_at={end}") }
+
+  before = Clock.now()
+  sent = json.decode<TimelineSent>(@author.get(path).body)
+  if asked is none { expect before <= sent.first.at <= Clock.now() }
+
+  range = asked else Dates { starts_at: sent.first.at }
+  expect sent.first == model_lineup(schedule, page, audience, range.starts_at)
+  expect sent.changes == model.changes(schedule, page, audience, range)
+}
+
+fn Team.check_report(self, schedule: Schedule, pages: [Page]) {
+  before = Clock.now()
+  sent = json.decode<ReportSent>(@editor.get("/reports/never-seen").body)
+  expect before <= sent.as_of <= Clock.now()
+  expect sent.campaigns
+    == model.never_seen(schedule, pages, sent.as_of).sorted_by(row => row.campaign)
+}
 
 test "schedules that are entered over HTTP resolve as the model says" {
   set_time_limit(120s)
   schedule = model.random_schedule(each(1, 2, 3, 4))
-  earlier = hero_plan("earlier", `{"starts_at":"1970-01-01T00:00:00Z"}`, 9)
   with_server(() => {
     team = set_up()
-    for page in model.pages() {
-      _ = admin().put("/pages/{page.name}", json.object().put("positions", page.positions).finish())
-    }
-
-    for item, availability in schedule.catalog.items {
-      _ = team.catalog.put("/{item.kind()}s/{item.key()}", json.encode(availability))
-    }
-
-    for campaign in schedule.campaigns.sorted_by(entry => entry.id) {
-      // Each revision before the last is approved too, and then replaced.
-      team.launch(if campaign.revision == 1 { json.encode(campaign.plan) } else { earlier })
-      for revision in 2..=campaign.revision {
-        plan = if revision == campaign.revision { json.encode(campaign.plan) } else { earlier }
-        _ = team.author.put("/campaigns/{campaign.id}/revisions/{revision}", plan)
-        expect team.approve(campaign.id, revision).status() == 200
-      }
-    }
-
+    team.enter(schedule)
+    team.check_report(schedule, model.pages())
     for page in model.pages() {
       for audience in model.audiences() {
-        for n in 0..=model.last_day {
-          at = samples.day(n)
-          reply =
-            team.storefront.get("/pages/{page.name}/lineup?at={at}&audience={audience else ""}")
-          sent = json.decode<List<PositionSent>>(reply.json_at("positions"))
-          expect sent.map(each => each.position) == page.positions
-          expect sent.map(each => each.banner) == model.banners(schedule, page, audience, at)
+        team.check_timeline(schedule, page, audience, none)
+        for n in 0..=model.last_moment {
+          team.check_lineup(schedule, page, audience, model.moment(n))
+          range = Dates { starts_at: model.moment(n), ends_at: model.moment(n + 2) }
+          team.check_timeline(schedule, page, audience, range)
         }
       }
     }
   })
 }
-
-data PositionSent is json.Json { position: names.Slug, banner: lineup.Card? }
 
 test "each route lets in just the roles that it's for" {
   with_server(() => {

@@ -7,7 +7,7 @@ import ./lineup { Card }
 import ./names { Slug }
 import ./page { Page }
 import ./plan { Audiences, Banner, Placement }
-import ./samples { campaign, day, days, place, schedule_of }
+import ./samples { campaign, day, place, schedule_of }
 import ./schedule { Campaign, Schedule }
 import ./timeline { Change }
 import ./unseen { Missing, Reason, Rival, Unseen }
@@ -171,13 +171,22 @@ fn reason(
 }
 
 // ## Random schedules
-// They have few positions, priorities, items and days, so that clashes and ties are common.
+// They have few positions, priorities, items and moments, so that clashes and ties are common.
 
 const lowest_priority = -1
 const highest_priority = 2
 
-// Nothing starts or ends after this day.
-pub const last_day = 8
+// Dates start and end only at these moments. A scene begins between the second and the third, and
+// the rest are from 15 days to 11 years ahead.
+pub fn moment(n: Int) -> Moment { day(20_877 + n.pow(4)) }
+
+expect "{moment(1)}" == "2027-03-01T00:00:00.000Z"
+
+pub const last_moment = 8
+
+fn between(first: Int, end: Int) -> Dates {
+  Dates { starts_at: moment(first), ends_at: moment(end) }
+}
 
 // No placement names the last of these.
 pub fn audiences() -> List<Slug?> { [none, "gold", "silver", "other"] }
@@ -189,14 +198,14 @@ pub fn pages() -> List<Page> {
 fn items() -> List<Item> { [:offer("x"), :offer("y"), :product("x")] }
 
 fn random_dates(edit rng: random.Rng) -> Dates {
-  first = rng.below(last_day)
-  if rng.below(4) == 0 { return Dates { starts_at: day(first) } }
-  days(first, first + 1 + rng.below(last_day - first))
+  first = rng.below(last_moment)
+  if rng.below(4) == 0 { return Dates { starts_at: moment(first) } }
+  between(first, first + 1 + rng.below(last_moment - first))
 }
 
 fn random_availability(edit rng: random.Rng) -> List<Dates> {
-  var available: List<Dates> = [Dates { starts_at: day(last_day) }]
-  for first in 0..last_day by 2 { available.push(days(first, first + 2)) }
+  var available: List<Dates> = [Dates { starts_at: moment(last_moment) }]
+  for first in 0..last_moment by 2 { available.push(between(first, first + 2)) }
 
   rng.shuffle(edit available)
   available.truncate(rng.below(6))

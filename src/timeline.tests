@@ -39,15 +39,19 @@ test "a banner that stays where it is makes no change" {
   expect described(schedule, days(0, 20)) == [(day(8), "hero=-")]
 }
 
-type Day = Int where 0 <= it <= model.last_day
+type Turn = Int where 0 <= it <= model.last_moment
 
-test "the timeline has exactly the differences between the model's days" (
+test "the timeline has exactly the differences between the model's lineups" (
   seed: u64,
-  first: Day,
-  more: Day?,
+  first: Turn,
+  more: Turn?,
 ) {
   schedule = model.random_schedule(seed)
-  range = Dates { starts_at: day(first), ends_at: more.map(n => day(first + 1 + n)) }
+  range = Dates {
+    starts_at: model.moment(first),
+    ends_at: more.map(n => model.moment(first + 1 + n)),
+  }
+
   for audience in model.audiences() {
     expect changes(schedule, home(), audience, range)
       == model.changes(schedule, home(), audience, range)

@@ -64,13 +64,13 @@ test "a campaign for everyone may be seen only where an audience's banner breaks
   expect reasons(schedule_of([pair, alone(2, 1, days(0, 10)), gold])).is_empty()
 }
 
-type Day = Int where 0 <= it <= model.last_day
+type Turn = Int where 0 <= it <= model.last_moment
 
 test "a campaign is reported just when it has dates ahead and the model never shows it" (
   seed: u64,
-  today: Day,
+  today: Turn,
 ) {
   schedule = model.random_schedule(seed)
-  expect find(schedule, model.pages(), day(today))
-    == model.never_seen(schedule, model.pages(), day(today))
+  expect find(schedule, model.pages(), model.moment(today))
+    == model.never_seen(schedule, model.pages(), model.moment(today))
 }
