@@ -3,9 +3,10 @@
 import error
 import json
 import keys { FakeKeys }
+import random
 import tasks
 import server/db { Schema }
-import server/scenarios { Reply, TestClient, anonymous, as_user, kill, start }
+import server/scenarios { Reply, TestClient, anonymous, as_user, kill, start, wait }
 import server/test_db
 import ./access { Role }
 import ./catalog { Availability, Item }
@@ -487,6 +488,112 @@ test "schedules that are entered over HTTP resolve as the model says" {
         }
       }
     }
+  })
+}
+
+// What the service should be holding. `written` has each campaign's latest revision.
+data Office {
+  pages: List<Page>,
+  approved: Schedule,
+  written: List<Campaign>,
+  pending: Set<Int> = Set(),
+}
+
+type Step = revise | approve | reject | take_down | change_item | change_page
+
+fn Office.take_step(edit self, team: Team, step: Step, edit rng: random.Rng) {
+  edit latest = @written[rng.below(@written.size)]
+  id = latest.id
+  match step {
+    :revise => {
+      latest = Campaign { ..model.random_campaign(edit rng, id), revision: latest.revision + 1 }
+      path = "/campaigns/{id}/revisions/{latest.revision}"
+      expect team.author.put(path, json.encode(latest.plan)).status() == 201
+      @pending.add(id)
+    }
+    :approve => if @pending.swap_remove(id) {
+      expect team.approve(id, latest.revision).status() == 200
+      @approved = with_approved(@approved, id, latest)
+    }
+    :reject => if @pending.swap_remove(id) {
+      expect team.withdraw(id, latest.revision).status() == 200
+    }
+    :take_down => if @approved.campaigns.first_where(each => each.id == id) is some(live) {
+      expect team.withdraw(id, live.revision).status() == 200
+      @approved = with_approved(@approved, id, none)
+    }
+    :change_item => {
+      item = model.items()[rng.below(3)]
+      availability = Availability { available: model.random_availability(edit rng) }
+      team.put_item(item, availability)
+      @approved.catalog.items[item] = availability
+    }
+    :change_page => {
+      edit page = @pages[rng.below(@pages.size)]
+      page.positions = rng.sample(model.pages()[0].positions, rng.between(1, 3))
+      put_page(page)
+    }
+  }
+}
+
+fn with_approved(schedule: Schedule, id: Int, revision: Campaign?) -> Schedule {
+  var campaigns = schedule.campaigns.filter(each => each.id != id)
+  if revision is some(campaign) { campaigns.push(campaign) }
+  Schedule { campaigns, catalog: schedule.catalog }
+}
+
+// A history takes over a second. To search harder, raise this limit.
+type History = u64 where it < 32
+
+test "every answer follows the model as campaigns, offers and pages change" (seed: History) {
+  set_time_limit(120s)
+  schedule = model.random_schedule(seed)
+  if schedule.campaigns.is_empty() { return }
+
+  with_server(() => {
+    team = set_up()
+    team.enter(schedule)
+    var office = Office { pages: model.pages(), approved: schedule, written: schedule.campaigns }
+    var rng = random.new(seed)
+    for round in 0..24 {
+      if round == 16 { wait(24h * 20) }  // Some dates have now passed.
+
+      // Revising is likeliest, so that there's often something to approve or reject.
+      step = if rng.below(4) == 0 { Step.revise } else { Step.all[rng.below(Step.all.size)] }
+      office.take_step(team, step, edit rng)
+
+      page = office.pages[rng.below(office.pages.size)]
+      audience = model.audiences()[rng.below(model.audiences().size)]
+      range = model.random_dates(edit rng)
+      team.check_lineup(office.approved, page, audience, range.starts_at - 1us * rng.below(2))
+      team.check_timeline(office.approved, page, audience, range)
+      team.check_report(office.approved, office.pages)
+    }
+  })
+}
+
+test "a shopper who asks during an approval sees one whole revision or the other" {
+  with_server(() => {
+    team = set_up()
+    _ = team.catalog.put("/offers/old", available([days(1, 9)]))
+    _ = team.catalog.put("/offers/new", available([days(1, 9)]))
+    team.launch(hero_plan("v1", days(1, 9), 1, `{"offer":"old"}`))
+    _ = team.author.put(
+      "/campaigns/1/revisions/2",
+      hero_plan("v2", days(1, 9), 1, `{"offer":"new"}`),
+    )
+    simulate(only: [], () => {
+      _ = tasks.map_index(2, i => {
+        if i == 0 {
+          expect team.approve(1, 2).status() == 200
+        } else {
+          card = team.storefront.get("/pages/home/lineup").json_at("positions.0.banner")
+          expect json.try_decode<lineup.Card>(card) is some(sent) and sent.key == "v{sent.revision}"
+        }
+      })
+    })
+
+    expect team.hero("") == "v2"
   })
 }
 

@@ -195,15 +195,15 @@ pub fn pages() -> List<Page> {
   [samples.home(), Page { name: "cart", positions: ["side", "hero"] }]
 }
 
-fn items() -> List<Item> { [:offer("x"), :offer("y"), :product("x")] }
+pub fn items() -> List<Item> { [:offer("x"), :offer("y"), :product("x")] }
 
-fn random_dates(edit rng: random.Rng) -> Dates {
+pub fn random_dates(edit rng: random.Rng) -> Dates {
   first = rng.below(last_moment)
   if rng.below(4) == 0 { return Dates { starts_at: moment(first) } }
   between(first, first + 1 + rng.below(last_moment - first))
 }
 
-fn random_availability(edit rng: random.Rng) -> List<Dates> {
+pub fn random_availability(edit rng: random.Rng) -> List<Dates> {
   var available: List<Dates> = [Dates { starts_at: moment(last_moment) }]
   for first in 0..last_moment by 2 { available.push(between(first, first + 2)) }
 
@@ -251,7 +251,7 @@ fn random_placement(edit rng: random.Rng) -> Placement {
   Placement { ..place(slots, priority, random_dates(edit rng), named), page }
 }
 
-fn random_campaign(edit rng: random.Rng, id: Int) -> Campaign {
+pub fn random_campaign(edit rng: random.Rng, id: Int) -> Campaign {
   drawn: List<Banner> = [
     random_banner(edit rng, "a", none),
     random_banner(edit rng, "b", none),
