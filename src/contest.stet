@@ -1,8 +1,12 @@
 // Decides when each bid for a page is shown. It works on whole stretches of time, so one contest
 // can answer for a moment, a week or all of the future.
+part proofs/contest
+
 import ./dates { Dates }
 import ./names { Slug }
-import ./schedule { Bid }
+import ./page { Page }
+import ./rules { Visit }
+import ./schedule { Bid, Campaign, Schedule }
 
 pub data Win { bid: read Bid, shown: List<Dates> }
 
@@ -24,9 +28,60 @@ pub spec fn is_answered(bid: Bid, wins: [Win]) -> Bool {
   every at: Moment {
     if dates.covers(bid.open, at) {
       any win in wins {
-        dates.covers(win.shown, at)
-          and clash(bid, win.bid)
-          and win.bid.placement().priority >= bid.placement().priority
+        dates.covers(win.shown, at) and clash(bid, win.bid) and not bid.outranks(win.bid)
+      }
+    }
+  }
+}
+
+// Clashing bids are never shown at the same moment.
+spec fn never_clash(wins: [Win]) -> Bool {
+  every i in 0..wins.size {
+    every j in 0..i {
+      every at: Moment {
+        if dates.covers(wins[i].shown, at) and dates.covers(wins[j].shown, at) {
+          not clash(wins[i].bid, wins[j].bid)
+        }
+      }
+    }
+  }
+}
+
+pub spec fn is_award(wins: [Win], bids: [Bid], audience: Slug?) -> Bool {
+  never_clash(wins)
+    and (every win in wins {
+      bids.has(win.bid)
+        and win.bid.placement().is_for(audience)
+        and not win.shown.is_empty()
+        and every at: Moment {
+          if dates.covers(win.shown, at) { dates.covers(win.bid.open, at) }
+        }
+    })
+    and every bid in bids {
+      if bid.placement().is_for(audience) { is_answered(bid, wins) }
+    }
+}
+
+// One of the wins shows the campaign's placement at this moment.
+pub spec fn has_won(wins: [Win], campaign: Campaign, number: Int, at: Moment) -> Bool {
+  any win in wins {
+    win.bid.campaign == campaign and win.bid.number == number and dates.covers(win.shown, at)
+  }
+}
+
+// The wins show just what the rules do, at each moment of the range, and nothing outside it.
+pub spec fn follow_rules(
+  wins: [Win],
+  schedule: Schedule,
+  page: Page,
+  audience: Slug?,
+  range: Dates,
+) -> Bool {
+  every at: Moment {
+    every campaign: Campaign {
+      every number in 0..campaign.plan.placements.size {
+        has_won(wins, campaign, number, at)
+          == (range.has(at) and Visit { schedule, page, audience, at }.shows(campaign, number))
       }
     }
   }
@@ -36,29 +91,7 @@ pub spec fn is_answered(bid: Bid, wins: [Win]) -> Bool {
 pub fn award(bids: [Bid], audience: Slug?) -> List<Win> {
   from bids
   proved require schedule.are_ranked(bids)
-  claim every win in result {
-    bids.has(win.bid)
-      and win.bid.placement().is_for(audience)
-      and not win.shown.is_empty()
-      and every at: Moment {
-        if dates.covers(win.shown, at) { dates.covers(win.bid.open, at) }
-      }
-  }
-
-  // Clashing bids are never shown at the same moment.
-  claim every i in 0..result.size {
-    every j in 0..i {
-      every at: Moment {
-        if dates.covers(result[i].shown, at) and dates.covers(result[j].shown, at) {
-          not clash(result[i].bid, result[j].bid)
-        }
-      }
-    }
-  }
-
-  claim every bid in bids {
-    if bid.placement().is_for(audience) { is_answered(bid, result) }
-  }
+  claim is_award(result, bids, audience)
 
   var wins = List<Win>()
   for done, bid in bids {

@@ -8,6 +8,7 @@ import ./dates
 import ./names { Slug }
 import ./page { Page }
 import ./plan { Banner, Placement, Slot }
+import ./rules { Visit, fits }
 import ./schedule { Campaign, Schedule, is_open }
 
 pub data Shown {
@@ -61,8 +62,25 @@ pub fn resolve(schedule: Schedule, page: Page, audience: Slug?, at: Moment) -> L
     }
   }
 
+  // It has just the placements that the rules show, which settles ties too.
+  claim every shown in result {
+    any number, placement in shown.campaign.plan.placements {
+      placement == shown.placement
+        and Visit { schedule, page, audience, at }.shows(shown.campaign, number)
+    }
+  }
+
+  claim every campaign in schedule.campaigns {
+    every number, placement in campaign.plan.placements {
+      if Visit { schedule, page, audience, at }.shows(campaign, number) {
+        fills(result, campaign, placement)
+      }
+    }
+  }
+
   bids = schedule.bids(page, dates.instant(at))
   wins = contest.award(bids, audience)
+  proof contest.award_follows_rules(wins, bids, schedule, page, audience, dates.instant(at))
 
   // The range is one moment, so whatever was won is that moment.
   prove every win in wins { dates.covers(win.shown, at) } by {

@@ -47,13 +47,6 @@ spec fn is_as_planned(
     and (placement.audiences is not some(named) or any name in named { audience == name })
 }
 
-// The page has all of the placement's positions, and the placement is meant for this audience.
-spec fn fits(placement: Placement, page: Page, audience: Slug?) -> Bool {
-  placement.page == page.name
-    and (every slot in placement.slots { page.positions.has(slot.position) })
-    and (placement.audiences is not some(named) or any name in named { audience == name })
-}
-
 // The lineup has one of the placement's positions or banners, at a priority that's at least as
 // high.
 spec fn is_served(lineup: [Shown], campaign: Campaign, placement: Placement) -> Bool {

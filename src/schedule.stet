@@ -3,10 +3,32 @@ import ./catalog { Catalog }
 import ./dates { Dates }
 import ./page { Page }
 import ./plan { Placement, Plan }
+import ./rules
 
 pub data Campaign { id: Int, revision: Int, plan: Plan }
 
-pub data Schedule { campaigns: List<Campaign>, catalog: Catalog }
+pub data Schedule { campaigns: List<Campaign>, catalog: Catalog } where have_distinct_ids(campaigns)
+
+fn have_distinct_ids(campaigns: [Campaign]) -> Bool {
+  claim if result {
+    every one in campaigns {
+      every other in campaigns { one.id != other.id or one == other }
+    }
+  }
+
+  var ids = Set<Int>()
+  for done, campaign in campaigns {
+    invariant every earlier in campaigns[..done] { ids.has(earlier.id) }
+    invariant every one in campaigns[..done] {
+      every other in campaigns[..done] { one.id != other.id or one == other }
+    }
+
+    if ids.has(campaign.id) { return false }
+    ids.add(campaign.id)
+  }
+
+  true
+}
 
 // A placement, with the times at which it's scheduled and all that it depends on is available.
 pub data Bid { campaign: read Campaign, number: Size, open: List<Dates> }
@@ -53,20 +75,27 @@ pub spec fn has_all_bids(
   }
 }
 
+pub spec fn Bid.outranks(self, other: Bid) -> Bool {
+  rules.outranks(@campaign, @number, other.campaign, other.number)
+}
+
 pub spec fn are_ranked(bids: [Bid]) -> Bool {
   every i in 0..bids.size {
-    every j in 0..i { bids[j].placement().priority >= bids[i].placement().priority }
+    every j in 0..i { not bids[i].outranks(bids[j]) }
   }
+}
+
+// These are all of the schedule's bids for the page in the range, and no others.
+pub spec fn Schedule.has_bids(self, bids: [Bid], page: Page, range: Dates) -> Bool {
+  (every bid in bids {
+    @campaigns.has(bid.campaign) and bid.is_exact(@catalog, page, range)
+  }) and every campaign in @campaigns { has_all_bids(bids, campaign, @catalog, page, range) }
 }
 
 // The page's placements that are open at some time in the range, best first.
 pub fn Schedule.bids(self, page: Page, range: Dates) -> List<Bid> {
   from self
-  claim every bid in result {
-    @campaigns.has(bid.campaign) and bid.is_exact(@catalog, page, range)
-  }
-
-  claim every campaign in @campaigns { has_all_bids(result, campaign, @catalog, page, range) }
+  claim @has_bids(result, page, range)
   claim are_ranked(result)
 
   var bids = List<Bid>()
