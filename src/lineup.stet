@@ -8,6 +8,7 @@ import ./dates
 import ./names { Slug }
 import ./page { Page }
 import ./plan { Banner, Placement, Slot }
+import ./promises
 import ./rules { Visit, fits }
 import ./schedule { Campaign, Schedule, is_open }
 
@@ -43,6 +44,38 @@ pub fn Shown.card(self) -> Card {
     image: @banner.image,
     link: @banner.link,
   }
+}
+
+pub data Position { position: Slug, banner: Card? }
+pub Position is Json { writes_null = true }
+
+// What the storefront is sent: each of the page's positions, in order.
+pub data Lineup is Json { at: Moment, positions: List<Position> }
+
+pub fn Lineup.new(schedule: Schedule, page: Page, audience: Slug?, at: Moment) -> Lineup {
+  claim result.at == at and Visit { schedule, page, audience, at }.sees(result.positions)
+  claim promises.are_kept(result.positions, Visit { schedule, page, audience, at })
+
+  shown = resolve(schedule, page, audience, at)
+  positions =
+    page.positions.map(position => Position { position, banner: card_in(position, shown) })
+  prove every each in positions {
+    Visit { schedule, page, audience, at }.holds(each.position, each.banner)
+  }
+
+  proof promises.follow_from_rules(positions, Visit { schedule, page, audience, at })
+  Lineup { at, positions }
+}
+
+fn card_in(position: Str, lineup: [Shown]) -> Card? {
+  claim match result {
+    some(card) => any shown in lineup {
+      shown.position == position and rules.is_card_of(card, shown.campaign, shown.banner)
+    }
+    none => every shown in lineup { shown.position != position }
+  }
+
+  lineup.first_where(each => each.position == position)?.card()
 }
 
 pub fn resolve(schedule: Schedule, page: Page, audience: Slug?, at: Moment) -> List<Shown> {

@@ -1,8 +1,9 @@
 // README.md's "How a page is filled", for claims. It takes one moment at a time, and is never run.
 // The lineup, the timeline and the report are each proved to follow it, and so agree.
+import ./lineup { Card, Position }
 import ./names { Slug }
 import ./page { Page }
-import ./plan { Placement }
+import ./plan { Banner, Placement }
 import ./schedule { Campaign, Schedule, is_open }
 
 // A shopper looks at a page.
@@ -63,4 +64,49 @@ pub spec fn standing(campaign: Campaign, number: Int) -> Int {
 
   placement = campaign.plan.placements.get(number) else return 0
   ((1 << 31) - placement.priority) * (1 << 72) + (campaign.id + (1 << 63)) * 256 + number
+}
+
+// The card has the banner's own words, and says which revision of which campaign they're from. It
+// names every field, so one that's added to Card won't compile until it has a rule here.
+pub spec fn is_card_of(card: Card, source: Campaign, banner: Banner) -> Bool {
+  Card { campaign, revision, key, headline, image, link } = card
+  campaign == source.id
+    and revision == source.revision
+    and key == banner.key
+    and headline == banner.headline
+    and image == banner.image
+    and link == banner.link
+}
+
+// The campaign's placement with this number gives the position to the card's banner.
+pub spec fn puts(campaign: Campaign, number: Int, position: Slug, card: Card) -> Bool {
+  campaign.plan.placements.get(number) is some(placement)
+    and (any slot in placement.slots { slot.position == position and slot.banner == card.key })
+    and any banner in campaign.plan.banners { is_card_of(card, campaign, banner) }
+}
+
+// The position has the banner of a placement that's shown, or is empty since none that's shown has
+// it.
+pub spec fn Visit.holds(self, position: Slug, banner: Card?) -> Bool {
+  match banner {
+    some(card) => any campaign in @schedule.campaigns {
+      any number in 0..campaign.plan.placements.size {
+        @shows(campaign, number) and puts(campaign, number, position, card)
+      }
+    }
+    none => every campaign in @schedule.campaigns {
+      every number, placement in campaign.plan.placements {
+        if @shows(campaign, number) {
+          every slot in placement.slots { slot.position != position }
+        }
+      }
+    }
+  }
+}
+
+// These are the page's positions, in order, each with what it holds.
+pub spec fn Visit.sees(self, sent: [Position]) -> Bool {
+  sent.size == @page.positions.size and every i, each in sent {
+    each.position == @page.positions[i] and @holds(each.position, each.banner)
+  }
 }

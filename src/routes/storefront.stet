@@ -5,10 +5,8 @@ import server/db
 import server/http { SignedIn }
 import server/verbs { Verbs }
 import /src/dates { Dates }
-import /src/lineup { Card }
+import /src/lineup { Lineup }
 import /src/names { Slug }
-import /src/page { Page }
-import /src/schedule { Schedule }
 import /src/stored
 import /src/timeline { Change }
 
@@ -19,24 +17,12 @@ pub fn add_routes(edit router: http.Router<Text>) {
   })
 }
 
-data Position { position: Text, banner: Card? }
-Position is Json { writes_null = true }
-
-fn positions_at(schedule: Schedule, page: Page, audience: Slug?, at: Moment) -> List<Position> {
-  shown = lineup.resolve(schedule, page, audience, at)
-  page.positions.map(position => {
-    holder = shown.first_where(each => each.position == position)
-    Position { position, banner: holder?.card() }
-  })
-}
-
 data LineupQuery is http.Query { at: Moment? = none, audience: Slug? = none }
-data Lineup is Json { at: Moment, positions: List<Position> }
 
 fn show_lineup(_: SignedIn<Text>, name: Slug, query: LineupQuery) -> Lineup {
   at = query.at else Clock.now()
   (page, schedule) = db.snapshot(tx => stored.for_page(edit tx, name, dates.instant(at)))
-  Lineup { at, positions: positions_at(schedule, page, query.audience, at) }
+  Lineup(schedule, page, query.audience, at)
 }
 
 data TimelineQuery is http.Query {
@@ -61,7 +47,7 @@ fn show_timeline(
   range = Dates { starts_at: at, ends_at: query.ends_at }
   (page, schedule) = db.snapshot(tx => stored.for_page(edit tx, name, range))
   request.compute(() => Timeline {
-    first: Lineup { at, positions: positions_at(schedule, page, query.audience, at) },
+    first: Lineup(schedule, page, query.audience, at),
     changes: timeline.changes(schedule, page, query.audience, range),
   })
 }
