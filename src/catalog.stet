@@ -45,6 +45,7 @@ pub spec fn Catalog.is_available(self, item: Item, at: Moment) -> Bool {
 pub fn Catalog.dates_of(self, item: Item) -> [Dates] {
   from self
   claim every at: Moment { dates.covers(result, at) == @is_available(item, at) }
+  claim dates.are_apart(result)
 
   availability = @items.get(item) else return []
   availability.available
@@ -55,6 +56,8 @@ pub fn Catalog.dates_of_all(self, items: [Item], range: Dates) -> List<Dates> {
   claim every at: Moment {
     dates.covers(result, at) == (range.has(at) and every item in items { @is_available(item, at) })
   }
+
+  claim dates.are_apart(result)
 
   var shared: List<Dates> = [range]
   for item in items { shared = dates.intersect(shared, @dates_of(item)) }

@@ -53,6 +53,7 @@ pub spec fn is_award(wins: [Win], bids: [Bid], audience: Slug?) -> Bool {
       bids.has(win.bid)
         and win.bid.placement().is_for(audience)
         and not win.shown.is_empty()
+        and (if dates.are_apart(win.bid.open) { dates.are_apart(win.shown) })
         and every at: Moment {
           if dates.covers(win.shown, at) { dates.covers(win.bid.open, at) }
         }
@@ -114,6 +115,8 @@ fn left_for(bid: Bid, better: [Win]) -> List<Dates> {
       == (dates.covers(bid.open, at)
         and every win in better { not (dates.covers(win.shown, at) and clash(bid, win.bid)) })
   }
+
+  claim if dates.are_apart(bid.open) { dates.are_apart(result) }
 
   var left = copy bid.open
   for win in better {

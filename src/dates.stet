@@ -24,6 +24,18 @@ pub fn instant(at: Moment) -> Dates {
 
 pub fn covers(all: [Dates], at: Moment) -> Bool { all.any(dates => dates.has(at)) }
 
+// No moment is in two of them.
+pub spec fn are_apart(all: [Dates]) -> Bool {
+  every i in 0..all.size {
+    every j in 0..i { not all[i].overlaps(all[j]) }
+  }
+}
+
+spec fn Dates.is_within(self, other: Dates) -> Bool {
+  other.starts_at <= @starts_at
+    and (other.ends_at is not some(limit) or (@ends_at is some(end) and end <= limit))
+}
+
 pub fn any_overlap(first: [Dates], second: [Dates]) -> Bool {
   first.any(one => second.any(other => one.overlaps(other)))
 }
@@ -49,9 +61,24 @@ pub fn intersect(first: [Dates], second: [Dates]) -> List<Dates> {
     covers(result, at) == (covers(first, at) and covers(second, at))
   }
 
+  claim if are_apart(first) and are_apart(second) { are_apart(result) }
+
   var both = List<Dates>()
-  for one in first {
-    for other in second {
+  for i, one in first {
+    invariant every made in both {
+      any earlier in first[..i] { made.is_within(earlier) }
+    }
+
+    invariant if are_apart(first) and are_apart(second) { are_apart(both) }
+
+    for j, other in second {
+      invariant every made in both {
+        (any earlier in first[..i] { made.is_within(earlier) })
+          or (made.is_within(one) and any earlier in second[..j] { made.is_within(earlier) })
+      }
+
+      invariant if are_apart(first) and are_apart(second) { are_apart(both) }
+
       if one.shared_with(other) is some(shared) { both.push(shared) }
     }
   }
@@ -65,6 +92,8 @@ pub fn subtract(all: [Dates], taken: [Dates]) -> List<Dates> {
     covers(result, at) == (covers(all, at) and not covers(taken, at))
   }
 
+  claim if are_apart(all) { are_apart(result) }
+
   var left = copy all
   for gap in taken {
     if left.any(dates => dates.overlaps(gap)) { left = cut(left, gap) }
@@ -75,9 +104,16 @@ pub fn subtract(all: [Dates], taken: [Dates]) -> List<Dates> {
 
 fn cut(all: [Dates], gap: Dates) -> List<Dates> {
   claim every at: Moment { covers(result, at) == (covers(all, at) and not gap.has(at)) }
+  claim if are_apart(all) { are_apart(result) }
 
   var left = List<Dates>()
-  for dates in all {
+  for i, dates in all {
+    invariant every made in left {
+      any earlier in all[..i] { made.is_within(earlier) }
+    }
+
+    invariant if are_apart(all) { are_apart(left) }
+
     if not dates.overlaps(gap) {
       left.push(dates)
       continue

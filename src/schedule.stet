@@ -50,7 +50,7 @@ pub spec fn is_open(catalog: Catalog, plan: Plan, placement: Placement, at: Mome
 
 // The bid is for this page, and is open at just the right moments of the range.
 pub spec fn Bid.is_exact(self, catalog: Catalog, page: Page, range: Dates) -> Bool {
-  page.has_room_for(@placement()) and every at: Moment {
+  page.has_room_for(@placement()) and dates.are_apart(@open) and every at: Moment {
     dates.covers(@open, at)
       == (range.has(at) and is_open(catalog, @campaign.plan, @placement(), at))
   }
@@ -146,6 +146,8 @@ fn open_dates(
         if placement.shows(plan.banners[i].key) { dates.covers(promises[i], at) }
       })
   }
+
+  claim if every promise in promises { dates.are_apart(promise) } { dates.are_apart(result) }
 
   var open = dates.intersect([placement.dates], [range])
   for i, banner in plan.banners {
