@@ -35,7 +35,7 @@ pub spec fn is_answered(bid: Bid, wins: [Win]) -> Bool {
 }
 
 // Clashing bids are never shown at the same moment.
-spec fn never_clash(wins: [Win]) -> Bool {
+pub spec fn never_clash(wins: [Win]) -> Bool {
   every i in 0..wins.size {
     every j in 0..i {
       every at: Moment {

@@ -1,22 +1,37 @@
 // How a page's lineup changes over a range of time, for one audience.
+part proofs/timeline
+
 import json { Json }
 import ./contest { Win }
 import ./dates { Dates }
-import ./lineup { Card, Shown }
+import ./lineup { Card, Lineup, Position, Shown }
 import ./names { Slug }
 import ./page { Page }
+import ./promises
+import ./rules { Visit }
 import ./schedule { Schedule }
 
 // From this moment, the position holds this banner, or nothing.
 pub data Change { at: Moment, position: Slug, banner: Card? }
 pub Change is Json { writes_null = true }
 
+pub data Timeline is Json { first: Lineup, changes: List<Change> }
+
+pub fn Timeline.new(schedule: Schedule, page: Page, audience: Slug?, range: Dates) -> Timeline {
+  Timeline {
+    first: Lineup(schedule, page, audience, range.starts_at),
+    changes: changes(schedule, page, audience, range),
+  }
+}
+
 // The changes after the range's first moment, in order of time and then of the page's positions.
-pub fn changes(schedule: Schedule, page: Page, audience: Slug?, range: Dates) -> List<Change> {
+fn changes(schedule: Schedule, page: Page, audience: Slug?, range: Dates) -> List<Change> {
   bids = schedule.bids(page, range)
   wins = contest.award(bids, audience)
   var all = List<Change>()
-  for position in page.positions { all.append(changes_in(position, wins, range)) }
+  for position in page.positions {
+    all.append(changes_in(position, spells_in(position, wins), range))
+  }
 
   all.sort_by(change => change.at)
   all
@@ -25,15 +40,20 @@ pub fn changes(schedule: Schedule, page: Page, audience: Slug?, range: Dates) ->
 // An unbroken time for which one placement holds a position.
 data Spell { dates: Dates, shown: Shown }
 
-fn spells_in(position: Str, wins: [Win]) -> List<Spell> {
+fn spells_in(position: Slug, wins: [Win]) -> List<Spell> {
   from wins
+  proved require contest.never_clash(wins), every win in wins { dates.are_apart(win.shown) }
+  claim are_in_order(result)
+  claim are_spells_of(result, position, wins)
 
   var spells = List<Spell>()
-  for win in wins {
+  for done, win in wins {
+    invariant are_spells_of(spells, position, wins[..done])
+    invariant never_overlap(spells)
+
     slot = win.bid.placement().slots.first_where(each => each.position == position) else continue
-    for dates in win.shown {
-      spells.push(Spell { dates, shown: Shown(win.bid.campaign, win.bid.placement(), slot) })
-    }
+    shown = Shown(win.bid.campaign, win.bid.placement(), slot)
+    spells.append(win.shown.map(dates => Spell { dates, shown }))
   }
 
   spells.sort_by(spell => spell.dates.starts_at)
@@ -47,10 +67,22 @@ fn Spell.has_banner_of(self, other: Spell) -> Bool {
 }
 
 // If a banner's spell runs into another of its own, shoppers see no change.
-fn changes_in(position: Slug, wins: [Win], range: Dates) -> List<Change> {
-  spells = spells_in(position, wins)
+fn changes_in(position: Slug, spells: [Spell], range: Dates) -> List<Change> {
+  proved require are_in_order(spells)
+  claim every change in result {
+    change.position == position and is_edge(change, spells, range)
+  }
+
+  claim has_edges(result, spells, spells.size, range)
+
   var found = List<Change>()
   for i, spell in spells {
+    invariant every change in found {
+      change.position == position and is_edge(change, spells, range)
+    }
+
+    invariant has_edges(found, spells, i, range)
+
     carries_on = i > 0 and spells[i - 1].runs_into(spell) and spells[i - 1].has_banner_of(spell)
     if spell.dates.starts_at > range.starts_at and not carries_on {
       found.push(Change { at: spell.dates.starts_at, position, banner: spell.shown.card() })

@@ -1,6 +1,5 @@
 // What shoppers see, at any moment and over time.
 import error
-import json { Json }
 import server/db
 import server/http { SignedIn }
 import server/verbs { Verbs }
@@ -8,7 +7,7 @@ import /src/dates { Dates }
 import /src/lineup { Lineup }
 import /src/names { Slug }
 import /src/stored
-import /src/timeline { Change }
+import /src/timeline { Timeline }
 
 pub fn add_routes(edit router: http.Router<Text>) {
   router.read("GET /pages/:name/lineup", show_lineup)
@@ -31,8 +30,6 @@ data TimelineQuery is http.Query {
   audience: Slug? = none,
 }
 
-data Timeline is Json { first: Lineup, changes: List<Change> }
-
 fn show_timeline(
   _: SignedIn<Text>,
   request: http.Request,
@@ -46,8 +43,5 @@ fn show_timeline(
 
   range = Dates { starts_at: at, ends_at: query.ends_at }
   (page, schedule) = db.snapshot(tx => stored.for_page(edit tx, name, range))
-  request.compute(() => Timeline {
-    first: Lineup(schedule, page, query.audience, at),
-    changes: timeline.changes(schedule, page, query.audience, range),
-  })
+  request.compute(() => Timeline(schedule, page, query.audience, range))
 }
