@@ -9,7 +9,7 @@ import ./names { Slug }
 import ./page { Page }
 import ./promises
 import ./rules { Visit }
-import ./schedule { Schedule }
+import ./schedule { Campaign, Schedule }
 
 // From this moment, the position holds this banner, or nothing.
 pub data Change { at: Moment, position: Slug, banner: Card? }
@@ -26,15 +26,73 @@ pub fn Timeline.new(schedule: Schedule, page: Page, audience: Slug?, range: Date
 
 // The changes after the range's first moment, in order of time and then of the page's positions.
 fn changes(schedule: Schedule, page: Page, audience: Slug?, range: Dates) -> List<Change> {
+  claim result.is_sorted_by(change => change.at)
+  claim every change in result {
+    page.positions.has(change.position) and change.is_true(schedule, page, audience, range)
+  }
+
+  claim every position in page.positions {
+    misses_nothing(result, position, schedule, page, audience, range)
+  }
+
   bids = schedule.bids(page, range)
   wins = contest.award(bids, audience)
+  proof contest.award_follows_rules(wins, bids, schedule, page, audience, range)
+
   var all = List<Change>()
-  for position in page.positions {
-    all.append(changes_in(position, spells_in(position, wins), range))
+  for done, position in page.positions {
+    invariant every change in all {
+      page.positions.has(change.position) and change.is_true(schedule, page, audience, range)
+    }
+
+    invariant every earlier in page.positions[..done] {
+      misses_nothing(all, earlier, schedule, page, audience, range)
+    }
+
+    spells = spells_in(position, wins)
+    found = changes_in(position, spells, range)
+    proof spells_follow_rules(spells, wins, position, schedule, page, audience, range)
+    proof edges_are_changes(found, spells, position, schedule, page, audience, range)
+    all.append(found)
   }
 
   all.sort_by(change => change.at)
   all
+}
+
+// At the change's moment the position has its banner, and just before that it didn't.
+spec fn Change.is_true(
+  self,
+  schedule: Schedule,
+  page: Page,
+  audience: Slug?,
+  range: Dates,
+) -> Bool {
+  range.starts_at < @at
+    and range.has(@at)
+    and Visit { schedule, page, audience, at: @at }.holds(@position, @banner)
+    and not Visit { schedule, page, audience, at: @at - 1us }.holds(@position, @banner)
+}
+
+// At a moment with no change, the position still has what it had just before.
+spec fn misses_nothing(
+  all: [Change],
+  position: Slug,
+  schedule: Schedule,
+  page: Page,
+  audience: Slug?,
+  range: Dates,
+) -> Bool {
+  every at: Moment {
+    every banner: Card? {
+      if range.starts_at < at
+          and range.has(at)
+          and Visit { schedule, page, audience, at: at - 1us }.holds(position, banner)
+          and not Visit { schedule, page, audience, at }.holds(position, banner) {
+        any change in all { change.position == position and change.at == at }
+      }
+    }
+  }
 }
 
 // An unbroken time for which one placement holds a position.
