@@ -110,3 +110,21 @@ pub spec fn Visit.sees(self, sent: [Position]) -> Bool {
     each.position == @page.positions[i] and @holds(each.position, each.banner)
   }
 }
+
+// The rules leave no choice.
+pub proof fn sees_one_lineup(visit: Visit, one: [Position], other: [Position]) {
+  about visit.sees(one), visit.sees(other)
+
+  require visit.sees(one), visit.sees(other)
+
+  claim one == other
+
+  prove every i in 0..one.size { one[i] == other[i] } by {
+    holds_one_banner(visit, one[i].position, one[i].banner, other[i].banner)
+  }
+}
+
+proof fn holds_one_banner(visit: Visit, position: Slug, one: Card?, other: Card?) {
+  require visit.holds(position, one), visit.holds(position, other)
+  claim one == other
+}

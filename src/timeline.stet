@@ -17,10 +17,70 @@ pub Change is Json { writes_null = true }
 
 pub data Timeline is Json { first: Lineup, changes: List<Change> }
 
+// What a reader of the timeline expects at this moment: the first lineup, with each change up to
+// then made in the order that it's listed.
+pub spec fn Timeline.played_to(self, at: Moment) -> [Position] {
+  @first.positions.map(start => Position {
+    position: start.position,
+    banner: banner_after(@changes, start, at),
+  })
+}
+
+spec fn banner_after(all: [Change], start: Position, at: Moment) -> Card? {
+  match all.find_last_where(change => change.position == start.position and change.at <= at) {
+    some(i) => all[i].banner
+    none => start.banner
+  }
+}
+
 pub fn Timeline.new(schedule: Schedule, page: Page, audience: Slug?, range: Dates) -> Timeline {
-  Timeline {
+  claim result.first.at == range.starts_at
+  claim every at: Moment {
+    if range.has(at) {
+      Visit { schedule, page, audience, at }.sees(result.played_to(at))
+        and promises.are_kept(result.played_to(at), Visit { schedule, page, audience, at })
+    }
+  }
+
+  timeline = Timeline {
     first: Lineup(schedule, page, audience, range.starts_at),
     changes: changes(schedule, page, audience, range),
+  }
+
+  prove every at: Moment {
+    if range.has(at) {
+      Visit { schedule, page, audience, at }.sees(timeline.played_to(at))
+        and promises.are_kept(timeline.played_to(at), Visit { schedule, page, audience, at })
+    }
+  } by {
+    prove every start in timeline.first.positions {
+      Visit { schedule, page, audience, at }.holds(
+        start.position,
+        banner_after(timeline.changes, start, at),
+      )
+    } by {
+      replay_follows_rules(timeline.changes, start, schedule, page, audience, range, at)
+    }
+
+    promises.follow_from_rules(timeline.played_to(at), Visit { schedule, page, audience, at })
+  }
+
+  timeline
+}
+
+// Rule 6: at every moment of its range, the timeline has just what the lineup does.
+pub proof fn agrees_with_lineup(
+  schedule: Schedule,
+  page: Page,
+  audience: Slug?,
+  range: Dates,
+  at: Moment,
+) {
+  require range.has(at)
+  claim if Timeline(schedule, page, audience, range) returns timeline {
+    if Lineup(schedule, page, audience, at) returns lineup {
+      timeline.played_to(at) == lineup.positions
+    }
   }
 }
 

@@ -275,3 +275,29 @@ proof fn change_is_edge(found: [Change], spells: [Spell], range: Dates, at: Mome
   require is_held(spells, at - 1us, banner) and not is_held(spells, at, banner)
   claim any change in found { change.at == at }
 }
+
+// This is by induction, a microsecond at a time.
+proof fn replay_follows_rules(
+  all: [Change],
+  start: Position,
+  schedule: Schedule,
+  page: Page,
+  audience: Slug?,
+  range: Dates,
+  at: Moment,
+) {
+  require range.has(at), all.is_sorted_by(change => change.at)
+  require Visit { schedule, page, audience, at: range.starts_at }.holds(
+    start.position, start.banner,
+  )
+  require every change in all { change.is_true(schedule, page, audience, range) }
+  require misses_nothing(all, start.position, schedule, page, audience, range)
+  decreases at.micros() - range.starts_at.micros()
+  claim Visit { schedule, page, audience, at }.holds(start.position, banner_after(all, start, at))
+
+  if at > range.starts_at
+      and not all.any(change => change.position == start.position and change.at == at) {
+    replay_follows_rules(all, start, schedule, page, audience, range, at - 1us)
+    prove banner_after(all, start, at) == banner_after(all, start, at - 1us)
+  }
+}
