@@ -1,11 +1,14 @@
 // Finds the campaigns that are scheduled but will never be seen, on any page or by any audience.
+part proofs/unseen
+
 import json { Json }
 import ./catalog { Item }
-import ./contest
+import ./contest { Win }
 import ./dates { Dates }
 import ./names { Slug }
 import ./page { Page }
 import ./plan { Placement }
+import ./rules { Visit }
 import ./schedule { Bid, Campaign, Schedule }
 
 // `placements` has a reason for each placement, in the order of the plan.
@@ -26,10 +29,61 @@ pub data Missing { items: List<Item> }
 // Of the campaigns that take the placement's place for its first audience, the best ranked.
 pub data Rival { by_campaign: Int }
 
+// One of the campaign's placements has dates ahead, but the rules never show it from now on, on any
+// of the pages or to any audience.
+spec fn is_never_seen(campaign: Campaign, schedule: Schedule, pages: [Page], now: Moment) -> Bool {
+  (any placement in campaign.plan.placements {
+    placement.dates.ends_at is not some(end) or now < end
+  })
+    and every page in pages {
+      every audience: Slug? { not is_seen(campaign, schedule, page, audience, now) }
+    }
+}
+
+spec fn is_seen(
+  campaign: Campaign,
+  schedule: Schedule,
+  page: Page,
+  audience: Slug?,
+  now: Moment,
+) -> Bool {
+  any at: Moment {
+    now <= at and any number in 0..campaign.plan.placements.size {
+      Visit { schedule, page, audience, at }.shows(campaign, number)
+    }
+  }
+}
+
+spec fn Unseen.is_about(self, source: Campaign) -> Bool {
+  @campaign == source.id
+    and @revision == source.revision
+    and @name == source.plan.name
+    and @placements.size == source.plan.placements.size
+}
+
 pub fn find(schedule: Schedule, pages: [Page], now: Moment) -> List<Unseen> {
+  claim every row in result {
+    any campaign in schedule.campaigns {
+      row.is_about(campaign) and is_never_seen(campaign, schedule, pages, now)
+    }
+  }
+
+  claim every campaign in schedule.campaigns {
+    if is_never_seen(campaign, schedule, pages, now) {
+      any row in result { row.is_about(campaign) }
+    }
+  }
+
   future = Dates { starts_at: now }
   var results = Results {}
-  for page in pages { results.add_page(schedule.bids(page, future)) }
+  for done, page in pages {
+    invariant every campaign in schedule.campaigns {
+      results.seen.has(campaign.id)
+        == any earlier in pages[..done] { is_seen_on(campaign, schedule, earlier, now) }
+    }
+
+    results.add_page(schedule, page, now)
+  }
 
   var found = List<Unseen>()
   for campaign in schedule.campaigns {
@@ -56,23 +110,50 @@ pub fn find(schedule: Schedule, pages: [Page], now: Moment) -> List<Unseen> {
 // What the contests have shown so far. `rivals` is keyed by a campaign and its placement's number.
 data Results { seen: Set<Int> = Set(), rivals: Map<(Int, Int), Int> = Map() }
 
-fn Results.add_page(edit self, bids: [Bid]) {
-  proved require schedule.are_ranked(bids)
+fn Results.add_page(edit self, schedule: Schedule, page: Page, now: Moment) {
+  claim every campaign in schedule.campaigns {
+    @seen.has(campaign.id)
+      == ((old @seen).has(campaign.id) or is_seen_on(campaign, schedule, page, now))
+  }
 
-  for audience in audiences_of(bids) {
+  bids = schedule.bids(page, Dates { starts_at: now })
+  audiences = audiences_of(bids)
+  proof audiences_stand_for_all(audiences, bids, schedule, page, now)
+  for done, audience in audiences {
+    invariant every campaign in schedule.campaigns {
+      @seen.has(campaign.id)
+        == ((old @seen).has(campaign.id)
+          or any earlier in audiences[..done] { is_seen(campaign, schedule, page, earlier, now) })
+    }
+
+    proof seen_has_bid(bids, schedule, page, audience, now)
     in_doubt =
       bids.filter(bid => not @seen.has(bid.campaign.id) and bid.placement().is_for(audience))
     if in_doubt.is_empty() { continue }
 
     wins = contest.award(bids, audience)
-    for win in wins { @seen.add(win.bid.campaign.id) }
+    proof seen_has_win(wins, bids, schedule, page, audience, now)
+    @add_seen(wins)
+    @add_rivals(in_doubt, wins, audience)
+  }
+}
 
-    for bid in in_doubt {
-      if @seen.has(bid.campaign.id) or audience != first_audience(bid.placement()) { continue }
-      rival = wins.first_where(win => win.blocks(bid, bid.open))
-        else panic("a bid that wins nothing has lost to a better one")
-      @rivals[(bid.campaign.id, bid.number)] = rival.bid.campaign.id
-    }
+fn Results.add_seen(edit self, wins: [Win]) {
+  claim every id: Int {
+    @seen.has(id) == ((old @seen).has(id) or any win in wins { win.bid.campaign.id == id })
+  }
+
+  for win in wins { @seen.add(win.bid.campaign.id) }
+}
+
+fn Results.add_rivals(edit self, in_doubt: [Bid], wins: [Win], audience: Slug?) {
+  claim identical(@seen, old @seen)
+
+  for bid in in_doubt {
+    if @seen.has(bid.campaign.id) or audience != first_audience(bid.placement()) { continue }
+    rival = wins.first_where(win => win.blocks(bid, bid.open))
+      else panic("a bid that wins nothing has lost to a better one")
+    @rivals[(bid.campaign.id, bid.number)] = rival.bid.campaign.id
   }
 }
 
@@ -80,6 +161,8 @@ fn Results.add_page(edit self, bids: [Bid]) {
 // A bid that's for everyone has to be tried with each, since an audience's own banner can break up
 // a set, and so free a position.
 fn audiences_of(bids: [Bid]) -> List<Slug?> {
+  claim stand_for_all(result, bids)
+
   var audiences = Set<Slug?>()
   audiences.add(none)
   for bid in bids {
