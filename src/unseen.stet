@@ -61,18 +61,27 @@ spec fn Unseen.is_about(self, source: Campaign) -> Bool {
     and @placements.size == source.plan.placements.size
 }
 
-pub fn find(schedule: Schedule, pages: [Page], now: Moment) -> List<Unseen> {
-  claim every row in result {
+// The rows are about the campaigns that will never be seen: all of them, and no others.
+pub spec fn lists_never_seen(
+  rows: [Unseen],
+  schedule: Schedule,
+  pages: [Page],
+  now: Moment,
+) -> Bool {
+  (every row in rows {
     any campaign in schedule.campaigns {
       row.is_about(campaign) and is_never_seen(campaign, schedule, pages, now)
     }
-  }
-
-  claim every campaign in schedule.campaigns {
-    if is_never_seen(campaign, schedule, pages, now) {
-      any row in result { row.is_about(campaign) }
+  })
+    and every campaign in schedule.campaigns {
+      if is_never_seen(campaign, schedule, pages, now) {
+        any row in rows { row.is_about(campaign) }
+      }
     }
-  }
+}
+
+pub fn find(schedule: Schedule, pages: [Page], now: Moment) -> List<Unseen> {
+  claim lists_never_seen(result, schedule, pages, now)
 
   future = Dates { starts_at: now }
   var results = Results {}

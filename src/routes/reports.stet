@@ -17,7 +17,22 @@ pub fn add_routes(edit router: http.Router<Text>) {
 data NeverSeen is Json { as_of: Moment, campaigns: List<Unseen> }
 
 fn show_never_seen(_: Planner, request: http.Request) -> NeverSeen {
+  // It asks the database for all of the future, and reports on all that it gets.
+  claim if succeeds {
+    any stored.for_all_pages(_, range) returned loaded {
+      range.starts_at == result.as_of
+        and range.ends_at is none
+        and unseen.lists_never_seen(result.campaigns, loaded.1, loaded.0, result.as_of)
+    }
+  }
+
   now = Clock.now()
   (pages, schedule) = db.snapshot(tx => stored.for_all_pages(edit tx, Dates { starts_at: now }))
-  NeverSeen { as_of: now, campaigns: request.compute(() => unseen.find(schedule, pages, now)) }
+  prove any stored.for_all_pages(_, range) returned loaded {
+    range.starts_at == now and range.ends_at is none and identical(loaded, (pages, schedule))
+  }
+
+  campaigns = request.compute(() => unseen.find(schedule, pages, now))
+  prove unseen.lists_never_seen(campaigns, schedule, pages, now)
+  NeverSeen { as_of: now, campaigns }
 }

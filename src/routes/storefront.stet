@@ -6,6 +6,7 @@ import server/verbs { Verbs }
 import /src/dates { Dates }
 import /src/lineup { Lineup }
 import /src/names { Slug }
+import /src/rules { Visit }
 import /src/stored
 import /src/timeline { Timeline }
 
@@ -19,6 +20,21 @@ pub fn add_routes(edit router: http.Router<Text>) {
 data LineupQuery is http.Query { at: Moment? = none, audience: Slug? = none }
 
 fn show_lineup(_: SignedIn<Text>, name: Slug, query: LineupQuery) -> Lineup {
+  // The reply is for the page, the moment and the audience that were asked about.
+  claim if succeeds and query.at is some(asked) { result.at == asked }
+  claim if succeeds {
+    any stored.for_page(_, page_name, range) returned loaded {
+      page_name == name
+        and range.has(result.at)
+        and Visit {
+          schedule: loaded.1,
+          page: loaded.0,
+          audience: query.audience,
+          at: result.at,
+        }.sees(result.positions)
+    }
+  }
+
   at = query.at else Clock.now()
   (page, schedule) = db.snapshot(tx => stored.for_page(edit tx, name, dates.instant(at)))
   Lineup(schedule, page, query.audience, at)
@@ -36,6 +52,23 @@ fn show_timeline(
   name: Slug,
   query: TimelineQuery,
 ) -> Timeline {
+  // The reply is for the page, the range and the audience that were asked about.
+  claim if succeeds and query.starts_at is some(asked) { result.first.at == asked }
+  claim if succeeds {
+    any stored.for_page(_, page_name, range) returned loaded {
+      page_name == name
+        and range.starts_at == result.first.at
+        and range.ends_at == query.ends_at
+        and every at: Moment {
+          if range.has(at) {
+            Visit { schedule: loaded.1, page: loaded.0, audience: query.audience, at }.sees(
+              result.played_to(at)
+            )
+          }
+        }
+    }
+  }
+
   at = query.starts_at else Clock.now()
   if query.ends_at is some(end) and end <= at {
     fail error.bad_request("the timeline has to end after it starts")
