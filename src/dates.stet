@@ -65,10 +65,6 @@ pub fn intersect(first: [Dates], second: [Dates]) -> List<Dates> {
 
   var both = List<Dates>()
   for i, one in first {
-    invariant every made in both {
-      any earlier in first[..i] { made.is_within(earlier) }
-    }
-
     invariant if are_apart(first) and are_apart(second) { are_apart(both) }
 
     for j, other in second {
@@ -76,8 +72,6 @@ pub fn intersect(first: [Dates], second: [Dates]) -> List<Dates> {
         (any earlier in first[..i] { made.is_within(earlier) })
           or (made.is_within(one) and any earlier in second[..j] { made.is_within(earlier) })
       }
-
-      invariant if are_apart(first) and are_apart(second) { are_apart(both) }
 
       if one.shared_with(other) is some(shared) { both.push(shared) }
     }
@@ -107,13 +101,7 @@ fn cut(all: [Dates], gap: Dates) -> List<Dates> {
   claim if are_apart(all) { are_apart(result) }
 
   var left = List<Dates>()
-  for i, dates in all {
-    invariant every made in left {
-      any earlier in all[..i] { made.is_within(earlier) }
-    }
-
-    invariant if are_apart(all) { are_apart(left) }
-
+  for dates in all {
     if not dates.overlaps(gap) {
       left.push(dates)
       continue

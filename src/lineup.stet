@@ -59,10 +59,6 @@ pub fn Lineup.new(schedule: Schedule, page: Page, audience: Slug?, at: Moment) -
   shown = resolve(schedule, page, audience, at)
   positions =
     page.positions.map(position => Position { position, banner: card_in(position, shown) })
-  prove every each in positions {
-    Visit { schedule, page, audience, at }.holds(each.position, each.banner)
-  }
-
   proof promises.follow_from_rules(positions, Visit { schedule, page, audience, at })
   Lineup { at, positions }
 }

@@ -100,15 +100,7 @@ fn changes(schedule: Schedule, page: Page, audience: Slug?, range: Dates) -> Lis
   proof contest.award_follows_rules(wins, bids, schedule, page, audience, range)
 
   var all = List<Change>()
-  for done, position in page.positions {
-    invariant every change in all {
-      page.positions.has(change.position) and change.is_true(schedule, page, audience, range)
-    }
-
-    invariant every earlier in page.positions[..done] {
-      misses_nothing(all, earlier, schedule, page, audience, range)
-    }
-
+  for position in page.positions {
     spells = spells_in(position, wins)
     found = changes_in(position, spells, range)
     proof spells_follow_rules(spells, wins, position, schedule, page, audience, range)
@@ -191,16 +183,10 @@ fn changes_in(position: Slug, spells: [Spell], range: Dates) -> List<Change> {
     change.position == position and is_edge(change, spells, range)
   }
 
-  claim has_edges(result, spells, spells.size, range)
+  claim has_edges(result, spells, range)
 
   var found = List<Change>()
   for i, spell in spells {
-    invariant every change in found {
-      change.position == position and is_edge(change, spells, range)
-    }
-
-    invariant has_edges(found, spells, i, range)
-
     carries_on = i > 0 and spells[i - 1].runs_into(spell) and spells[i - 1].has_banner_of(spell)
     if spell.dates.starts_at > range.starts_at and not carries_on {
       found.push(Change { at: spell.dates.starts_at, position, banner: spell.shown.card() })

@@ -66,19 +66,15 @@ spec fn is_edge(change: Change, spells: [Spell], range: Dates) -> Bool {
   }
 }
 
-// There's a change at each such edge of the first `count` spells.
-spec fn has_edges(found: [Change], spells: [Spell], count: Int, range: Dates) -> Bool {
+// There's a change at each such edge.
+spec fn has_edges(found: [Change], spells: [Spell], range: Dates) -> Bool {
   every i, spell in spells {
-    if i < count {
-      (if spell.dates.starts_at > range.starts_at and not is_continued(spells, i) {
-        any change in found { change.at == spell.dates.starts_at }
-      })
-        and if spell.dates.ends_at is some(end)
-            and range.has(end)
-            and not has_successor(spells, i) {
-              any change in found { change.at == end }
-            }
-    }
+    (if spell.dates.starts_at > range.starts_at and not is_continued(spells, i) {
+      any change in found { change.at == spell.dates.starts_at }
+    })
+      and if spell.dates.ends_at is some(end) and range.has(end) and not has_successor(spells, i) {
+        any change in found { change.at == end }
+      }
   }
 }
 
@@ -238,13 +234,9 @@ proof fn edges_are_changes(
     change.position == position and is_edge(change, spells, range)
   }
 
-  require has_edges(found, spells, spells.size, range)
+  require has_edges(found, spells, range)
   claim every change in found { change.is_true(schedule, page, audience, range) }
   claim misses_nothing(found, position, schedule, page, audience, range)
-
-  prove every change in found { change.is_true(schedule, page, audience, range) } by {
-    edge_is_change(change, spells, range)
-  }
 
   prove every at: Moment {
     every banner: Card? {
@@ -255,25 +247,7 @@ proof fn edges_are_changes(
         any change in found { change.at == at }
       }
     }
-  } by {
-    change_is_edge(found, spells, range, at, banner)
   }
-}
-
-proof fn edge_is_change(change: Change, spells: [Spell], range: Dates) {
-  require are_in_order(spells), are_regular(spells, range), is_edge(change, spells, range)
-  claim range.starts_at < change.at and range.has(change.at)
-  claim is_held(spells, change.at, change.banner)
-  claim not is_held(spells, change.at - 1us, change.banner)
-}
-
-proof fn change_is_edge(found: [Change], spells: [Spell], range: Dates, at: Moment, banner: Card?) {
-  require are_in_order(spells),
-    are_regular(spells, range),
-    has_edges(found, spells, spells.size, range)
-  require range.starts_at < at and range.has(at)
-  require is_held(spells, at - 1us, banner) and not is_held(spells, at, banner)
-  claim any change in found { change.at == at }
 }
 
 // This is by induction, a microsecond at a time.
@@ -298,6 +272,5 @@ proof fn replay_follows_rules(
   if at > range.starts_at
       and not all.any(change => change.position == start.position and change.at == at) {
     replay_follows_rules(all, start, schedule, page, audience, range, at - 1us)
-    prove banner_after(all, start, at) == banner_after(all, start, at - 1us)
   }
 }

@@ -28,6 +28,8 @@ fn show_never_seen(_: Planner, request: http.Request) -> NeverSeen {
 
   now = Clock.now()
   (pages, schedule) = db.snapshot(tx => stored.for_all_pages(edit tx, Dates { starts_at: now }))
+
+  // These two steps carry the facts out of the snapshot and the computation.
   prove any stored.for_all_pages(_, range) returned loaded {
     range.starts_at == now and range.ends_at is none and identical(loaded, (pages, schedule))
   }
