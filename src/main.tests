@@ -15,6 +15,7 @@ import ./lineup
 import ./model
 import ./names { Slug }
 import ./page { Page }
+import ./samples
 import ./schedule { Campaign, Schedule }
 import ./timeline
 import ./unseen
@@ -330,6 +331,52 @@ test "the lineup answers for the first and the last moment that can be written" 
     expect team.hero("at=9999-12-31T23:59:59.999999Z") == "always"
     expect team.storefront.get("/pages/home/lineup?at=friday").status() == 400
     expect team.storefront.get("/pages/cart/lineup").status() == 404
+  })
+}
+
+test "a placement that lasts one microsecond is loaded for just that one" {
+  with_server(() => {
+    team = set_up()
+    at = model.moment(2)
+    team.launch(hero_plan("flash", json.encode(Dates { starts_at: at, ends_at: at + 1us })))
+    expect team.hero("at={at}") == "flash"
+    expect team.hero("at={at - 1us}") == "nothing" and team.hero("at={at + 1us}") == "nothing"
+
+    until_start = team.author.get("/pages/home/timeline?ends_at={at + 1us}")
+    expect until_start.int_at("changes.size") == 1
+  })
+}
+
+test "every placement of the longest plan is found" {
+  with_server(() => {
+    team = set_up()
+    placements =
+      List.filled_by(200, n => samples.place([("hero", "daily")], 1, samples.days(n, n + 1)))
+    team.launch(json.encode(samples.campaign(1, [samples.banner("daily")], placements).plan))
+    for n in 0..200 { expect team.hero("at={samples.day(n)}") == "daily" }
+  })
+}
+
+fn with_headline(json_text: Str) -> Text {
+  hero_plan("sale", days(1, 9)).replace(`"headline":"sale"`, "\"headline\":{json_text}")
+}
+
+test "a headline reaches the storefront exactly as it was written" {
+  with_server(() => {
+    team = set_up()
+    written =
+      each(`" 007 "`, `"\"a\\b\"\n\t'; --"`, `"e\u0301 \u00e9 \ud83d\udc62 \u2028"`, `"a\\u0000"`)
+    team.launch(with_headline(written))
+    expect team.storefront.get("/pages/home/lineup").text_at("positions.0.banner.headline")
+      == json.decode<Text>(written)
+  })
+}
+
+test "a headline with a NUL, which the database can't hold, is refused and not altered" {
+  with_server(() => {
+    team = set_up()
+    expect team.author.post("/campaigns", with_headline(`"a\u0000b"`)).status() == 400
+    expect team.author.get("/revisions").int_at("items.size") == 0
   })
 }
 

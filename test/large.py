@@ -70,6 +70,11 @@ class Team:
     def launch(self, plan):
         campaign = call(self.author, "POST", "/campaigns", plan)["campaign"]
         call(self.editor, "POST", f"/campaigns/{campaign}/revisions/1/approve")
+        return campaign
+
+
+def campaigns_in(changes):
+    return {change["banner"]["campaign"] for change in changes if change["banner"]}
 
 
 def check_timeline(team, page, query):
@@ -85,7 +90,7 @@ def check_timeline(team, page, query):
             done += 1
         lineup = timed(team.editor, f"/pages/{page}/lineup?at={at}&{query}")
         assert held == {each["position"]: each["banner"] for each in lineup["positions"]}, at
-    return {change["banner"]["campaign"] for change in changes if change["banner"]}
+    return campaigns_in(changes)
 
 
 def busy_year(team):
@@ -113,12 +118,17 @@ def busy_year(team):
 
     began = time.monotonic()
     with ThreadPoolExecutor(8) as pool:
-        list(pool.map(team.launch, [plan(n) for n in range(CAMPAIGNS)]))
+        ids = list(pool.map(team.launch, [plan(n) for n in range(CAMPAIGNS)]))
     print(f"{time.monotonic() - began:7.3f} s  entering and approving {CAMPAIGNS} campaigns")
 
     seen = check_timeline(team, "home", "audience=a1")
     unseen = {each["campaign"] for each in timed(team.editor, "/reports/never-seen")["campaigns"]}
     assert seen and unseen and not seen & unseen
+
+    # Every campaign is either in some audience's timeline or in the report, so none was left unread.
+    for audience in ["", *(f"a{n}" for n in range(30))]:
+        seen |= campaigns_in(call(team.editor, "GET", f"/pages/home/timeline?audience={audience}")["changes"])
+    assert unseen == set(ids) - seen
 
 
 def largest_plan(team):
