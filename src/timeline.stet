@@ -35,6 +35,8 @@ spec fn banner_after(all: [Change], start: Position, at: Moment) -> Card? {
 
 pub fn Timeline.new(schedule: Schedule, page: Page, audience: Slug?, range: Dates) -> Timeline {
   claim result.first.at == range.starts_at
+  claim result.changes.is_sorted_by(change => change.at)
+  claim every change in result.changes { change.is_true(schedule, page, audience, range) }
   claim every at: Moment {
     if range.has(at) {
       Visit { schedule, page, audience, at }.sees(result.played_to(at))
