@@ -84,22 +84,45 @@ The report gives a reason for each placement: `ended`, `no_such_position`, `unav
 token.
 
 ## What's proved, and what's tested
-**Proved,** of the lineup that's resolved from any campaigns, products and offers, for any page,
-moment and audience (src/lineup_rules.stet):
+**Proved,** for any campaigns, products and offers that were loaded, and any page, moment and
+audience. These hold of the lineup's reply, and of the timeline's when it's played forward to any
+moment in its range (src/promises.stet):
 - A banner never appears outside the dates of any offer or product that it depends on.
 - Each position holds at most one banner, and no banner appears twice on a page.
 - Banners marked as a set appear together or not at all.
-- A banner appears only where one of its campaign's placements puts it, in that placement's dates
-  and for its audiences.
-- An open placement that fits the page and the audience is left out only if one of its positions or
-  banners went to a placement whose priority is at least as high.
+- A banner is sent with its own key, headline, image and link, and its campaign's id and revision.
+  It appears only where one of that revision's placements puts it, in that placement's dates and
+  for its audiences.
+- The page is filled exactly as "How a page is filled" says of open placements, including ties and
+  fallbacks (src/rules.stet). So a position is never left empty by mistake.
+
+These are proved too:
+- Given the same data, the timeline has what the lineup does at every moment in its range. Its
+  changes are in order of time, and each differs from what the position held just before.
+- The report lists just the campaigns that have dates ahead, and that no lineup from then on will
+  show, on any page or to any audience. It gives each one's own name and revision.
+- The lineup and the timeline are for the page, the times and the audience in the request, and the
+  report asks for all of the future to be loaded.
+
+**Where the proofs stop.** They start from what src/stored.stet returns, and end at the record that
+a route returns. They can't see what SQL does, so they don't show that the campaigns which were
+loaded are the approved ones, or all of them. They say nothing about a request that fails, panics or
+runs out of time.
 
 **Checked at run time:** a plan that splits a set, or repeats a position or a banner in a placement,
-is refused whenever it's read. The database refuses a change to a saved plan, an approval that isn't
-an editor's, and a second approved revision of a campaign.
+is refused whenever it's read, and so are an item's dates that overlap. Loading two revisions of one
+campaign would fail the request. The database refuses a change to a saved plan, an approval that
+isn't an editor's, and a second approved revision of a campaign.
 
-**Only tested:** reading the right approved campaigns and dates from the database, turning a lineup
-into JSON, how ties are broken, the timeline, the never-seen report, roles, and approvals that race.
-The lineup, the timeline and the report are compared with a plain model on random schedules.
-test/large.py runs the built server on a year of 2,000 campaigns, and on a plan with every list at
-its limit.
+**Only tested:**
+- Saving plans, pages and dates, and loading the right approved ones for a page and a range.
+- Reading a request, taking "now" for a missing time, and writing a reply as JSON.
+- The report's reasons, the order of its rows and of changes at one moment, and that neither list
+  repeats an entry.
+- Approving and withdrawing, roles, and requests that race.
+
+The lineup, the timeline and the report are compared field by field with a plain model
+(src/model.tests). That's done in memory, and through the routes and the database on random
+schedules that reach 11 years ahead, while campaigns are revised, approved and withdrawn, and offers
+and pages change. test/large.py runs the built server on a year of 2,000 campaigns, and checks that
+each is either in a timeline or in the report. It also runs a plan with every list at its limit.
