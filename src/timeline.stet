@@ -185,10 +185,13 @@ fn changes_in(position: Slug, spells: [Spell], range: Dates) -> List<Change> {
     change.position == position and is_edge(change, spells, range)
   }
 
-  claim has_edges(result, spells, range)
+  claim has_edges(result, spells, spells.size, range)
 
   var found = List<Change>()
   for i, spell in spells {
+    // The spells so far have their changes. Without this, the proof needs a long search.
+    invariant has_edges(found, spells, i, range)
+
     carries_on = i > 0 and spells[i - 1].runs_into(spell) and spells[i - 1].has_banner_of(spell)
     if spell.dates.starts_at > range.starts_at and not carries_on {
       found.push(Change { at: spell.dates.starts_at, position, banner: spell.shown.card() })

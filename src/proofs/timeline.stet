@@ -66,15 +66,19 @@ spec fn is_edge(change: Change, spells: [Spell], range: Dates) -> Bool {
   }
 }
 
-// There's a change at each such edge.
-spec fn has_edges(found: [Change], spells: [Spell], range: Dates) -> Bool {
+// There's a change at each such edge of the first `count` spells.
+spec fn has_edges(found: [Change], spells: [Spell], count: Int, range: Dates) -> Bool {
   every i, spell in spells {
-    (if spell.dates.starts_at > range.starts_at and not is_continued(spells, i) {
-      any change in found { change.at == spell.dates.starts_at }
-    })
-      and if spell.dates.ends_at is some(end) and range.has(end) and not has_successor(spells, i) {
-        any change in found { change.at == end }
-      }
+    if i < count {
+      (if spell.dates.starts_at > range.starts_at and not is_continued(spells, i) {
+        any change in found { change.at == spell.dates.starts_at }
+      })
+        and if spell.dates.ends_at is some(end)
+            and range.has(end)
+            and not has_successor(spells, i) {
+              any change in found { change.at == end }
+            }
+    }
   }
 }
 
@@ -234,7 +238,7 @@ proof fn edges_are_changes(
     change.position == position and is_edge(change, spells, range)
   }
 
-  require has_edges(found, spells, range)
+  require has_edges(found, spells, spells.size, range)
   claim every change in found { change.is_true(schedule, page, audience, range) }
   claim misses_nothing(found, position, schedule, page, audience, range)
 
