@@ -380,6 +380,21 @@ test "a headline with a NUL, which the database can't hold, is refused and not a
   })
 }
 
+// `field` is "image" or "link".
+fn with_link(field: Str, link: Str) -> Text {
+  usual = if field == "image" { `"/a.png"` } else { `"/a"` }
+  hero_plan("sale", days(1, 9)).replace(usual, json.quote(link))
+}
+
+test "an image or a link that has markup in it, or no host, is refused" {
+  with_server(() => {
+    author = add_account(:merchandiser)
+    link = each(`/"><script>alert(1)</script>`, "https://")
+    expect author.post("/campaigns", with_link(each("image", "link"), link)).status() == 400
+    expect author.get("/revisions").int_at("items.size") == 0
+  })
+}
+
 // ## The timeline
 
 test "the timeline has the first lineup and each change after it" {
