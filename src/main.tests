@@ -395,6 +395,35 @@ test "an image or a link that has markup in it, or no host, is refused" {
   })
 }
 
+// Each of these can end a URL, or change its meaning, in a page's markup.
+fn is_unsafe_in_link(c: Char) -> Bool { c <= ' ' or c is '"' | '<' | '>' | '`' | '\\' | '\u{7f}' }
+
+test "a link may have any character after its host, except one that could end it in markup" {
+  field = each("image", "link")
+  start = each("/a", "https://shop.example/?a=", "/a#")
+  with_server(() => {
+    author = add_account(:merchandiser)
+    for c in List.filled_by(128, n => Char(u8(n))) + "é靴".char_list() {
+      reply = author.post("/campaigns", with_link(field, "{start}{c}b"))
+      expect (c, reply.status()) == (c, if is_unsafe_in_link(c) { 400 } else { 201 })
+    }
+  })
+}
+
+test "an https link needs a host, in a new campaign and in a revision" {
+  with_server(() => {
+    author = add_account(:merchandiser)
+    expect author.post("/campaigns", with_link("link", "https://shop.example:8443")).status() == 201
+    for authority in ["", ":443", "ann@", "shop.example:x"] {
+      for rest in ["", "/", "/shop.example", "?a", "#a"] {
+        sent = with_link("link", "https://{authority}{rest}")
+        expect author.post("/campaigns", sent).status() == 400
+        expect author.put("/campaigns/1/revisions/2", sent).status() == 400
+      }
+    }
+  })
+}
+
 // ## The timeline
 
 test "the timeline has the first lineup and each change after it" {
