@@ -31,8 +31,11 @@ SPEC.md is a brief, so these were decided without the owner.
   shoppers, and that some shoppers are in none.
 - Names are case-sensitive, and have 1 to 64 ASCII letters, digits, hyphens, underscores or dots. A
   product and an offer can have the same name.
-- A banner's image and link are each a path or an https URL. Its headline is plain text, which the
-  storefront has to escape. A plan with a NUL character in it gets 400.
+- A banner's image and link are each a path, or an https URL with an ASCII host. They can't have a
+  space, a backslash, a backtick, `"`, `<` or `>`. The last four, and the host, are only checked
+  when a plan is written, so an older plan may break those rules.
+- The storefront has to escape a banner's headline, which is plain text, and its image and link,
+  which may have `&` or `'`. A plan with a NUL character in it gets 400.
 - A plan has at most 50 banners and 200 placements, in 1 MiB. A banner has at most 50 dependencies,
   a placement 50 audiences, a page 50 positions, and a product or an offer 100 dates, which can't
   overlap. A priority is a 32-bit integer.

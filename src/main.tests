@@ -15,6 +15,7 @@ import ./lineup
 import ./model
 import ./names { Slug }
 import ./page { Page }
+import ./plan { Plan }
 import ./samples
 import ./schedule { Campaign, Schedule }
 import ./timeline
@@ -390,7 +391,9 @@ test "an image or a link that has markup in it, or no host, is refused" {
   with_server(() => {
     author = add_account(:merchandiser)
     link = each(`/"><script>alert(1)</script>`, "https://")
-    expect author.post("/campaigns", with_link(each("image", "link"), link)).status() == 400
+    field = each("image", "link")
+    reply = author.post("/campaigns", with_link(field, link))
+    expect reply.status() == 400 and reply.text_at("field") == "banners[0].{field}"
     expect author.get("/revisions").int_at("items.size") == 0
   })
 }
@@ -421,6 +424,24 @@ test "an https link needs a host, in a new campaign and in a revision" {
         expect author.put("/campaigns/1/revisions/2", sent).status() == 400
       }
     }
+  })
+}
+
+test "a saved plan whose link would now be refused doesn't take its page down" {
+  with_server(() => {
+    team = set_up()
+    team.launch(hero_plan("v1", days(1, 9)))
+    saved = json.AsText(json.decode<Plan>(with_link("link", "https://")))
+    with db.Pool = db.new_pool(), db.Db = test_db.of_scene() {
+      _ = db.execute("""
+        insert into revision (campaign, revision, author, name, plan)
+        select 1, 2, author, name, {saved} from revision
+        """)
+      _ = db.execute("insert into placement select 1, 2, page, starts_at, ends_at from placement")
+    }
+
+    expect team.approve(1, 2).status() == 200
+    expect team.hero("") == "sale"
   })
 }
 

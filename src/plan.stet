@@ -2,6 +2,7 @@
 // The rules are part of the types, so they're tested whenever a plan is read, even from the
 // database.
 import json { Json }
+import url
 import ./catalog { Item }
 import ./dates { Dates }
 import ./names { Slug }
@@ -17,6 +18,14 @@ fn is_link(text: Str) -> Bool {
   (is_path or text.starts_with("https://"))
     and text.size <= 2000
     and text.bytes.all(byte => byte > ' ' and byte != '\\')
+}
+
+const ends_url_in_markup = ascii_set("\"<>`")
+
+// A new plan's links have to pass this too. It isn't part of Link, because a saved plan that no
+// longer fitted its type would take down every page that it's on.
+pub fn is_well_formed(link: Link) -> Bool {
+  url.repair(link) is not none and link.find_in(ends_url_in_markup) is none
 }
 
 // `depends_on` has no default, so that a banner can't lose its conditions by an oversight.

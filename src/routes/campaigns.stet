@@ -9,7 +9,7 @@ import server/row
 import server/verbs { Verbs }
 import /src/access { Merchandiser, Planner }
 import /src/dates { Dates }
-import /src/plan { Plan }
+import /src/plan { Link, Plan, is_well_formed }
 
 pub fn add_routes(edit router: http.Router<Text>) {
   router.with(http.Options { max_body: 1 << 20 }, group => {
@@ -71,6 +71,11 @@ fn add_revision(
   revision: Int,
   plan: Plan,
 ) -> Receipt {
+  for i, banner in plan.banners {
+    check_link("banners[{i}].image", banner.image)
+    check_link("banners[{i}].link", banner.link)
+  }
+
   tx.execute("""
     insert into {access.revisions_for(author.as_planner())} (campaign, revision, author, name, plan)
     values ({campaign}, {revision}, {author.id}, {plan.name}, {AsText(plan)})
@@ -85,6 +90,16 @@ fn add_revision(
     }),
   )
   Receipt { campaign, revision, status: :pending }
+}
+
+fn check_link(field: Str, link: Link) {
+  if is_well_formed(link) { return }
+  fail error.with_field(
+    error.bad_request(
+      "has to be a well-formed URL, with no double quote, backtick or angle bracket"
+    ),
+    field,
+  )
 }
 
 data Summary is Json, Row {
