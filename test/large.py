@@ -1,96 +1,13 @@
 #!/usr/bin/env python3
 """Runs the built server on a busy retailer's schedule, and on the largest plan that it accepts."""
-import json
 import os
 import random
-import subprocess
 import time
-import urllib.error
-import urllib.request
 from concurrent.futures import ThreadPoolExecutor
-from datetime import datetime, timedelta, timezone
 
-ADMIN = "the-admin-token-for-this-script"
+from service import ADMIN, banner, call, campaigns_in, check_timeline, hours, run, timed
+
 CAMPAIGNS = int(os.environ.get("CAMPAIGNS", 2000))
-TOMORROW = datetime.now(timezone.utc).replace(microsecond=0) + timedelta(days=1)
-
-
-def call(token, method, path, body=None):
-    request = urllib.request.Request(
-        os.environ["URL"] + path,
-        method=method,
-        data=None if body is None else json.dumps(body).encode(),
-        headers={"authorization": f"Bearer {token}", "content-type": "application/json"},
-    )
-    try:
-        with urllib.request.urlopen(request, timeout=120) as reply:
-            return json.loads(reply.read() or "null")
-    except urllib.error.HTTPError as error:
-        raise SystemExit(f"{method} {path}: {error.code} {error.read()}")
-
-
-def timed(token, path):
-    began = time.monotonic()
-    reply = call(token, "GET", path)
-    print(f"{time.monotonic() - began:7.3f} s  {path}", flush=True)
-    return reply
-
-
-def wait_until_up():
-    for _ in range(600):
-        try:
-            return urllib.request.urlopen(os.environ["URL"] + "/healthz").close()
-        except OSError:
-            time.sleep(0.1)
-    raise SystemExit("the server didn't start")
-
-
-def hour(n):
-    return (TOMORROW + timedelta(hours=n)).strftime("%Y-%m-%dT%H:%M:%S.000Z")
-
-
-def hours(first, count):
-    return {"starts_at": hour(first), "ends_at": hour(first + count)}
-
-
-def banner(key, offers, **more):
-    depends_on = [{"offer": offer} for offer in offers]
-    return {"key": key, "headline": key, "image": "/a.png", "link": "/a", "depends_on": depends_on, **more}
-
-
-class Team:
-    def __init__(self):
-        self.catalog, self.author, self.editor = map(self.token, ["catalog", "merchandiser", "editor"])
-
-    @staticmethod
-    def token(role):
-        account = call(ADMIN, "POST", "/accounts", {"name": role, "role": role})
-        return call(ADMIN, "POST", f"/accounts/{account['id']}/token")["token"]
-
-    def launch(self, plan):
-        campaign = call(self.author, "POST", "/campaigns", plan)["campaign"]
-        call(self.editor, "POST", f"/campaigns/{campaign}/revisions/1/approve")
-        return campaign
-
-
-def campaigns_in(changes):
-    return {change["banner"]["campaign"] for change in changes if change["banner"]}
-
-
-def check_timeline(team, page, query):
-    """Plays the timeline forward, and compares it with the lineup at some of its changes."""
-    timeline = timed(team.editor, f"/pages/{page}/timeline?{query}")
-    held = {each["position"]: each["banner"] for each in timeline["first"]["positions"]}
-    changes = timeline["changes"]
-    moments = sorted({change["at"] for change in changes})
-    done = 0
-    for at in moments[:: len(moments) // 4]:
-        while done < len(changes) and changes[done]["at"] <= at:
-            held[changes[done]["position"]] = changes[done]["banner"]
-            done += 1
-        lineup = timed(team.editor, f"/pages/{page}/lineup?at={at}&{query}")
-        assert held == {each["position"]: each["banner"] for each in lineup["positions"]}, at
-    return campaigns_in(changes)
 
 
 def busy_year(team):
@@ -158,13 +75,4 @@ def largest_plan(team):
     assert "wall" not in [each["name"] for each in unseen]
 
 
-with open("server.log", "w") as log:
-    server = subprocess.Popen([os.environ["PROGRAM"]], env={**os.environ, "ADMIN_TOKEN": ADMIN}, stderr=log)
-try:
-    wait_until_up()
-    team = Team()
-    busy_year(team)
-    largest_plan(team)
-finally:
-    server.terminate()
-    server.wait()
+run(busy_year, largest_plan)

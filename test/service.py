@@ -1,0 +1,103 @@
+"""What the scripts share: starting the built server, and calling it."""
+import json
+import os
+import subprocess
+import time
+import urllib.error
+import urllib.request
+from datetime import datetime, timedelta, timezone
+
+ADMIN = "the-admin-token-for-this-script"
+TOMORROW = datetime.now(timezone.utc).replace(microsecond=0) + timedelta(days=1)
+
+
+def call(token, method, path, body=None):
+    request = urllib.request.Request(
+        os.environ["URL"] + path,
+        method=method,
+        data=None if body is None else json.dumps(body).encode(),
+        headers={"authorization": f"Bearer {token}", "content-type": "application/json"},
+    )
+    try:
+        with urllib.request.urlopen(request, timeout=120) as reply:
+            return json.loads(reply.read() or "null")
+    except urllib.error.HTTPError as error:
+        raise SystemExit(f"{method} {path}: {error.code} {error.read()}")
+
+
+def timed(token, path):
+    began = time.monotonic()
+    reply = call(token, "GET", path)
+    print(f"{time.monotonic() - began:7.3f} s  {path}", flush=True)
+    return reply
+
+
+def wait_until_up():
+    for _ in range(600):
+        try:
+            return urllib.request.urlopen(os.environ["URL"] + "/healthz").close()
+        except OSError:
+            time.sleep(0.1)
+    raise SystemExit("the server didn't start")
+
+
+def hour(n):
+    return (TOMORROW + timedelta(hours=n)).strftime("%Y-%m-%dT%H:%M:%S.000Z")
+
+
+def hours(first, count):
+    return {"starts_at": hour(first), "ends_at": hour(first + count)}
+
+
+def banner(key, offers, **more):
+    depends_on = [{"offer": offer} for offer in offers]
+    return {"key": key, "headline": key, "image": "/a.png", "link": "/a", "depends_on": depends_on, **more}
+
+
+class Team:
+    def __init__(self):
+        self.catalog, self.author, self.editor = map(self.token, ["catalog", "merchandiser", "editor"])
+
+    @staticmethod
+    def token(role):
+        account = call(ADMIN, "POST", "/accounts", {"name": role, "role": role})
+        return call(ADMIN, "POST", f"/accounts/{account['id']}/token")["token"]
+
+    def launch(self, plan):
+        campaign = call(self.author, "POST", "/campaigns", plan)["campaign"]
+        call(self.editor, "POST", f"/campaigns/{campaign}/revisions/1/approve")
+        return campaign
+
+
+def campaigns_in(changes):
+    return {change["banner"]["campaign"] for change in changes if change["banner"]}
+
+
+def check_timeline(team, page, query):
+    """Plays the timeline forward, and compares it with the lineup at some of its changes."""
+    timeline = timed(team.editor, f"/pages/{page}/timeline?{query}")
+    held = {each["position"]: each["banner"] for each in timeline["first"]["positions"]}
+    changes = timeline["changes"]
+    moments = sorted({change["at"] for change in changes})
+    done = 0
+    for at in moments[:: len(moments) // 4]:
+        while done < len(changes) and changes[done]["at"] <= at:
+            held[changes[done]["position"]] = changes[done]["banner"]
+            done += 1
+        lineup = timed(team.editor, f"/pages/{page}/lineup?at={at}&{query}")
+        assert held == {each["position"]: each["banner"] for each in lineup["positions"]}, at
+    return campaigns_in(changes)
+
+
+def run(*checks):
+    """Starts the server, and gives each check a team that's signed in to it."""
+    with open("server.log", "w") as log:
+        server = subprocess.Popen([os.environ["PROGRAM"]], env={**os.environ, "ADMIN_TOKEN": ADMIN}, stderr=log)
+    try:
+        wait_until_up()
+        team = Team()
+        for check in checks:
+            check(team)
+    finally:
+        server.terminate()
+        server.wait()
