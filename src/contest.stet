@@ -2,6 +2,7 @@
 // can answer for a moment, a week or all of the future.
 part proofs/contest
 
+import ./bookings { Bookings }
 import ./dates { Dates }
 import ./names { Slug }
 import ./page { Page }
@@ -94,37 +95,101 @@ pub fn award(bids: [Bid], audience: Slug?) -> List<Win> {
   proved require schedule.are_ranked(bids)
   claim is_award(result, bids, audience)
 
-  var wins = List<Win>()
+  var wins = List<Win>(), taken = Taken {}
   for done, bid in bids {
     invariant every win in wins { bids[..done].has(win.bid) }
     invariant every earlier in bids[..done] {
       if earlier.placement().is_for(audience) { is_answered(earlier, wins) }
     }
 
+    invariant taken.records(wins)
+
     if not bid.placement().is_for(audience) { continue }
-    shown = left_for(bid, wins)
-    if not shown.is_empty() { wins.push(Win { bid, shown }) }
+    shown = taken.left_for(bid)
+    if shown.is_empty() { continue }
+    taken.add(bid, shown)
+    wins.push(Win { bid, shown })
   }
 
   wins
 }
 
-fn left_for(bid: Bid, better: [Win]) -> List<Dates> {
+// When the wins so far have each position and each banner, so that a bid needn't be tried against
+// every one of them. A banner is known by its campaign and its key.
+type Taken { positions: Map<Slug, Bookings> = Map(), banners: Map<(Int, Slug), Bookings> = Map() }
+
+spec fn Taken.has_position(self, position: Slug, at: Moment) -> Bool {
+  @positions.get(position) is some(booked) and booked.has(at)
+}
+
+spec fn Taken.has_banner(self, campaign: Int, key: Slug, at: Moment) -> Bool {
+  @banners.get((campaign, key)) is some(booked) and booked.has(at)
+}
+
+// At this moment, something that the bid wants is taken.
+spec fn Taken.blocks(self, bid: Bid, at: Moment) -> Bool {
+  any slot in bid.placement().slots {
+    @has_position(slot.position, at) or @has_banner(bid.campaign.id, slot.banner, at)
+  }
+}
+
+spec fn Taken.records(self, wins: [Win]) -> Bool {
+  every bid: Bid {
+    every at: Moment {
+      @blocks(bid, at) == any win in wins { dates.covers(win.shown, at) and clash(bid, win.bid) }
+    }
+  }
+}
+
+fn Taken.left_for(self, bid: Bid) -> List<Dates> {
   claim every at: Moment {
-    dates.covers(result, at)
-      == (dates.covers(bid.open, at)
-        and every win in better { not (dates.covers(win.shown, at) and clash(bid, win.bid)) })
+    dates.covers(result, at) == (dates.covers(bid.open, at) and not @blocks(bid, at))
   }
 
   claim if dates.are_apart(bid.open) { dates.are_apart(result) }
 
   var left = copy bid.open
-  for win in better {
-    if win.blocks(bid, left) {
-      left = dates.subtract(left, win.shown)
-      if left.is_empty() { break }
-    }
+  for slot in bid.placement().slots {
+    if @positions.get(slot.position) is some(booked) { left = booked.free_in(left) }
+    if left.is_empty() { break }
+    if @banners.get((bid.campaign.id, slot.banner)) is some(booked) { left = booked.free_in(left) }
   }
 
   left
+}
+
+fn Taken.add(edit self, bid: Bid, shown: [Dates]) {
+  claim every other: Bid {
+    every at: Moment {
+      @blocks(other, at)
+        == ((old self).blocks(other, at) or (dates.covers(shown, at) and clash(other, bid)))
+    }
+  }
+
+  slots = bid.placement().slots
+  for done, slot in slots {
+    invariant every position: Slug {
+      every at: Moment {
+        @has_position(position, at)
+          == ((old self).has_position(position, at)
+            or (dates.covers(shown, at)
+              and any each in slots[..done] { each.position == position }))
+      }
+    }
+
+    invariant every id: Int {
+      every key: Slug {
+        every at: Moment {
+          @has_banner(id, key, at)
+            == ((old self).has_banner(id, key, at)
+              or (dates.covers(shown, at)
+                and id == bid.campaign.id
+                and any each in slots[..done] { each.banner == key }))
+        }
+      }
+    }
+
+    @positions.get_or_insert(slot.position, Bookings()).add(shown)
+    @banners.get_or_insert((bid.campaign.id, slot.banner), Bookings()).add(shown)
+  }
 }

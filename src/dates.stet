@@ -79,42 +79,3 @@ pub fn intersect(first: [Dates], second: [Dates]) -> List<Dates> {
 
   both
 }
-
-// The times in `all` that aren't in `taken`.
-pub fn subtract(all: [Dates], taken: [Dates]) -> List<Dates> {
-  claim every at: Moment {
-    covers(result, at) == (covers(all, at) and not covers(taken, at))
-  }
-
-  claim if are_apart(all) { are_apart(result) }
-
-  var left = copy all
-  for gap in taken {
-    if left.any(dates => dates.overlaps(gap)) { left = cut(left, gap) }
-  }
-
-  left
-}
-
-fn cut(all: [Dates], gap: Dates) -> List<Dates> {
-  claim every at: Moment { covers(result, at) == (covers(all, at) and not gap.has(at)) }
-  claim if are_apart(all) { are_apart(result) }
-
-  var left = List<Dates>()
-  for dates in all {
-    if not dates.overlaps(gap) {
-      left.push(dates)
-      continue
-    }
-
-    if dates.starts_at < gap.starts_at {
-      left.push(Dates { starts_at: dates.starts_at, ends_at: gap.starts_at })
-    }
-
-    if gap.ends_at is some(end) and dates.ends_after(end) {
-      left.push(Dates { starts_at: end, ends_at: dates.ends_at })
-    }
-  }
-
-  left
-}

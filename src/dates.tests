@@ -1,3 +1,5 @@
+import ./bookings { Bookings }
+
 fn second(n: Int) -> Moment { Moment.epoch() + 1s * n }
 
 // All the dates that start and end within four seconds, or never end.
@@ -24,11 +26,13 @@ test "intersecting and subtracting keep each right moment exactly once" {
   for one in small_dates() {
     for a in small_dates() {
       for b in small_dates().filter(other => not other.overlaps(a)) {
+        var booked = Bookings()
+        booked.add([a, b])
         for at in List.filled_by(7, n => second(n - 1)) {
           is_in_others = a.has(at) or b.has(at)
           expect intersect([one], [a, b]).count(dates => dates.has(at))
             == if one.has(at) and is_in_others { 1 } else { 0 }
-          expect subtract([one], [a, b]).count(dates => dates.has(at))
+          expect booked.free_in([one]).count(dates => dates.has(at))
             == if one.has(at) and not is_in_others { 1 } else { 0 }
         }
       }

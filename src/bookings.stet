@@ -1,0 +1,98 @@
+// The times at which something is taken. They're kept in order, so a question about some dates only
+// looks at the bookings that are near them, however many others there are.
+import ./dates { Dates }
+
+pub type Bookings { spans: List<Dates> = [] }
+  // Each ends before the next starts. Two that meet are joined, so a full year is one span.
+  claim every i in 0..@spans.size {
+    every j in 0..i { is_before(@spans[j], @spans[i]) }
+  }
+
+pub fn Bookings.new() -> Bookings {
+  claim every at: Moment { not result.has(at) }
+
+  Bookings {}
+}
+
+pub spec fn Bookings.has(self, at: Moment) -> Bool {
+  any span in @spans { span.has(at) }
+}
+
+// There's some time between the two.
+fn is_before(first: Dates, second: Dates) -> Bool {
+  first.ends_at is some(end) and end < second.starts_at
+}
+
+pub fn Bookings.add(edit self, times: [Dates]) {
+  claim every at: Moment { @has(at) == ((old self).has(at) or dates.covers(times, at)) }
+
+  // Working backward moves the fewest spans.
+  for new in reverse times { @add_one(new) }
+}
+
+fn Bookings.add_one(edit self, new: Dates) {
+  claim every at: Moment { @has(at) == ((old self).has(at) or new.has(at)) }
+
+  // The spans from `first` up to `end` overlap the new one, or meet it.
+  first = @spans.partition_point(span => is_before(span, new))
+  end = @spans.partition_point(span => not is_before(new, span))
+  if first == end { return @spans.insert(first, new) }
+
+  @spans[first] = join(join(new, @spans[first]), @spans[end - 1])
+  @spans.remove_range(first + 1, end)
+}
+
+// From the earlier start to the later end.
+fn join(one: Dates, other: Dates) -> Dates {
+  Dates {
+    starts_at: min(one.starts_at, other.starts_at),
+    ends_at: if one.ends_at is some(a) and other.ends_at is some(b) { max(a, b) } else { none },
+  }
+}
+
+// The parts of these times that aren't taken.
+pub fn Bookings.free_in(self, times: [Dates]) -> List<Dates> {
+  claim every at: Moment {
+    dates.covers(result, at) == (dates.covers(times, at) and not @has(at))
+  }
+
+  claim if dates.are_apart(times) { dates.are_apart(result) }
+
+  var free = List<Dates>()
+  for wanted in times { free.append(@gaps_in(wanted)) }
+
+  free
+}
+
+fn Bookings.gaps_in(self, wanted: Dates) -> List<Dates> {
+  claim every at: Moment {
+    dates.covers(result, at) == (wanted.has(at) and not @has(at))
+  }
+
+  claim dates.are_apart(result)
+
+  first = @spans.partition_point(span => not span.ends_after(wanted.starts_at))
+  var gaps = List<Dates>(), rest = wanted
+  for i in first..@spans.size {
+    invariant rest.ends_at == wanted.ends_at and wanted.starts_at <= rest.starts_at
+    invariant i == @spans.size or @spans[i].ends_after(rest.starts_at)
+    invariant every passed in @spans[..i] { not passed.ends_after(rest.starts_at) }
+    invariant every gap in gaps { not gap.ends_after(rest.starts_at) }
+    invariant every at: Moment {
+      dates.covers(gaps, at) == (wanted.starts_at <= at < rest.starts_at and not @has(at))
+    }
+
+    span = @spans[i]
+    if not rest.ends_after(span.starts_at) { break }
+    if rest.starts_at < span.starts_at {
+      gaps.push(Dates { starts_at: rest.starts_at, ends_at: span.starts_at })
+    }
+
+    end = span.ends_at else return gaps
+    if not rest.ends_after(end) { return gaps }
+    rest = Dates { starts_at: end, ends_at: rest.ends_at }
+  }
+
+  gaps.push(rest)
+  gaps
+}
