@@ -1,6 +1,7 @@
 // The approved campaigns, and when each of their placements could be shown if it had no rivals.
 import ./catalog { Catalog }
 import ./dates { Dates }
+import ./names { Slug }
 import ./page { Page }
 import ./plan { Placement, Plan }
 import ./rules
@@ -98,8 +99,72 @@ pub fn Schedule.bids(self, page: Page, range: Dates) -> List<Bid> {
   claim @has_bids(result, page, range)
   claim are_ranked(result)
 
+  @bids_among(List.filled_by(@campaigns.size, i => i), page, range)
+}
+
+spec fn is_placed_on(campaign: Campaign, page: Slug) -> Bool {
+  any placement in campaign.plan.placements { placement.page == page }
+}
+
+// A page's entrants are indexes of campaigns, and include each that has a placement on it.
+pub spec fn are_entrants(entrants: [Int], campaigns: [Campaign], page: Slug) -> Bool {
+  (every i in entrants { 0 <= i < campaigns.size }) and every i, campaign in campaigns {
+    if is_placed_on(campaign, page) { entrants.has(i) }
+  }
+}
+
+// Each page's entrants, so that going through many pages doesn't search every plan for each.
+pub fn Schedule.entrants_by_page(self) -> Map<Slug, List<Int>> {
+  claim every page: Slug { are_entrants(result.get(page) else [], @campaigns, page) }
+
+  var by_page = Map<Slug, List<Int>>()
+  for i, campaign in @campaigns {
+    invariant every page: Slug {
+      are_entrants(by_page.get(page) else [], @campaigns[..i], page)
+    }
+
+    for done, placement in campaign.plan.placements {
+      invariant every page: Slug {
+        every k in by_page.get(page) else [] { 0 <= k <= i }
+      }
+
+      invariant every page: Slug {
+        every k, earlier in @campaigns[..i] {
+          if is_placed_on(earlier, page) { (by_page.get(page) else []).has(k) }
+        }
+      }
+
+      invariant every earlier in campaign.plan.placements[..done] {
+        (by_page.get(earlier.page) else []).has(i)
+      }
+
+      edit entrants = by_page.get_or_insert(placement.page, [])
+      if entrants.last() != i { entrants.push(i) }
+    }
+  }
+
+  by_page
+}
+
+// The same as `bids`, but it only looks at the entrants.
+pub fn Schedule.bids_among(self, entrants: [Int], page: Page, range: Dates) -> List<Bid> {
+  from self
+  proved require are_entrants(entrants, @campaigns, page.name)
+  claim @has_bids(result, page, range)
+  claim are_ranked(result)
+
   var bids = List<Bid>()
-  for campaign in @campaigns { bids.append(bids_of(campaign, @catalog, page, range)) }
+  for done, i in entrants {
+    invariant every k in entrants[..done] {
+      has_all_bids(bids, @campaigns[k], @catalog, page, range)
+    }
+
+    bids.append(bids_of(@campaigns[i], @catalog, page, range))
+  }
+
+  prove every campaign in @campaigns { has_all_bids(bids, campaign, @catalog, page, range) } by {
+    cases is_placed_on(campaign, page.name)
+  }
 
   bids.sort_by(bid => bid.rank())
   bids

@@ -9,7 +9,7 @@ import ./names { Slug }
 import ./page { Page }
 import ./plan { Placement }
 import ./rules { Visit }
-import ./schedule { Bid, Campaign, Schedule }
+import ./schedule { Bid, Campaign, Schedule, are_entrants }
 
 // `placements` has a reason for each placement, in the order of the plan.
 pub data Unseen is Json { campaign: Int, revision: Int, name: Text, placements: List<Reason> }
@@ -84,6 +84,7 @@ pub fn find(schedule: Schedule, pages: [Page], now: Moment) -> List<Unseen> {
   claim lists_never_seen(result, schedule, pages, now)
 
   future = Dates { starts_at: now }
+  entrants = schedule.entrants_by_page()
   var results = Results {}
   for done, page in pages {
     invariant every campaign in schedule.campaigns {
@@ -91,9 +92,10 @@ pub fn find(schedule: Schedule, pages: [Page], now: Moment) -> List<Unseen> {
         == any earlier in pages[..done] { is_seen_on(campaign, schedule, earlier, now) }
     }
 
-    results.add_page(schedule, page, now)
+    results.add_page(schedule, page, entrants.get(page.name) else [], now)
   }
 
+  pages_by_name = Map.of(pages, page => (page.name, page))
   var found = List<Unseen>()
   for campaign in schedule.campaigns {
     placements = campaign.plan.placements
@@ -107,7 +109,7 @@ pub fn find(schedule: Schedule, pages: [Page], now: Moment) -> List<Unseen> {
       placements: List.filled_by(placements.size, number => {
         match results.rivals.get((campaign.id, number)) {
           some(by_campaign) => :outranked(Rival { by_campaign })
-          none => why_closed(schedule, pages, campaign, placements[number], future)
+          none => why_closed(schedule, pages_by_name, campaign, placements[number], future)
         }
       }),
     })
@@ -119,13 +121,14 @@ pub fn find(schedule: Schedule, pages: [Page], now: Moment) -> List<Unseen> {
 // What the contests have shown so far. `rivals` is keyed by a campaign and its placement's number.
 data Results { seen: Set<Int> = Set(), rivals: Map<(Int, Int), Int> = Map() }
 
-fn Results.add_page(edit self, schedule: Schedule, page: Page, now: Moment) {
+fn Results.add_page(edit self, schedule: Schedule, page: Page, entrants: [Int], now: Moment) {
+  proved require are_entrants(entrants, schedule.campaigns, page.name)
   claim every campaign in schedule.campaigns {
     @seen.has(campaign.id)
       == ((old @seen).has(campaign.id) or is_seen_on(campaign, schedule, page, now))
   }
 
-  bids = schedule.bids(page, Dates { starts_at: now })
+  bids = schedule.bids_among(entrants, page, Dates { starts_at: now })
   audiences = audiences_of(bids)
   proof audiences_stand_for_all(audiences, bids, schedule, page, now)
   for done, audience in audiences {
@@ -188,13 +191,14 @@ fn first_audience(placement: Placement) -> Slug? { placement.audiences.map(named
 // Why a placement made no bid.
 fn why_closed(
   schedule: Schedule,
-  pages: [Page],
+  pages: Map<Slug, Page>,
   campaign: Campaign,
   placement: Placement,
   future: Dates,
 ) -> Reason {
   left = placement.dates.shared_with(future) else return :ended
-  if not pages.any(page => page.has_room_for(placement)) { return :no_such_position }
+  page = pages.get(placement.page) else return :no_such_position
+  if not page.has_room_for(placement) { return :no_such_position }
 
   items = Set.of(campaign.plan.needs(placement))
     .keys()
