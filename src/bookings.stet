@@ -77,7 +77,6 @@ fn Bookings.gaps_in(self, wanted: Dates) -> List<Dates> {
     invariant rest.ends_at == wanted.ends_at and wanted.starts_at <= rest.starts_at
     invariant i == @spans.size or @spans[i].ends_after(rest.starts_at)
     invariant every passed in @spans[..i] { not passed.ends_after(rest.starts_at) }
-    invariant every gap in gaps { not gap.ends_after(rest.starts_at) }
     invariant every at: Moment {
       dates.covers(gaps, at) == (wanted.starts_at <= at < rest.starts_at and not @has(at))
     }

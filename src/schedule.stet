@@ -162,9 +162,7 @@ pub fn Schedule.bids_among(self, entrants: [Int], page: Page, range: Dates) -> L
     bids.append(bids_of(@campaigns[i], @catalog, page, range))
   }
 
-  prove every campaign in @campaigns { has_all_bids(bids, campaign, @catalog, page, range) } by {
-    cases is_placed_on(campaign, page.name)
-  }
+  prove every campaign in @campaigns { has_all_bids(bids, campaign, @catalog, page, range) }
 
   bids.sort_by(bid => bid.rank())
   bids
