@@ -12,6 +12,13 @@ SPEC.md is a brief, so these were decided without the owner.
   dates ahead, and is shut out of all of them, is reported.
 - **Is a past lineup a record of what was shown?** No. Every moment is resolved from the campaigns,
   pages, products and offers as they are now.
+- **Should rejecting and taking down be two actions?** Taken as one, `withdraw`. If an editor
+  rejects a revision that another has just approved, the whole campaign comes down, and the reply
+  looks the same. The alternative is a reject that gets 409 once the revision is approved.
+- **Should an unknown query parameter be refused?** Taken as no. So `?audiences=gold`, with its
+  stray s, gets the lineup for a shopper in no audience. The alternative is 400.
+- **How large can the schedule get?** Nothing caps it, so an approval can take a page or the report
+  past the sizes in README.md. The alternative is a quota, checked on approval.
 
 ## Rules that must always hold
 1. A banner never appears outside the dates of any offer or product that it depends on.
@@ -43,5 +50,6 @@ SPEC.md is a brief, so these were decided without the owner.
 - Approving a revision that's already approved, or withdrawing one that's already withdrawn, succeeds
   and changes nothing. Doing either to one that has been replaced gets 409.
 - A withdrawn revision can't be approved, and withdrawing one doesn't bring back the one before it.
-- An account's role never changes. To shut someone out, the admin replaces their token.
+- An account's role never changes. To shut someone out, the admin replaces their token. No route
+  lists accounts, so the admin has to keep their ids.
 - A timeline has no change where a banner stays in its position under another of its placements.

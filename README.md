@@ -83,6 +83,14 @@ The report gives a reason for each placement: `ended`, `no_such_position`, `unav
 `items`), `never_available_together` or `outranked` (with `by_campaign`). `GET /healthz` needs no
 token.
 
+## How large it can get
+A request has 30 s and 256 MiB, and gets 504 or 507 past those. These were measured on four cores:
+- With a year of 2,000 campaigns on one page, a lineup takes 15 ms.
+- The report's time grows with a page's placements times its audiences. For that year it takes 0.1 s
+  with 30 audiences, and 5 s with 2,500.
+- A lineup loads every date of all that its campaigns depend on. With 100 dates for each offer, it
+  took 3 s for 30,000 offers, and ran out of memory at 40,000.
+
 ## What's proved, and what's tested
 **Proved,** for any campaigns, products and offers that were loaded, and any page, moment and
 audience. These hold of the lineup's reply, and of the timeline's when it's played forward to any
@@ -120,9 +128,11 @@ isn't an editor's, and a second approved revision of a campaign.
 - The report's reasons, the order of its rows and of changes at one moment, and that neither list
   repeats an entry.
 - Approving and withdrawing, roles, and requests that race.
+- Which images and links are accepted, and that the report is quick on a large schedule.
 
 The lineup, the timeline and the report are compared field by field with a plain model
 (src/model.tests). That's done in memory, and through the routes and the database on random
 schedules that reach 11 years ahead, while campaigns are revised, approved and withdrawn, and offers
 and pages change. test/large.py runs the built server on a year of 2,000 campaigns, and checks that
 each is either in a timeline or in the report. It also runs a plan with every list at its limit.
+test/stores.py asks for the report with 2,500 audiences.
