@@ -1,24 +1,8 @@
 # Notes
 
 ## Open questions
-SPEC.md is a brief, so these were decided without the owner.
-
-- **Can a set span pages?** Taken as no: "together" means on one page, at one moment, for one
-  shopper. A set may be placed on several pages, and stands or falls on each by itself.
-- **When are two banners the same?** A banner belongs to one campaign. If two campaigns copy the
-  same words and picture, those are two banners, and both can be on a page.
-- **Can a shopper be in several audiences?** Taken as no: a request names one audience, or none.
-- **Does "never be seen" count the past?** Taken as no: a campaign that ran yesterday, still has
-  dates ahead, and is shut out of all of them, is reported.
-- **Is a past lineup a record of what was shown?** No. Every moment is resolved from the campaigns,
-  pages, products and offers as they are now.
-- **Should rejecting and taking down be two actions?** Taken as one, `withdraw`. If an editor
-  rejects a revision that another has just approved, the whole campaign comes down, and the reply
-  looks the same. The alternative is a reject that gets 409 once the revision is approved.
-- **Should an unknown query parameter be refused?** Taken as no. So `?audiences=gold`, with its
-  stray s, gets the lineup for a shopper in no audience. The alternative is 400.
-- **How large can the schedule get?** Nothing caps it, so an approval can take a page or the report
-  past the sizes in README.md. The alternative is a quota, checked on approval.
+- **Does an unknown query name come before a wrong role?** Taken as yes: a signed-in caller gets 400
+  for it even on a route that would give them 403. The alternative is 403 first, as for a body.
 
 ## Rules that must always hold
 1. A banner never appears outside the dates of any offer or product that it depends on.
@@ -30,8 +14,21 @@ SPEC.md is a brief, so these were decided without the owner.
    wouldn't hold, the next in line takes its position.
 6. The timeline and the list of campaigns that will never be seen agree with the lineup at every
    moment.
+7. A reject never changes what any shopper sees, at any moment. If an approve and a reject of one
+   pending revision arrive together, exactly one succeeds, and the revision ends as that one said.
+8. No request but the health check succeeds while one of its query names is ignored.
+9. Only the admin can list accounts, and the list gives away nothing of a token.
 
 ## Other rules
+- A set is together on one page, at one moment, for one shopper. It may be placed on several pages,
+  and stands or falls on each by itself.
+- A banner belongs to one campaign, so a copy in another campaign is another banner.
+- A request names one audience, or none.
+- "Never seen" counts from now. A campaign that ran yesterday, still has dates ahead, and is shut out
+  of all of them, is reported.
+- A past lineup is worked out from today's data, and is no record of what was shown.
+- There's no quota on the schedule, so an approval can take a page or the report past the sizes in
+  README.md.
 - A campaign may name a page, a position, a product or an offer that doesn't exist yet. The
   placement isn't shown until it does. The same goes for a position that's taken off a page.
 - Audiences aren't registered. The report assumes that every audience that a placement names has
@@ -50,6 +47,9 @@ SPEC.md is a brief, so these were decided without the owner.
 - Approving a revision that's already approved, or withdrawing one that's already withdrawn, succeeds
   and changes nothing. Doing either to one that has been replaced gets 409.
 - A withdrawn revision can't be approved, and withdrawing one doesn't bring back the one before it.
-- An account's role never changes. To shut someone out, the admin replaces their token. No route
-  lists accounts, so the admin has to keep their ids.
+- An account's role never changes, and two accounts can have one name. To shut someone out, the admin
+  finds their id in the list of accounts, and replaces their token.
+- A query name is compared once it's percent-decoded. A value with no name, as in `?=gold`, gets 400
+  `unknown_name` with no `field`. A path or a method that has no route gets 404 or 405, whatever its
+  query.
 - A timeline has no change where a banner stays in its position under another of its placements.

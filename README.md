@@ -57,6 +57,12 @@ call $bo GET /reports/never-seen
   then to the order of its plan. One is skipped if any of its positions is taken, or its banner is
   already on the page. So a fallback is just a placement with a lower priority.
 
+Two things may surprise you:
+- **A copy of a banner is another banner.** A banner belongs to one campaign. If two campaigns have
+  the same words and picture, both can be on a page at once, and a shopper sees them twice.
+- **A past lineup is no record of what was shown.** It's worked out from the campaigns, pages,
+  products and offers as they are today. Withdraw a campaign, and it's gone from last week's too.
+
 ## Routes
 Each takes a bearer token. An account's role is `merchandiser`, `editor`, `catalog` (the teams
 behind products and offers) or `storefront`. A write may have an `Idempotency-Key` header, apart from
