@@ -80,10 +80,17 @@ one for a token. The two lists take `limit` and `after`, which is the last reply
 | `GET /campaigns/:id/revisions/:n` | merchandiser, editor | Returns a revision with its plan |
 | `GET /revisions?campaign=&status=` | merchandiser, editor | Lists revisions that are `pending`, `approved`, `replaced` or `withdrawn` |
 | `POST /campaigns/:id/revisions/:n/approve` | editor | Puts a pending revision on the storefront |
-| `POST /campaigns/:id/revisions/:n/withdraw` | merchandiser, editor | Rejects a pending revision, or takes down an approved one |
+| `POST /campaigns/:id/revisions/:n/reject` | merchandiser, editor | Turns down a pending revision, which becomes `withdrawn` |
+| `POST /campaigns/:id/revisions/:n/withdraw` | merchandiser, editor | Withdraws a revision, whether it's pending or approved |
 | `GET /pages/:name/lineup?at=&audience=` | any role | Returns each position's banner, or null. `at` is now by default |
 | `GET /pages/:name/timeline?starts_at=&ends_at=&audience=` | any role | Returns the first lineup and each change after it, by default from now on |
 | `GET /reports/never-seen` | merchandiser, editor | Lists approved campaigns that have dates ahead, but that nobody will see |
+
+**Use `reject` to turn down a draft.** It never changes what shoppers see: if an editor has approved
+the revision since you looked, you get 409 with the code `approved`. **Use `withdraw` when a revision
+must not be shown, whatever its status.** If it's the approved one, the campaign leaves the storefront
+until a new revision is approved. Both give 409 `replaced` for a revision that a later one has
+replaced, and 200 for one that's already withdrawn.
 
 The report gives a reason for each placement: `ended`, `no_such_position`, `unavailable` (with the
 `items`), `never_available_together` or `outranked` (with `by_campaign`). `GET /healthz` needs no
@@ -133,12 +140,12 @@ isn't an editor's, and a second approved revision of a campaign.
 - Reading a request, taking "now" for a missing time, and writing a reply as JSON.
 - The report's reasons, the order of its rows and of changes at one moment, and that neither list
   repeats an entry.
-- Approving and withdrawing, roles, and requests that race.
+- Approving, rejecting and withdrawing, roles, and requests that race.
 - Which images and links are accepted, and that the report is quick on a large schedule.
 
 The lineup, the timeline and the report are compared field by field with a plain model
 (src/model.tests). That's done in memory, and through the routes and the database on random
-schedules that reach 11 years ahead, while campaigns are revised, approved and withdrawn, and offers
-and pages change. test/large.py runs the built server on a year of 2,000 campaigns, and checks that
-each is either in a timeline or in the report. It also runs a plan with every list at its limit.
-test/stores.py asks for the report with 2,500 audiences.
+schedules that reach 11 years ahead, while campaigns are revised, approved, rejected and withdrawn,
+and offers and pages change. test/large.py runs the built server on a year of 2,000 campaigns, and
+checks that each is either in a timeline or in the report. It also runs a plan with every list at its
+limit. test/stores.py asks for the report with 2,500 audiences.

@@ -190,6 +190,10 @@ fn Team.approve(self, campaign: Int, revision: Int = 1) -> Reply {
   @editor.post("/campaigns/{campaign}/revisions/{revision}/approve", "")
 }
 
+fn Team.reject(self, campaign: Int, revision: Int = 1) -> Reply {
+  @author.post("/campaigns/{campaign}/revisions/{revision}/reject", "")
+}
+
 fn Team.withdraw(self, campaign: Int, revision: Int = 1) -> Reply {
   @author.post("/campaigns/{campaign}/revisions/{revision}/withdraw", "")
 }
@@ -445,6 +449,107 @@ test "a saved plan whose link would now be refused doesn't take its page down" {
   })
 }
 
+// ## Rejecting
+
+const in_2030: Str = "at=2030-01-02T00:00:00Z"
+
+// Campaign 1's revision 1 is approved. From 2030 on it shows "gold" to that audience, and "all" to
+// everyone else. Its revision 2 is pending, and would show "next".
+fn set_up_with_draft() -> Team {
+  team = set_up()
+  from_2030 = `{"starts_at":"2030-01-01T00:00:00Z"}`
+  dates = json.decode<Dates>(from_2030)
+  live = samples.campaign(
+    1,
+    [samples.banner("all"), samples.banner("gold")],
+    [
+      samples.place([("hero", "all")], 1, dates),
+      samples.place([("hero", "gold")], 5, dates, ["gold"]),
+    ],
+  )
+  team.launch(json.encode(live.plan))
+  expect team.author.put("/campaigns/1/revisions/2", hero_plan("next", from_2030)).status() == 201
+  team
+}
+
+fn is_conflict(reply: Reply, code: Str) -> Bool {
+  reply.status() == 409 and reply.text_at("code") == code
+}
+
+test "rejecting a draft withdraws it, and leaves the live revision alone" {
+  with_server(() => {
+    team = set_up_with_draft()
+    for planner in [team.editor, team.author] {
+      reply = planner.post("/campaigns/1/revisions/2/reject", "")
+      expect reply.status() == 200
+      expect reply.body == `{"campaign":1,"revision":2,"status":"withdrawn"}`
+      expect statuses(planner) == ["approved", "withdrawn"]
+    }
+
+    expect team.hero(in_2030) == "all"
+    expect is_conflict(team.approve(1, 2), "withdrawn")
+  })
+}
+
+test "once a draft is approved, it can be withdrawn but not rejected" {
+  with_server(() => {
+    team = set_up_with_draft()
+    expect team.approve(1, 2).status() == 200
+    expect is_conflict(team.reject(1, 2), "approved")
+    expect is_conflict(team.reject(1, 1), "replaced")
+    expect statuses(team.editor) == ["replaced", "approved"]
+    expect team.hero(in_2030) == "next"
+
+    expect team.withdraw(1, 2).status() == 200
+    expect team.hero(in_2030) == "nothing"
+  })
+}
+
+test "a reject that's refused changes nothing" {
+  with_server(() => {
+    team = set_up_with_draft()
+    expect team.storefront.post("/campaigns/1/revisions/2/reject", "").status() == 403
+    expect team.reject(1, 3).status() == 404 and team.reject(2, 2).status() == 404
+    expect is_conflict(team.editor.post("/campaigns/1/revisions/1/reject", ""), "approved")
+    expect statuses(team.editor) == ["approved", "pending"]
+  })
+}
+
+test "a reject's idempotency key gets the same reply again, and can't be used for another" {
+  with_server(() => {
+    team = set_up_with_draft()
+    editor = team.editor.with_header("idempotency-key", "k")
+    first = editor.post("/campaigns/1/revisions/2/reject", "")
+    _ = team.revise(3)
+    expect editor.post("/campaigns/1/revisions/2/reject", "").body == first.body
+    expect is_conflict(editor.post("/campaigns/1/revisions/3/reject", ""), "key_reused")
+    expect statuses(team.editor) == ["approved", "withdrawn", "pending"]
+  })
+}
+
+test "when an approval and a reject race, just one succeeds, and the page is never empty" {
+  with_server(() => {
+    team = set_up_with_draft()
+    first = each(0, 1)
+    replies = simulate(only: [], () => tasks.map_index(3, i => {
+      if i == 2 { return team.storefront.get("/pages/home/lineup?{in_2030}") }
+      if i == first { team.approve(1, 2) } else { team.reject(1, 2) }
+    }))
+
+    (approval, rejection) = (replies[first], replies[1 - first])
+    meanwhile = replies[2].text_at("positions.0.banner.key")
+    if approval.status() == 200 {
+      expect is_conflict(rejection, "approved")
+      expect statuses(team.editor) == ["replaced", "approved"]
+      expect meanwhile is "all" | "next" and team.hero(in_2030) == "next"
+    } else {
+      expect rejection.status() == 200 and is_conflict(approval, "withdrawn")
+      expect statuses(team.editor) == ["approved", "withdrawn"]
+      expect meanwhile == "all" and team.hero(in_2030) == "all"
+    }
+  })
+}
+
 // ## The timeline
 
 test "the timeline has the first lineup and each change after it" {
@@ -611,7 +716,7 @@ data Office {
   pending: Set<Int> = Set(),
 }
 
-type Step = revise | approve | reject | take_down | change_item | change_page
+type Step = revise | approve | reject | withdraw_draft | take_down | change_item | change_page
 
 fn Office.take_step(edit self, team: Team, step: Step, edit rng: random.Rng) {
   edit latest = @written[rng.below(@written.size)]
@@ -627,7 +732,13 @@ fn Office.take_step(edit self, team: Team, step: Step, edit rng: random.Rng) {
       expect team.approve(id, latest.revision).status() == 200
       @approved = with_approved(@approved, id, latest)
     }
-    :reject => if @pending.swap_remove(id) {
+    // Whichever revision is rejected, what's approved stays as it was.
+    :reject => {
+      revision = rng.between(1, latest.revision)
+      reply = team.reject(id, revision)
+      if revision == latest.revision and @pending.swap_remove(id) { expect reply.status() == 200 }
+    }
+    :withdraw_draft => if @pending.swap_remove(id) {
       expect team.withdraw(id, latest.revision).status() == 200
     }
     :take_down => if @approved.campaigns.first_where(each => each.id == id) is some(live) {
@@ -738,6 +849,7 @@ test "each route lets in just the roles that it's for" {
       ("GET", "/revisions", "", "merchandiser editor"),
       ("POST", "/campaigns/1/revisions/2/approve", "", "editor"),
       ("POST", "/campaigns/1/revisions/2/withdraw", "", "merchandiser editor"),
+      ("POST", "/campaigns/1/revisions/2/reject", "", "merchandiser editor"),
       ("GET", "/pages/home/lineup", "", everyone),
       ("GET", "/pages/home/timeline", "", everyone),
       ("GET", "/reports/never-seen", "", "merchandiser editor"),

@@ -1,5 +1,5 @@
-// Editors approve revisions, and either they or merchandisers withdraw them. Both name an exact
-// revision, so nobody acts on a plan that was changed after they read it.
+// Editors approve revisions, and either they or merchandisers reject or withdraw them. Each names
+// an exact revision, so nobody acts on a plan that was changed after they read it.
 import error
 import server/db { Tx }
 import server/http
@@ -9,6 +9,7 @@ import ./campaigns { Receipt, Status }
 
 pub fn add_routes(edit router: http.Router<Text>) {
   router.change("POST /campaigns/:campaign/revisions/:revision/approve", approve)
+  router.change("POST /campaigns/:campaign/revisions/:revision/reject", reject)
   router.change("POST /campaigns/:campaign/revisions/:revision/withdraw", withdraw)
 }
 
@@ -41,19 +42,35 @@ fn approve(editor: Editor, edit tx: Tx, campaign: Int, revision: Int) -> Receipt
   Receipt { campaign, revision, status: :approved }
 }
 
-// This rejects a pending revision, or takes an approved one off the storefront.
+// This turns down a draft. If an editor has since approved it, it stays on the storefront.
+fn reject(planner: Planner, edit tx: Tx, campaign: Int, revision: Int) -> Receipt {
+  match status_of(planner, edit tx, campaign, revision) {
+    :pending => mark_withdrawn(planner, edit tx, campaign, revision)
+    :withdrawn => {}
+    :approved => fail error.conflict("that revision has been approved", code: "approved")
+    :replaced => fail was_replaced()
+  }
+
+  Receipt { campaign, revision, status: :withdrawn }
+}
+
+// This makes sure that a revision isn't shown, whether it's pending or approved.
 fn withdraw(planner: Planner, edit tx: Tx, campaign: Int, revision: Int) -> Receipt {
   match status_of(planner, edit tx, campaign, revision) {
-    :pending | :approved => tx.must_change("""
-      update {access.revisions_for(planner)} set status = 'withdrawn'
-      where campaign = {campaign} and revision = {revision}
-      """)
+    :pending | :approved => mark_withdrawn(planner, edit tx, campaign, revision)
     :withdrawn => {}
     // Success here would let the caller believe that the campaign had been taken down.
     :replaced => fail was_replaced()
   }
 
   Receipt { campaign, revision, status: :withdrawn }
+}
+
+fn mark_withdrawn(planner: Planner, edit tx: Tx, campaign: Int, revision: Int) {
+  tx.must_change("""
+    update {access.revisions_for(planner)} set status = 'withdrawn'
+    where campaign = {campaign} and revision = {revision}
+    """)
 }
 
 fn was_replaced() -> error.Error {
