@@ -68,6 +68,9 @@ Each takes a bearer token. An account's role is `merchandiser`, `editor`, `catal
 behind products and offers) or `storefront`. A write may have an `Idempotency-Key` header, apart from
 one for a token. The two lists take `limit` and `after`, which is the last reply's `next`.
 
+A query name that a route doesn't have gets 400, and nothing changes. The reply's `code` is
+`unknown_name`, and its `field` is the first such name. Names are case-sensitive.
+
 | Route | Who | What it does |
 |-|-|-|
 | `POST /accounts`, `POST /accounts/:id/token` | admin | Adds an account, and gives it a token in place of its last |
@@ -94,7 +97,7 @@ replaced, and 200 for one that's already withdrawn.
 
 The report gives a reason for each placement: `ended`, `no_such_position`, `unavailable` (with the
 `items`), `never_available_together` or `outranked` (with `by_campaign`). `GET /healthz` needs no
-token.
+token, and takes any query.
 
 ## How large it can get
 A request has 30 s and 256 MiB, and gets 504 or 507 past those. These were measured on four cores:

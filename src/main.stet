@@ -10,6 +10,7 @@ import server/db { Db, Tx }
 import server/http
 import ./access
 import ./database
+import ./queries
 import ./routes/accounts
 import ./routes/approvals
 import ./routes/campaigns
@@ -61,6 +62,7 @@ fn main() {
         request => access.sign_in(request, admin_token),
         http.json_errors,
         add_routes,
+        order: queries.KnownNamesOnly {},
       )
     }
   })

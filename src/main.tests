@@ -550,6 +550,81 @@ test "when an approval and a reject race, just one succeeds, and the page is nev
   })
 }
 
+// ## Query names
+
+fn is_unknown_name(reply: Reply, name: Str) -> Bool {
+  reply.status() == 400
+    and reply.body.contains(`"code":"unknown_name"`)
+    and reply.text_at("field") == name
+}
+
+test "a misspelt query name is refused, and the reply names the first" {
+  with_server(() => {
+    team = set_up_with_draft()
+    path = "/pages/home/lineup?{in_2030}"
+    for (query, name) in [
+      ("audiences=gold", "audiences"),
+      ("Audience=gold&x=1", "Audience"),
+      ("z=1&audience=gold&a=1", "z"),
+      ("preview", "preview"),
+      ("preview=", "preview"),
+      ("audience%5B%5D=gold", "audience[]"),
+      ("audience%3Dgold", "audience=gold"),
+      ("audience+=gold", "audience "),
+      ("?audience=gold", "?audience"),
+    ] {
+      expect is_unknown_name(team.storefront.get("{path}&{query}"), name)
+      expect anonymous().get("{path}&{query}").status() == 401
+    }
+
+    expect team.storefront.get("{path}&=gold").text_at("code") == "unknown_name"
+    expect team.storefront.call("HEAD", "{path}&audiences=gold", "").status() == 400
+  })
+}
+
+test "a known query name may be encoded, have an empty value, or have a spare & beside it" {
+  with_server(() => {
+    team = set_up_with_draft()
+    for query in ["audience=gold", "%61udience=gold", "&audience=gold&"] {
+      expect team.hero("{in_2030}&{query}") == "gold"
+    }
+
+    for query in ["audience=", "audience", ""] { expect team.hero("{in_2030}&{query}") == "all" }
+    expect team.storefront.call("HEAD", "/pages/home/lineup?{in_2030}", "").status() == 200
+  })
+}
+
+test "one route's query name is unknown to another, and the health check takes any" {
+  with_server(() => {
+    editor = set_up_with_draft().editor
+    expect is_unknown_name(editor.get("/pages/home/timeline?{in_2030}"), "at")
+    expect is_unknown_name(editor.get("/revisions?state=pending"), "state")
+    expect is_unknown_name(editor.get("/reports/never-seen?page=home"), "page")
+    expect editor.get("/revisions?campaign=1&status=pending&limit=1").int_at("items.0.revision")
+      == 2
+    expect editor.get("/healthz?x=1").status() == 200
+    expect anonymous().get("/healthz?x=1").status() == 200
+  })
+}
+
+test "an approval that asks for a dry run approves nothing, and doesn't use up its key" {
+  with_server(() => {
+    team = set_up_with_draft()
+    var editor = team.editor.with_header("idempotency-key", "k")
+    if each(false, true) {
+      editor = editor.with_header("origin", "https://other.example")
+    }
+
+    expect is_unknown_name(
+      editor.post("/campaigns/1/revisions/2/approve?dry_run=true", ""),
+      "dry_run",
+    )
+    expect statuses(team.editor) == ["approved", "pending"]
+    expect team.hero(in_2030) == "all"
+    expect editor.post("/campaigns/1/revisions/2/approve", "").status() == 200
+  })
+}
+
 // ## The timeline
 
 test "the timeline has the first lineup and each change after it" {
@@ -820,47 +895,116 @@ test "a shopper who asks during an approval sees one whole revision or the other
   })
 }
 
+// A method, a path, a body, and who may send it. Each works once those above it have.
+fn every_route() -> List<(Text, Text, Text, Text)> {
+  everyone = "admin catalog merchandiser editor storefront"
+  sale = hero_plan("sale", days(1, 9))
+  [
+    ("POST", "/accounts", `{"name":"ann","role":"editor"}`, "admin"),
+    ("POST", "/accounts/5/token", "", "admin"),
+    ("PUT", "/pages/cart", `{"positions":[]}`, "admin"),
+    ("GET", "/pages", "", everyone),
+    ("PUT", "/products/boots", available([]), "catalog"),
+    ("PUT", "/offers/spring", available([]), "catalog"),
+    ("GET", "/products/boots", "", everyone),
+    ("GET", "/offers/spring", "", everyone),
+    ("POST", "/campaigns", sale, "merchandiser"),
+    ("PUT", "/campaigns/1/revisions/2", sale, "merchandiser"),
+    ("GET", "/campaigns/1/revisions/2", "", "merchandiser editor"),
+    ("GET", "/revisions", "", "merchandiser editor"),
+    ("POST", "/campaigns/1/revisions/2/approve", "", "editor"),
+    ("POST", "/campaigns/1/revisions/2/withdraw", "", "merchandiser editor"),
+    ("POST", "/campaigns/1/revisions/2/reject", "", "merchandiser editor"),
+    ("GET", "/pages/home/lineup", "", everyone),
+    ("GET", "/pages/home/timeline", "", everyone),
+    ("GET", "/reports/never-seen", "", "merchandiser editor"),
+  ]
+}
+
+fn Team.callers(self) -> List<(Text, TestClient)> {
+  [
+    ("admin", admin()),
+    ("catalog", @catalog),
+    ("merchandiser", @author),
+    ("editor", @editor),
+    ("storefront", @storefront),
+  ]
+}
+
 test "each route lets in just the roles that it's for" {
   with_server(() => {
-    team = set_up()
-    everyone = "admin catalog merchandiser editor storefront"
-    callers = [
-      ("admin", admin()),
-      ("catalog", team.catalog),
-      ("merchandiser", team.author),
-      ("editor", team.editor),
-      ("storefront", team.storefront),
-    ]
-    sale = hero_plan("sale", days(1, 9))
-
-    // A method, a path, a body, and who may send it. Each works once those above it have.
-    routes: List<(Text, Text, Text, Text)> = [
-      ("POST", "/accounts", `{"name":"ann","role":"editor"}`, "admin"),
-      ("POST", "/accounts/5/token", "", "admin"),
-      ("PUT", "/pages/cart", `{"positions":[]}`, "admin"),
-      ("GET", "/pages", "", everyone),
-      ("PUT", "/products/boots", available([]), "catalog"),
-      ("PUT", "/offers/spring", available([]), "catalog"),
-      ("GET", "/products/boots", "", everyone),
-      ("GET", "/offers/spring", "", everyone),
-      ("POST", "/campaigns", sale, "merchandiser"),
-      ("PUT", "/campaigns/1/revisions/2", sale, "merchandiser"),
-      ("GET", "/campaigns/1/revisions/2", "", "merchandiser editor"),
-      ("GET", "/revisions", "", "merchandiser editor"),
-      ("POST", "/campaigns/1/revisions/2/approve", "", "editor"),
-      ("POST", "/campaigns/1/revisions/2/withdraw", "", "merchandiser editor"),
-      ("POST", "/campaigns/1/revisions/2/reject", "", "merchandiser editor"),
-      ("GET", "/pages/home/lineup", "", everyone),
-      ("GET", "/pages/home/timeline", "", everyone),
-      ("GET", "/reports/never-seen", "", "merchandiser editor"),
-    ]
-    for (method, path, body, allowed) in routes {
+    callers = set_up().callers()
+    for (method, path, body, allowed) in every_route() {
       expect anonymous().call(method, path, body).status() == 401
       for (role, client) in callers {
         status = client.call(method, path, body).status()
         expect if allowed.contains(role) { 200 <= status <= 204 } else { status == 403 }
       }
     }
+  })
+}
+
+fn saved_rows() -> List<Text> {
+  with db.Pool = db.new_pool(), db.Db = test_db.of_scene() {
+    db.all<Text>("""
+      select account::text from account union all select item::text from item
+      union all select page::text from page union all select campaign::text from campaign
+      union all select r::text from revision r union all select placement::text from placement
+      order by 1
+      """)
+  }
+}
+
+test "each route refuses an unknown query name from anyone who's signed in, and saves nothing" {
+  with_server(() => {
+    callers = set_up().callers()
+    for (method, path, body, allowed) in every_route() {
+      before = saved_rows()
+      expect anonymous().call(method, "{path}?dry_run=true", body).status() == 401
+      for (_, client) in callers {
+        expect is_unknown_name(client.call(method, "{path}?dry_run=true", body), "dry_run")
+      }
+
+      expect saved_rows() == before
+      for (role, client) in callers {
+        if allowed.contains(role) {
+          expect 200 <= client.call(method, "{path}?", body).status() <= 204
+        }
+      }
+    }
+  })
+}
+
+// No name takes "!" as its value, so a route that accepted one would be ignoring it.
+test "each route either reads a query name or refuses it" {
+  with_server(() => {
+    callers = set_up().callers()
+    var were_read = List<Text>()
+    for (method, path, body, allowed) in every_route() {
+      (_, client) = callers.first_where(((role, _)) => allowed.contains(role))
+        else panic("each route is for someone")
+      for name in "at audience starts_at ends_at campaign status limit after".words() {
+        reply = client.call(method, "{path}?{name}=!", body)
+        expect reply.status() == 400
+        if not is_unknown_name(reply, name) { were_read.push("{method} {path}?{name}") }
+      }
+
+      expect 200 <= client.call(method, path, body).status() <= 204
+    }
+
+    expect were_read == [
+      "GET /pages?limit",
+      "GET /pages?after",
+      "GET /revisions?campaign",
+      "GET /revisions?status",
+      "GET /revisions?limit",
+      "GET /revisions?after",
+      "GET /pages/home/lineup?at",
+      "GET /pages/home/lineup?audience",
+      "GET /pages/home/timeline?audience",
+      "GET /pages/home/timeline?starts_at",
+      "GET /pages/home/timeline?ends_at",
+    ]
   })
 }
 
