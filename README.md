@@ -66,7 +66,7 @@ Two things may surprise you:
 ## Routes
 Each takes a bearer token. An account's role is `merchandiser`, `editor`, `catalog` (the teams
 behind products and offers) or `storefront`. A write may have an `Idempotency-Key` header, apart from
-one for a token. The two lists take `limit` and `after`, which is the last reply's `next`.
+one for a token. The three lists take `limit` and `after`, which is the last reply's `next`.
 
 A query name that a route doesn't have gets 400, and nothing changes. The reply's `code` is
 `unknown_name`, and its `field` is the first such name. Names are case-sensitive.
@@ -74,6 +74,7 @@ A query name that a route doesn't have gets 400, and nothing changes. The reply'
 | Route | Who | What it does |
 |-|-|-|
 | `POST /accounts`, `POST /accounts/:id/token` | admin | Adds an account, and gives it a token in place of its last |
+| `GET /accounts` | admin | Lists each account's `id`, `name` and `role`, in order of id |
 | `PUT /pages/:name` | admin | Sets a page's positions |
 | `GET /pages` | any role | Lists the pages |
 | `PUT /products/:key`, `PUT /offers/:key` | catalog | Replaces the dates on which it's available |
@@ -144,6 +145,7 @@ isn't an editor's, and a second approved revision of a campaign.
 - The report's reasons, the order of its rows and of changes at one moment, and that neither list
   repeats an entry.
 - Approving, rejecting and withdrawing, roles, and requests that race.
+- That only the admin can list accounts, and that the list gives away nothing of a token.
 - Which images and links are accepted, and that the report is quick on a large schedule.
 
 The lineup, the timeline and the report are compared field by field with a plain model

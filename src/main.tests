@@ -37,10 +37,15 @@ fn with_token(name: Str, token: Str) -> TestClient {
 
 fn admin() -> TestClient { with_token("admin", admin_token) }
 
+fn add_without_token(name: Str, role: Role) -> Int {
+  body = json.object().text("name", name).text("role", role.name).finish()
+  admin().post("/accounts", body).int_at("id")
+}
+
+fn new_token(id: Int) -> Text { admin().post("/accounts/{id}/token", "").text_at("token") }
+
 fn add_account(role: Role) -> TestClient {
-  body = json.object().text("name", role.name).text("role", role.name).finish()
-  id = admin().post("/accounts", body).int_at("id")
-  with_token(role.name, admin().post("/accounts/{id}/token", "").text_at("token"))
+  with_token(role.name, new_token(add_without_token(role.name, role)))
 }
 
 // ## Accounts
@@ -53,6 +58,38 @@ test "only the admin hands out tokens, and a new token ends the last one" {
     expect admin().post("/accounts/1/token", "").status() == 201
     expect editor.post("/accounts/1/token", "").status() == 401
     expect admin().post("/accounts", `{"name":"eve","role":"admin"}`).status() == 400
+  })
+}
+
+test "the admin lists each account's id, name and role, even if it has no token" {
+  with_server(() => {
+    expect admin().get("/accounts").body == `{"items":[]}`
+    _ = new_token(add_without_token("ann", :merchandiser))
+    bo = with_token("bo", new_token(add_without_token("bo", :editor)))
+    _ = new_token(add_without_token("shop", :storefront))
+    _ = add_without_token("ann", :catalog)
+
+    first = admin().get("/accounts?limit=3")
+    expect first.json_at("items")
+      == `[{"id":1,"name":"ann","role":"merchandiser"},{"id":2,"name":"bo","role":"editor"},`
+        + `{"id":3,"name":"shop","role":"storefront"}]`
+    expect admin().get("/accounts?limit=3&after={first.text_at("next")}").body
+      == `{"items":[{"id":4,"name":"ann","role":"catalog"}]}`
+    expect bo.get("/accounts").status() == 403
+  })
+}
+
+test "accounts are listed in order of id, and handing out a token changes nothing in the list" {
+  with_server(() => {
+    for n in 0..101 { _ = add_without_token("{101 - n}", :editor) }
+    before = admin().get("/accounts")
+    for id in [100, 1, 1] { _ = new_token(id) }
+    expect admin().get("/accounts").body == before.body
+
+    expect before.int_at("items.size") == 100
+    for i in 0..100 { expect before.int_at("items.{i}.id") == i + 1 }
+    expect admin().get("/accounts?after={before.text_at("next")}").body
+      == `{"items":[{"id":101,"name":"1","role":"editor"}]}`
   })
 }
 
@@ -902,6 +939,7 @@ fn every_route() -> List<(Text, Text, Text, Text)> {
   [
     ("POST", "/accounts", `{"name":"ann","role":"editor"}`, "admin"),
     ("POST", "/accounts/5/token", "", "admin"),
+    ("GET", "/accounts", "", "admin"),
     ("PUT", "/pages/cart", `{"positions":[]}`, "admin"),
     ("GET", "/pages", "", everyone),
     ("PUT", "/products/boots", available([]), "catalog"),
@@ -993,6 +1031,8 @@ test "each route either reads a query name or refuses it" {
     }
 
     expect were_read == [
+      "GET /accounts?limit",
+      "GET /accounts?after",
       "GET /pages?limit",
       "GET /pages?after",
       "GET /revisions?campaign",

@@ -6,6 +6,7 @@ import server/http
 
 // These are the fields of each handler's `http.Query` inputs. A route that isn't listed has none.
 table names_of(method: Str, route: Str) -> [Str] {
+  "GET" or "HEAD" | "/accounts"             => ["limit", "after"]
   "GET" or "HEAD" | "/pages"                => ["limit", "after"]
   "GET" or "HEAD" | "/revisions"            => ["campaign", "status", "limit", "after"]
   "GET" or "HEAD" | "/pages/:name/lineup"   => ["at", "audience"]
