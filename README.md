@@ -153,4 +153,5 @@ The lineup, the timeline and the report are compared field by field with a plain
 schedules that reach 11 years ahead, while campaigns are revised, approved, rejected and withdrawn,
 and offers and pages change. test/large.py runs the built server on a year of 2,000 campaigns, and
 checks that each is either in a timeline or in the report. It also runs a plan with every list at its
-limit. test/stores.py asks for the report with 2,500 audiences.
+limit. test/stores.py asks for the report with 2,500 audiences, and test/races.py races an approval
+against a reject 200 times.

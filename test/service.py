@@ -11,7 +11,8 @@ ADMIN = "the-admin-token-for-this-script"
 TOMORROW = datetime.now(timezone.utc).replace(microsecond=0) + timedelta(days=1)
 
 
-def call(token, method, path, body=None):
+def send(token, method, path, body=None):
+    """Returns the reply's status and its JSON."""
     request = urllib.request.Request(
         os.environ["URL"] + path,
         method=method,
@@ -20,9 +21,16 @@ def call(token, method, path, body=None):
     )
     try:
         with urllib.request.urlopen(request, timeout=120) as reply:
-            return json.loads(reply.read() or "null")
+            return reply.status, json.loads(reply.read() or "null")
     except urllib.error.HTTPError as error:
-        raise SystemExit(f"{method} {path}: {error.code} {error.read()}")
+        return error.code, json.loads(error.read() or "null")
+
+
+def call(token, method, path, body=None):
+    status, reply = send(token, method, path, body)
+    if status >= 300:
+        raise SystemExit(f"{method} {path}: {status} {reply}")
+    return reply
 
 
 def timed(token, path):
