@@ -19,6 +19,9 @@ pub data KnownNamesOnly {}
 
 pub KnownNamesOnly is http.Order<Text> {
   fn answer(self, edit arrived: http.Arrived<Text>, steps: http.OrderSteps<Text>) -> http.Response {
+    // No route runs until its query has passed the check.
+    claim before http.Arrived.run(_, _, _) { first_unknown returned none }
+
     arrived.require_path()
     route = arrived.require_route()
     names = names_of(route.method, arrived.pattern(route))
@@ -38,5 +41,7 @@ fn query_of(request: http.Request) -> List<url.Param> {
 }
 
 fn first_unknown(sent: [url.Param], names: [Str]) -> Text? {
+  claim (result is none) == sent.all(param => names.has(param.name))
+
   sent.first_where(param => not names.has(param.name))?.name
 }

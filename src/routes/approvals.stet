@@ -1,7 +1,7 @@
 // Editors approve revisions, and either they or merchandisers reject or withdraw them. Each names
 // an exact revision, so nobody acts on a plan that was changed after they read it.
 import error
-import server/db { Tx }
+import server/db { Db, Tx }
 import server/http
 import server/verbs { Verbs }
 import /src/access { Editor, Planner }
@@ -44,6 +44,15 @@ fn approve(editor: Editor, edit tx: Tx, campaign: Int, revision: Int) -> Receipt
 
 // This turns down a draft. If an editor has since approved it, it stays on the storefront.
 fn reject(planner: Planner, edit tx: Tx, campaign: Int, revision: Int) -> Receipt {
+  // Its only write is to the revision that was named, once it has found that one to be pending.
+  claim never uses Db.write except [mark_withdrawn]
+  claim before mark_withdrawn(_, _, id, number) {
+    id == campaign and number == revision and last status_of(_, _, id, number) returned :pending
+  }
+
+  // It never lets the caller believe that a live revision was turned down.
+  claim if status_of returned :approved { fails }
+
   match status_of(planner, edit tx, campaign, revision) {
     :pending => mark_withdrawn(planner, edit tx, campaign, revision)
     :withdrawn => {}
