@@ -128,10 +128,10 @@ These are proved too:
   show, on any page or to any audience. It gives each one's own name and revision.
 - The lineup and the timeline are for the page, the times and the audience in the request, and the
   report asks for all of the future to be loaded.
-- A reject writes only after it has read that the revision is pending, and fails if it reads that
+- A reject changes a revision only after it has read that it's pending, and fails if it reads that
   it's approved. That an approval can't slip in between, and what the write does, are only tested.
-- No route but the health check runs until a check of its query has found no unknown name. Splitting
-  the query into names, and which names each route has, are only tested.
+- The query check runs a route only if each name that it looked at is in the list that it was given.
+  That every route is behind it, with the request's names and the right list, is only tested.
 
 **Where the proofs stop.** They start from what src/stored.stet returns, and end at the record that
 a route returns. They can't see what SQL does, so they don't show that the campaigns which were
