@@ -1,8 +1,7 @@
 # Notes
 
 ## Open questions
-- **Does an unknown query name come before a wrong role?** Taken as yes: a signed-in caller gets 400
-  for it even on a route that would give them 403. The alternative is 403 first, as for a body.
+None.
 
 ## Rules that must always hold
 1. A banner never appears outside the dates of any offer or product that it depends on.
@@ -18,6 +17,12 @@
    pending revision arrive together, exactly one succeeds, and the revision ends as that one said.
 8. No request but the health check succeeds while one of its query names is ignored.
 9. Only the admin can list accounts, and the list gives away nothing of a token.
+10. A preview or an impact agrees with the lineups before and after that change is really made, on
+    every page, for every audience, at every moment in its range. Nothing is left out or made up.
+11. At each moment of its dates in an impact's range, a placement would either be shown to some
+    shopper or lie in exactly one gap, never both.
+12. Asking for a preview or an impact changes nothing, and nothing of an unapproved revision reaches
+    anyone but merchandisers and editors.
 
 ## Other rules
 - A set is together on one page, at one moment, for one shopper. It may be placed on several pages,
@@ -52,4 +57,15 @@
 - A query name is compared once it's percent-decoded. A value with no name, as in `?=gold`, gets 400
   `unknown_name` with no `field`. A path or a method that has no route gets 404 or 405, whatever its
   query.
+- An unknown query name comes before a wrong role: a signed-in caller gets 400 for it, even on a
+  route that would give them 403.
 - A timeline has no change where a banner stays in its position under another of its placements.
+- A preview or an impact gives 403 before 400 for a bad value, and that before 404 or 409. So the
+  storefront gets 403 even for a malformed preview. If several of a preview's revisions are refused,
+  the first in its list decides, and that comes before 404 for the page.
+- A preview's numbers are plain digits that fit in a signed 64-bit integer. A sign, a space or a
+  spare comma makes the list malformed.
+- A placement is `outranked` even when it gives way to its own campaign, as when its banner is on the
+  page under another placement.
+- An offer's or a product's impact has no `gaps`, takes no account of pending revisions, and ignores
+  an `Idempotency-Key`.
