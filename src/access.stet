@@ -87,6 +87,24 @@ pub Planner is verbs.Caller<Text> {
 pub fn Merchandiser.as_planner(self) -> Planner { Planner {} }
 pub fn Editor.as_planner(self) -> Planner { Planner {} }
 
+// Anyone who's signed in may look at a page, but only a planner may ask for a preview of it.
+pub check Viewer { pub readonly preview: Preview? }
+
+// The list is as it was sent, since 403 comes before any complaint about it.
+pub data Preview { planner: Planner, list: Text }
+
+data PreviewQuery is http.Query { preview: Text? = none }
+data ViewerInputs { query: PreviewQuery }
+
+pub Viewer is verbs.Caller<Text> {
+  checks = ["merchandiser or editor, for a preview"]
+  fn admit(take by: SignedIn<Text>, given: ViewerInputs, edit _tx: NoDatabase) -> Viewer {
+    list = given.query.preview else return Viewer { preview: none }
+    require_role(by, [:merchandiser, :editor])
+    Viewer { preview: Preview { planner: Planner {}, list } }
+  }
+}
+
 fn account_id(caller: SignedIn<Text>) -> Int {
   caller.id.to_int() else panic("everyone but the admin has an account")
 }

@@ -15,7 +15,7 @@ import ./lineup
 import ./model
 import ./names { Slug }
 import ./page { Page }
-import ./plan { Plan }
+import ./plan { Placement, Plan }
 import ./samples
 import ./schedule { Campaign, Schedule }
 import ./timeline
@@ -603,8 +603,8 @@ test "a misspelt query name is refused, and the reply names the first" {
       ("audiences=gold", "audiences"),
       ("Audience=gold&x=1", "Audience"),
       ("z=1&audience=gold&a=1", "z"),
-      ("preview", "preview"),
-      ("preview=", "preview"),
+      ("draft", "draft"),
+      ("draft=", "draft"),
       ("audience%5B%5D=gold", "audience[]"),
       ("audience%3Dgold", "audience=gold"),
       ("audience+=gold", "audience "),
@@ -726,6 +726,183 @@ test "the report and the timeline look as far ahead as a campaign is scheduled" 
     ahead = team.author.get("/pages/home/timeline")
     expect ahead.int_at("changes.size") == 1 and ahead.text_at("changes.0.at") == start
     expect ahead.text_at("changes.0.banner.key") == "sale"
+  })
+}
+
+// ## Previews
+
+// An hour of 2030-01-01.
+fn hour(n: Int) -> Moment { samples.day(21_915) + 1h * n }
+
+expect "{hour(7)}" == "2030-01-01T07:00:00.000Z"
+
+fn hours(first: Int, end: Int? = none) -> Dates {
+  Dates { starts_at: hour(first), ends_at: end.map(n => hour(n)) }
+}
+
+fn fallback_plan(tips_headline: plan.Line = "Tips") -> Text {
+  json.encode(Plan {
+    name: "fallbacks",
+    banners: [
+      samples.banner("new"),
+      plan.Banner { ..samples.banner("tips"), headline: tips_headline },
+    ],
+    placements: [
+      samples.place([("hero", "new")], 1, hours(0)),
+      samples.place([("left", "tips")], 1, hours(0)),
+    ],
+  })
+}
+
+fn spring_plan(
+  set_priority: i32 = 5,
+  sale_offer: Slug = "spring",
+  code_page: Slug = "cart",
+) -> Text {
+  json.encode(Plan {
+    name: "spring",
+    banners: [
+      samples.banner("sale", [:offer(sale_offer)], "pair"),
+      samples.banner("shoe", [:product("boots")], "pair"),
+      samples.banner("code", [:offer("spring")]),
+    ],
+    placements: [
+      samples.place([("hero", "sale"), ("left", "shoe")], set_priority, hours(4, 12)),
+      Placement { ..samples.place([("top", "code")], 5, hours(4, 12)), page: code_page },
+    ],
+  })
+}
+
+// Campaigns 1 to 3 are approved: the fallbacks, the spring sale and "vip". 4.1 is pending.
+fn set_up_spring() -> Team {
+  team = set_up()
+  put_page(Page { name: "home", positions: ["hero", "left"] })
+  put_page(Page { name: "cart", positions: ["top"] })
+  team.put_item(:offer("spring"), Availability { available: [hours(2, 10)] })
+  team.put_item(:product("boots"), Availability { available: [hours(0, 11)] })
+  team.launch(fallback_plan())
+  team.launch(spring_plan())
+  team.launch(json.encode(Plan {
+    name: "vip",
+    banners: [samples.banner("vip")],
+    placements: [samples.place([("hero", "vip")], 9, hours(0, 20), ["gold"])],
+  }))
+
+  _ = team.author.post("/campaigns", hero_plan("flash", json.encode(hours(6, 8)), 7))
+  team
+}
+
+fn home_at_7(query: Str) -> Text { "/pages/home/lineup?at={hour(7)}&{query}" }
+
+// A banner's key and revision, such as "sale.1".
+fn label(banner: lineup.Card?) -> Text {
+  card = banner else return "null"
+  "{card.key}.{card.revision}"
+}
+
+fn labels(reply: Reply) -> Text {
+  json.decode<LineupSent>(reply.body).positions.map(each => label(each.banner)).join(" ")
+}
+
+test "a preview shows a draft in the lineup and the timeline, and changes nothing" {
+  with_server(() => {
+    team = set_up_spring()
+    before = saved_rows()
+    for planner in [team.editor, team.author] {
+      expect labels(planner.get(home_at_7("preview=4.1"))) == "flash.1 tips.1"
+      expect labels(planner.get(home_at_7("preview=4.1&audience=gold"))) == "vip.1 tips.1"
+
+      reply = planner.get("/pages/home/timeline?starts_at={hour(5)}&ends_at={hour(9)}&preview=4.1")
+      sent = json.decode<TimelineSent>(reply.body)
+      expect sent.first.positions.map(each => label(each.banner)) == ["sale.1", "shoe.1"]
+      expect sent.changes.map(change => (change.at, label(change.banner)))
+        == [(hour(6), "flash.1"), (hour(6), "tips.1"), (hour(8), "sale.1"), (hour(8), "shoe.1")]
+    }
+
+    for query in ["", "preview=", "preview"] {
+      expect labels(team.storefront.get(home_at_7(query))) == "sale.1 shoe.1"
+    }
+
+    expect team.editor.get("/campaigns/4/revisions/1").text_at("summary.status") == "pending"
+    expect saved_rows() == before
+  })
+}
+
+test "a tie between previewed revisions goes to the older campaign, in whichever order they come" {
+  with_server(() => {
+    team = set_up_spring()
+    _ = team.author.put("/campaigns/2/revisions/2", spring_plan(set_priority: 7))
+    expect labels(team.editor.get(home_at_7("preview=4.1,2.2"))) == "sale.2 shoe.2"
+    expect labels(team.editor.get(home_at_7("preview=2.2%2C4.1"))) == "sale.2 shoe.2"
+    expect labels(team.editor.get(home_at_7("preview=4.1,2.1"))) == "flash.1 tips.1"
+  })
+}
+
+test "a previewed revision takes the approved one off a page that it doesn't name itself" {
+  with_server(() => {
+    team = set_up_spring()
+    _ = team.author.put("/campaigns/2/revisions/2", spring_plan(5, "sprnig", "kart"))
+    expect labels(team.editor.get("/pages/cart/lineup?at={hour(5)}")) == "code.1"
+    expect labels(team.editor.get("/pages/cart/lineup?at={hour(5)}&preview=2.2")) == "null"
+  })
+}
+
+test "only a planner may ask for a preview, whatever it names" {
+  with_server(() => {
+    team = set_up_spring()
+    for path in ["/pages/home/lineup", "/pages/home/timeline", "/pages/gone/lineup"] {
+      expect anonymous().get("{path}?preview=4.1").status() == 401
+      for client in [team.storefront, team.catalog, admin()] {
+        for list in ["4.1", "99.1", "2.1", "4", "%20", "4.1&audience=!"] {
+          expect client.get("{path}?preview={list}").status() == 403
+        }
+
+        expect client.get("{path}?%70review=4.1").status() == 403
+        expect client.call("HEAD", "{path}?preview=4.1", "").status() == 403
+        for twice in ["preview=&preview=4.1", "preview=4.1&preview="] {
+          expect client.get("{path}?{twice}").status() == 400
+        }
+      }
+    }
+  })
+}
+
+test "a preview's list has to be well formed, with up to 20 campaigns and none twice" {
+  with_server(() => {
+    team = set_up()
+    for n in 1..=21 {
+      _ = team.author.post("/campaigns", hero_plan("c{n}", days(1, 9), n))
+    }
+
+    all = List.filled_by(21, i => "{i + 1}.1")
+    expect labels(team.editor.get("/pages/home/lineup?preview={all[..20].join(",")}"))
+      == "c20.1 null"
+
+    malformed = "4 4. .1 4.1.1 4.1, ,4.1 , a.1 -4.1 %2B4.1 4.1,+2.1 %20 %ff 9223372036854775808.1"
+    for list in "{malformed} 4.1,4.1 4.1,2.1,04.2 99.1,99.2 {all.join(",")}".words() {
+      for route in ["lineup", "timeline"] {
+        reply = team.editor.get("/pages/home/{route}?preview={list}")
+        expect (list, reply.status(), reply.text_at("field")) == (list, 400, "preview")
+      }
+    }
+  })
+}
+
+test "a preview refuses the revisions that an approval would" {
+  with_server(() => {
+    team = set_up_spring()
+    for revision in [2, 3] { _ = team.revise(revision) }
+    _ = team.reject(4)
+    for route in ["lineup", "timeline"] {
+      path = "/pages/home/{route}?preview="
+      for list in ["99.1", "4.2", "0.0", "2.1,99.1", "99.1,4.1"] {
+        expect team.editor.get(path + list).status() == 404
+      }
+
+      expect is_conflict(team.editor.get(path + "1.2"), "replaced")
+      expect is_conflict(team.editor.get(path + "4.1"), "withdrawn")
+      expect is_conflict(team.editor.get(path + "1.3,4.1,99.1"), "withdrawn")
+    }
   })
 }
 
@@ -1016,12 +1193,13 @@ test "each route refuses an unknown query name from anyone who's signed in, and 
 // No name takes "!" as its value, so a route that accepted one would be ignoring it.
 test "each route either reads a query name or refuses it" {
   with_server(() => {
-    callers = set_up().callers()
+    // The editor goes first, since only a planner's preview is read.
+    callers = set_up().callers().sorted_by(((role, _)) => role != "editor")
     var were_read = List<Text>()
     for (method, path, body, allowed) in every_route() {
       (_, client) = callers.first_where(((role, _)) => allowed.contains(role))
         else panic("each route is for someone")
-      for name in "at audience starts_at ends_at campaign status limit after".words() {
+      for name in "at audience starts_at ends_at campaign status limit after preview".words() {
         reply = client.call(method, "{path}?{name}=!", body)
         expect reply.status() == 400
         if not is_unknown_name(reply, name) { were_read.push("{method} {path}?{name}") }
@@ -1041,9 +1219,11 @@ test "each route either reads a query name or refuses it" {
       "GET /revisions?after",
       "GET /pages/home/lineup?at",
       "GET /pages/home/lineup?audience",
+      "GET /pages/home/lineup?preview",
       "GET /pages/home/timeline?audience",
       "GET /pages/home/timeline?starts_at",
       "GET /pages/home/timeline?ends_at",
+      "GET /pages/home/timeline?preview",
     ]
   })
 }

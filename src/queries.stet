@@ -9,8 +9,8 @@ table names_of(method: Str, route: Str) -> [Str] {
   "GET" or "HEAD" | "/accounts"             => ["limit", "after"]
   "GET" or "HEAD" | "/pages"                => ["limit", "after"]
   "GET" or "HEAD" | "/revisions"            => ["campaign", "status", "limit", "after"]
-  "GET" or "HEAD" | "/pages/:name/lineup"   => ["at", "audience"]
-  "GET" or "HEAD" | "/pages/:name/timeline" => ["starts_at", "ends_at", "audience"]
+  "GET" or "HEAD" | "/pages/:name/lineup"   => ["at", "audience", "preview"]
+  "GET" or "HEAD" | "/pages/:name/timeline" => ["starts_at", "ends_at", "audience", "preview"]
   _               | _                       => []
 }
 

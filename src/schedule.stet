@@ -31,6 +31,17 @@ fn have_distinct_ids(campaigns: [Campaign]) -> Bool {
   true
 }
 
+// The schedule once each of these is approved, in place of its campaign's approved revision.
+pub fn Schedule.with_approved(take self, revisions: [Campaign]) -> Schedule {
+  var campaigns = take @campaigns
+  for revision in revisions {
+    campaigns.retain(campaign => campaign.id != revision.id)
+    campaigns.push(revision)
+  }
+
+  Schedule { campaigns, catalog: @catalog }
+}
+
 // A placement, with the times at which it's scheduled and all that it depends on is available.
 pub data Bid { campaign: read Campaign, number: Size, open: List<Dates> }
   where number < campaign.plan.placements.size

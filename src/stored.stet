@@ -12,10 +12,12 @@ import ./page { Page }
 import ./plan { Plan }
 import ./schedule { Campaign, Schedule }
 
-// Returns the page, and the campaigns that are placed on it at some time in the range.
-pub fn for_page(edit tx: Tx, name: Slug, range: Dates) -> (Page, Schedule) {
+// Returns the page, and the campaigns that are placed on it at some time in the range, as if the
+// previewed revisions had been approved.
+pub fn for_page(edit tx: Tx, name: Slug, range: Dates, previewed: [Campaign]) -> (Page, Schedule) {
   page = error.found(tx.one<Page>("select * from {access.pages()} where name = {name}"))
-  (page, read_schedule(edit tx, placed_in(range).where("page = {name}")))
+  schedule = read_schedule(edit tx, placed_in(range).where("page = {name}"), previewed)
+  (page, schedule.with_approved(previewed))
 }
 
 pub fn for_all_pages(edit tx: Tx, range: Dates) -> (List<Page>, Schedule) {
@@ -29,7 +31,12 @@ fn placed_in(range: Dates) -> sql.Rows<access.Placements> {
 
 data CampaignRow is Row { campaign: Int, revision: Int, plan: AsText<Plan> }
 
-fn read_schedule(edit tx: Tx, placements: sql.Rows<access.Placements>) -> Schedule {
+// The campaigns are the approved ones. The catalog also has all that the drafts depend on.
+fn read_schedule(
+  edit tx: Tx,
+  placements: sql.Rows<access.Placements>,
+  drafts: [Campaign] = [],
+) -> Schedule {
   rows = tx.all<CampaignRow>("""
     select campaign, revision, plan from {access.approved_revisions()}
     where (campaign, revision) in (select campaign, revision from {placements})
@@ -40,6 +47,10 @@ fn read_schedule(edit tx: Tx, placements: sql.Rows<access.Placements>) -> Schedu
   for row in take rows {
     for banner in row.plan.value.banners { items.extend(banner.depends_on) }
     campaigns.push(Campaign { id: row.campaign, revision: row.revision, plan: row.plan.value })
+  }
+
+  for draft in drafts {
+    for banner in draft.plan.banners { items.extend(banner.depends_on) }
   }
 
   Schedule { campaigns, catalog: read_catalog(edit tx, items.keys()) }

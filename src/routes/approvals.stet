@@ -1,10 +1,14 @@
 // Editors approve revisions, and either they or merchandisers reject or withdraw them. Each names
 // an exact revision, so nobody acts on a plan that was changed after they read it.
 import error
+import json { AsText }
 import server/db { Db, Tx }
 import server/http
+import server/row
 import server/verbs { Verbs }
 import /src/access { Editor, Planner }
+import /src/plan { Plan }
+import /src/schedule { Campaign }
 import ./campaigns { Receipt, Status }
 
 pub fn add_routes(edit router: http.Router<Text>) {
@@ -36,10 +40,25 @@ fn approve(editor: Editor, edit tx: Tx, campaign: Int, revision: Int) -> Receipt
     }
     :approved => {}
     :replaced => fail was_replaced()
-    :withdrawn => fail error.conflict("that revision was withdrawn", code: "withdrawn")
+    :withdrawn => fail was_withdrawn()
   }
 
   Receipt { campaign, revision, status: :approved }
+}
+
+// Reads a revision, to see what approving it would do. It refuses the same ones as `approve`.
+pub fn read_approvable(planner: Planner, edit tx: Tx, campaign: Int, revision: Int) -> Campaign {
+  match status_of(planner, edit tx, campaign, revision) {
+    :pending | :approved => {}
+    :replaced => fail was_replaced()
+    :withdrawn => fail was_withdrawn()
+  }
+
+  plan = row.required(tx.one<AsText<Plan>>("""
+    select plan from {access.revisions_for(planner)}
+    where campaign = {campaign} and revision = {revision}
+    """))
+  Campaign { id: campaign, revision, plan: plan.value }
 }
 
 // This turns down a draft. If an editor has since approved it, it stays on the storefront.
@@ -84,4 +103,8 @@ fn mark_withdrawn(planner: Planner, edit tx: Tx, campaign: Int, revision: Int) {
 
 fn was_replaced() -> error.Error {
   error.conflict("a later revision has replaced that one", code: "replaced")
+}
+
+fn was_withdrawn() -> error.Error {
+  error.conflict("that revision was withdrawn", code: "withdrawn")
 }

@@ -1,14 +1,18 @@
 // What shoppers see, at any moment and over time.
 import error
-import server/db
-import server/http { SignedIn }
+import server/db { Tx }
+import server/http
 import server/verbs { Verbs }
+import /src/access { Viewer }
 import /src/dates { Dates }
 import /src/lineup { Lineup }
 import /src/names { Slug }
+import /src/preview
 import /src/rules { Visit }
+import /src/schedule { Campaign }
 import /src/stored
 import /src/timeline { Timeline }
+import ./approvals
 
 pub fn add_routes(edit router: http.Router<Text>) {
   router.read("GET /pages/:name/lineup", show_lineup)
@@ -19,11 +23,11 @@ pub fn add_routes(edit router: http.Router<Text>) {
 
 data LineupQuery is http.Query { at: Moment? = none, audience: Slug? = none }
 
-fn show_lineup(_: SignedIn<Text>, name: Slug, query: LineupQuery) -> Lineup {
+fn show_lineup(viewer: Viewer, name: Slug, query: LineupQuery) -> Lineup {
   // The reply is for the page, the moment and the audience that were asked about.
   claim if succeeds and query.at is some(asked) { result.at == asked }
   claim if succeeds {
-    any stored.for_page(_, page_name, range) returned loaded {
+    any stored.for_page(_, page_name, range, _) returned loaded {
       page_name == name
         and range.has(result.at)
         and Visit {
@@ -36,7 +40,11 @@ fn show_lineup(_: SignedIn<Text>, name: Slug, query: LineupQuery) -> Lineup {
   }
 
   at = query.at else Clock.now()
-  (page, schedule) = db.snapshot(tx => stored.for_page(edit tx, name, dates.instant(at)))
+  (page, schedule) = db.snapshot(tx => {
+    previewed = read_previewed(viewer, edit tx)
+    stored.for_page(edit tx, name, dates.instant(at), previewed)
+  })
+
   Lineup(schedule, page, query.audience, at)
 }
 
@@ -47,7 +55,7 @@ data TimelineQuery is http.Query {
 }
 
 fn show_timeline(
-  _: SignedIn<Text>,
+  viewer: Viewer,
   request: http.Request,
   name: Slug,
   query: TimelineQuery,
@@ -55,7 +63,7 @@ fn show_timeline(
   // The reply is for the page, the range and the audience that were asked about.
   claim if succeeds and query.starts_at is some(asked) { result.first.at == asked }
   claim if succeeds {
-    any stored.for_page(_, page_name, range) returned loaded {
+    any stored.for_page(_, page_name, range, _) returned loaded {
       page_name == name
         and range.starts_at == result.first.at
         and range.ends_at == query.ends_at
@@ -75,6 +83,17 @@ fn show_timeline(
   }
 
   range = Dates { starts_at: at, ends_at: query.ends_at }
-  (page, schedule) = db.snapshot(tx => stored.for_page(edit tx, name, range))
+  (page, schedule) = db.snapshot(tx => {
+    previewed = read_previewed(viewer, edit tx)
+    stored.for_page(edit tx, name, range, previewed)
+  })
+
   request.compute(() => Timeline(schedule, page, query.audience, range))
+}
+
+fn read_previewed(viewer: Viewer, edit tx: Tx) -> List<Campaign> {
+  asked = viewer.preview else return []
+  preview.parse(asked.list).map(named => {
+    approvals.read_approvable(asked.planner, edit tx, named.campaign, named.revision)
+  })
 }
