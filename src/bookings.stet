@@ -38,16 +38,8 @@ fn Bookings.add_one(edit self, new: Dates) {
   end = @spans.partition_point(span => not is_before(new, span))
   if first == end { return @spans.insert(first, new) }
 
-  @spans[first] = join(join(new, @spans[first]), @spans[end - 1])
+  @spans[first] = dates.spanning(dates.spanning(new, @spans[first]), @spans[end - 1])
   @spans.remove_range(first + 1, end)
-}
-
-// From the earlier start to the later end.
-fn join(one: Dates, other: Dates) -> Dates {
-  Dates {
-    starts_at: min(one.starts_at, other.starts_at),
-    ends_at: if one.ends_at is some(a) and other.ends_at is some(b) { max(a, b) } else { none },
-  }
 }
 
 // The parts of these times that aren't taken.

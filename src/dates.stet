@@ -55,6 +55,31 @@ pub fn Dates.shared_with(self, other: Dates) -> Dates? {
   Dates { starts_at: max(@starts_at, other.starts_at), ends_at }
 }
 
+// From the earlier start to the later end.
+pub fn spanning(one: Dates, other: Dates) -> Dates {
+  Dates {
+    starts_at: min(one.starts_at, other.starts_at),
+    ends_at: if one.ends_at is some(a) and other.ends_at is some(b) { max(a, b) } else { none },
+  }
+}
+
+// The part of these dates that's before `end`. With none, that's all of them.
+pub fn Dates.until(self, end: Moment?) -> Dates {
+  require end is not some(at) or @starts_at < at
+
+  if end is some(at) and @ends_after(at) {
+    Dates { starts_at: @starts_at, ends_at: at }
+  } else {
+    self
+  }
+}
+
+// What's left of these dates once their first part has ended.
+pub fn Dates.after(self, first_part: Dates) -> Dates? {
+  end = try first_part.ends_at
+  if @ends_after(end) { Dates { starts_at: end, ends_at: @ends_at } } else { none }
+}
+
 // The times that are in both lists.
 pub fn intersect(first: [Dates], second: [Dates]) -> List<Dates> {
   claim every at: Moment {

@@ -1,8 +1,10 @@
 // A slow, plain reading of the rules, which takes one moment at a time and shares no logic with the
 // service, and random schedules to compare the two on.
+import format { Flat }
 import random
 import ./catalog { Item }
 import ./dates { Dates }
+import ./differences { Difference, View }
 import ./lineup { Card }
 import ./names { Slug }
 import ./page { Page }
@@ -170,6 +172,63 @@ fn reason(
   :outranked(Rival { by_campaign: best.card.campaign })
 }
 
+// ## Impacts
+
+// Splits the range at each of the moments whose state isn't that of the one before.
+fn stretches<T: Equal + Copy>(moments: [Moment], states: [T], range: Dates) -> List<(Dates, T)> {
+  var found = List<(Dates, T)>(), ends_at = range.ends_at
+  for i in reverse 0..moments.size {
+    if i > 0 and states[i - 1] == states[i] { continue }
+    found.insert(0, (Dates { starts_at: moments[i], ends_at }, states[i]))
+    ends_at = moments[i]
+  }
+
+  found
+}
+
+fn unnumbered(banner: Card?) -> Card? { banner.map(card => Card { ..card, revision: 0 }) }
+
+fn differences_for(
+  before: Schedule,
+  after: Schedule,
+  page: Page,
+  audience: Slug?,
+  range: Dates,
+) -> List<Difference> {
+  moments = Set.of(turns(before, range) + turns(after, range)).keys().sorted()
+  lineups =
+    moments.map(at => (banners(before, page, audience, at), banners(after, page, audience, at)))
+  var found = List<Difference>()
+  for i, position in page.positions {
+    for (dates, (was, would_be)) in stretches(
+      moments,
+      lineups.map(pair => (pair.0[i], pair.1[i])),
+      range,
+    ) {
+      if unnumbered(was) == unnumbered(would_be) { continue }
+      found.push(Difference { position, dates: Flat(dates), before: was, after: would_be })
+    }
+  }
+
+  moments.flat_map(at => found.filter(each => each.dates.value.starts_at == at))
+}
+
+pub fn views(before: Schedule, after: Schedule, all_pages: [Page], range: Dates) -> List<View> {
+  var found = List<View>()
+  for page in all_pages.sorted_by(each => each.name) {
+    usual = differences_for(before, after, page, none, range)
+    for audience in audiences() {
+      own = differences_for(before, after, page, audience, range)
+      has_view = if audience is none { not own.is_empty() } else { own != usual }
+      if has_view {
+        found.push(View { page: page.name, audience, differences: own })
+      }
+    }
+  }
+
+  found
+}
+
 // ## Random schedules
 // They have few positions, priorities, items and moments, so that clashes and ties are common.
 
@@ -262,6 +321,20 @@ pub fn random_campaign(edit rng: random.Rng, id: Int) -> Campaign {
   for _ in 0..1 + rng.below(4) { placements.push(random_placement(edit rng)) }
 
   Campaign { ..campaign(id, drawn, placements), revision: 1 + rng.below(3) }
+}
+
+// Half of these keep the campaign's banners, so that only a revision's number may differ.
+pub fn random_successor(edit rng: random.Rng, earlier: Campaign) -> Campaign {
+  drawn = random_campaign(edit rng, earlier.id).plan
+  kept = if rng.below(2) == 0 { earlier.plan.banners } else { drawn.banners }
+  Campaign { ..campaign(earlier.id, kept, drawn.placements), revision: earlier.revision + 1 }
+}
+
+// The next revision of one of the schedule's campaigns, or a new campaign.
+pub fn random_revision(edit rng: random.Rng, schedule: Schedule) -> Campaign {
+  new_id = schedule.campaigns.size + 1
+  live = schedule.campaigns.get(rng.below(new_id)) else return random_campaign(edit rng, new_id)
+  random_successor(edit rng, live)
 }
 
 // The campaigns have the ids 1, 2, 3 and so on, in any order.

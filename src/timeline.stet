@@ -150,9 +150,9 @@ spec fn misses_nothing(
 }
 
 // An unbroken time for which one placement holds a position.
-data Spell { dates: Dates, shown: Shown }
+pub data Spell { dates: Dates, shown: Shown }
 
-fn spells_in(position: Slug, wins: [Win]) -> List<Spell> {
+pub fn spells_in(position: Slug, wins: [Win]) -> List<Spell> {
   from wins
   proved require contest.never_clash(wins), every win in wins { dates.are_apart(win.shown) }
   claim are_in_order(result)

@@ -172,7 +172,7 @@ fn Results.add_rivals(edit self, in_doubt: [Bid], wins: [Win], audience: Slug?) 
 // An audience that no bid names sees what a shopper with none does, so these stand for everyone.
 // A bid that's for everyone has to be tried with each, since an audience's own banner can break up
 // a set, and so free a position.
-fn audiences_of(bids: [Bid]) -> List<Slug?> {
+pub fn audiences_of(bids: [Bid]) -> List<Slug?> {
   claim stand_for_all(result, bids)
 
   var audiences = Set<Slug?>()
