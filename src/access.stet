@@ -87,6 +87,17 @@ pub Planner is verbs.Caller<Text> {
 pub fn Merchandiser.as_planner(self) -> Planner { Planner {} }
 pub fn Editor.as_planner(self) -> Planner { Planner {} }
 
+// They may ask what new dates for a product or an offer would do.
+pub check PlannerOrCatalog {}
+
+pub PlannerOrCatalog is verbs.Caller<Text> {
+  checks = ["merchandiser, editor or catalog"]
+  fn admit(take by: SignedIn<Text>, _given: (), edit _tx: NoDatabase) -> PlannerOrCatalog {
+    require_role(by, [:merchandiser, :editor, :catalog])
+    PlannerOrCatalog {}
+  }
+}
+
 // Anyone who's signed in may look at a page, but only a planner may ask for a preview of it.
 pub check Viewer { pub readonly preview: Preview? }
 

@@ -14,6 +14,7 @@ import ./queries
 import ./routes/accounts
 import ./routes/approvals
 import ./routes/campaigns
+import ./routes/impacts
 import ./routes/items
 import ./routes/pages
 import ./routes/reports
@@ -27,6 +28,7 @@ fn add_routes(edit router: http.Router<Text>) {
   approvals.add_routes(edit router)
   storefront.add_routes(edit router)
   reports.add_routes(edit router)
+  impacts.add_routes(edit router)
   router.health("/healthz", () => true)
 }
 

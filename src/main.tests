@@ -11,6 +11,7 @@ import server/test_db
 import ./access { Role }
 import ./catalog { Availability, Item }
 import ./dates { Dates }
+import ./differences { View }
 import ./lineup
 import ./model
 import ./names { Slug }
@@ -906,6 +907,177 @@ test "a preview refuses the revisions that an approval would" {
   })
 }
 
+// ## Impacts
+
+data ViewsSent is json.Json { views: List<View> }
+
+fn Team.impact(self, campaign: Int, revision: Int, query: Str = "") -> Reply {
+  @editor.get("/campaigns/{campaign}/revisions/{revision}/impact?{query}")
+}
+
+fn Team.item_impact(self, item: Item, take times: List<Dates>, query: Str = "") -> Reply {
+  body = json.encode(Availability { available: times })
+  @catalog.post("/{item.kind()}s/{item.key()}/impact?{query}", body)
+}
+
+fn range_query(range: Dates) -> Text {
+  "starts_at={range.starts_at}&ends_at={range.ends_at.map(end => "{end}") else ""}"
+}
+
+// Such as "4-12", or "10-" if they never end.
+fn in_hours(times: Dates) -> Text {
+  end = times.ends_at.map(at => "{(at - hour(0)).seconds() / 3600}") else ""
+  "{(times.starts_at - hour(0)).seconds() / 3600}-{end}"
+}
+
+fn views_in(reply: Reply) -> List<Text> {
+  json.decode<ViewsSent>(reply.body).views.map(view => {
+    listed = view.differences.map(each => {
+      "{each.position} {in_hours(each.dates.value)} {label(each.before)} > {label(each.after)}"
+    })
+
+    "{view.page} {view.audience else "null"} [{listed.join(", ")}]"
+  })
+}
+
+test "a draft's impact has the set that it breaks up, and the audience that wouldn't notice" {
+  with_server(() => {
+    team = set_up_spring()
+    before = saved_rows()
+    expect views_in(team.impact(4, 1))
+      == ["home null [hero 6-8 sale.1 > flash.1, left 6-8 shoe.1 > tips.1]", "home gold []"]
+    expect views_in(team.impact(4, 1, range_query(hours(7, 9))))
+      == ["home null [hero 7-8 sale.1 > flash.1, left 7-8 shoe.1 > tips.1]", "home gold []"]
+    expect team.impact(4, 1, range_query(hours(8))).json_at("views") == "[]"
+    expect saved_rows() == before
+  })
+}
+
+fn without_spring_from(first: Int) -> List<Text> {
+  [
+    "cart null [top {first}-10 code.1 > null]",
+    "home null [hero {first}-10 sale.1 > new.1, left {first}-10 shoe.1 > tips.1]",
+    "home gold []",
+  ]
+}
+
+test "an offer's impact has what cutting it short would do on each page, and changes nothing" {
+  with_server(() => {
+    team = set_up_spring()
+    before = saved_rows()
+    cut = team.item_impact(:offer("spring"), [hours(2, 5)])
+    expect views_in(cut) == without_spring_from(5) and not cut.contains("gaps")
+    expect cut.json_at("views.0")
+      == `{"page":"cart","audience":null,"differences":[{"position":"top",`
+        + `"starts_at":"2030-01-01T05:00:00.000Z","ends_at":"2030-01-01T10:00:00.000Z",`
+        + `"before":{"campaign":2,"revision":1,"key":"code","headline":"Sale",`
+        + `"image":"/sale.png","link":"/sale"},"after":null}]}`
+    expect team.item_impact(:offer("spring"), [hours(2, 6), hours(6, 10)]).body == `{"views":[]}`
+    expect team.item_impact(:product("spring"), []).body == `{"views":[]}`
+    expect team.catalog.get("/offers/spring").body == available([json.encode(hours(2, 10))])
+    expect saved_rows() == before
+  })
+}
+
+test "an offer that doesn't exist yet has an impact on approved campaigns, and not on drafts" {
+  with_server(() => {
+    team = set_up()
+    team.launch(hero_plan("live", json.encode(hours(0)), 1, `{"offer":"soon"}`))
+    draft = hero_plan("secret", json.encode(hours(0)), 9, `{"offer":"soon"}`)
+    _ = team.author.post("/campaigns", draft)
+    _ = team.author.put("/campaigns/1/revisions/2", draft)
+
+    // A repeated key doesn't get the earlier answer.
+    retrying = Team { ..team, catalog: team.catalog.with_header("idempotency-key", "k") }
+    expect views_in(retrying.item_impact(:offer("soon"), [])).is_empty()
+    expect views_in(retrying.item_impact(:offer("soon"), [hours(3)]))
+      == ["home null [hero 3- null > live.1]"]
+    expect team.catalog.get("/offers/soon").status() == 404
+  })
+}
+
+test "an item's impact refuses just what a PUT does" {
+  with_server(() => {
+    team = set_up_spring()
+    many = List.filled_by(101, n => json.encode(hours(n, n + 1)))
+    for (body, status) in [
+      (available([json.encode(hours(2, 6)), json.encode(hours(5, 10))]), 400),
+      (available([days(5, 5)]), 400),
+      (available(many), 400),
+      (available(many[..100]), 200),
+      (available([`{"starts_at":"-010000-01-01T00:00:00Z"}`]), 200),
+      (available([" ".repeat(65_536)]), 413),
+      (`{"available":[],"more":1}`, 400),
+      (`{}`, 400),
+      ("", 400),
+    ] {
+      for path in ["/offers/spring", "/products/boots"] {
+        (asked, put) = (team.catalog.post("{path}/impact", body), team.catalog.put(path, body))
+        expect asked.status() == status
+        expect if status == 200 { put.status() == 204 } else { put.body == asked.body }
+      }
+    }
+  })
+}
+
+test "a revision's number alone is no difference, and an endless difference has no end" {
+  with_server(() => {
+    team = set_up_spring()
+    _ = team.author.put("/campaigns/1/revisions/2", fallback_plan())
+    expect views_in(team.impact(1, 2)).is_empty()
+
+    _ = team.author.put("/campaigns/1/revisions/3", fallback_plan("More tips"))
+    reply = team.impact(1, 3)
+    expect views_in(reply) == [
+      "home null [left 0-4 tips.1 > tips.3, left 10- tips.1 > tips.3]",
+      "home gold [left 0- tips.1 > tips.3]",
+    ]
+    expect not reply.json_at("views.1").contains("ends_at")
+    expect is_conflict(team.impact(1, 2), "replaced")
+    expect is_conflict(team.editor.get(home_at_7("preview=1.2")), "replaced")
+  })
+}
+
+test "a revision's impact has the pages that only the approved revision is on" {
+  with_server(() => {
+    team = set_up_spring()
+    _ = team.author.put("/campaigns/2/revisions/2", spring_plan(5, "sprnig", "kart"))
+    expect views_in(team.impact(2, 2)) == without_spring_from(4)
+  })
+}
+
+test "an impact refuses a wrong role, a bad query, and a revision that can't be approved" {
+  with_server(() => {
+    team = set_up_spring()
+    for client in [team.storefront, team.catalog, admin()] {
+      for id in [4, 99] {
+        expect client.get("/campaigns/{id}/revisions/1/impact").status() == 403
+      }
+    }
+
+    expect team.storefront.post("/offers/spring/impact", available([])).status() == 403
+    expect team.impact(99, 1).status() == 404 and team.impact(4, 2).status() == 404
+
+    no_time = "starts_at={hour(8)}&ends_at={hour(8)}"
+    expect team.impact(4, 1, no_time).status() == 400
+    expect team.item_impact(:offer("spring"), [], no_time).status() == 400
+    expect is_unknown_name(team.impact(4, 1, "audience=gold"), "audience")
+
+    _ = team.reject(4)
+    expect is_conflict(team.impact(4, 1), "withdrawn")
+  })
+}
+
+test "an impact with no range starts now" {
+  with_server(() => {
+    team = set_up()
+    _ = team.author.post("/campaigns", hero_plan("sale", days(1, 9)))
+    before = Clock.now()
+    sent = json.decode<ViewsSent>(team.impact(1, 1).body)
+    expect before <= sent.views[0].differences[0].dates.value.starts_at <= Clock.now()
+  })
+}
+
 // ## The whole service
 
 fn put_page(page: Page) {
@@ -1127,6 +1299,9 @@ fn every_route() -> List<(Text, Text, Text, Text)> {
     ("PUT", "/campaigns/1/revisions/2", sale, "merchandiser"),
     ("GET", "/campaigns/1/revisions/2", "", "merchandiser editor"),
     ("GET", "/revisions", "", "merchandiser editor"),
+    ("GET", "/campaigns/1/revisions/2/impact", "", "merchandiser editor"),
+    ("POST", "/products/boots/impact", available([]), "catalog merchandiser editor"),
+    ("POST", "/offers/spring/impact", available([]), "catalog merchandiser editor"),
     ("POST", "/campaigns/1/revisions/2/approve", "", "editor"),
     ("POST", "/campaigns/1/revisions/2/withdraw", "", "merchandiser editor"),
     ("POST", "/campaigns/1/revisions/2/reject", "", "merchandiser editor"),
@@ -1217,6 +1392,12 @@ test "each route either reads a query name or refuses it" {
       "GET /revisions?status",
       "GET /revisions?limit",
       "GET /revisions?after",
+      "GET /campaigns/1/revisions/2/impact?starts_at",
+      "GET /campaigns/1/revisions/2/impact?ends_at",
+      "POST /products/boots/impact?starts_at",
+      "POST /products/boots/impact?ends_at",
+      "POST /offers/spring/impact?starts_at",
+      "POST /offers/spring/impact?ends_at",
       "GET /pages/home/lineup?at",
       "GET /pages/home/lineup?audience",
       "GET /pages/home/lineup?preview",

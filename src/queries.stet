@@ -11,6 +11,9 @@ table names_of(method: Str, route: Str) -> [Str] {
   "GET" or "HEAD" | "/revisions"            => ["campaign", "status", "limit", "after"]
   "GET" or "HEAD" | "/pages/:name/lineup"   => ["at", "audience", "preview"]
   "GET" or "HEAD" | "/pages/:name/timeline" => ["starts_at", "ends_at", "audience", "preview"]
+  "GET" or "HEAD" | "/campaigns/:campaign/revisions/:revision/impact" => ["starts_at", "ends_at"]
+  "POST"          | "/products/:key/impact" => ["starts_at", "ends_at"]
+  "POST"          | "/offers/:key/impact"   => ["starts_at", "ends_at"]
   _               | _                       => []
 }
 

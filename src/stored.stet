@@ -24,6 +24,48 @@ pub fn for_all_pages(edit tx: Tx, range: Dates) -> (List<Page>, Schedule) {
   (tx.all<Page>("select * from {access.pages()}"), read_schedule(edit tx, placed_in(range)))
 }
 
+// What approving the revision could change. The schedule is as things stand.
+pub fn around_revision(edit tx: Tx, draft: Campaign, range: Dates) -> (List<Page>, Schedule) {
+  touched = placed_in(range).where("""
+    campaign = {draft.id} and (revision = {draft.revision} or revision in (
+      select revision from {access.approved_revisions()} where campaign = {draft.id}))
+    """)
+  around(edit tx, touched, range, [draft])
+}
+
+// What new dates for the item could change. The schedule is as things stand.
+pub fn around_item(edit tx: Tx, item: Item, range: Dates) -> (List<Page>, Schedule) {
+  banners = "[\{\"depends_on\":[{json.encode(item)}]}]"
+  touched = placed_in(range).where("""
+    (campaign, revision) in (
+      select campaign, revision from {access.approved_revisions()}
+      where plan -> 'banners' @> {banners}::text::jsonb)
+    """)
+  around(edit tx, touched, range, [])
+}
+
+data PlacedRow is Row { page: Text, dates: Dates }
+
+// A change to some placements only matters on their pages, and between their first start and last
+// end. Returns those pages, and the campaigns that are on them then.
+fn around(
+  edit tx: Tx,
+  touched: sql.Rows<access.Placements>,
+  range: Dates,
+  drafts: [Campaign],
+) -> (List<Page>, Schedule) {
+  rows = tx.all<PlacedRow>("select page, starts_at, ends_at from {touched}")
+  times = dates.intersect(rows.map(row => row.dates), [range])
+  var span =
+    times.first() else return ([], Schedule { campaigns: [], catalog: Catalog { items: Map() } })
+  for each in times { span = dates.spanning(span, each) }
+
+  page_names = Set.of(rows.map(row => row.page)).keys()
+  pages = tx.all<Page>("select * from {access.pages()} where name = any({page_names}::text[])")
+  rivals = placed_in(span).where("page = any({page_names}::text[])")
+  (pages, read_schedule(edit tx, rivals, drafts))
+}
+
 fn placed_in(range: Dates) -> sql.Rows<access.Placements> {
   rows = access.placements().where("coalesce(ends_at, 'infinity') > {range.starts_at}")
   if range.ends_at is some(end) { rows.where("starts_at < {end}") } else { rows }

@@ -1,5 +1,4 @@
 // What shoppers see, at any moment and over time.
-import error
 import server/db { Tx }
 import server/http
 import server/verbs { Verbs }
@@ -8,6 +7,7 @@ import /src/dates { Dates }
 import /src/lineup { Lineup }
 import /src/names { Slug }
 import /src/preview
+import /src/ranges { RangeQuery }
 import /src/rules { Visit }
 import /src/schedule { Campaign }
 import /src/stored
@@ -77,12 +77,8 @@ fn show_timeline(
     }
   }
 
-  at = query.starts_at else Clock.now()
-  if query.ends_at is some(end) and end <= at {
-    fail error.bad_request("the timeline has to end after it starts")
-  }
-
-  range = Dates { starts_at: at, ends_at: query.ends_at }
+  wanted = RangeQuery { starts_at: query.starts_at, ends_at: query.ends_at }
+  range = wanted.range("the timeline has to end after it starts")
   (page, schedule) = db.snapshot(tx => {
     previewed = read_previewed(viewer, edit tx)
     stored.for_page(edit tx, name, range, previewed)
