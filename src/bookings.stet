@@ -42,6 +42,14 @@ fn Bookings.add_one(edit self, new: Dates) {
   @spans.remove_range(first + 1, end)
 }
 
+// Whether the start of these dates is taken, and the part of them before that changes.
+pub fn Bookings.first_stretch(self, times: Dates) -> (Bool, Dates) {
+  next = @spans.partition_point(span => not span.ends_after(times.starts_at))
+  span = @spans.get(next) else return (false, times)
+  if times.starts_at < span.starts_at { return (false, times.until(span.starts_at)) }
+  (true, times.until(span.ends_at))
+}
+
 // The parts of these times that aren't taken.
 pub fn Bookings.free_in(self, times: [Dates]) -> List<Dates> {
   claim every at: Moment {

@@ -1078,6 +1078,56 @@ test "an impact with no range starts now" {
   })
 }
 
+// ## Gaps
+
+fn gap(placement: Int, times: Dates, reason: Str, missing: [Item] = []) -> Text {
+  var fields = json.object()
+    .put("reason", reason)
+    .put("placement", placement)
+    .put("starts_at", times.starts_at)
+  if times.ends_at is some(end) { fields = fields.put("ends_at", end) }
+  if missing.is_empty() { fields.finish() } else { fields.put("items", missing).finish() }
+}
+
+fn expect_gaps(reply: Reply, expected: [Text]) {
+  expect reply.json_at("gaps") == "[{expected.join(",")}]"
+}
+
+test "an approved revision has no views, but may have gaps" {
+  with_server(() => {
+    team = set_up_spring()
+    expect_gaps(team.impact(4, 1), [])
+    expect views_in(team.impact(2, 1)).is_empty()
+    expect_gaps(team.impact(2, 1), [
+      gap(0, hours(10, 11), "unavailable", [:offer("spring")]),
+      gap(0, hours(11, 12), "unavailable", [:offer("spring"), :product("boots")]),
+      gap(1, hours(10, 12), "unavailable", [:offer("spring")]),
+    ])
+    expect_gaps(team.impact(1, 1), [gap(0, hours(4, 10), "outranked")])
+    expect_gaps(team.impact(1, 1, range_query(hours(5, 7))), [gap(0, hours(5, 7), "outranked")])
+  })
+}
+
+test "a draft's gaps show a misspelt offer and a misspelt page" {
+  with_server(() => {
+    team = set_up_spring()
+    _ = team.author.put("/campaigns/2/revisions/2", spring_plan(5, "sprnig", "kart"))
+    expect_gaps(team.impact(2, 2), [
+      gap(0, hours(4, 11), "unavailable", [:offer("sprnig")]),
+      gap(0, hours(11, 12), "unavailable", [:offer("sprnig"), :product("boots")]),
+      gap(1, hours(4, 12), "no_such_position"),
+    ])
+  })
+}
+
+test "a position that's taken off its page leaves a gap with no end" {
+  with_server(() => {
+    team = set_up_spring()
+    put_page(Page { name: "home", positions: ["hero"] })
+    expect_gaps(team.impact(1, 1), [gap(1, hours(0), "no_such_position")])
+  })
+}
+
 // ## The whole service
 
 fn put_page(page: Page) {

@@ -5,6 +5,7 @@ import random
 import ./catalog { Item }
 import ./dates { Dates }
 import ./differences { Difference, View }
+import ./gaps { Gap }
 import ./lineup { Card }
 import ./names { Slug }
 import ./page { Page }
@@ -16,7 +17,7 @@ import ./unseen { Missing, Reason, Rival, Unseen }
 
 // ## The lineup
 
-data Held { position: Slug, card: Card, priority: Int }
+data Held { position: Slug, card: Card, priority: Int, number: Int }
 
 fn is_during(dates: Dates, at: Moment) -> Bool {
   match dates.ends_at {
@@ -60,7 +61,7 @@ fn fill(schedule: Schedule, page: Page, audience: Slug?, at: Moment) -> List<Hel
   var held = List<Held>()
   for priority in reverse lowest_priority..highest_priority + 1 {
     for entry in oldest_first {
-      for placement in entry.plan.placements {
+      for number, placement in entry.plan.placements {
         is_wanted = match placement.audiences {
           some(named) => named.any(name => name == audience)
           none => true
@@ -73,7 +74,7 @@ fn fill(schedule: Schedule, page: Page, audience: Slug?, at: Moment) -> List<Hel
         for slot in placement.slots {
           Banner { key, headline, image, link, .. } = banner_of(entry, slot.banner)
           card = Card { campaign: entry.id, revision: entry.revision, key, headline, image, link }
-          held.push(Held { position: slot.position, card, priority })
+          held.push(Held { position: slot.position, card, priority, number })
         }
       }
     }
@@ -222,6 +223,46 @@ pub fn views(before: Schedule, after: Schedule, all_pages: [Page], range: Dates)
       has_view = if audience is none { not own.is_empty() } else { own != usual }
       if has_view {
         found.push(View { page: page.name, audience, differences: own })
+      }
+    }
+  }
+
+  found
+}
+
+// Returns none if someone sees the placement at this moment, or it isn't scheduled then.
+fn why_unseen(
+  schedule: Schedule,
+  entry: Campaign,
+  number: Int,
+  all_pages: [Page],
+  at: Moment,
+) -> gaps.Reason? {
+  placement = entry.plan.placements[number]
+  if not is_during(placement.dates, at) { return none }
+  page = all_pages.first_where(each => is_on(each, placement)) else return :no_such_position
+
+  var items = List<Item>()
+  for item in needs(entry, placement) {
+    if not is_available(schedule, item, at) { items.push_unique(item) }
+  }
+
+  if not items.is_empty() { return :unavailable(Missing { items }) }
+
+  is_seen = audiences()
+    .flat_map(audience => fill(schedule, page, audience, at))
+    .any(held => held.card.campaign == entry.id and held.number == number)
+  if is_seen { none } else { :outranked }
+}
+
+pub fn gaps_of(schedule: Schedule, entry: Campaign, all_pages: [Page], range: Dates) -> List<Gap> {
+  moments = turns(schedule, range)
+  var found = List<Gap>()
+  for number in 0..entry.plan.placements.size {
+    reasons = moments.map(at => why_unseen(schedule, entry, number, all_pages, at))
+    for (dates, state) in stretches(moments, reasons, range) {
+      if state is some(why) {
+        found.push(Gap { placement: number, dates: Flat(dates), why: Flat(why) })
       }
     }
   }

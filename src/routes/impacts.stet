@@ -6,6 +6,7 @@ import server/verbs { Verbs }
 import /src/access { Planner, PlannerOrCatalog }
 import /src/catalog { Availability, Item }
 import /src/differences { View }
+import /src/gaps { Gap }
 import /src/names { Slug }
 import /src/ranges { RangeQuery }
 import /src/stored
@@ -19,7 +20,7 @@ pub fn add_routes(edit router: http.Router<Text>) {
   })
 }
 
-data RevisionImpact is Json { views: List<View> }
+data RevisionImpact is Json { views: List<View>, gaps: List<Gap> }
 
 fn of_revision(
   planner: Planner,
@@ -36,7 +37,10 @@ fn of_revision(
 
   request.compute(() => {
     after = before.with_approved([draft])
-    RevisionImpact { views: differences.views(before, after, pages, range) }
+    RevisionImpact {
+      views: differences.views(before, after, pages, range),
+      gaps: gaps.find(after, draft, pages, range),
+    }
   })
 }
 
