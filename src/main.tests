@@ -12,6 +12,7 @@ import ./access { Role }
 import ./catalog { Availability, Item }
 import ./dates { Dates }
 import ./differences { View }
+import ./gaps { Gap }
 import ./lineup
 import ./model
 import ./names { Slug }
@@ -1303,6 +1304,104 @@ test "every answer follows the model as campaigns, offers and pages change" (see
       team.check_timeline(office.approved, page, audience, range)
       team.check_report(office.approved, office.pages)
     }
+  })
+}
+
+data ImpactSent is json.Json { views: List<View>, gaps: List<Gap> }
+
+// Each page's first lineup and its timeline, for each audience.
+fn every_page_for(client: TestClient, range: Dates, preview: Str = "") -> List<Text> {
+  var bodies = List<Text>()
+  for page in model.pages() {
+    for audience in model.audiences() {
+      for question in ["lineup?at={range.starts_at}", "timeline?{range_query(range)}"] {
+        reply =
+          client.get("/pages/{page.name}/{question}&audience={audience else ""}&preview={preview}")
+        expect reply.status() == 200
+        bodies.push(reply.body)
+      }
+    }
+  }
+
+  bodies
+}
+
+// Writes a draft of up to three campaigns, asks what they'd do, and then approves them. Returns the
+// schedule that this leaves.
+fn Team.try_drafts(self, take schedule: Schedule, range: Dates, edit rng: random.Rng) -> Schedule {
+  var drafts = List<Campaign>()
+  for live in rng.sample(schedule.campaigns, min(schedule.campaigns.size, rng.between(1, 3))) {
+    draft = model.random_successor(edit rng, live)
+    _ = @author.put("/campaigns/{draft.id}/revisions/{draft.revision}", json.encode(draft.plan))
+    drafts.push(draft)
+  }
+
+  list = drafts.map(draft => "{draft.id}.{draft.revision}").join(",")
+  previewed = every_page_for(@editor, range, list)
+  for draft in drafts {
+    after = with_approved(schedule, draft.id, draft)
+    expect json.decode<ImpactSent>(@impact(draft.id, draft.revision, range_query(range)).body)
+      == ImpactSent {
+        views: model.views(schedule, after, model.pages(), range),
+        gaps: model.gaps_of(after, draft, model.pages(), range),
+      }
+
+    expect @approve(draft.id, draft.revision).status() == 200
+    schedule = after
+  }
+
+  expect every_page_for(@storefront, range) == previewed
+  schedule
+}
+
+// The same, for new dates for one product or offer.
+fn Team.try_dates(self, before: Schedule, range: Dates, edit rng: random.Rng) -> Schedule {
+  item = model.items()[rng.below(3)]
+  times = model.random_availability(edit rng)
+  var after = copy before
+  after.catalog.items[item] = Availability { available: times }
+  expect json.decode<ViewsSent>(@item_impact(item, times, range_query(range)).body).views
+    == model.views(before, after, model.pages(), range)
+  @put_item(item, Availability { available: times })
+  after
+}
+
+test "previews and impacts say what their changes then do" (seed: History) {
+  set_time_limit(120s)
+  var schedule = model.random_schedule(seed)
+  if schedule.campaigns.is_empty() { return }
+
+  with_server(() => {
+    team = set_up()
+    team.enter(schedule)
+    var rng = random.new(seed + 100)
+    for round in 0..4 {
+      range = if round == 0 {
+        Dates { starts_at: model.moment(0) }
+      } else {
+        model.random_dates(edit rng)
+      }
+
+      schedule = team.try_drafts(schedule, range, edit rng)
+      schedule = team.try_dates(schedule, range, edit rng)
+    }
+  })
+}
+
+test "an impact that's asked for during an approval is wholly from before it or after it" {
+  with_server(() => {
+    team = set_up()
+    team.launch(hero_plan("v1", json.encode(hours(0, 4))))
+    _ = team.author.put("/campaigns/1/revisions/2", hero_plan("v2", json.encode(hours(6, 8))))
+    replies = simulate(only: [], () => tasks.map_index(2, i => {
+      if i == 0 { team.impact(1, 2) } else { team.approve(1, 2) }
+    }))
+
+    meanwhile = views_in(replies[0])
+    expect meanwhile.is_empty()
+      or meanwhile == ["home null [hero 0-4 v1.1 > null, hero 6-8 null > v2.2]"]
+    expect_gaps(replies[0], [])
+    expect replies[1].status() == 200 and views_in(team.impact(1, 2)).is_empty()
   })
 }
 
