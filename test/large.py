@@ -5,7 +5,7 @@ import random
 import time
 from concurrent.futures import ThreadPoolExecutor
 
-from service import ADMIN, banner, call, campaigns_in, check_timeline, hours, run, timed
+from service import ADMIN, banner, call, campaigns_in, check_timeline, draft_impact, hour, hours, run, timed
 
 CAMPAIGNS = int(os.environ.get("CAMPAIGNS", 2000))
 
@@ -19,9 +19,11 @@ def busy_year(team):
         available = [hours(month * 730 + rng.randrange(100), 600) for month in range(12)]
         call(team.catalog, "PUT", f"/offers/o{n}", {"available": available})
 
+    call(team.catalog, "PUT", "/offers/shipping", {"available": [hours(0, 10_000)]})
+
     def plan(n):
         def offers():
-            return [f"o{rng.randrange(200)}" for _ in range(2)]
+            return [f"o{rng.randrange(200)}" for _ in range(2)] + ["shipping"] * (n % 3 > 0)
 
         def place(*keys):
             slots = [{"position": p, "banner": key} for p, key in zip(rng.sample(positions, 2), keys)]
@@ -48,6 +50,33 @@ def busy_year(team):
     assert unseen == set(ids) - seen
 
 
+def quick_impact(team, path, body=None):
+    """The best of three tries counts, since other scripts share the machine."""
+    for _ in range(3):
+        began = time.monotonic()
+        impact = timed(team.editor, path, body)
+        if time.monotonic() - began < 2:
+            return impact
+    raise SystemExit(f"{path} takes over two seconds")
+
+
+def busy_impacts(team):
+    """On that year, asks about a draft that never ends, and about two offers."""
+    path = draft_impact(team, {"starts_at": hour(0)}, 90)
+    impact = quick_impact(team, path)
+    assert len(impact["views"]) == 31 and impact["gaps"]
+    assert quick_impact(team, "/offers/o1/impact", {"available": []})["views"]
+
+    listed = [call(team.editor, "GET", f"/revisions?{query}")["items"] for query in ["status=pending", "limit=19"]]
+    preview = ",".join(f"{each['campaign']}.1" for items in listed for each in items)
+    assert listed[0][0]["campaign"] in check_timeline(team, "home", f"audience=a1&preview={preview}")
+
+    # Two thirds of the campaigns depend on this one, so the reply is very large.
+    views = timed(team.catalog, "/offers/shipping/impact", {"available": []})["views"]
+    assert len(views) == 31
+    print(sum(len(view["differences"]) for view in views), "differences")
+
+
 def largest_plan(team):
     """Every list is at its limit: a set of 50 banners, each with 50 offers of 100 dates."""
     positions = [f"p{n}" for n in range(50)]
@@ -56,7 +85,7 @@ def largest_plan(team):
     for n in range(2500):
         call(team.catalog, "PUT", f"/offers/w{n}", {"available": available})
 
-    team.launch({
+    wall = team.launch({
         "name": "wall",
         "banners": [banner(f"b{n}", [f"w{n * 50 + k}" for k in range(50)], set="s") for n in range(50)],
         "placements": [
@@ -74,5 +103,13 @@ def largest_plan(team):
     unseen = timed(team.editor, "/reports/never-seen")["campaigns"]
     assert "wall" not in [each["name"] for each in unseen]
 
+    assert check_timeline(team, "wall", f"audience=a1&preview={wall}.1") == {wall}
+    views = timed(team.catalog, "/offers/w0/impact", {"available": available[1:]})["views"]
+    assert [len(view["differences"]) for view in views] == [100] * 50
 
-run(busy_year, largest_plan)
+    # Every tenth hour, each placement has a gap that lists 2,500 offers. This range has one of those.
+    impact = timed(team.editor, f"/campaigns/{wall}/revisions/1/impact?ends_at={hour(15)}")
+    assert not impact["views"] and sum(len(gap.get("items", [])) for gap in impact["gaps"]) == 199 * 2500
+
+
+run(busy_year, busy_impacts, largest_plan)

@@ -33,9 +33,9 @@ def call(token, method, path, body=None):
     return reply
 
 
-def timed(token, path):
+def timed(token, path, body=None):
     began = time.monotonic()
-    reply = call(token, "GET", path)
+    reply = call(token, "GET" if body is None else "POST", path, body)
     print(f"{time.monotonic() - began:7.3f} s  {path}", flush=True)
     return reply
 
@@ -95,6 +95,13 @@ def check_timeline(team, page, query):
         lineup = timed(team.editor, f"/pages/{page}/lineup?at={at}&{query}")
         assert held == {each["position"]: each["banner"] for each in lineup["positions"]}, at
     return campaigns_in(changes)
+
+
+def draft_impact(team, dates, priority):
+    """Writes a campaign for everyone in the home page's p0, and returns the path of its impact."""
+    placement = {"page": "home", "slots": [{"position": "p0", "banner": "draft"}], "priority": priority, "dates": dates}
+    plan = {"name": "draft", "banners": [banner("draft", [])], "placements": [placement]}
+    return f"/campaigns/{call(team.author, 'POST', '/campaigns', plan)['campaign']}/revisions/1/impact"
 
 
 def run(*checks):

@@ -1,9 +1,9 @@
 #!/usr/bin/env python3
-"""Asks for the report at a chain where each of 2,500 stores is an audience."""
+"""Asks for the report and an impact at a chain where each of 2,500 stores is an audience."""
 import random
 from concurrent.futures import ThreadPoolExecutor
 
-from service import ADMIN, banner, call, check_timeline, hours, run, timed
+from service import ADMIN, banner, call, check_timeline, draft_impact, hours, run, timed
 
 
 def many_stores(team):
@@ -28,6 +28,8 @@ def many_stores(team):
     unseen = {each["campaign"] for each in timed(team.editor, "/reports/never-seen")["campaigns"]}
     seen = check_timeline(team, "home", "audience=store1")
     assert seen and unseen and not seen & unseen
+
+    assert timed(team.editor, draft_impact(team, hours(4000, 168), 90))["views"]
 
 
 run(many_stores)
