@@ -63,6 +63,10 @@ pub fn spanning(one: Dates, other: Dates) -> Dates {
   }
 }
 
+pub spec fn Dates.is_first_part_of(self, whole: Dates) -> Bool {
+  @starts_at == whole.starts_at and @is_within(whole)
+}
+
 // The part of these dates that's before `end`. With none, that's all of them.
 pub fn Dates.until(self, end: Moment?) -> Dates {
   require end is not some(at) or @starts_at < at

@@ -41,6 +41,8 @@ pub fn find(schedule: Schedule, campaign: Campaign, pages: [Page], range: Dates)
 // `seen` has the times at which someone sees each of the campaign's placements. This adds those
 // that are won among one page's bids.
 fn add_seen(edit seen: List<Bookings>, campaign: Campaign, bids: [Bid]) {
+  proved require schedule.are_ranked(bids)
+
   for audience in unseen.audiences_of(bids) {
     for win in contest.award(bids, audience) {
       if win.bid.campaign.id == campaign.id { seen[win.bid.number].add(win.shown) }

@@ -7,7 +7,7 @@ spec fn never_overlap(spells: [Spell]) -> Bool {
   }
 }
 
-spec fn are_in_order(spells: [Spell]) -> Bool {
+pub spec fn are_in_order(spells: [Spell]) -> Bool {
   every i in 0..spells.size {
     every j in 0..i {
       spells[j].dates.ends_at is some(end) and end <= spells[i].dates.starts_at
@@ -16,7 +16,7 @@ spec fn are_in_order(spells: [Spell]) -> Bool {
 }
 
 // Each spell is from a win that has the position, and they cover all that those wins do.
-spec fn are_spells_of(spells: [Spell], position: Slug, wins: [Win]) -> Bool {
+pub spec fn are_spells_of(spells: [Spell], position: Slug, wins: [Win]) -> Bool {
   (every spell in spells {
     any win in wins { spell.is_from(win, position) }
   })
@@ -83,7 +83,7 @@ spec fn has_edges(found: [Change], spells: [Spell], count: Int, range: Dates) ->
 }
 
 // A spell has the banner at this moment, or it's none and there's no spell then.
-spec fn is_held(spells: [Spell], at: Moment, banner: Card?) -> Bool {
+pub spec fn is_held(spells: [Spell], at: Moment, banner: Card?) -> Bool {
   match banner {
     some(card) => any spell in spells { spell.dates.has(at) and spell.has_card(card) }
     none => every spell in spells { not spell.dates.has(at) }
@@ -101,7 +101,7 @@ spec fn are_regular(spells: [Spell], range: Dates) -> Bool {
   }
 }
 
-spec fn match_rules(
+pub spec fn match_rules(
   spells: [Spell],
   position: Slug,
   schedule: Schedule,
@@ -119,7 +119,7 @@ spec fn match_rules(
   }
 }
 
-proof fn spells_follow_rules(
+pub proof fn spells_follow_rules(
   spells: [Spell],
   wins: [Win],
   position: Slug,

@@ -6,7 +6,7 @@ spec fn is_seen_on(campaign: Campaign, schedule: Schedule, page: Page, now: Mome
 }
 
 // These are no audience, and each one that a bid names.
-spec fn stand_for_all(audiences: [Slug?], bids: [Bid]) -> Bool {
+pub spec fn stand_for_all(audiences: [Slug?], bids: [Bid]) -> Bool {
   audiences.has(none) and every bid in bids {
     if bid.placement().audiences is some(named) {
       every name in named { audiences.has(some(name)) }
@@ -45,6 +45,19 @@ proof fn audiences_stand_for_all(
       campaign,
       number,
     )
+  }
+}
+
+// An audience that none of the page's bids names is shown what a shopper in no audience is.
+pub proof fn unnamed_is_like_none(audiences: [Slug?], bids: [Bid], visit: Visit, range: Dates) {
+  require visit.schedule.has_bids(bids, visit.page, range), stand_for_all(audiences, bids)
+  require range.has(visit.at), not audiences.has(visit.audience)
+  claim every campaign in visit.schedule.campaigns {
+    every number in 0..campaign.plan.placements.size {
+      visit.shows(campaign, number) == Visit { ..visit, audience: none }.shows(campaign, number)
+    }
+  } by {
+    same_choices_show_alike(visit, Visit { ..visit, audience: none }, campaign, number)
   }
 }
 
