@@ -44,6 +44,11 @@ fn Bookings.add_one(edit self, new: Dates) {
 
 // Whether the start of these dates is taken, and the part of them before that changes.
 pub fn Bookings.first_stretch(self, times: Dates) -> (Bool, Dates) {
+  claim result.1.is_first_part_of(times)
+  claim every at: Moment {
+    if result.1.has(at) { @has(at) == result.0 }
+  }
+
   next = @spans.partition_point(span => not span.ends_after(times.starts_at))
   span = @spans.get(next) else return (false, times)
   if times.starts_at < span.starts_at { return (false, times.until(span.starts_at)) }

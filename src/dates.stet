@@ -31,7 +31,7 @@ pub spec fn are_apart(all: [Dates]) -> Bool {
   }
 }
 
-spec fn Dates.is_within(self, other: Dates) -> Bool {
+pub spec fn Dates.is_within(self, other: Dates) -> Bool {
   other.starts_at <= @starts_at
     and (other.ends_at is not some(limit) or (@ends_at is some(end) and end <= limit))
 }

@@ -1,12 +1,16 @@
 // When and why nobody would see each of a campaign's placements.
+part proofs/gaps
+
 import format { Flat }
 import json { Json }
 import ./bookings { Bookings }
 import ./catalog { Catalog, Item }
-import ./contest
+import ./contest { Win }
 import ./dates { Dates }
+import ./names { Slug }
 import ./page { Page }
 import ./plan { Plan }
+import ./rules { Visit }
 import ./schedule { Bid, Campaign, Schedule }
 import ./unseen { Missing }
 
@@ -16,45 +20,206 @@ pub data Gap is Json { placement: Int, dates: Flat<Dates>, why: Flat<Reason> }
 pub type Reason = no_such_position | unavailable(Missing) | outranked
 pub Reason is Json { tag = :member("reason") }
 
-// The campaign is one of the schedule's. The gaps are in order of placement, and then of time.
-pub fn find(schedule: Schedule, campaign: Campaign, pages: [Page], range: Dates) -> List<Gap> {
-  plan = campaign.plan
-  var seen = List.filled(plan.placements.size, Bookings())
-  for page in pages { add_seen(edit seen, campaign, schedule.bids(page, range)) }
+// Some shopper is shown the campaign's placement on the page at this moment.
+spec fn is_seen(
+  schedule: Schedule,
+  campaign: Campaign,
+  number: Int,
+  page: Page,
+  at: Moment,
+) -> Bool {
+  any audience: Slug? {
+    Visit { schedule, page, audience, at }.shows(campaign, number)
+  }
+}
 
+spec fn is_in_gap(all: [Gap], number: Int, at: Moment) -> Bool {
+  any gap in all { gap.placement == number and gap.dates.value.has(at) }
+}
+
+spec fn never_overlap(all: [Gap]) -> Bool {
+  every i in 0..all.size {
+    every j in 0..i {
+      all[i].placement != all[j].placement or not all[i].dates.value.overlaps(all[j].dates.value)
+    }
+  }
+}
+
+// The placement is scheduled for this moment, but nobody sees it on any of the pages.
+spec fn is_missed(
+  schedule: Schedule,
+  campaign: Campaign,
+  number: Int,
+  pages: [Page],
+  at: Moment,
+) -> Bool {
+  campaign.plan.placements.get(number) is some(placement)
+    and placement.dates.has(at)
+    and not any page in pages { is_seen(schedule, campaign, number, page, at) }
+}
+
+// Rule 11: at each moment of its dates in the range, a placement is either seen or in exactly one
+// gap. At any other moment it's in none.
+pub spec fn are_exact(
+  all: [Gap],
+  schedule: Schedule,
+  campaign: Campaign,
+  pages: [Page],
+  range: Dates,
+) -> Bool {
+  never_overlap(all) and every number: Int {
+    every at: Moment {
+      is_in_gap(all, number, at)
+        == (range.has(at) and is_missed(schedule, campaign, number, pages, at))
+    }
+  }
+}
+
+// The gaps are in order of placement, and then of time.
+pub fn find(schedule: Schedule, campaign: Campaign, pages: [Page], range: Dates) -> List<Gap> {
+  proved require schedule.campaigns.has(campaign)
+  claim are_exact(result, schedule, campaign, pages, range)
+
+  plan = campaign.plan
+  seen = times_seen(schedule, campaign, pages, range)
   stock = Stock(schedule.catalog, plan)
   var found = List<Gap>()
   for number, placement in plan.placements {
-    wanted = placement.dates.shared_with(range) else continue
-    if not pages.any(page => page.has_room_for(placement)) {
-      found.push(Gap { placement: number, dates: Flat(wanted), why: Flat(Reason.no_such_position) })
-      continue
+    invariant never_overlap(found) and every gap in found { gap.placement < number }
+    invariant every n: Int {
+      every at: Moment {
+        is_in_gap(found, n, at)
+          == (n < number and range.has(at) and is_missed(schedule, campaign, n, pages, at))
+      }
     }
 
-    needs = Set.of(plan.needs(placement)).keys()
-    for dark in seen[number].free_in([wanted]) { found.append(explain(number, dark, needs, stock)) }
+    wanted = placement.dates.shared_with(range) else continue
+    if pages.any(page => page.has_room_for(placement)) {
+      needs = Set.of(plan.needs(placement)).keys()
+      found.append(explain_all(number, seen[number].free_in([wanted]), needs, stock))
+    } else {
+      found.push(Gap { placement: number, dates: Flat(wanted), why: Flat(Reason.no_such_position) })
+    }
   }
 
   found
 }
 
-// `seen` has the times at which someone sees each of the campaign's placements. This adds those
-// that are won among one page's bids.
-fn add_seen(edit seen: List<Bookings>, campaign: Campaign, bids: [Bid]) {
-  proved require schedule.are_ranked(bids)
-
-  for audience in unseen.audiences_of(bids) {
-    for win in contest.award(bids, audience) {
-      if win.bid.campaign.id == campaign.id { seen[win.bid.number].add(win.shown) }
+// For each of the campaign's placements, the times in the range at which someone sees it.
+fn times_seen(
+  schedule: Schedule,
+  campaign: Campaign,
+  pages: [Page],
+  range: Dates,
+) -> List<Bookings> {
+  proved require schedule.campaigns.has(campaign)
+  claim result.size == campaign.plan.placements.size
+  claim every number in 0..result.size {
+    every at: Moment {
+      result[number].has(at)
+        == (range.has(at) and any page in pages { is_seen(schedule, campaign, number, page, at) })
     }
+  }
+
+  var seen = List.filled(campaign.plan.placements.size, Bookings())
+  for page in pages { add_page(edit seen, schedule, campaign, page, range) }
+
+  seen
+}
+
+fn add_page(
+  edit seen: List<Bookings>,
+  schedule: Schedule,
+  campaign: Campaign,
+  page: Page,
+  range: Dates,
+) {
+  proved require schedule.campaigns.has(campaign), seen.size == campaign.plan.placements.size
+  claim seen.size == (old seen).size
+  claim every number in 0..seen.size {
+    every at: Moment {
+      seen[number].has(at)
+        == ((old seen)[number].has(at)
+          or (range.has(at) and is_seen(schedule, campaign, number, page, at)))
+    }
+  }
+
+  bids = schedule.bids(page, range)
+  audiences = unseen.audiences_of(bids)
+  proof audiences_see_all(audiences, bids, schedule, campaign, page, range)
+  for done, audience in audiences {
+    invariant seen.size == (old seen).size
+    invariant every number in 0..seen.size {
+      every at: Moment {
+        seen[number].has(at)
+          == ((old seen)[number].has(at)
+            or (range.has(at) and any earlier in audiences[..done] {
+              Visit { schedule, page, audience: earlier, at }.shows(campaign, number)
+            }))
+      }
+    }
+
+    wins = contest.award(bids, audience)
+    proof contest.award_follows_rules(wins, bids, schedule, page, audience, range)
+    add_wins(edit seen, campaign, wins)
   }
 }
 
-// Nobody sees the placement during `dark`, though its page has room for it. Splits that time
-// wherever the reason changes.
-fn explain(number: Int, dark: Dates, needs: [Item], stock: Stock) -> List<Gap> {
-  var found = List<Gap>(), rest = dark
+fn add_wins(edit seen: List<Bookings>, campaign: Campaign, wins: [Win]) {
+  proved require every win in wins {
+    win.bid.campaign.id != campaign.id or win.bid.campaign == campaign
+  }
+
+  claim seen.size == (old seen).size
+  claim every number in 0..seen.size {
+    every at: Moment {
+      seen[number].has(at)
+        == ((old seen)[number].has(at) or contest.has_won(wins, campaign, number, at))
+    }
+  }
+
+  for win in wins {
+    if win.bid.campaign.id == campaign.id { seen[win.bid.number].add(win.shown) }
+  }
+}
+
+// Nobody sees the placement at these times, though its page has room for it.
+fn explain_all(number: Int, times: [Dates], needs: [Item], stock: Stock) -> List<Gap> {
+  proved require dates.are_apart(times)
+  claim never_overlap(result) and every gap in result { gap.placement == number }
+  claim every at: Moment { is_in_gap(result, number, at) == dates.covers(times, at) }
+
+  var found = List<Gap>()
+  for done, missed in times {
+    invariant never_overlap(found)
+    invariant every gap in found {
+      any earlier in times[..done] { gap.dates.value.is_within(earlier) }
+    }
+
+    found.append(explain(number, missed, needs, stock))
+  }
+
+  found
+}
+
+// Splits the time wherever its reason or its items change.
+fn explain(number: Int, missed: Dates, needs: [Item], stock: Stock) -> List<Gap> {
+  claim never_overlap(result)
+  claim every gap in result {
+    gap.placement == number and gap.dates.value.is_within(missed)
+  }
+
+  claim every at: Moment { is_in_gap(result, number, at) == missed.has(at) }
+
+  var found = List<Gap>(), rest = missed
   loop {
+    invariant missed.starts_at <= rest.starts_at and rest.ends_at == missed.ends_at
+    invariant never_overlap(found)
+    invariant every gap in found { not gap.dates.value.ends_after(rest.starts_at) }
+    invariant every at: Moment {
+      is_in_gap(found, number, at) == (missed.starts_at <= at < rest.starts_at)
+    }
+
     (items, stretch) = stock.first_missing(needs, rest)
     why: Reason = if items.is_empty() { :outranked } else { :unavailable(Missing { items }) }
     found.push(Gap { placement: number, dates: Flat(stretch), why: Flat(why) })
@@ -82,6 +247,8 @@ fn Stock.new(catalog: Catalog, plan: Plan) -> Stock {
 // The items that are unavailable as these dates start, and the part of the dates before that
 // changes.
 fn Stock.first_missing(self, needs: [Item], dates: Dates) -> (List<Item>, Dates) {
+  claim result.1.is_first_part_of(dates)
+
   var missing = List<Item>(), stretch = dates
   for item in needs {
     times = @available.get(item) else panic("the stock has all that its plan depends on")

@@ -31,14 +31,23 @@ fn have_distinct_ids(campaigns: [Campaign]) -> Bool {
   true
 }
 
+// This schedule is the earlier one, but with each revision as its campaign's only one.
+pub spec fn Schedule.is_after_approving(self, revisions: [Campaign], earlier: Schedule) -> Bool {
+  identical(@catalog, earlier.catalog) and every campaign: Campaign {
+    @campaigns.has(campaign)
+      == (revisions.has(campaign)
+        or (earlier.campaigns.has(campaign)
+          and every other in revisions { other.id != campaign.id }))
+  }
+}
+
 // The schedule once each of these is approved, in place of its campaign's approved revision.
 pub fn Schedule.with_approved(take self, revisions: [Campaign]) -> Schedule {
-  var campaigns = take @campaigns
-  for revision in revisions {
-    campaigns.retain(campaign => campaign.id != revision.id)
-    campaigns.push(revision)
-  }
+  claim result.is_after_approving(revisions, old self)
 
+  var campaigns = take @campaigns
+  campaigns.retain(campaign => revisions.all(other => other.id != campaign.id))
+  campaigns.extend(revisions)
   Schedule { campaigns, catalog: @catalog }
 }
 
