@@ -5,6 +5,10 @@ import ./dates { Dates }
 
 pub data RangeQuery is http.Query { starts_at: Moment? = none, ends_at: Moment? = none }
 
+pub spec fn RangeQuery.asks_for(self, range: Dates) -> Bool {
+  (@starts_at is none or @starts_at == range.starts_at) and @ends_at == range.ends_at
+}
+
 // By default it's from now on. `refusal` is the error's message if it would be empty.
 pub fn RangeQuery.range(
   self,

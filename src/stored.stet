@@ -15,6 +15,10 @@ import ./schedule { Campaign, Schedule }
 // Returns the page, and the campaigns that are placed on it at some time in the range, as if the
 // previewed revisions had been approved.
 pub fn for_page(edit tx: Tx, name: Slug, range: Dates, previewed: [Campaign]) -> (Page, Schedule) {
+  claim if succeeds {
+    any read_schedule returned approved { result.1.is_after_approving(previewed, approved) }
+  }
+
   page = error.found(tx.one<Page>("select * from {access.pages()} where name = {name}"))
   schedule = read_schedule(edit tx, placed_in(range).where("page = {name}"), previewed)
   (page, schedule.with_approved(previewed))

@@ -1,12 +1,10 @@
 // Says what a change would do to shoppers' pages, without making it.
-import json { Json }
 import server/db
 import server/http
 import server/verbs { Verbs }
 import /src/access { Planner, PlannerOrCatalog }
 import /src/catalog { Availability, Item }
-import /src/differences { View }
-import /src/gaps { Gap }
+import /src/impact { ItemImpact, RevisionImpact }
 import /src/names { Slug }
 import /src/ranges { RangeQuery }
 import /src/stored
@@ -20,8 +18,6 @@ pub fn add_routes(edit router: http.Router<Text>) {
   })
 }
 
-data RevisionImpact is Json { views: List<View>, gaps: List<Gap> }
-
 fn of_revision(
   planner: Planner,
   request: http.Request,
@@ -29,22 +25,31 @@ fn of_revision(
   revision: Int,
   query: RangeQuery,
 ) -> RevisionImpact {
+  // The reply is for the revision and the range that were asked about.
+  claim if succeeds {
+    any stored.around_revision(_, named, asked) returned loaded {
+      named.id == campaign
+        and named.revision == revision
+        and query.asks_for(asked)
+        and result.is_of(named, loaded.1, loaded.0, asked)
+    }
+  }
+
   range = query.range()
   (draft, (pages, before)) = db.snapshot(tx => {
     named = approvals.read_approvable(planner, edit tx, campaign, revision)
     (named, stored.around_revision(edit tx, named, range))
   })
 
-  request.compute(() => {
-    after = before.with_approved([draft])
-    RevisionImpact {
-      views: differences.views(before, after, pages, range),
-      gaps: gaps.find(after, draft, pages, range),
-    }
-  })
-}
+  prove any stored.around_revision(_, named, asked) returned loaded {
+    named == draft and asked == range and identical(loaded, (pages, before))
+  }
 
-data ItemImpact is Json { views: List<View> }
+  prove draft.id == campaign and draft.revision == revision and query.asks_for(range)
+  found = request.compute(() => RevisionImpact(draft, before, pages, range))
+  prove found.is_of(draft, before, pages, range)
+  found
+}
 
 fn of_product(
   _: PlannerOrCatalog,
@@ -72,11 +77,23 @@ fn of_item(
   query: RangeQuery,
   availability: Availability,
 ) -> ItemImpact {
+  // The reply is for the item, the dates and the range that were asked about.
+  claim if succeeds {
+    any stored.around_item(_, named, asked) returned loaded {
+      named == item
+        and query.asks_for(asked)
+        and result.is_of(item, availability, loaded.1, loaded.0, asked)
+    }
+  }
+
   range = query.range()
   (pages, before) = db.snapshot(tx => stored.around_item(edit tx, item, range))
-  request.compute(() => {
-    var after = copy before
-    after.catalog.items[item] = availability
-    ItemImpact { views: differences.views(before, after, pages, range) }
-  })
+  prove any stored.around_item(_, named, asked) returned loaded {
+    named == item and asked == range and identical(loaded, (pages, before))
+  }
+
+  prove query.asks_for(range)
+  found = request.compute(() => ItemImpact(item, availability, before, pages, range))
+  prove found.is_of(item, availability, before, pages, range)
+  found
 }

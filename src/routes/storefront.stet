@@ -39,6 +39,9 @@ fn show_lineup(viewer: Viewer, name: Slug, query: LineupQuery) -> Lineup {
     }
   }
 
+  // Nothing is previewed unless a planner asked for it.
+  claim before stored.for_page(_, _, _, drafts) { drafts.is_empty() or viewer.preview is not none }
+
   at = query.at else Clock.now()
   (page, schedule) = db.snapshot(tx => {
     previewed = read_previewed(viewer, edit tx)
@@ -76,6 +79,9 @@ fn show_timeline(
         }
     }
   }
+
+  // Nothing is previewed unless a planner asked for it.
+  claim before stored.for_page(_, _, _, drafts) { drafts.is_empty() or viewer.preview is not none }
 
   wanted = RangeQuery { starts_at: query.starts_at, ends_at: query.ends_at }
   range = wanted.range("the timeline has to end after it starts")
