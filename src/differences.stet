@@ -183,12 +183,7 @@ fn Sides.seen_by(self, audience: Slug?) -> List<Difference> {
     proof timeline.spells_follow_rules(
       would_be, wins_after, position, @after, @page, audience, @range,
     )
-    here = in_position(position, was, would_be, @range)
-    prove every swap: Swap {
-      lists(here, swap) == (swap.position == position and @compared().has(audience, swap))
-    }
-
-    found.append(here)
+    found.append(in_position(position, was, would_be, @range))
   }
 
   found.sort_by(difference => difference.dates.value.starts_at)

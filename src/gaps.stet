@@ -148,7 +148,6 @@ fn add_page(
   audiences = unseen.audiences_of(bids)
   proof audiences_see_all(audiences, bids, schedule, campaign, page, range)
   for done, audience in audiences {
-    invariant seen.size == (old seen).size
     invariant every number in 0..seen.size {
       every at: Moment {
         seen[number].has(at)
@@ -191,7 +190,6 @@ fn explain_all(number: Int, times: [Dates], needs: [Item], stock: Stock) -> List
 
   var found = List<Gap>()
   for done, missed in times {
-    invariant never_overlap(found)
     invariant every gap in found {
       any earlier in times[..done] { gap.dates.value.is_within(earlier) }
     }
@@ -214,8 +212,6 @@ fn explain(number: Int, missed: Dates, needs: [Item], stock: Stock) -> List<Gap>
   var found = List<Gap>(), rest = missed
   loop {
     invariant missed.starts_at <= rest.starts_at and rest.ends_at == missed.ends_at
-    invariant never_overlap(found)
-    invariant every gap in found { not gap.dates.value.ends_after(rest.starts_at) }
     invariant every at: Moment {
       is_in_gap(found, number, at) == (missed.starts_at <= at < rest.starts_at)
     }

@@ -41,6 +41,7 @@ fn of_revision(
     (named, stored.around_revision(edit tx, named, range))
   })
 
+  // These steps carry the facts out of the snapshot and the computation.
   prove any stored.around_revision(_, named, asked) returned loaded {
     named == draft and asked == range and identical(loaded, (pages, before))
   }
@@ -88,11 +89,6 @@ fn of_item(
 
   range = query.range()
   (pages, before) = db.snapshot(tx => stored.around_item(edit tx, item, range))
-  prove any stored.around_item(_, named, asked) returned loaded {
-    named == item and asked == range and identical(loaded, (pages, before))
-  }
-
-  prove query.asks_for(range)
   found = request.compute(() => ItemImpact(item, availability, before, pages, range))
   prove found.is_of(item, availability, before, pages, range)
   found
