@@ -1,7 +1,9 @@
 # Notes
 
 ## Open questions
-None.
+- **Should a very large impact be paged?** Taken as no, since nothing may be left out. A reply that
+  doesn't fit in a request's memory gets 507, and the caller has to ask for a shorter range.
+  README.md has the sizes.
 
 ## Rules that must always hold
 1. A banner never appears outside the dates of any offer or product that it depends on.
@@ -64,7 +66,8 @@ None.
   storefront gets 403 even for a malformed preview. If several of a preview's revisions are refused,
   the first in its list decides, and that comes before 404 for the page.
 - A preview's numbers are plain digits that fit in a signed 64-bit integer. A sign, a space or a
-  spare comma makes the list malformed.
+  spare comma makes the list malformed. Like any query value, one that's sent twice or doesn't decode
+  as UTF-8 gets 400, and that's whatever the caller's role.
 - A placement is `outranked` even when it gives way to its own campaign, as when its banner is on the
   page under another placement.
 - An offer's or a product's impact has no `gaps`, takes no account of pending revisions, and ignores

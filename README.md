@@ -2,7 +2,8 @@
 
 An HTTP service on Postgres that resolves scheduled banners for any moment and audience, and shows
 each only while the products and offers that it mentions are available. It also gives a timeline of
-each page's changes, and lists the campaigns that are scheduled but will never be seen.
+each page's changes, and lists the campaigns that are scheduled but will never be seen. Before
+a plan is approved or an offer is cut short, it can say what shoppers would lose.
 
 ## Running it
 It needs Postgres 14 or later. `stet build` writes the program to tmp/main.
@@ -38,6 +39,13 @@ call $ann POST /campaigns --json '{
      "dates": {"starts_at": "2030-03-04T00:00:00Z"}, "audiences": ["members"]},
     {"page": "home", "slots": [{"position": "hero", "banner": "new"}], "priority": 1,
      "dates": {"starts_at": "2030-03-01T00:00:00Z"}}]}'
+
+# The editor's check: look at the page, and then read the impact's views and gaps.
+call $bo GET '/pages/home/lineup?at=2030-03-08T12:00:00Z&audience=members&preview=1.1'  # "20% off"
+call $bo GET /campaigns/1/revisions/1/impact
+# Its one gap says that nobody sees the sale from the 9th on, when the offer ends:
+#   {"reason": "unavailable", "placement": 0, "starts_at": "2030-03-09T00:00:00.000Z",
+#    "items": [{"offer": "spring"}]}
 call $bo POST /campaigns/1/revisions/1/approve
 
 call $bo GET '/pages/home/lineup?at=2030-03-08T12:00:00Z&audience=members'  # "20% off"
@@ -63,6 +71,35 @@ Two things may surprise you:
 - **A past lineup is no record of what was shown.** It's worked out from the campaigns, pages,
   products and offers as they are today. Withdraw a campaign, and it's gone from last week's too.
 
+## Seeing what a change would do
+Asking changes nothing. The answer is from today's data, so ask again if much time passes before the
+change is made. The example above has an editor's check before approving.
+
+**A preview** is a lineup or a timeline with `preview=4.1,2.3`: up to 20 revisions, each written as
+campaign.revision. It answers as if each had been approved, in place of its campaign's approved one.
+An empty value is no preview. Otherwise anyone but a merchandiser or an editor gets 403. An unknown
+revision gets 404, and a `withdrawn` or `replaced` one 409 with that code. A malformed or overlong
+list, or a campaign that's named twice, gets 400 with the field `preview`.
+
+**An impact** says what approving a revision would change, or what a PUT of the same body to a product
+or an offer would. Its range is from now on by default. It has `views`, each
+`{page, audience, differences}`, in order of page and then of audience.
+- A difference is `{position, starts_at, ends_at, before, after}`: a longest stretch in which the
+  position holds `before`, and would hold `after` instead. Each is a banner or null. An endless
+  stretch has no `ends_at`. They're in order of start, and then of the page's positions.
+- Effects on other campaigns count, such as a set that's broken up. A banner whose revision changes,
+  but not its campaign, key, headline, image or link, is no difference.
+- The view whose `audience` is null is for a shopper in no audience, and is left out if it would be
+  empty. **An audience with no view of its own has that shopper's differences.** One whose list is
+  empty would notice nothing.
+
+**Gaps** come with a revision's impact, even an approved one's, and say when and why nobody would see a
+placement. Each is `{placement, starts_at, ends_at, reason}`, in order of placement, which counts from
+0, and then of time. The reason is the first of these that applies:
+- `no_such_position`: its page or one of its positions doesn't exist.
+- `unavailable`: `items` lists what its banners depend on that's unavailable then.
+- `outranked`: it's open, but is skipped for every audience, and for a shopper in none.
+
 ## Routes
 Each takes a bearer token. An account's role is `merchandiser`, `editor`, `catalog` (the teams
 behind products and offers) or `storefront`. A write may have an `Idempotency-Key` header, apart from
@@ -79,15 +116,17 @@ A query name that a route doesn't have gets 400, and nothing changes. The reply'
 | `GET /pages` | any role | Lists the pages |
 | `PUT /products/:key`, `PUT /offers/:key` | catalog | Replaces the dates on which it's available |
 | `GET /products/:key`, `GET /offers/:key` | any role | Returns those dates |
+| `POST /products/:key/impact?starts_at=&ends_at=`, and the same for `/offers` | catalog, merchandiser, editor | Says what a PUT of the same body would change. The key needn't exist |
 | `POST /campaigns` | merchandiser | Adds a campaign, with a pending revision 1 |
 | `PUT /campaigns/:id/revisions/:n` | merchandiser | Adds the next revision, or gets 409 if n isn't next |
 | `GET /campaigns/:id/revisions/:n` | merchandiser, editor | Returns a revision with its plan |
 | `GET /revisions?campaign=&status=` | merchandiser, editor | Lists revisions that are `pending`, `approved`, `replaced` or `withdrawn` |
+| `GET /campaigns/:id/revisions/:n/impact?starts_at=&ends_at=` | merchandiser, editor | Says what approving it would change, and gives its gaps. It has a preview's 404 and 409 |
 | `POST /campaigns/:id/revisions/:n/approve` | editor | Puts a pending revision on the storefront |
 | `POST /campaigns/:id/revisions/:n/reject` | merchandiser, editor | Turns down a pending revision, which becomes `withdrawn` |
 | `POST /campaigns/:id/revisions/:n/withdraw` | merchandiser, editor | Withdraws a revision, whether it's pending or approved |
-| `GET /pages/:name/lineup?at=&audience=` | any role | Returns each position's banner, or null. `at` is now by default |
-| `GET /pages/:name/timeline?starts_at=&ends_at=&audience=` | any role | Returns the first lineup and each change after it, by default from now on |
+| `GET /pages/:name/lineup?at=&audience=&preview=` | any role, without a preview | Returns each position's banner, or null. `at` is now by default |
+| `GET /pages/:name/timeline?starts_at=&ends_at=&audience=&preview=` | any role, without a preview | Returns the first lineup and each change after it, by default from now on |
 | `GET /reports/never-seen` | merchandiser, editor | Lists approved campaigns that have dates ahead, but that nobody will see |
 
 **Use `reject` to turn down a draft.** It never changes what shoppers see: if an editor has approved
@@ -107,6 +146,10 @@ A request has 30 s and 256 MiB, and gets 504 or 507 past those. These were measu
   with 30 audiences, and 5 s with 2,500.
 - A lineup loads every date of all that its campaigns depend on. With 100 dates for each offer, it
   took 3 s for 30,000 offers, and ran out of memory at 40,000.
+- An impact loads only the pages and the dates that the change touches. For all of that year it takes
+  0.2 s with 30 audiences. With 2,500 it takes 14 s, or 0.03 s for a campaign that lasts a week.
+- An impact's reply is never cut short. One of 97 MB was sent, but much larger ones get 507, as for a
+  plan whose 200 placements each lose 2,500 offers dozens of times. Ask for a shorter range then.
 
 ## What's proved, and what's tested
 **Proved,** for any campaigns, products and offers that were loaded, and any page, moment and
@@ -128,6 +171,14 @@ These are proved too:
   show, on any page or to any audience. It gives each one's own name and revision.
 - The lineup and the timeline are for the page, the times and the audience in the request, and the
   report asks for all of the future to be loaded.
+- An impact's views have just the differences between the lineups before and after the change, at
+  every moment of the range that was asked for, on each page that was loaded. An audience with no
+  view has the differences of a shopper in none, and that shopper has a view if they have any.
+- At each moment of its dates in that range, a revision's placement is either shown to some shopper
+  on a page that was loaded, or is in exactly one gap. At any other moment it's in none.
+- A preview's schedule is the one that was loaded, with each revision that was read in place of its
+  campaign's. So all that's proved of a lineup or a timeline holds of a preview. That those are the
+  revisions in the request's list is only tested.
 - A reject changes a revision only after it has read that it's pending, and fails if it reads that
   it's approved. That an approval can't slip in between, and what the write does, are only tested.
 - The query check runs a route only if each name that it looked at is in the list that it was given.
@@ -135,8 +186,10 @@ These are proved too:
 
 **Where the proofs stop.** They start from what src/stored.stet returns, and end at the record that
 a route returns. They can't see what SQL does, so they don't show that the campaigns which were
-loaded are the approved ones, or all of them. They say nothing about a request that fails, panics or
-runs out of time.
+loaded are the approved ones, or all of them, or that an impact loads every page that its change
+touches. They say nothing about a request that fails, panics or runs out of time.
+
+**Checked by the compiler:** a preview or an impact can't write to the database.
 
 **Checked at run time:** a plan that splits a set, or repeats a position or a banner in a placement,
 is refused whenever it's read, and so are an item's dates that overlap. Loading two revisions of one
@@ -150,12 +203,17 @@ isn't an editor's, and a second approved revision of a campaign.
   repeats an entry.
 - Approving, rejecting and withdrawing, roles, and requests that race.
 - That only the admin can list accounts, and that the list gives away nothing of a token.
-- Which images and links are accepted, and that the report is quick on a large schedule.
+- That only merchandisers and editors get anything of an unapproved revision.
+- A gap's reason and items. The order of an impact's lists, that each stretch is as long as it can
+  be, and that no view or difference is repeated or needless.
+- Which images and links are accepted, and that the report and an impact are quick on a large
+  schedule.
 
-The lineup, the timeline and the report are compared field by field with a plain model
+The lineup, the timeline, the report and the impacts are compared field by field with a plain model
 (src/model.tests). That's done in memory, and through the routes and the database on random
 schedules that reach 11 years ahead, while campaigns are revised, approved, rejected and withdrawn,
-and offers and pages change. test/large.py runs the built server on a year of 2,000 campaigns, and
-checks that each is either in a timeline or in the report. It also runs a plan with every list at its
-limit. test/stores.py asks for the report with 2,500 audiences, and test/races.py races an approval
-against a reject 200 times.
+and offers and pages change. Previews are compared with what the storefront gets once their revisions
+are approved. test/large.py runs the built server on a year of 2,000 campaigns, checks that each is
+either in a timeline or in the report, and that an impact takes under two seconds. It also runs a plan
+with every list at its limit. test/stores.py asks for the report and an impact with 2,500 audiences,
+and test/races.py races an approval against a reject 200 times.
