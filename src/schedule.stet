@@ -48,6 +48,8 @@ pub fn Schedule.with_approved(take self, revisions: [Campaign]) -> Schedule {
   var campaigns = take @campaigns
   campaigns.retain(campaign => revisions.all(other => other.id != campaign.id))
   campaigns.extend(revisions)
+
+  // Its guard is one pass over the ids, and would catch two revisions of one campaign.
   Schedule { campaigns, catalog: @catalog }
 }
 
