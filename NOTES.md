@@ -1,9 +1,10 @@
 # Notes
 
 ## Open questions
-- **Should a very large impact be paged?** Taken as no, since nothing may be left out. A reply that
-  doesn't fit in a request's memory gets 507, and the caller has to ask for a shorter range.
-  README.md has the sizes.
+- **Should pausing one banner of a set take down the whole set?** Taken as yes. A pause is meant to
+  leave the campaign's other banners alone, but showing the rest of a set would break rule 3, and
+  refusing the pause would leave the wrong price up. `paused` lists only the banners that were named,
+  and the set comes back once none of them is paused.
 
 ## Rules that must always hold
 1. A banner never appears outside the dates of any offer or product that it depends on.
@@ -25,6 +26,9 @@
     shopper or lie in exactly one gap, never both.
 12. Asking for a preview or an impact changes nothing, and nothing of an unapproved revision reaches
     anyone but merchandisers and editors.
+13. While a banner is paused, no lineup has it, for any page, audience or moment.
+14. Pausing never changes a revision's plan or status, and once a pause is undone by a resume, every
+    answer is as if it had never happened.
 
 ## Other rules
 - A set is together on one page, at one moment, for one shopper. It may be placed on several pages,
@@ -72,3 +76,7 @@
   page under another placement.
 - An offer's or a product's impact has no `gaps`, takes no account of pending revisions, and ignores
   an `Idempotency-Key`.
+- An impact isn't paged, however large it is.
+- A revision that's replaced or withdrawn still lists the banners that were paused then. Approving
+  one that's already approved resumes nothing.
+- Any editor can resume a banner, whoever paused it. A banner that has no placement can be paused.
