@@ -88,5 +88,13 @@ pub Migrations is db.Schema {
         create index placement_by_revision on placement (campaign, revision)
         """,
     ),
+    // The keys of the revision's paused banners, in its plan's order. An older build would show
+    // them, so it must not start.
+    db.step(
+      "add_paused",
+      """
+        alter table revision add paused text[] not null default array[]::text[]
+        """,
+    ).block_rollback(),
   ]
 }

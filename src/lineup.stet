@@ -84,8 +84,7 @@ pub fn resolve(schedule: Schedule, page: Page, audience: Slug?, at: Moment) -> L
   // A placement that could be shown is only left out for a rival, so a fallback is never missed.
   claim every campaign in schedule.campaigns {
     every placement in campaign.plan.placements {
-      if fits(placement, page, audience)
-          and is_open(schedule.catalog, campaign.plan, placement, at) {
+      if fits(placement, page, audience) and is_open(schedule.catalog, campaign, placement, at) {
         is_served(result, campaign, placement)
       }
     }

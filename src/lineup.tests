@@ -51,6 +51,26 @@ test "a set that loses one position or one offer frees all of its positions" {
   expect shown(schedule, day(6)) == "hero=plain"
 }
 
+test "a paused banner gives way to the next in line, even another campaign's with the same key" {
+  placements = [place([("hero", "a")], 9), place([("foot", "a")], 8), place([("side", "b")], 9)]
+  schedule = schedule_of([
+    campaign(1, [banner("a"), banner("b")], placements, paused: ["a"]),
+    campaign(2, [banner("a")], [place([("hero", "a")], 1, days(3, 4))]),
+  ])
+  expect shown(schedule, day(1)) == "side=b"
+  expect shown(schedule, day(3)) == "hero=a side=b"
+}
+
+test "a set with one paused banner frees all of its positions" {
+  pair = [banner("left", set: "pair"), banner("right", set: "pair")]
+  key: Slug = each("left", "right")
+  schedule = schedule_of([
+    campaign(1, pair, [place([("hero", "left"), ("side", "right")], 5)], paused: [key]),
+    campaign(2, [banner("plain")], [place([("hero", "plain")], 0)]),
+  ])
+  expect shown(schedule, day(1)) == "hero=plain"
+}
+
 test "a placement is shown only to its audiences" {
   schedule = schedule_of([
     campaign(1, [banner("all")], [place([("hero", "all")], 1)]),

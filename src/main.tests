@@ -4,6 +4,7 @@ import error
 import json
 import keys { FakeKeys }
 import random
+import sql
 import tasks
 import server/db { Schema }
 import server/scenarios { Reply, TestClient, anonymous, as_user, kill, start, wait }
@@ -1126,6 +1127,27 @@ test "a position that's taken off its page leaves a gap with no end" {
     team = set_up_spring()
     put_page(Page { name: "home", positions: ["hero"] })
     expect_gaps(team.impact(1, 1), [gap(1, hours(0), "no_such_position")])
+  })
+}
+
+// ## Pausing
+
+const rows_before_pauses: Sql = """
+  insert into account (name, role) values ('ann', 'merchandiser'), ('bo', 'editor');
+  insert into campaign default values;
+  insert into revision (campaign, revision, status, author, approver, name, plan)
+  values (1, 1, 'approved', 1, 2, 'old', '\{"name":"old",
+    "banners":[\{"key":"old","headline":"old","image":"/a.png","link":"/a","depends_on":[]}],
+    "placements":[\{"page":"home","slots":[\{"position":"hero","banner":"old"}],
+                   "dates":\{"starts_at":"2027-01-01T00:00:00.000Z"},"priority":1}]}');
+  insert into placement values (1, 1, 'home', '2027-01-01T00:00:00Z', null)
+  """
+
+test "a revision that was saved before there were pauses has none" {
+  test_db.run(main, database.Migrations.steps[..10], inserts: [rows_before_pauses], () => {
+    team = set_up()
+    expect team.editor.get("/campaigns/1/revisions/1").json_at("paused") == "[]"
+    expect team.hero("") == "old"
   })
 }
 

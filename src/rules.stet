@@ -21,7 +21,7 @@ pub spec fn Visit.could_show(self, campaign: Campaign, number: Int) -> Bool {
   @schedule.campaigns.has(campaign)
     and 0 <= number < campaign.plan.placements.size
     and fits(campaign.plan.placements[number], @page, @audience)
-    and is_open(@schedule.catalog, campaign.plan, campaign.plan.placements[number], @at)
+    and is_open(@schedule.catalog, campaign, campaign.plan.placements[number], @at)
 }
 
 // The first placement has the higher priority, or else the older campaign, or else comes first in

@@ -32,8 +32,13 @@ pub fn place(
   }
 }
 
-pub fn campaign(id: Int, take banners: List<Banner>, take placements: List<Placement>) -> Campaign {
-  Campaign { id, revision: 1, plan: Plan { name: "campaign {id}", banners, placements } }
+pub fn campaign(
+  id: Int,
+  take banners: List<Banner>,
+  take placements: List<Placement>,
+  take paused: List<Slug> = [],
+) -> Campaign {
+  Campaign { id, revision: 1, plan: Plan { name: "campaign {id}", banners, placements }, paused }
 }
 
 pub fn schedule_of(take campaigns: List<Campaign>, items: [(Item, List<Dates>)] = []) -> Schedule {

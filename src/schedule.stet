@@ -6,7 +6,13 @@ import ./page { Page }
 import ./plan { Placement, Plan }
 import ./rules
 
-pub data Campaign { id: Int, revision: Int, plan: Plan }
+// `paused` has the keys of the revision's banners that an editor has taken down.
+pub data Campaign { id: Int, revision: Int, plan: Plan, paused: List<Slug> }
+
+// A set appears together or not at all, so one paused banner stops all of it.
+pub fn Campaign.is_paused(self, placement: Placement) -> Bool {
+  @paused.any(key => placement.shows(key))
+}
 
 pub data Schedule { campaigns: List<Campaign>, catalog: Catalog } where have_distinct_ids(campaigns)
 
@@ -53,7 +59,7 @@ pub fn Schedule.with_approved(take self, revisions: [Campaign]) -> Schedule {
   Schedule { campaigns, catalog: @catalog }
 }
 
-// A placement, with the times at which it's scheduled and all that it depends on is available.
+// A placement, with the times at which it's open.
 pub data Bid { campaign: read Campaign, number: Size, open: List<Dates> }
   where number < campaign.plan.placements.size
 
@@ -62,11 +68,18 @@ pub fn Bid.placement(self) -> read Placement { @campaign.plan.placements[@number
 // The lowest goes first. A tie goes to the older campaign, and then to the order of its plan.
 pub fn Bid.rank(self) -> (Int, Int, Int) { (-Int(@placement().priority), @campaign.id, @number) }
 
-// The placement is scheduled for this moment, and all that its banners depend on is available.
-pub spec fn is_open(catalog: Catalog, plan: Plan, placement: Placement, at: Moment) -> Bool {
-  placement.dates.has(at) and every banner in plan.banners {
+// The placement is scheduled for this moment, none of its banners is paused, and all that they
+// depend on is available.
+pub spec fn is_open(
+  catalog: Catalog,
+  campaign: Campaign,
+  placement: Placement,
+  at: Moment,
+) -> Bool {
+  placement.dates.has(at) and every banner in campaign.plan.banners {
     if any slot in placement.slots { slot.banner == banner.key } {
-      every item in banner.depends_on { catalog.is_available(item, at) }
+      not campaign.paused.has(banner.key)
+        and every item in banner.depends_on { catalog.is_available(item, at) }
     }
   }
 }
@@ -74,8 +87,7 @@ pub spec fn is_open(catalog: Catalog, plan: Plan, placement: Placement, at: Mome
 // The bid is for this page, and is open at just the right moments of the range.
 pub spec fn Bid.is_exact(self, catalog: Catalog, page: Page, range: Dates) -> Bool {
   page.has_room_for(@placement()) and dates.are_apart(@open) and every at: Moment {
-    dates.covers(@open, at)
-      == (range.has(at) and is_open(catalog, @campaign.plan, @placement(), at))
+    dates.covers(@open, at) == (range.has(at) and is_open(catalog, @campaign, @placement(), at))
   }
 }
 
@@ -91,7 +103,7 @@ pub spec fn has_all_bids(
     every at: Moment {
       if page.has_room_for(placement)
           and range.has(at)
-          and is_open(catalog, campaign.plan, placement, at) {
+          and is_open(catalog, campaign, placement, at) {
         any bid in bids { bid.campaign == campaign and bid.number == number }
       }
     }
@@ -205,10 +217,10 @@ fn bids_of(campaign: Campaign, catalog: Catalog, page: Page, range: Dates) -> Li
   promises = plan.banners.map(banner => catalog.dates_of_all(banner.depends_on, range))
   var bids = List<Bid>()
   for number, placement in plan.placements {
-    if not page.has_room_for(placement) { continue }
+    if not page.has_room_for(placement) or campaign.is_paused(placement) { continue }
     open = open_dates(plan, placement, promises, range)
     prove every at: Moment {
-      dates.covers(open, at) == (range.has(at) and is_open(catalog, plan, placement, at))
+      dates.covers(open, at) == (range.has(at) and is_open(catalog, campaign, placement, at))
     }
 
     if not open.is_empty() { bids.push(Bid { campaign, number, open }) }

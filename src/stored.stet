@@ -75,7 +75,7 @@ fn placed_in(range: Dates) -> sql.Rows<access.Placements> {
   if range.ends_at is some(end) { rows.where("starts_at < {end}") } else { rows }
 }
 
-data CampaignRow is Row { campaign: Int, revision: Int, plan: AsText<Plan> }
+data CampaignRow is Row { campaign: Int, revision: Int, plan: AsText<Plan>, paused: List<Slug> }
 
 // The campaigns are the approved ones. The catalog also has all that the drafts depend on.
 fn read_schedule(
@@ -84,7 +84,7 @@ fn read_schedule(
   drafts: [Campaign] = [],
 ) -> Schedule {
   rows = tx.all<CampaignRow>("""
-    select campaign, revision, plan from {access.approved_revisions()}
+    select campaign, revision, plan, paused from {access.approved_revisions()}
     where (campaign, revision) in (select campaign, revision from {placements})
     order by campaign
     """)
@@ -92,7 +92,12 @@ fn read_schedule(
   var campaigns = List<Campaign>(), items = Set<Item>()
   for row in take rows {
     for banner in row.plan.value.banners { items.extend(banner.depends_on) }
-    campaigns.push(Campaign { id: row.campaign, revision: row.revision, plan: row.plan.value })
+    campaigns.push(Campaign {
+      id: row.campaign,
+      revision: row.revision,
+      plan: row.plan.value,
+      paused: row.paused,
+    })
   }
 
   for draft in drafts {

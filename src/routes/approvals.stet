@@ -1,13 +1,10 @@
 // Editors approve revisions, and either they or merchandisers reject or withdraw them. Each names
 // an exact revision, so nobody acts on a plan that was changed after they read it.
 import error
-import json { AsText }
 import server/db { Db, Tx }
 import server/http
-import server/row
 import server/verbs { Verbs }
 import /src/access { Editor, Planner }
-import /src/plan { Plan }
 import /src/schedule { Campaign }
 import ./campaigns { Receipt, Status }
 
@@ -54,11 +51,8 @@ pub fn read_approvable(planner: Planner, edit tx: Tx, campaign: Int, revision: I
     :withdrawn => fail was_withdrawn()
   }
 
-  plan = row.required(tx.one<AsText<Plan>>("""
-    select plan from {access.revisions_for(planner)}
-    where campaign = {campaign} and revision = {revision}
-    """))
-  Campaign { id: campaign, revision, plan: plan.value }
+  stored = campaigns.read_revision(planner, edit tx, campaign, revision)
+  Campaign { id: campaign, revision, plan: stored.plan.value, paused: stored.paused }
 }
 
 // This turns down a draft. If an editor has since approved it, it stays on the storefront.

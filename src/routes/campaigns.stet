@@ -9,6 +9,7 @@ import server/row
 import server/verbs { Verbs }
 import /src/access { Merchandiser, Planner }
 import /src/dates { Dates }
+import /src/names { Slug }
 import /src/plan { Link, Plan, is_well_formed }
 
 pub fn add_routes(edit router: http.Router<Text>) {
@@ -102,7 +103,7 @@ fn check_link(field: Str, link: Link) {
   )
 }
 
-data Summary is Json, Row {
+pub data Summary is Json, Row {
   campaign: Int,
   revision: Int,
   status: Status,
@@ -112,15 +113,25 @@ data Summary is Json, Row {
   approver: Int?,
 }
 
-data StoredRevision is Row { summary: Summary, plan: AsText<Plan> }
-data Revision is Json { summary: Summary, plan: Plan }
+pub data StoredRevision is Row { summary: Summary, plan: AsText<Plan>, paused: List<Slug> }
 
-fn show_revision(planner: Planner, campaign: Int, revision: Int) -> Revision {
-  stored = error.found(db.one<StoredRevision>("""
+pub fn read_revision(
+  planner: Planner,
+  edit tx: Tx,
+  campaign: Int,
+  revision: Int,
+) -> StoredRevision {
+  error.found(tx.one<StoredRevision>("""
     select * from {access.revisions_for(planner)}
     where campaign = {campaign} and revision = {revision}
     """))
-  Revision { summary: stored.summary, plan: stored.plan.value }
+}
+
+data Revision is Json { summary: Summary, plan: Plan, paused: List<Slug> }
+
+fn show_revision(planner: Planner, campaign: Int, revision: Int) -> Revision {
+  stored = db.snapshot(tx => read_revision(planner, edit tx, campaign, revision))
+  Revision { summary: stored.summary, plan: stored.plan.value, paused: stored.paused }
 }
 
 data Filter is http.Query { campaign: Int? = none, status: Status? = none }
