@@ -17,7 +17,7 @@ import ./unseen { Missing }
 // `placement` counts from 0 in the plan.
 pub data Gap is Json { placement: Int, dates: Flat<Dates>, why: Flat<Reason> }
 
-pub type Reason = no_such_position | unavailable(Missing) | outranked
+pub type Reason = no_such_position | paused | unavailable(Missing) | outranked
 pub Reason is Json { tag = :member("reason") }
 
 // Some shopper is shown the campaign's placement on the page at this moment.
@@ -94,11 +94,13 @@ pub fn find(schedule: Schedule, campaign: Campaign, pages: [Page], range: Dates)
     }
 
     wanted = placement.dates.shared_with(range) else continue
-    if pages.any(page => page.has_room_for(placement)) {
+    if not pages.any(page => page.has_room_for(placement)) {
+      found.push(Gap { placement: number, dates: Flat(wanted), why: Flat(Reason.no_such_position) })
+    } else if campaign.is_paused(placement) {
+      found.push(Gap { placement: number, dates: Flat(wanted), why: Flat(Reason.paused) })
+    } else {
       needs = Set.of(plan.needs(placement)).keys()
       found.append(explain_all(number, seen[number].free_in([wanted]), needs, stock))
-    } else {
-      found.push(Gap { placement: number, dates: Flat(wanted), why: Flat(Reason.no_such_position) })
     }
   }
 
@@ -182,7 +184,7 @@ fn add_wins(edit seen: List<Bookings>, campaign: Campaign, wins: [Win]) {
   }
 }
 
-// Nobody sees the placement at these times, though its page has room for it.
+// Nobody sees the placement at these times, though its page has room for it and it isn't paused.
 fn explain_all(number: Int, times: [Dates], needs: [Item], stock: Stock) -> List<Gap> {
   proved require dates.are_apart(times)
   claim never_overlap(result) and every gap in result { gap.placement == number }

@@ -44,6 +44,18 @@ test "a placement is outranked while another has its banner on the page" {
     == [(0, days(3, 4), Reason.outranked)]
 }
 
+test "a paused set has one gap whatever it depends on, unless it has no position" {
+  pair = [banner("left", [:offer("a")], "pair"), banner("right", set: "pair")]
+  placements = [
+    place([("hero", "left"), ("side", "right")], 1),
+    place([("hero", "left"), ("gone", "right")], 1),
+  ]
+  schedule =
+    schedule_of([campaign(1, pair, placements, paused: ["right"])], [(:offer("a"), [days(3, 6)])])
+  expect described(schedule)
+    == [(0, days(0, 10), Reason.paused), (1, days(0, 10), Reason.no_such_position)]
+}
+
 test "each campaign's gaps are the model's" (seed: u64) {
   schedule = model.random_schedule(seed)
   var rng = random.new(seed +% 1)

@@ -17,6 +17,7 @@ pub data Unseen is Json { campaign: Int, revision: Int, name: Text, placements: 
 pub type Reason =
   | ended
   | no_such_position
+  | paused
   | unavailable(Missing)
   | never_available_together
   | outranked(Rival)
@@ -199,6 +200,7 @@ fn why_closed(
   left = placement.dates.shared_with(future) else return :ended
   page = pages.get(placement.page) else return :no_such_position
   if not page.has_room_for(placement) { return :no_such_position }
+  if campaign.is_paused(placement) { return :paused }
 
   items = Set.of(campaign.plan.needs(placement))
     .keys()

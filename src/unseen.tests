@@ -39,6 +39,19 @@ test "each placement of an unseen campaign has its reason" {
   expect reasons(schedule) == [(2, expected)]
 }
 
+test "a pause is the reason unless the placement has ended or has no position" {
+  placements = [
+    place([("side", "a")], 1, days(-5, 0)),
+    place([("gone", "a")], 1),
+    place([("side", "b")], 1),
+    place([("hero", "a")], 1),
+  ]
+  stopped =
+    campaign(2, [banner("a"), banner("b", [:offer("gone")])], placements, paused: ["a", "b"])
+  expected: List<Reason> = [:ended, :no_such_position, :paused, :paused]
+  expect reasons(schedule_of([alone(1, 9, days(0, 10)), stopped])) == [(2, expected)]
+}
+
 test "one microsecond is enough to be seen, and only the future counts" {
   late = Dates { starts_at: day(4) + 1us, ends_at: day(10) }
   schedule = schedule_of([alone(1, 9, days(0, 4)), alone(2, 9, late), alone(3, 1, days(0, 10))])
