@@ -5,6 +5,8 @@
   leave the campaign's other banners alone, but showing the rest of a set would break rule 3, and
   refusing the pause would leave the wrong price up. `paused` lists only the banners that were named,
   and the set comes back once none of them is paused.
+- **Should a new plan be refused if a banner's key is `.` or `..`?** Taken as no. Such a banner can't
+  be paused, since any path with that segment gets 400. Its revision has to be withdrawn or replaced.
 
 ## Rules that must always hold
 1. A banner never appears outside the dates of any offer or product that it depends on.

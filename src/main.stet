@@ -17,6 +17,7 @@ import ./routes/campaigns
 import ./routes/impacts
 import ./routes/items
 import ./routes/pages
+import ./routes/pauses
 import ./routes/reports
 import ./routes/storefront
 
@@ -26,6 +27,7 @@ fn add_routes(edit router: http.Router<Text>) {
   pages.add_routes(edit router)
   campaigns.add_routes(edit router)
   approvals.add_routes(edit router)
+  pauses.add_routes(edit router)
   storefront.add_routes(edit router)
   reports.add_routes(edit router)
   impacts.add_routes(edit router)

@@ -1132,6 +1132,207 @@ test "a position that's taken off its page leaves a gap with no end" {
 
 // ## Pausing
 
+fn sale_and_tips(sale_headline: plan.Line = "Sale") -> Text {
+  json.encode(Plan {
+    name: "sale and tips",
+    banners: [
+      plan.Banner { ..samples.banner("sale", [:offer("spring")]), headline: sale_headline },
+      samples.banner("tips"),
+    ],
+    placements: [
+      samples.place([("hero", "sale")], 5, hours(4, 12)),
+      samples.place([("left", "tips")], 5, hours(4, 12)),
+      Placement { ..samples.place([("top", "sale")], 5, hours(4, 12)), page: "cart" },
+    ],
+  })
+}
+
+// Campaigns 1 to 3 are approved: "new", "sale" with "tips", and "spare".
+fn set_up_sale() -> Team {
+  team = set_up()
+  put_page(Page { name: "home", positions: ["hero", "left"] })
+  put_page(Page { name: "cart", positions: ["top"] })
+  team.put_item(:offer("spring"), Availability { available: [hours(2, 10)] })
+  team.launch(hero_plan("new", json.encode(hours(0))))
+  team.launch(sale_and_tips())
+  team.launch(hero_plan("spare", json.encode(hours(5, 9)), 3))
+  team
+}
+
+fn Team.pause(self, campaign: Int, revision: Int, key: Str) -> Reply {
+  @editor.post("/campaigns/{campaign}/revisions/{revision}/banners/{key}/pause", "")
+}
+
+fn Team.resume(self, campaign: Int, revision: Int, key: Str) -> Reply {
+  @editor.post("/campaigns/{campaign}/revisions/{revision}/banners/{key}/resume", "")
+}
+
+fn Team.paused_in(self, campaign: Int, revision: Int) -> Text {
+  @author.get("/campaigns/{campaign}/revisions/{revision}").json_at("paused")
+}
+
+fn Team.shown(self, page: Str, at_hour: Int) -> Text {
+  labels(@storefront.get("/pages/{page}/lineup?at={hour(at_hour)}"))
+}
+
+test "a paused banner is off every page until it's resumed, and either can be repeated" {
+  with_server(() => {
+    team = set_up_sale()
+    before = saved_rows()
+    for _ in 0..2 {
+      reply = team.pause(2, 1, "sale")
+      expect reply.status() == 200 and reply.body == `{"paused":["sale"]}`
+      expect team.shown("home", 4) == "new.1 tips.1"
+      expect team.shown("home", 7) == "spare.1 tips.1" and team.shown("cart", 7) == "null"
+    }
+
+    for _ in 0..2 {
+      reply = team.resume(2, 1, "sale")
+      expect reply.status() == 200 and reply.body == `{"paused":[]}`
+      expect team.shown("home", 7) == "sale.1 tips.1" and team.shown("cart", 7) == "sale.1"
+      expect saved_rows() == before
+    }
+  })
+}
+
+test "the timeline leaves out a paused banner, even after a restart" {
+  with_server(() => {
+    team = set_up_sale()
+    _ = team.pause(2, 1, "sale")
+    path = "/pages/home/timeline?starts_at={hour(0)}"
+    reply = team.storefront.get(path)
+    sent = json.decode<TimelineSent>(reply.body)
+    expect sent.first.positions.map(each => label(each.banner)) == ["new.1", "null"]
+    expect sent.changes.map(change => (change.at, "{change.position} {label(change.banner)}")) == [
+      (hour(4), "left tips.1"),
+      (hour(5), "hero spare.1"),
+      (hour(9), "hero new.1"),
+      (hour(12), "left null"),
+    ]
+
+    kill()
+    start([])
+    expect team.storefront.get(path).body == reply.body
+  })
+}
+
+test "a campaign whose banners are all paused is reported, and keeps its plan and its status" {
+  with_server(() => {
+    team = set_up_sale()
+    before = team.editor.get("/campaigns/2/revisions/1")
+    expect team.editor.get("/reports/never-seen").json_at("campaigns")
+      == `[{"campaign":3,"revision":1,"name":"spare",`
+        + `"placements":[{"reason":"outranked","by_campaign":2}]}]`
+
+    _ = team.pause(2, 1, "tips")
+    expect team.pause(2, 1, "sale").body == `{"paused":["sale","tips"]}`
+    expect team.editor.get("/campaigns/2/revisions/1").body
+      == before.body.replace(`"paused":[]`, `"paused":["sale","tips"]`)
+    expect team.paused_in(2, 1) == `["sale","tips"]`
+    expect team.editor.get("/reports/never-seen").json_at("campaigns")
+      == `[{"campaign":2,"revision":1,"name":"sale and tips",`
+        + `"placements":[{"reason":"paused"},{"reason":"paused"},{"reason":"paused"}]}]`
+
+    expect team.resume(2, 1, "tips").body == `{"paused":["sale"]}`
+    expect team.editor.get("/reports/never-seen").json_at("campaigns") == "[]"
+  })
+}
+
+test "a banner stays paused in previews and impacts, and when its revision is approved again" {
+  with_server(() => {
+    team = set_up_sale()
+    _ = team.pause(2, 1, "sale")
+    expect views_in(team.impact(2, 1)).is_empty()
+    expect_gaps(team.impact(2, 1), [gap(0, hours(4, 12), "paused"), gap(2, hours(4, 12), "paused")])
+    expect labels(team.editor.get(home_at_7("preview=2.1"))) == "spare.1 tips.1"
+    expect views_in(team.item_impact(:offer("spring"), [])).is_empty()
+
+    expect team.approve(2, 1).status() == 200
+    expect team.shown("home", 7) == "spare.1 tips.1"
+  })
+}
+
+test "a new revision has nothing paused, so approving it brings the banner back" {
+  with_server(() => {
+    team = set_up_sale()
+    _ = team.pause(2, 1, "sale")
+    _ = team.author.put("/campaigns/2/revisions/2", sale_and_tips("The right price"))
+    expect views_in(team.impact(2, 2)) == [
+      "cart null [top 4-10 null > sale.2]",
+      "home null [hero 4-5 new.1 > sale.2, hero 5-9 spare.1 > sale.2, hero 9-10 new.1 > sale.2]",
+    ]
+    expect_gaps(team.impact(2, 2), [
+      gap(0, hours(10, 12), "unavailable", [:offer("spring")]),
+      gap(2, hours(10, 12), "unavailable", [:offer("spring")]),
+    ])
+    expect is_conflict(team.pause(2, 2, "sale"), "pending")
+
+    _ = team.approve(2, 2)
+    expect team.paused_in(2, 2) == "[]" and team.shown("home", 7) == "sale.2 tips.2"
+    expect is_conflict(team.resume(2, 1, "sale"), "replaced")
+
+    _ = team.pause(2, 2, "tips")
+    expect team.paused_in(2, 1) == `["sale"]`
+  })
+}
+
+test "a pause or a resume refuses a wrong role, then what's unknown, then a wrong status" {
+  with_server(() => {
+    team = set_up_sale()
+    action = each("pause", "resume")
+    sale = "/campaigns/2/revisions/1/banners/sale/{action}"
+    unknown = [
+      ("99", 1, "sale"),
+      ("x", 1, "sale"),
+      ("2", 2, "sale"),
+      ("1", 1, "sale"),
+      ("2", 1, "Sale"),
+      ("2", 1, "no%20slug"),
+    ].map(((id, revision, key)) => "/campaigns/{id}/revisions/{revision}/banners/{key}/{action}")
+
+    before = saved_rows()
+    for client in [team.author, team.catalog, team.storefront, admin()] {
+      for path in unknown + [sale] { expect client.post(path, "").status() == 403 }
+    }
+
+    for path in unknown { expect team.editor.post(path, "").status() == 404 }
+    expect is_unknown_name(team.editor.post("{sale}?page=home", ""), "page")
+    expect saved_rows() == before
+
+    _ = team.withdraw(3)
+    withdrawn = "/campaigns/3/revisions/1/banners"
+    expect is_conflict(team.editor.post("{withdrawn}/spare/{action}", ""), "withdrawn")
+    expect team.editor.post("{withdrawn}/nope/{action}", "").status() == 404
+  })
+}
+
+test "pausing one banner of a set takes down the set, until none of its banners is paused" {
+  with_server(() => {
+    team = set_up_spring()
+    expect team.pause(2, 1, "shoe").body == `{"paused":["shoe"]}`
+    expect team.shown("home", 7) == "new.1 tips.1" and team.shown("cart", 7) == "code.1"
+
+    _ = team.pause(2, 1, "code")
+    expect team.pause(2, 1, "sale").body == `{"paused":["sale","shoe","code"]}`
+    _ = team.resume(2, 1, "shoe")
+    expect team.shown("home", 7) == "new.1 tips.1"
+    _ = team.resume(2, 1, "sale")
+    expect team.shown("home", 7) == "sale.1 shoe.1"
+  })
+}
+
+test "a banner whose key is a path's . or .. can't be named, so its pause is refused" {
+  with_server(() => {
+    team = set_up()
+    for key in [".", "..", "..."] { team.launch(hero_plan(key, days(1, 9))) }
+    for (id, key) in [(1, "."), (1, "%2E"), (2, ".."), (2, "%2E%2E")] {
+      expect (key, team.pause(id, 1, key).status()) == (key, 400)
+    }
+
+    expect team.pause(3, 1, "...").body == `{"paused":["..."]}`
+  })
+}
+
 const rows_before_pauses: Sql = """
   insert into account (name, role) values ('ann', 'merchandiser'), ('bo', 'editor');
   insert into campaign default values;
@@ -1474,6 +1675,8 @@ fn every_route() -> List<(Text, Text, Text, Text)> {
     ("POST", "/products/boots/impact", available([]), "catalog merchandiser editor"),
     ("POST", "/offers/spring/impact", available([]), "catalog merchandiser editor"),
     ("POST", "/campaigns/1/revisions/2/approve", "", "editor"),
+    ("POST", "/campaigns/1/revisions/2/banners/sale/pause", "", "editor"),
+    ("POST", "/campaigns/1/revisions/2/banners/sale/resume", "", "editor"),
     ("POST", "/campaigns/1/revisions/2/withdraw", "", "merchandiser editor"),
     ("POST", "/campaigns/1/revisions/2/reject", "", "merchandiser editor"),
     ("GET", "/pages/home/lineup", "", everyone),

@@ -95,10 +95,10 @@ fn mark_withdrawn(planner: Planner, edit tx: Tx, campaign: Int, revision: Int) {
     """)
 }
 
-fn was_replaced() -> error.Error {
+pub fn was_replaced() -> error.Error {
   error.conflict("a later revision has replaced that one", code: "replaced")
 }
 
-fn was_withdrawn() -> error.Error {
+pub fn was_withdrawn() -> error.Error {
   error.conflict("that revision was withdrawn", code: "withdrawn")
 }

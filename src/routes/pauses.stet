@@ -1,0 +1,66 @@
+// Editors take one banner of an approved revision off the storefront, and bring it back.
+import error
+import json { Json }
+import server/db { Tx }
+import server/http
+import server/row_ids
+import server/verbs { Verbs }
+import /src/access { Editor }
+import /src/names { Slug }
+import /src/plan { Plan }
+import ./approvals
+import ./campaigns
+
+pub fn add_routes(edit router: http.Router<Text>) {
+  router.change("POST /campaigns/:campaign/revisions/:revision/banners/:key/pause", pause)
+  router.change("POST /campaigns/:campaign/revisions/:revision/banners/:key/resume", resume)
+}
+
+data Pauses is Json { paused: List<Slug> }
+
+// A revision is never deleted, so a repeated request can always be shown its keys.
+Pauses is row_ids.Searchable { skip paused }
+
+fn pause(editor: Editor, edit tx: Tx, campaign: Int, revision: Int, key: Slug) -> Pauses {
+  set_paused(editor, edit tx, campaign, revision, key, is_paused: true)
+}
+
+fn resume(editor: Editor, edit tx: Tx, campaign: Int, revision: Int, key: Slug) -> Pauses {
+  set_paused(editor, edit tx, campaign, revision, key, is_paused: false)
+}
+
+fn set_paused(
+  editor: Editor,
+  edit tx: Tx,
+  campaign: Int,
+  revision: Int,
+  key: Slug,
+  is_paused: Bool,
+) -> Pauses {
+  stored = campaigns.read_revision(editor.as_planner(), edit tx, campaign, revision)
+  if not stored.plan.value.banners.any(banner => banner.key == key) { fail error.not_found() }
+  match stored.summary.status {
+    :approved => {}
+    :pending => fail error.conflict("that revision hasn't been approved", code: "pending")
+    :replaced => fail approvals.was_replaced()
+    :withdrawn => fail approvals.was_withdrawn()
+  }
+
+  paused = paused_after(stored.plan.value, stored.paused, key, is_paused)
+  if paused != stored.paused { save_paused(editor, edit tx, campaign, revision, paused) }
+  Pauses { paused }
+}
+
+// The keys that are paused once this one has been paused or resumed, in the plan's order.
+fn paused_after(plan: Plan, paused: [Slug], key: Slug, is_paused: Bool) -> List<Slug> {
+  plan.banners
+    .map(banner => banner.key)
+    .filter(each => if each == key { is_paused } else { paused.has(each) })
+}
+
+fn save_paused(editor: Editor, edit tx: Tx, campaign: Int, revision: Int, paused: [Slug]) {
+  tx.must_change("""
+    update {access.revisions_for(editor.as_planner())} set paused = {paused}::text[]
+    where campaign = {campaign} and revision = {revision}
+    """)
+}
