@@ -1333,6 +1333,53 @@ test "a banner whose key is a path's . or .. can't be named, so its pause is ref
   })
 }
 
+test "a pause that's retried under its idempotency key doesn't undo a later resume" {
+  with_server(() => {
+    team = set_up_sale()
+    retrying = Team { ..team, editor: team.editor.with_header("idempotency-key", "k") }
+    first = retrying.pause(2, 1, "sale")
+    _ = team.resume(2, 1, "sale")
+    expect retrying.pause(2, 1, "sale").body == first.body
+    expect team.paused_in(2, 1) == "[]"
+  })
+}
+
+test "when editors pause and resume a revision's banners at once, no change is lost" {
+  with_server(() => {
+    team = set_up_sale()
+    other = Team { ..team, editor: add_account(:editor) }
+    _ = team.pause(2, 1, "tips")
+    replies = simulate(only: [], () => tasks.map_index(2, i => {
+      if i == 0 { team.pause(2, 1, "sale") } else { other.resume(2, 1, "tips") }
+    }))
+
+    expect (replies[0].json_at("paused"), replies[1].json_at("paused")) is (
+      `["sale","tips"]`,
+      `["sale"]`,
+    ) | (`["sale"]`, "[]")
+    expect team.paused_in(2, 1) == `["sale"]` and team.shown("home", 7) == "spare.1 tips.1"
+  })
+}
+
+test "a pause that races the next revision's approval never reaches the new one" {
+  with_server(() => {
+    team = set_up_sale()
+    _ = team.author.put("/campaigns/2/revisions/2", sale_and_tips("The right price"))
+    first = each(0, 1)
+    replies = simulate(only: [], () => tasks.map_index(2, i => {
+      if i == first { team.pause(2, 1, "sale") } else { team.approve(2, 2) }
+    }))
+
+    if replies[first].status() == 200 {
+      expect team.paused_in(2, 1) == `["sale"]`
+    } else {
+      expect is_conflict(replies[first], "replaced") and team.paused_in(2, 1) == "[]"
+    }
+
+    expect team.paused_in(2, 2) == "[]" and team.shown("home", 7) == "sale.2 tips.2"
+  })
+}
+
 const rows_before_pauses: Sql = """
   insert into account (name, role) values ('ann', 'merchandiser'), ('bo', 'editor');
   insert into campaign default values;
@@ -1376,6 +1423,10 @@ fn Team.enter(self, schedule: Schedule) {
       plan = if revision == campaign.revision { json.encode(campaign.plan) } else { earlier }
       _ = @author.put("/campaigns/{campaign.id}/revisions/{revision}", plan)
       expect @approve(campaign.id, revision).status() == 200
+    }
+
+    for key in campaign.paused {
+      expect @pause(campaign.id, campaign.revision, key).status() == 200
     }
   }
 }
@@ -1451,7 +1502,15 @@ data Office {
   pending: Set<Int> = Set(),
 }
 
-type Step = revise | approve | reject | withdraw_draft | take_down | change_item | change_page
+type Step =
+  | revise
+  | approve
+  | reject
+  | withdraw_draft
+  | take_down
+  | pause_or_resume
+  | change_item
+  | change_page
 
 fn Office.take_step(edit self, team: Team, step: Step, edit rng: random.Rng) {
   edit latest = @written[rng.below(@written.size)]
@@ -1480,6 +1539,9 @@ fn Office.take_step(edit self, team: Team, step: Step, edit rng: random.Rng) {
       expect team.withdraw(id, live.revision).status() == 200
       @approved = with_approved(@approved, id, none)
     }
+    :pause_or_resume => if @approved.campaigns.first_where(each => each.id == id) is some(live) {
+      @approved = with_approved(@approved, id, team.switch_banner(live, edit rng))
+    }
     :change_item => {
       item = model.items()[rng.below(3)]
       availability = Availability { available: model.random_availability(edit rng) }
@@ -1492,6 +1554,20 @@ fn Office.take_step(edit self, team: Team, step: Step, edit rng: random.Rng) {
       put_page(page)
     }
   }
+}
+
+// Pauses one of the campaign's banners, or resumes it if it's paused. Returns what that leaves.
+fn Team.switch_banner(self, live: Campaign, edit rng: random.Rng) -> Campaign {
+  all = live.plan.banners.map(banner => banner.key)
+  key = all[rng.below(all.size)]
+  (reply, paused) = if live.paused.has(key) {
+    (@resume(live.id, live.revision, key), live.paused.filter(each => each != key))
+  } else {
+    (@pause(live.id, live.revision, key), all.filter(each => each == key or live.paused.has(each)))
+  }
+
+  expect reply.json_at("paused") == json.encode(paused)
+  Campaign { ..live, paused }
 }
 
 fn with_approved(schedule: Schedule, id: Int, revision: Campaign?) -> Schedule {

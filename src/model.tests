@@ -41,8 +41,13 @@ fn needs(entry: Campaign, placement: Placement) -> List<Item> {
     .flat_map(each => each.depends_on)
 }
 
+fn has_paused_banner(entry: Campaign, placement: Placement) -> Bool {
+  placement.slots.any(slot => entry.paused.has(slot.banner))
+}
+
 fn is_open(schedule: Schedule, entry: Campaign, placement: Placement, at: Moment) -> Bool {
   is_during(placement.dates, at)
+    and not has_paused_banner(entry, placement)
     and needs(entry, placement).all(item => is_available(schedule, item, at))
 }
 
@@ -155,6 +160,7 @@ fn reason(
   left = future.filter(at => is_during(placement.dates, at))
   if left.is_empty() { return :ended }
   page = all_pages.first_where(each => is_on(each, placement)) else return :no_such_position
+  if has_paused_banner(entry, placement) { return :paused }
 
   var items = List<Item>()
   for item in needs(entry, placement) {
@@ -241,6 +247,7 @@ fn why_unseen(
   placement = entry.plan.placements[number]
   if not is_during(placement.dates, at) { return none }
   page = all_pages.first_where(each => is_on(each, placement)) else return :no_such_position
+  if has_paused_banner(entry, placement) { return :paused }
 
   var items = List<Item>()
   for item in needs(entry, placement) {
@@ -386,6 +393,12 @@ pub fn random_schedule(seed: u64) -> Schedule {
   rng.shuffle(edit campaigns)
   for item in items() {
     if rng.below(8) > 0 { known.push((item, random_availability(edit rng))) }
+  }
+
+  for edit entry in campaigns {
+    for each in entry.plan.banners {
+      if rng.below(8) == 0 { entry.paused.push(each.key) }
+    }
   }
 
   schedule_of(campaigns, known)
