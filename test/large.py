@@ -111,5 +111,16 @@ def largest_plan(team):
     impact = timed(team.editor, f"/campaigns/{wall}/revisions/1/impact?ends_at={hour(15)}")
     assert not impact["views"] and sum(len(gap.get("items", [])) for gap in impact["gaps"]) == 199 * 2500
 
+    # One paused banner takes down the set, so each placement has a single gap.
+    revision, timeline = f"/campaigns/{wall}/revisions/1", f"/pages/wall/timeline?audience=a1&starts_at={hour(0)}"
+    before = call(team.editor, "GET", timeline)
+    assert timed(team.editor, f"{revision}/banners/b49/pause", {}) == {"paused": ["b49"]}
+    assert timed(team.editor, revision)["paused"] == ["b49"]
+    assert not timed(team.editor, timeline)["changes"]
+    assert [gap["reason"] for gap in timed(team.editor, f"{revision}/impact")["gaps"]] == ["paused"] * 200
+    assert timed(team.editor, "/reports/never-seen")["campaigns"][-1]["placements"] == [{"reason": "paused"}] * 200
+    assert timed(team.editor, f"{revision}/banners/b49/resume", {}) == {"paused": []}
+    assert call(team.editor, "GET", timeline) == before
+
 
 run(busy_year, busy_impacts, largest_plan)

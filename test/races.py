@@ -1,5 +1,5 @@
 #!/usr/bin/env python3
-"""Sends an approval and a reject of one draft at the same time, to the built server."""
+"""Races an approval against a reject, and pauses against each other, on the built server."""
 from collections import Counter
 from concurrent.futures import ThreadPoolExecutor
 from threading import Barrier
@@ -42,4 +42,21 @@ def many_races(team):
     print(Counter(race(team, f"p{n}") for n in range(200)))
 
 
-run(many_races)
+def many_pauses(team):
+    """All 50 banners of one revision are paused at once, and then resumed at once."""
+    keys = [f"b{n}" for n in range(50)]
+    campaign = team.launch({**plan("b0", "home"), "banners": [banner(key, []) for key in keys]})
+    revision = f"/campaigns/{campaign}/revisions/1"
+    together = Barrier(len(keys))
+
+    def switch(path):
+        together.wait()
+        return len(call(team.editor, "POST", path)["paused"])
+
+    for action, counts, left in [("pause", range(1, 51), keys), ("resume", range(50), [])]:
+        with ThreadPoolExecutor(len(keys)) as pool:
+            assert sorted(pool.map(switch, [f"{revision}/banners/{key}/{action}" for key in keys])) == list(counts)
+        assert call(team.editor, "GET", revision)["paused"] == left
+
+
+run(many_races, many_pauses)
