@@ -1,5 +1,5 @@
-// Rules 1 to 4 of NOTES.md, said of the positions and cards that are sent. They don't mention how a
-// page is filled, so they'd also catch a mistake in rules.stet.
+// Rules 1 to 4 and 13 of NOTES.md, said of the positions and cards that are sent. They don't
+// mention how a page is filled, so they'd also catch a mistake in rules.stet.
 part proofs/promises
 
 import ./lineup { Card, Position }
@@ -12,6 +12,7 @@ pub spec fn are_kept(sent: [Position], visit: Visit) -> Bool {
     and have_no_repeats(sent)
     and have_whole_sets(sent, visit)
     and are_as_approved(sent, visit)
+    and have_nothing_paused(sent, visit)
 }
 
 spec fn has_banner(sent: Position, campaign: Campaign, banner: Banner) -> Bool {
@@ -78,6 +79,17 @@ spec fn are_as_approved(sent: [Position], visit: Visit) -> Bool {
               and (placement.audiences is not some(named)
                 or any name in named { visit.audience == name })
           }
+      }
+    }
+  }
+}
+
+// While a banner is paused, no lineup has it.
+spec fn have_nothing_paused(sent: [Position], visit: Visit) -> Bool {
+  every each in sent {
+    every campaign in visit.schedule.campaigns {
+      if each.banner is some(card) and card.campaign == campaign.id {
+        every key in campaign.paused { card.key != key }
       }
     }
   }

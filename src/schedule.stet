@@ -76,12 +76,13 @@ pub spec fn is_open(
   placement: Placement,
   at: Moment,
 ) -> Bool {
-  placement.dates.has(at) and every banner in campaign.plan.banners {
-    if any slot in placement.slots { slot.banner == banner.key } {
-      not campaign.paused.has(banner.key)
-        and every item in banner.depends_on { catalog.is_available(item, at) }
+  placement.dates.has(at)
+    and (every slot in placement.slots { not campaign.paused.has(slot.banner) })
+    and every banner in campaign.plan.banners {
+      if any slot in placement.slots { slot.banner == banner.key } {
+        every item in banner.depends_on { catalog.is_available(item, at) }
+      }
     }
-  }
 }
 
 // The bid is for this page, and is open at just the right moments of the range.

@@ -1,7 +1,7 @@
 // Editors take one banner of an approved revision off the storefront, and bring it back.
 import error
 import json { Json }
-import server/db { Tx }
+import server/db { Db, Tx }
 import server/http
 import server/row_ids
 import server/verbs { Verbs }
@@ -37,6 +37,16 @@ fn set_paused(
   key: Slug,
   is_paused: Bool,
 ) -> Pauses {
+  // Its only write is to the revision that was named, once it has found that one to be approved.
+  claim never uses Db.write except [save_paused]
+  claim before save_paused(_, _, id, number, _) {
+    id == campaign
+      and number == revision
+      and any campaigns.read_revision(_, _, read_id, read_number) returned found {
+        read_id == id and read_number == number and found.summary.status is :approved
+      }
+  }
+
   stored = campaigns.read_revision(editor.as_planner(), edit tx, campaign, revision)
   if not stored.plan.value.banners.any(banner => banner.key == key) { fail error.not_found() }
   match stored.summary.status {
@@ -53,6 +63,11 @@ fn set_paused(
 
 // The keys that are paused once this one has been paused or resumed, in the plan's order.
 fn paused_after(plan: Plan, paused: [Slug], key: Slug, is_paused: Bool) -> List<Slug> {
+  claim result.has(key) == (is_paused and any banner in plan.banners { banner.key == key })
+  claim every other in plan.banners {
+    if other.key != key { result.has(other.key) == paused.has(other.key) }
+  }
+
   plan.banners
     .map(banner => banner.key)
     .filter(each => if each == key { is_paused } else { paused.has(each) })
