@@ -59,8 +59,8 @@ call $bo GET /reports/never-seen
 - A **placement** puts one banner in one position. If banners have the same `"set": "name"`, a
   placement has a slot for each of them. With no `audiences`, it's for everyone.
 - A placement is open while its own dates, and those of every `{"product": …}` and `{"offer": …}`
-  that its banners depend on, all hold. Dates include their start and not their end, and with no
-  `ends_at` they go on forever.
+  that its banners depend on, all hold, unless one of its banners is paused. Dates include their
+  start and not their end, and with no `ends_at` they go on forever.
 - Open placements are taken from the highest `priority` down. A tie goes to the older campaign, and
   then to the order of its plan. One is skipped if any of its positions is taken, or its banner is
   already on the page. So a fallback is just a placement with a lower priority.
@@ -70,6 +70,27 @@ Two things may surprise you:
   the same words and picture, both can be on a page at once, and a shopper sees them twice.
 - **A past lineup is no record of what was shown.** It's worked out from the campaigns, pages,
   products and offers as they are today. Withdraw a campaign, and it's gone from last week's too.
+
+## Taking something down
+**Pause a banner when just that one is wrong,** as with a bad price, or when you'll want it back.
+It's off every page at once, its position goes to the next in line, and the rest of the campaign
+carries on. Only an editor can do it.
+```sh
+call $bo POST /campaigns/1/revisions/1/banners/sale/pause   # {"paused":["sale"]}
+call $bo POST /campaigns/1/revisions/1/banners/sale/resume  # {"paused":[]}
+```
+- **Pausing one banner of a set takes down the whole set,** since a set is never shown in part.
+- A pause belongs to its revision. **Approving the next revision brings the banner back,** so check
+  that it has the correction.
+- The reply has the revision's paused keys, in its plan's order. A repeat changes nothing.
+- An unknown campaign, revision or key gets 404. Otherwise a revision that isn't approved gets 409,
+  with its status as the code.
+
+**Withdraw the revision when none of it should be shown.** That can't be undone: the campaign stays
+off the storefront until a new revision is written and approved.
+
+A build from before pauses would show paused banners, so it won't start on an upgraded database.
+Stop any such copy that's still running before you rely on a pause.
 
 ## Seeing what a change would do
 Asking changes nothing. The answer is from today's data, so ask again if much time passes before the
@@ -97,6 +118,7 @@ or an offer would. Its range is from now on by default. It has `views`, each
 placement. Each is `{placement, starts_at, ends_at, reason}`, in order of placement, which counts from
 0, and then of time. The reason is the first of these that applies:
 - `no_such_position`: its page or one of its positions doesn't exist.
+- `paused`: one of its banners is paused.
 - `unavailable`: `items` lists what its banners depend on that's unavailable then.
 - `outranked`: it's open, but is skipped for every audience, and for a shopper in none.
 
@@ -119,12 +141,13 @@ A query name that a route doesn't have gets 400, and nothing changes. The reply'
 | `POST /products/:key/impact?starts_at=&ends_at=`, and the same for `/offers` | catalog, merchandiser, editor | Says what a PUT of the same body would change. The key needn't exist |
 | `POST /campaigns` | merchandiser | Adds a campaign, with a pending revision 1 |
 | `PUT /campaigns/:id/revisions/:n` | merchandiser | Adds the next revision, or gets 409 if n isn't next |
-| `GET /campaigns/:id/revisions/:n` | merchandiser, editor | Returns a revision with its plan |
+| `GET /campaigns/:id/revisions/:n` | merchandiser, editor | Returns a revision with its `plan`, and the keys that are `paused` |
 | `GET /revisions?campaign=&status=` | merchandiser, editor | Lists revisions that are `pending`, `approved`, `replaced` or `withdrawn` |
 | `GET /campaigns/:id/revisions/:n/impact?starts_at=&ends_at=` | merchandiser, editor | Says what approving it would change, and gives its gaps. It has a preview's 404 and 409 |
 | `POST /campaigns/:id/revisions/:n/approve` | editor | Puts a pending revision on the storefront |
 | `POST /campaigns/:id/revisions/:n/reject` | merchandiser, editor | Turns down a pending revision, which becomes `withdrawn` |
 | `POST /campaigns/:id/revisions/:n/withdraw` | merchandiser, editor | Withdraws a revision, whether it's pending or approved |
+| `POST /campaigns/:id/revisions/:n/banners/:key/pause`, and the same with `resume` | editor | Takes one banner of an approved revision off every page, or brings it back |
 | `GET /pages/:name/lineup?at=&audience=&preview=` | any role, without a preview | Returns each position's banner, or null. `at` is now by default |
 | `GET /pages/:name/timeline?starts_at=&ends_at=&audience=&preview=` | any role, without a preview | Returns the first lineup and each change after it, by default from now on |
 | `GET /reports/never-seen` | merchandiser, editor | Lists approved campaigns that have dates ahead, but that nobody will see |
@@ -135,9 +158,9 @@ must not be shown, whatever its status.** If it's the approved one, the campaign
 until a new revision is approved. Both give 409 `replaced` for a revision that a later one has
 replaced, and 200 for one that's already withdrawn.
 
-The report gives a reason for each placement: `ended`, `no_such_position`, `unavailable` (with the
-`items`), `never_available_together` or `outranked` (with `by_campaign`). `GET /healthz` needs no
-token, and takes any query.
+The report gives a reason for each placement: `ended`, `no_such_position`, `paused`, `unavailable`
+(with the `items`), `never_available_together` or `outranked` (with `by_campaign`). `GET /healthz`
+needs no token, and takes any query.
 
 ## How large it can get
 A request has 30 s and 256 MiB, and gets 504 or 507 past those. These were measured on four cores:
@@ -148,8 +171,9 @@ A request has 30 s and 256 MiB, and gets 504 or 507 past those. These were measu
   took 3 s for 30,000 offers, and ran out of memory at 40,000.
 - An impact loads only the pages and the dates that the change touches. For all of that year it takes
   0.2 s with 30 audiences. With 2,500 it takes 14 s, or 0.03 s for a campaign that lasts a week.
-- An impact's reply is never cut short. One of 97 MB was sent, but much larger ones get 507, as for a
-  plan whose 200 placements each lose 2,500 offers dozens of times. Ask for a shorter range then.
+- An impact's reply is never paged or cut short. One of 97 MB was sent, but much larger ones get 507,
+  as for a plan whose 200 placements each lose 2,500 offers dozens of times. Ask for a shorter range
+  then.
 
 ## What's proved, and what's tested
 **Proved,** for any campaigns, products and offers that were loaded, and any page, moment and
@@ -158,6 +182,7 @@ moment in its range (src/promises.stet):
 - A banner never appears outside the dates of any offer or product that it depends on.
 - Each position holds at most one banner, and no banner appears twice on a page.
 - Banners marked as a set appear together or not at all.
+- A banner that was loaded as paused never appears.
 - A banner is sent with its own key, headline, image and link, and its campaign's id and revision.
   It appears only where one of that revision's placements puts it, in that placement's dates and
   for its audiences.
@@ -181,6 +206,8 @@ These are proved too:
   revisions in the request's list is only tested.
 - A reject changes a revision only after it has read that it's pending, and fails if it reads that
   it's approved. That an approval can't slip in between, and what the write does, are only tested.
+- A pause or a resume only writes once it has read that the revision is approved. The function that
+  works out the new list adds or removes the key that it's given, and no other banner's.
 - The query check runs a route only if each name that it looked at is in the list that it was given.
   That every route is behind it, with the request's names and the right list, is only tested.
 
@@ -202,6 +229,8 @@ isn't an editor's, and a second approved revision of a campaign.
 - The report's reasons, the order of its rows and of changes at one moment, and that neither list
   repeats an entry.
 - Approving, rejecting and withdrawing, roles, and requests that race.
+- Saving and loading pauses, and their order. That a pause leaves the plan and the status alone, that
+  a resume puts the saved rows back just as they were, and that a new revision has nothing paused.
 - That only the admin can list accounts, and that the list gives away nothing of a token.
 - That only merchandisers and editors get anything of an unapproved revision.
 - A gap's reason and items. The order of an impact's lists, that each stretch is as long as it can
@@ -212,8 +241,9 @@ isn't an editor's, and a second approved revision of a campaign.
 The lineup, the timeline, the report and the impacts are compared field by field with a plain model
 (src/model.tests). That's done in memory, and through the routes and the database on random
 schedules that reach 11 years ahead, while campaigns are revised, approved, rejected and withdrawn,
-and offers and pages change. Previews are compared with what the storefront gets once their revisions
-are approved. test/large.py runs the built server on a year of 2,000 campaigns, checks that each is
-either in a timeline or in the report, and that an impact takes under two seconds. It also runs a plan
-with every list at its limit. test/stores.py asks for the report and an impact with 2,500 audiences,
-and test/races.py races an approval against a reject 200 times.
+banners are paused and resumed, and offers and pages change. Previews are compared with what the
+storefront gets once their revisions are approved. test/large.py runs the built server on a year of
+2,000 campaigns, checks that each is either in a timeline or in the report, and that an impact takes
+under two seconds. It also runs a plan with every list at its limit. test/stores.py asks for the
+report and an impact with 2,500 audiences. test/races.py races an approval against a reject 200 times,
+and pauses 50 banners of one revision at once.
