@@ -176,13 +176,15 @@ A request has 30 s and 256 MiB, and gets 504 or 507 past those. These were measu
   then.
 
 ## What's proved, and what's tested
-**Proved,** for any campaigns, products and offers that were loaded, and any page, moment and
-audience. These hold of the lineup's reply, and of the timeline's when it's played forward to any
+Each answer is worked out from data that's first loaded from the database. The proofs are about the
+working out. **That the right data is saved and loaded is only tested.**
+
+**Proved,** for any page, moment and audience. These hold of a lineup, and of a timeline at every
 moment in its range (src/promises.stet):
 - A banner never appears outside the dates of any offer or product that it depends on.
 - Each position holds at most one banner, and no banner appears twice on a page.
 - Banners marked as a set appear together or not at all.
-- A banner that was loaded as paused never appears.
+- A banner never appears while the loaded data has it as paused.
 - A banner is sent with its own key, headline, image and link, and its campaign's id and revision.
   It appears only where one of that revision's placements puts it, in that placement's dates and
   for its audiences.
@@ -194,27 +196,31 @@ These are proved too:
   changes are in order of time, and each differs from what the position held just before.
 - The report lists just the campaigns that have dates ahead, and that no lineup from then on will
   show, on any page or to any audience. It gives each one's own name and revision.
-- The lineup and the timeline are for the page, the times and the audience in the request, and the
-  report asks for all of the future to be loaded.
+- A lineup or a timeline is for the page, the times and the audience that were asked for.
 - An impact's views have just the differences between the lineups before and after the change, at
-  every moment of the range that was asked for, on each page that was loaded. An audience with no
-  view has the differences of a shopper in none, and that shopper has a view if they have any.
-- At each moment of its dates in that range, a revision's placement is either shown to some shopper
-  on a page that was loaded, or is in exactly one gap. At any other moment it's in none.
-- A preview's schedule is the one that was loaded, with each revision that was read in place of its
-  campaign's. So all that's proved of a lineup or a timeline holds of a preview. That those are the
-  revisions in the request's list is only tested.
-- A reject changes a revision only after it has read that it's pending, and fails if it reads that
-  it's approved. That an approval can't slip in between, and what the write does, are only tested.
-- A pause or a resume only writes once it has read that the revision is approved. The function that
-  works out the new list adds or removes the key that it's given, and no other banner's.
-- The query check runs a route only if each name that it looked at is in the list that it was given.
-  That every route is behind it, with the request's names and the right list, is only tested.
+  every moment of the range that was asked for. An audience with no view has the same differences as
+  a shopper in no audience, who has a view if they have any.
+- At each moment of its dates in an impact's range, a revision's placement is either shown to some
+  shopper or is in exactly one gap. At any other moment it's in no gap.
+- A preview keeps all the rules of a lineup or a timeline, with the previewed revisions in place of
+  their campaigns' approved ones. That it uses the revisions that you listed is only tested.
+- A reject changes a revision only if it finds it pending, and fails if it finds it approved.
+- A pause or a resume changes a revision only if it finds it approved. Adding a banner to the list of
+  paused ones, or taking it off, leaves the other banners as they were. That a pause adds the banner
+  that you named, and that a resume takes it off, are only tested.
+- The check on query names lets a route run only if all of them are on its list. That every route has
+  the check, with the request's names and the right list, is only tested.
 
-**Where the proofs stop.** They start from what src/stored.stet returns, and end at the record that
-a route returns. They can't see what SQL does, so they don't show that the campaigns which were
-loaded are the approved ones, or all of them, or that an impact loads every page that its change
-touches. They say nothing about a request that fails, panics or runs out of time.
+**Where the proofs stop.** They can't see what SQL does (src/stored.stet and src/routes), so they
+don't show:
+- that the loaded campaigns are the approved ones, or all of them, or that the loaded pages, pauses
+  and dates of products and offers are the ones that were saved.
+- that an impact loads enough. It loads only the pages and the times that its change touches, and
+  working those out is only tested.
+- what a reject, a pause or a resume saves, or that another request can't change the revision's status
+  between the check and the save.
+
+They say nothing about a request that fails, panics or runs out of time.
 
 **Checked by the compiler:** a preview or an impact can't write to the database.
 
@@ -235,8 +241,9 @@ isn't an editor's, and a second approved revision of a campaign.
 - That only merchandisers and editors get anything of an unapproved revision.
 - A gap's reason and items. The order of an impact's lists, that each stretch is as long as it can
   be, and that no view or difference is repeated or needless.
-- Which images and links are accepted, and that the report and an impact are quick on a large
-  schedule.
+- Which images and links are accepted.
+- That the report and an impact are quick on a large schedule. In those tests each campaign is on
+  just one page.
 
 The lineup, the timeline, the report and the impacts are compared field by field with a plain model
 (src/model.tests). That's done in memory, and through the routes and the database on random
