@@ -62,3 +62,73 @@ README.md or NOTES.md names each of these. I tried them, and each could hurt.
   same goes for `.`. Should a new plan with such a key be refused?
 - **A copy of a banner in another campaign is another banner.** Both were on one page at once, and
   pausing one left the other up.
+
+## 2027-01-08, a second look, at 02a7626
+Two more bugs, both about time, and both on a single page. The code hasn't changed, so bugs 1 and 2
+are still open. I found no wrong answer, no lost data, and no way past a role.
+
+**Tried,** on the running server and Postgres, with four cores:
+- Two copies on one database: a replaced token, a lineup from one straight after a pause on the other,
+  16 requests at once with one idempotency key or one revision number, and 32 writers at once.
+- Cutting the database's connections several times a second during 1,500 new campaigns, each retried
+  with its idempotency key. Each was saved once, and whole.
+- An upgrade from the build before pauses. The data and a retry's reply were kept, and the old build
+  then refused to start.
+- Times under a millisecond, a dependency that names both a product and an offer, priorities such as
+  1.5, odd queries, and emoji and combining marks in headlines.
+- 3,000 revisions of 200 placements, 20,000 campaigns on one page, a preview of 20 plans with 10,000
+  slots each, and lineups and pauses while 12 slow reports ran. Those answers each took under 2 s.
+- Products whose dates differ from one another's, which is where both bugs are.
+
+### Bug 3: one campaign times out the report and its page's timeline, if its products' dates differ
+**Input.** Add the page `home`, with the positions `p0` to `p9`, and the products `x0` to `x199`. Each
+is available from 2030-01-01 with no end, apart from one minute in each of the first 99 weeks, so it has
+100 dates. Product n's minute starts 2n + 1 minutes into the week. Approve one campaign with a set of 10
+banners, each depending on 20 products of its own. It has 20 placements of that set on `home`, from
+2030-01-01 with no end, at priority 1, each for an audience of its own. Ask for
+`GET /reports/never-seen` and `GET /pages/home/timeline?audience=other`.
+
+**Right answer.** 200, in a second or so, with no campaigns in the report and no changes in the
+timeline. The plan is well within every limit. README.md has the report's time grow with placements
+times audiences, and there are only 20 of each.
+
+**What it did.** Both got 504 at 30 s. They take 0.15 s if every product is out in the same minute.
+Other sizes are below, with that time in brackets. The timeline took as long as the report in each.
+
+| Banners | Products for each | Dates for each | Placements | The report |
+|-|-|-|-|-|
+| A set of 5 | 10 | 100 | 10 | 2 s (0.04 s) |
+| A set of 3 | 20 | 53 | 200 | 14 s (0.05 s) |
+| A set of 10 | 20 | 100 | 20 | **504** (0.15 s) |
+| A set of 50 | 50 | 100 | 1 | **504** (1 s) |
+| 50, in no set | 50 | 100 | 50, one each | 14 s (1.2 s) |
+
+The catalog team can cause this with no approval, and nobody can get the report while it lasts.
+Lineups stayed under 1 s, and a timeline for four weeks took 0.2 s. README.md says that a plan with
+every list at its limit is tested, but in that test all the offers have the same dates.
+
+### Bug 4: the report times out when many campaigns with recurring dates are outranked
+**Input.** Add the page `home`, with the positions `p0` to `p4`, and the products `h0` to `h167`.
+Product h is available for hour h of each of the 100 weeks from 2030-01-01, like a weekly flash sale.
+Approve 2,000 campaigns. Counting from 0, campaign i has one banner, which depends on product i mod 168,
+and one placement, in position i mod 5, for everyone, from 2030-01-01 with no end, at priority 1. Ask for
+`GET /reports/never-seen`.
+
+**Right answer.** 200, in a second or so, with campaigns 841 to 2,000 each `outranked`. README.md gives
+0.1 s for 2,000 campaigns on one page with 30 audiences, and these name none. The page's whole timeline
+takes 0.5 s, and an impact 0.8 s.
+
+**What it did.** 504 at 30 s. With 52 weeks it gave the right answer in 14 s, and with one week in
+0.08 s. With 100 weeks, the first 840 campaigns took 0.2 s, since none of them is outranked, and the
+first 1,200 took 8 s. So the report is slowest when it has the most to tell.
+
+### For the owner to decide
+I tried each of these, and each could hurt. README.md or NOTES.md names the last two.
+- **A withdrawal or an approval ignores its body.** `withdraw` with `{"banner": "b"}` got 200 and took
+  down the whole campaign, which can't be undone. `approve` with `{"dry_run": true}` approved it. An
+  unknown query name gets 400. Should a body that isn't read get 400 too?
+- **A stale write to a product brings its banners back.** One catalog account cut a product's dates
+  short, and another sent the old dates again. It got 204, even with an `If-Match` header, and the banner
+  was back. Should a write be able to say which dates it replaces?
+- **An old copy that's still running after an upgrade shows a paused banner.** The pause got 200 from the
+  new copy, with no warning. README.md says to stop old copies first.
