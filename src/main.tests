@@ -1399,6 +1399,80 @@ test "a revision that was saved before there were pauses has none" {
   })
 }
 
+// ## Bodies
+
+fn live_plan(
+  sale: plan.Banner = samples.banner("sale"),
+  tips: plan.Banner = samples.banner("tips"),
+  sale_priority: i32 = 5,
+) -> Text {
+  json.encode(Plan {
+    name: "sale and tips",
+    banners: [sale, tips],
+    placements: [
+      samples.place([("hero", "sale")], sale_priority, hours(0)),
+      samples.place([("left", "tips")], 5, hours(0)),
+    ],
+  })
+}
+
+// Campaign 1 has "sale" and "tips", and campaign 2 has "new" behind "sale". The draft is 1.2.
+fn set_up_live(draft: Str = live_plan()) -> Team {
+  team = set_up()
+  put_page(Page { name: "home", positions: ["hero", "left"] })
+  team.launch(live_plan())
+  team.launch(hero_plan("new", json.encode(hours(0))))
+  expect team.author.put("/campaigns/1/revisions/2", draft).status() == 201
+  team
+}
+
+test "a write that reads no body refuses one, and changes nothing" {
+  with_server(() => {
+    team = set_up_live()
+    revisions = "/campaigns/1/revisions"
+    before = saved_rows()
+    for (client, path, body, member) in [
+      (team.editor, "{revisions}/1/withdraw", `{"banner": "sale"}`, "banner"),
+      (team.editor, "{revisions}/2/approve", `{"dry_run": true}`, "dry_run"),
+      (team.editor, "{revisions}/2/reject", `{"dry_run": true}`, "dry_run"),
+      (team.editor, "{revisions}/1/banners/sale/pause", `{"page": "cart"}`, "page"),
+      (team.editor, "{revisions}/1/banners/sale/resume", `{"page": "cart"}`, "page"),
+      (admin(), "/accounts/3/token", `{"expires": 1}`, "expires"),
+    ] {
+      expect is_unknown_name(client.post(path, body), member)
+      for other in ["junk", "[]", "null"] { expect client.post(path, other).status() == 400 }
+    }
+
+    expect saved_rows() == before
+    expect statuses(team.editor) == ["approved", "pending"] and team.paused_in(1, 1) == "[]"
+    expect team.editor.post("{revisions}/1/banners/sale/pause", `{}`).status() == 200
+    expect team.resume(1, 1, "sale").status() == 200
+  })
+}
+
+test "a body is refused after an unknown query name and 403, and before 404 and 409" {
+  with_server(() => {
+    team = set_up_live()
+    body = `{"banner": "sale"}`
+    (live, unknown) = ("/campaigns/1/revisions/1/withdraw", "/campaigns/99/revisions/1/withdraw")
+    expect team.catalog.post(live, body).status() == 403
+    expect is_unknown_name(team.editor.post(unknown, body), "banner")
+    expect is_unknown_name(team.catalog.post("{live}?x=1", body), "x")
+    expect is_unknown_name(team.editor.post("{unknown}?x=1", body), "x")
+
+    // Without the body, these get 404 for a path that doesn't fit, and 409.
+    retrying = team.editor.with_header("idempotency-key", "k")
+    expect retrying.post("/campaigns/1/revisions/2/reject", "").status() == 200
+    for client in [team.editor, retrying] {
+      for rest in ["x/withdraw", "1/banners/no%20slug/pause", "1/reject", "2/reject"] {
+        expect is_unknown_name(client.post("/campaigns/1/revisions/{rest}", body), "banner")
+      }
+    }
+
+    expect is_unknown_name(admin().post("/accounts/x/token", body), "banner")
+  })
+}
+
 // ## The whole service
 
 fn put_page(page: Page) {
