@@ -1,12 +1,7 @@
 # Notes
 
 ## Open questions
-- **Should pausing one banner of a set take down the whole set?** Taken as yes. A pause is meant to
-  leave the campaign's other banners alone, but showing the rest of a set would break rule 3, and
-  refusing the pause would leave the wrong price up. `paused` lists only the banners that were named,
-  and the set comes back once none of them is paused.
-- **Should a new plan be refused if a banner's key is `.` or `..`?** Taken as no. Such a banner can't
-  be paused, since any path with that segment gets 400. Its revision has to be withdrawn or replaced.
+None.
 
 ## Rules that must always hold
 1. A banner never appears outside the dates of any offer or product that it depends on.
@@ -31,6 +26,7 @@
 13. While a banner is paused, no lineup has it, for any page, audience or moment.
 14. Pausing never changes a revision's plan or status, and once a pause is undone by a resume, every
     answer is as if it had never happened.
+15. No write succeeds while any of its body is ignored.
 
 ## Other rules
 - A set is together on one page, at one moment, for one shopper. It may be placed on several pages,
@@ -81,4 +77,7 @@
 - An impact isn't paged, however large it is.
 - A revision that's replaced or withdrawn still lists the banners that were paused then. Approving
   one that's already approved resumes nothing.
+- A banner's key may be `.` or `..`. Such a banner can't be paused, since any path with that segment
+  gets 400, so its revision has to be withdrawn or replaced.
+- `paused` lists only the banners that were named. Their set comes back once none of them is paused.
 - Any editor can resume a banner, whoever paused it. A banner that has no placement can be paused.

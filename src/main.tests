@@ -1933,6 +1933,39 @@ test "each route either reads a query name or refuses it" {
   })
 }
 
+// Each of these is the body with something more, which no route has a use for.
+fn with_extras(body: Str) -> List<Text> {
+  whole = if body.is_empty() { `{}` } else { body }
+  var bodies: List<Text> = ["junk", "[]", "null", "0", `""`, " ", "a=1", whole + "x", whole + whole]
+  for at, byte in whole.bytes {
+    if byte != '{' { continue }
+    comma = if whole[at + 1] == '}' { "" } else { "," }
+    for member in [`"extra":1`, `"extra":null`, `"extra":{}`, `"":1`] {
+      bodies.push("{whole[..at + 1]}{member}{comma}{whole[at + 1..]}")
+    }
+  }
+
+  bodies
+}
+
+test "no write succeeds while any of its body is ignored" {
+  with_server(() => {
+    callers = set_up().callers()
+    for (method, path, body, allowed) in every_route() {
+      if method == "GET" { continue }
+      (_, client) = callers.first_where(((role, _)) => allowed.contains(role))
+        else panic("each route is for someone")
+      before = saved_rows()
+      for sent in with_extras(body) {
+        expect (path, sent, client.call(method, path, sent).status()) == (path, sent, 400)
+      }
+
+      expect saved_rows() == before
+      expect 200 <= client.call(method, path, body).status() <= 204
+    }
+  })
+}
+
 // A plan that was saved and couldn't be read back would take its whole page down.
 test "a time that's outside the years 0 to 9999 in UTC is saved and read back" {
   with_server(() => {
