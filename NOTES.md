@@ -63,6 +63,9 @@ None.
   query.
 - An unknown query name comes before a wrong role: a signed-in caller gets 400 for it, even on a
   route that would give them 403.
+- Where a write takes no body, `{}` may have white space in and around it, but white space alone gets
+  400. An object whose only member is `""` gets `unknown_name` with no `field`. A body of over 64 KiB
+  gets 413 before it's looked at.
 - A timeline has no change where a banner stays in its position under another of its placements.
 - A preview or an impact gives 403 before 400 for a bad value, and that before 404 or 409. So the
   storefront gets 403 even for a malformed preview. If several of a preview's revisions are refused,

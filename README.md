@@ -130,6 +130,10 @@ one for a token. The three lists take `limit` and `after`, which is the last rep
 A query name that a route doesn't have gets 400, and nothing changes. The reply's `code` is
 `unknown_name`, and its `field` is the first such name. Names are case-sensitive.
 
+Approve, reject, withdraw, pause, resume and the request for a token take only an empty body or `{}`.
+Anything else gets 400, and nothing changes. For a JSON object, the `code` is `unknown_name`, and the
+`field` is one of its members. That comes after an unknown query name and 403, and before 404 and 409.
+
 | Route | Who | What it does |
 |-|-|-|
 | `POST /accounts`, `POST /accounts/:id/token` | admin | Adds an account, and gives it a token in place of its last |
@@ -234,6 +238,7 @@ isn't an editor's, and a second approved revision of a campaign.
 - Reading a request, taking "now" for a missing time, and writing a reply as JSON.
 - The report's reasons, the order of its rows and of changes at one moment, and that neither list
   repeats an entry.
+- That no write succeeds while any of its body is ignored.
 - Approving, rejecting and withdrawing, roles, and requests that race.
 - Saving and loading pauses, and their order. That a pause leaves the plan and the status alone, that
   a resume puts the saved rows back just as they were, and that a new revision has nothing paused.

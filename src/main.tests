@@ -1450,6 +1450,25 @@ test "a write that reads no body refuses one, and changes nothing" {
   })
 }
 
+test "a refused object's field is one of its members, however odd they are" {
+  with_server(() => {
+    editor = set_up_live().editor
+    path = "/campaigns/1/revisions/1/withdraw"
+    deep = "[".repeat(500) + "]".repeat(500)
+    for (body, member) in [
+      (`{"a": 1, "a": 2}`, "a"),
+      (`{"": 1, "b": null}`, "b"),
+      (`{"a.b[0] \u00e9": {"c": 1}}`, "a.b[0] é"),
+      ("\{\"deep\": {deep}}", "deep"),
+    ] {
+      expect is_unknown_name(editor.post(path, body), member)
+    }
+
+    expect editor.post(path, `{"": 1}`).text_at("code") == "unknown_name"
+    expect editor.post(path, " \{ }\n").status() == 200
+  })
+}
+
 test "a body is refused after an unknown query name and 403, and before 404 and 409" {
   with_server(() => {
     team = set_up_live()

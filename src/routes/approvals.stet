@@ -5,6 +5,7 @@ import server/db { Db, Tx }
 import server/http
 import server/verbs { Verbs }
 import /src/access { Editor, Planner }
+import /src/bodies { NoBody }
 import /src/schedule { Campaign }
 import ./campaigns { Receipt, Status }
 
@@ -22,7 +23,7 @@ fn status_of(planner: Planner, edit tx: Tx, campaign: Int, revision: Int) -> Sta
 }
 
 // The revision takes over from the one that was approved before, in one step.
-fn approve(editor: Editor, edit tx: Tx, campaign: Int, revision: Int) -> Receipt {
+fn approve(editor: Editor, edit tx: Tx, _: NoBody, campaign: Int, revision: Int) -> Receipt {
   revisions = access.revisions_for(editor.as_planner())
   match status_of(editor.as_planner(), edit tx, campaign, revision) {
     :pending => {
@@ -56,7 +57,7 @@ pub fn read_approvable(planner: Planner, edit tx: Tx, campaign: Int, revision: I
 }
 
 // This turns down a draft. If an editor has since approved it, it stays on the storefront.
-fn reject(planner: Planner, edit tx: Tx, campaign: Int, revision: Int) -> Receipt {
+fn reject(planner: Planner, edit tx: Tx, _: NoBody, campaign: Int, revision: Int) -> Receipt {
   // Its only write is to the revision that was named, once it has found that one to be pending.
   claim never uses Db.write except [mark_withdrawn]
   claim before mark_withdrawn(_, _, id, number) {
@@ -77,7 +78,7 @@ fn reject(planner: Planner, edit tx: Tx, campaign: Int, revision: Int) -> Receip
 }
 
 // This makes sure that a revision isn't shown, whether it's pending or approved.
-fn withdraw(planner: Planner, edit tx: Tx, campaign: Int, revision: Int) -> Receipt {
+fn withdraw(planner: Planner, edit tx: Tx, _: NoBody, campaign: Int, revision: Int) -> Receipt {
   match status_of(planner, edit tx, campaign, revision) {
     :pending | :approved => mark_withdrawn(planner, edit tx, campaign, revision)
     :withdrawn => {}

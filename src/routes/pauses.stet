@@ -6,6 +6,7 @@ import server/http
 import server/row_ids
 import server/verbs { Verbs }
 import /src/access { Editor }
+import /src/bodies { NoBody }
 import /src/names { Slug }
 import /src/plan { Plan }
 import ./approvals
@@ -21,11 +22,25 @@ data Pauses is Json { paused: List<Slug> }
 // A revision is never deleted, so a repeated request can always be shown its keys.
 Pauses is row_ids.Searchable { skip paused }
 
-fn pause(editor: Editor, edit tx: Tx, campaign: Int, revision: Int, key: Slug) -> Pauses {
+fn pause(
+  editor: Editor,
+  edit tx: Tx,
+  _: NoBody,
+  campaign: Int,
+  revision: Int,
+  key: Slug,
+) -> Pauses {
   set_paused(editor, edit tx, campaign, revision, key, is_paused: true)
 }
 
-fn resume(editor: Editor, edit tx: Tx, campaign: Int, revision: Int, key: Slug) -> Pauses {
+fn resume(
+  editor: Editor,
+  edit tx: Tx,
+  _: NoBody,
+  campaign: Int,
+  revision: Int,
+  key: Slug,
+) -> Pauses {
   set_paused(editor, edit tx, campaign, revision, key, is_paused: false)
 }
 
