@@ -1492,6 +1492,85 @@ test "a body is refused after an unknown query name and 403, and before 404 and 
   })
 }
 
+// ## Pauses and approvals
+
+test "an unchanged banner stays paused in a draft's preview, its impact and its approval" {
+  with_server(() => {
+    team =
+      set_up_live(live_plan(tips: plan.Banner { ..samples.banner("tips"), headline: "More tips" }))
+    for key in ["sale", "tips"] { _ = team.pause(1, 1, key) }
+    expect team.shown("home", 5) == "new.1 null"
+    expect labels(team.editor.get("/pages/home/lineup?at={hour(5)}&preview=1.2")) == "new.1 tips.2"
+    expect views_in(team.impact(1, 2)) == ["home null [left 0- null > tips.2]"]
+    expect_gaps(team.impact(1, 2), [gap(0, hours(0), "paused")])
+    expect team.paused_in(1, 2) == "[]"
+
+    for _ in 0..2 {
+      expect team.approve(1, 2).body
+        == `{"campaign":1,"revision":2,"status":"approved","paused":["sale"]}`
+      expect team.shown("home", 5) == "new.1 tips.2"
+    }
+
+    kill()
+    start([])
+    expect team.shown("home", 5) == "new.1 tips.2"
+
+    _ = team.resume(1, 2, "sale")
+    expect team.shown("home", 5) == "sale.2 tips.2"
+    expect team.approve(1, 2).json_at("paused") == "[]"
+  })
+}
+
+test "a new headline, image or link ends a pause, and nothing else about a banner does" {
+  sale = samples.banner("sale")
+  (draft, paused, hero) = each(
+    (live_plan(plan.Banner { ..sale, headline: "The right price" }), "[]", "sale.2"),
+    (live_plan(plan.Banner { ..sale, image: "/other.png" }), "[]", "sale.2"),
+    (live_plan(plan.Banner { ..sale, link: "/other" }), "[]", "sale.2"),
+    (live_plan(sale_priority: 9), `["sale"]`, "new.1"),
+    (live_plan(samples.banner("sale", [:offer("spring")], "alone")), `["sale"]`, "new.1"),
+  )
+  with_server(() => {
+    team = set_up_live(draft)
+    team.put_item(:offer("spring"), Availability { available: [hours(0)] })
+    _ = team.pause(1, 1, "sale")
+    expect team.approve(1, 2).json_at("paused") == paused
+    expect team.shown("home", 5) == "{hero} tips.2"
+  })
+}
+
+test "no pause carries over from a withdrawn revision" {
+  with_server(() => {
+    team = set_up_live()
+    _ = team.pause(1, 1, "sale")
+    _ = team.withdraw(1, 1)
+    expect labels(team.editor.get(home_at_7("preview=1.2"))) == "sale.2 tips.2"
+    expect team.approve(1, 2).json_at("paused") == "[]"
+    expect team.shown("home", 5) == "sale.2 tips.2"
+  })
+}
+
+test "a pause that races the approval of the same banner is either kept or refused" {
+  with_server(() => {
+    team = set_up_live()
+    first = each(0, 1)
+    replies = simulate(only: [], () => tasks.map_index(2, i => {
+      if i == first { team.pause(1, 1, "sale") } else { team.approve(1, 2) }
+    }))
+
+    (pause, approval) = (replies[first], replies[1 - first])
+    expect approval.status() == 200
+    if pause.status() == 200 {
+      expect team.paused_in(1, 2) == `["sale"]` and team.shown("home", 5) == "new.1 tips.2"
+    } else {
+      expect is_conflict(pause, "replaced")
+      expect team.paused_in(1, 1) == "[]" and team.paused_in(1, 2) == "[]"
+    }
+
+    expect approval.json_at("paused") == team.paused_in(1, 2)
+  })
+}
+
 // ## The whole service
 
 fn put_page(page: Page) {
