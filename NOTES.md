@@ -27,6 +27,8 @@ None.
 14. Pausing never changes a revision's plan or status, and once a pause is undone by a resume, every
     answer is as if it had never happened.
 15. No write succeeds while any of its body is ignored.
+16. Approving a revision never undoes a pause on a banner that it leaves unchanged, and its preview
+    and impact agree with what shoppers then get.
 
 ## Other rules
 - A set is together on one page, at one moment, for one shopper. It may be placed on several pages,
@@ -83,4 +85,6 @@ None.
 - A banner's key may be `.` or `..`. Such a banner can't be paused, since any path with that segment
   gets 400, so its revision has to be withdrawn or replaced.
 - `paused` lists only the banners that were named. Their set comes back once none of them is paused.
+- A pause is carried only from the revision that's approved at that moment. If one revision drops or
+  changes a paused banner, and a later one puts it back as it was, it starts unpaused.
 - Any editor can resume a banner, whoever paused it. A banner that has no placement can be paused.

@@ -1689,14 +1689,15 @@ fn Office.take_step(edit self, team: Team, step: Step, edit rng: random.Rng) {
   id = latest.id
   match step {
     :revise => {
-      latest = Campaign { ..model.random_campaign(edit rng, id), revision: latest.revision + 1 }
+      latest = model.random_successor(edit rng, latest)
       path = "/campaigns/{id}/revisions/{latest.revision}"
       expect team.author.put(path, json.encode(latest.plan)).status() == 201
       @pending.add(id)
     }
     :approve => if @pending.swap_remove(id) {
-      expect team.approve(id, latest.revision).status() == 200
-      @approved = with_approved(@approved, id, latest)
+      live = model.once_approved(@approved, latest)
+      expect team.approve(id, latest.revision).json_at("paused") == json.encode(live.paused)
+      @approved = with_approved(@approved, id, live)
     }
     // Whichever revision is rejected, what's approved stays as it was.
     :reject => {
@@ -1804,7 +1805,7 @@ fn Team.try_drafts(self, take schedule: Schedule, range: Dates, edit rng: random
   for live in rng.sample(schedule.campaigns, min(schedule.campaigns.size, rng.between(1, 3))) {
     draft = model.random_successor(edit rng, live)
     _ = @author.put("/campaigns/{draft.id}/revisions/{draft.revision}", json.encode(draft.plan))
-    drafts.push(draft)
+    drafts.push(model.once_approved(schedule, draft))
   }
 
   list = drafts.map(draft => "{draft.id}.{draft.revision}").join(",")
@@ -1817,7 +1818,7 @@ fn Team.try_drafts(self, take schedule: Schedule, range: Dates, edit rng: random
         gaps: model.gaps_of(after, draft, model.pages(), range),
       }
 
-    expect @approve(draft.id, draft.revision).status() == 200
+    expect @approve(draft.id, draft.revision).json_at("paused") == json.encode(draft.paused)
     schedule = after
   }
 
@@ -1851,6 +1852,10 @@ test "previews and impacts say what their changes then do" (seed: History) {
         Dates { starts_at: model.moment(0) }
       } else {
         model.random_dates(edit rng)
+      }
+
+      for live in copy schedule.campaigns {
+        schedule = with_approved(schedule, live.id, team.switch_banner(live, edit rng))
       }
 
       schedule = team.try_drafts(schedule, range, edit rng)

@@ -277,6 +277,19 @@ pub fn gaps_of(schedule: Schedule, entry: Campaign, all_pages: [Page], range: Da
   found
 }
 
+// ## Approvals
+
+fn look(each: Banner) -> List<Text> { [each.key, each.headline, each.image, each.link] }
+
+// The draft, with the pauses that it has once it's approved.
+pub fn once_approved(schedule: Schedule, draft: Campaign) -> Campaign {
+  taken_down = schedule.campaigns
+    .filter(entry => entry.id == draft.id)
+    .flat_map(entry => entry.paused.map(key => look(banner_of(entry, key))))
+  paused = draft.plan.banners.filter(each => taken_down.has(look(each))).map(each => each.key)
+  Campaign { ..draft, paused }
+}
+
 // ## Random schedules
 // They have few positions, priorities, items and moments, so that clashes and ties are common.
 
@@ -371,11 +384,29 @@ pub fn random_campaign(edit rng: random.Rng, id: Int) -> Campaign {
   Campaign { ..campaign(id, drawn, placements), revision: 1 + rng.below(3) }
 }
 
-// Half of these keep the campaign's banners, so that only a revision's number may differ.
+// Half of these keep the campaign's banners, in any order, and most of those exactly as they were.
 pub fn random_successor(edit rng: random.Rng, earlier: Campaign) -> Campaign {
   drawn = random_campaign(edit rng, earlier.id).plan
-  kept = if rng.below(2) == 0 { earlier.plan.banners } else { drawn.banners }
+  var kept = if rng.below(2) == 0 {
+    earlier.plan.banners.map(each => retouched(edit rng, each))
+  } else {
+    copy drawn.banners
+  }
+
+  rng.shuffle(edit kept)
   Campaign { ..campaign(earlier.id, kept, drawn.placements), revision: earlier.revision + 1 }
+}
+
+// The banner, perhaps with one thing changed.
+fn retouched(edit rng: random.Rng, earlier: Banner) -> Banner {
+  other = random_banner(edit rng, earlier.key, earlier.set)
+  match rng.below(12) {
+    0 => Banner { ..earlier, headline: other.headline }
+    1 => Banner { ..earlier, image: other.image }
+    2 => Banner { ..earlier, link: other.link }
+    3 => Banner { ..earlier, depends_on: other.depends_on }
+    else => earlier
+  }
 }
 
 // The next revision of one of the schedule's campaigns, or a new campaign.
