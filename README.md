@@ -80,8 +80,11 @@ call $bo POST /campaigns/1/revisions/1/banners/sale/pause   # {"paused":["sale"]
 call $bo POST /campaigns/1/revisions/1/banners/sale/resume  # {"paused":[]}
 ```
 - **Pausing one banner of a set takes down the whole set,** since a set is never shown in part.
-- A pause belongs to its revision. **Approving the next revision brings the banner back,** so check
-  that it has the correction.
+- **A banner stays paused when the next revision is approved, if its key, headline, image and link
+  are all unchanged.** Changing any of those brings it back, so check that it has the correction.
+  Nothing carries over from a withdrawn revision. The approval's reply has `paused`, as a pause's does.
+- A pending revision's own `paused` is empty, but its previews and its impact count the pauses that it
+  would keep.
 - The reply has the revision's paused keys, in its plan's order. A repeat changes nothing.
 - An unknown campaign, revision or key gets 404. Otherwise a revision that isn't approved gets 409,
   with its status as the code.
@@ -148,7 +151,7 @@ Anything else gets 400, and nothing changes. For a JSON object, the `code` is `u
 | `GET /campaigns/:id/revisions/:n` | merchandiser, editor | Returns a revision with its `plan`, and the keys that are `paused` |
 | `GET /revisions?campaign=&status=` | merchandiser, editor | Lists revisions that are `pending`, `approved`, `replaced` or `withdrawn` |
 | `GET /campaigns/:id/revisions/:n/impact?starts_at=&ends_at=` | merchandiser, editor | Says what approving it would change, and gives its gaps. It has a preview's 404 and 409 |
-| `POST /campaigns/:id/revisions/:n/approve` | editor | Puts a pending revision on the storefront |
+| `POST /campaigns/:id/revisions/:n/approve` | editor | Puts a pending revision on the storefront, and says which of its banners stay `paused` |
 | `POST /campaigns/:id/revisions/:n/reject` | merchandiser, editor | Turns down a pending revision, which becomes `withdrawn` |
 | `POST /campaigns/:id/revisions/:n/withdraw` | merchandiser, editor | Withdraws a revision, whether it's pending or approved |
 | `POST /campaigns/:id/revisions/:n/banners/:key/pause`, and the same with `resume` | editor | Takes one banner of an approved revision off every page, or brings it back |
@@ -212,6 +215,9 @@ These are proved too:
 - A pause or a resume changes a revision only if it finds it approved. Adding a banner to the list of
   paused ones, or taking it off, leaves the other banners as they were. That a pause adds the banner
   that you named, and that a resume takes it off, are only tested.
+- The pauses that a plan keeps from an earlier one are just those on banners whose key, headline,
+  image and link are unchanged. That an approval, a preview and an impact each use those, with the
+  approved revision as the earlier one, is only tested.
 - The check on query names lets a route run only if all of them are on its list. That every route has
   the check, with the request's names and the right list, is only tested.
 
@@ -221,7 +227,7 @@ don't show:
   and dates of products and offers are the ones that were saved.
 - that an impact loads enough. It loads only the pages and the times that its change touches, and
   working those out is only tested.
-- what a reject, a pause or a resume saves, or that another request can't change the revision's status
+- what an approval, a reject, a pause or a resume saves, or that another request can't change the revision's status
   between the check and the save.
 
 They say nothing about a request that fails, panics or runs out of time.
@@ -241,7 +247,7 @@ isn't an editor's, and a second approved revision of a campaign.
 - That no write succeeds while any of its body is ignored.
 - Approving, rejecting and withdrawing, roles, and requests that race.
 - Saving and loading pauses, and their order. That a pause leaves the plan and the status alone, that
-  a resume puts the saved rows back just as they were, and that a new revision has nothing paused.
+  a resume puts the saved rows back just as they were, and that a pending revision has nothing paused.
 - That only the admin can list accounts, and that the list gives away nothing of a token.
 - That only merchandisers and editors get anything of an unapproved revision.
 - A gap's reason and items. The order of an impact's lists, that each stretch is as long as it can
@@ -257,5 +263,5 @@ banners are paused and resumed, and offers and pages change. Previews are compar
 storefront gets once their revisions are approved. test/large.py runs the built server on a year of
 2,000 campaigns, checks that each is either in a timeline or in the report, and that an impact takes
 under two seconds. It also runs a plan with every list at its limit. test/stores.py asks for the
-report and an impact with 2,500 audiences. test/races.py races an approval against a reject 200 times,
-and pauses 50 banners of one revision at once.
+report and an impact with 2,500 audiences. test/races.py races an approval against a reject and
+against a pause, 200 times each, and pauses 50 banners of one revision at once.

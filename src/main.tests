@@ -1252,7 +1252,7 @@ test "a banner stays paused in previews and impacts, and when its revision is ap
   })
 }
 
-test "a new revision has nothing paused, so approving it brings the banner back" {
+test "approving a revision that corrects a paused banner brings it back" {
   with_server(() => {
     team = set_up_sale()
     _ = team.pause(2, 1, "sale")
@@ -1361,7 +1361,7 @@ test "when editors pause and resume a revision's banners at once, no change is l
   })
 }
 
-test "a pause that races the next revision's approval never reaches the new one" {
+test "a pause that races the approval of its correction never reaches the new revision" {
   with_server(() => {
     team = set_up_sale()
     _ = team.author.put("/campaigns/2/revisions/2", sale_and_tips("The right price"))

@@ -42,6 +42,14 @@ pub fn Banner.goes_with(self, other: Banner) -> Bool {
   @key == other.key or (@set is not none and @set == other.set)
 }
 
+// A shopper couldn't tell them apart, whatever they depend on.
+fn Banner.looks_like(self, other: Banner) -> Bool {
+  @key == other.key
+    and @headline == other.headline
+    and @image == other.image
+    and @link == other.link
+}
+
 pub data Slot is Json { position: Slug, banner: Slug }
 
 pub type Audiences = List<Slug> where 1 <= it.size <= 50, "has to name 1 to 50 audiences"
@@ -106,6 +114,27 @@ pub fn Plan.needs(self, placement: Placement) -> List<Item> {
   }
 
   items
+}
+
+// The keys that stay paused when this plan replaces an earlier one, in this plan's order.
+pub fn Plan.pauses_kept_from(self, earlier: Plan, paused: [Slug]) -> List<Slug> {
+  // An unchanged banner is paused just if it was, and any other isn't.
+  claim every key: Slug {
+    result.has(key)
+      == (paused.has(key) and any was in earlier.banners {
+        any now in @banners {
+          was.key == key
+            and now.key == key
+            and now.headline == was.headline
+            and now.image == was.image
+            and now.link == was.link
+        }
+      })
+  }
+
+  @banners
+    .filter(now => paused.has(now.key) and earlier.banners.any(was => was.looks_like(now)))
+    .map(banner => banner.key)
 }
 
 pub fn Plan.banner(self, key: Str) -> read Banner {

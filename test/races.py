@@ -1,5 +1,5 @@
 #!/usr/bin/env python3
-"""Races an approval against a reject, and pauses against each other, on the built server."""
+"""Races an approval against a reject or a pause, and pauses against each other, on the built server."""
 from collections import Counter
 from concurrent.futures import ThreadPoolExecutor
 from threading import Barrier
@@ -42,6 +42,29 @@ def many_races(team):
     print(Counter(race(team, f"p{n}") for n in range(200)))
 
 
+def pause_during_approval(team):
+    """Returns the pause's status. The draft has the very same banner."""
+    revisions = f"/campaigns/{team.launch(plan('sale', 'home'))}/revisions"
+    call(team.author, "PUT", f"{revisions}/2", plan("sale", "home"))
+    together = Barrier(2)
+
+    def post(path):
+        together.wait()
+        return send(team.editor, "POST", f"{revisions}/{path}")
+
+    with ThreadPoolExecutor(2) as pool:
+        (status, pause), (approved, approval) = pool.map(post, ["1/banners/sale/pause", "2/approve"])
+
+    paused = call(team.editor, "GET", f"{revisions}/2")["paused"]
+    assert (approved, approval["paused"]) == (200, paused)
+    assert (status, pause.get("code"), paused) in [(200, None, ["sale"]), (409, "replaced", [])]
+    return status
+
+
+def pauses_during_approvals(team):
+    print(Counter(pause_during_approval(team) for _ in range(200)))
+
+
 def many_pauses(team):
     """All 50 banners of one revision are paused at once, and then resumed at once."""
     keys = [f"b{n}" for n in range(50)]
@@ -59,4 +82,4 @@ def many_pauses(team):
         assert call(team.editor, "GET", revision)["paused"] == left
 
 
-run(many_races, many_pauses)
+run(many_races, pauses_during_approvals, many_pauses)

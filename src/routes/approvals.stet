@@ -1,13 +1,16 @@
 // Editors approve revisions, and either they or merchandisers reject or withdraw them. Each names
 // an exact revision, so nobody acts on a plan that was changed after they read it.
 import error
+import json { Json }
 import server/db { Db, Tx }
 import server/http
+import server/row_ids
 import server/verbs { Verbs }
 import /src/access { Editor, Planner }
 import /src/bodies { NoBody }
+import /src/names { Slug }
 import /src/schedule { Campaign }
-import ./campaigns { Receipt, Status }
+import ./campaigns { Receipt, Status, StoredRevision }
 
 pub fn add_routes(edit router: http.Router<Text>) {
   router.change("POST /campaigns/:campaign/revisions/:revision/approve", approve)
@@ -22,38 +25,63 @@ fn status_of(planner: Planner, edit tx: Tx, campaign: Int, revision: Int) -> Sta
     """))
 }
 
+data Approval is Json { campaign: Int, revision: Int, status: Status, paused: List<Slug> }
+
+// A revision is never deleted, so a repeated request can always be shown its keys.
+Approval is row_ids.Searchable { skip paused }
+
 // The revision takes over from the one that was approved before, in one step.
-fn approve(editor: Editor, edit tx: Tx, _: NoBody, campaign: Int, revision: Int) -> Receipt {
-  revisions = access.revisions_for(editor.as_planner())
-  match status_of(editor.as_planner(), edit tx, campaign, revision) {
-    :pending => {
-      tx.execute("""
-        update {revisions} set status = 'replaced'
-        where campaign = {campaign} and status = 'approved'
-        """)
-      tx.must_change("""
-        update {revisions} set status = 'approved', approver = {editor.id}
-        where campaign = {campaign} and revision = {revision}
-        """)
-    }
-    :approved => {}
-    :replaced => fail was_replaced()
-    :withdrawn => fail was_withdrawn()
+fn approve(editor: Editor, edit tx: Tx, _: NoBody, campaign: Int, revision: Int) -> Approval {
+  planner = editor.as_planner()
+  status = approvable_status(planner, edit tx, campaign, revision)
+  paused = paused_once_approved(planner, edit tx, campaign, revision)
+  if status is :pending {
+    revisions = access.revisions_for(planner)
+    tx.execute("""
+      update {revisions} set status = 'replaced' where campaign = {campaign} and status = 'approved'
+      """)
+    tx.must_change("""
+      update {revisions} set status = 'approved', approver = {editor.id}, paused = {paused}::text[]
+      where campaign = {campaign} and revision = {revision}
+      """)
   }
 
-  Receipt { campaign, revision, status: :approved }
+  Approval { campaign, revision, status: :approved, paused }
 }
 
-// Reads a revision, to see what approving it would do. It refuses the same ones as `approve`.
+// Reads a revision as it would be once it's approved. It refuses the same ones as `approve`.
 pub fn read_approvable(planner: Planner, edit tx: Tx, campaign: Int, revision: Int) -> Campaign {
-  match status_of(planner, edit tx, campaign, revision) {
-    :pending | :approved => {}
+  status = approvable_status(planner, edit tx, campaign, revision)
+  stored = campaigns.read_revision(planner, edit tx, campaign, revision)
+  paused = if status is :pending {
+    paused_once_approved(planner, edit tx, campaign, revision)
+  } else {
+    stored.paused
+  }
+
+  Campaign { id: campaign, revision, plan: stored.plan.value, paused }
+}
+
+fn approvable_status(planner: Planner, edit tx: Tx, campaign: Int, revision: Int) -> Status {
+  status = status_of(planner, edit tx, campaign, revision)
+  match status {
+    :pending | :approved => status
     :replaced => fail was_replaced()
     :withdrawn => fail was_withdrawn()
   }
+}
 
-  stored = campaigns.read_revision(planner, edit tx, campaign, revision)
-  Campaign { id: campaign, revision, plan: stored.plan.value, paused: stored.paused }
+// The pauses that the revision keeps from its campaign's approved one, which may be itself.
+fn paused_once_approved(planner: Planner, edit tx: Tx, campaign: Int, revision: Int) -> List<Slug> {
+  live = tx.one<StoredRevision>("""
+    select * from {access.approved_revisions()}
+    where campaign = {campaign} and cardinality(paused) > 0
+    """)
+    else return []
+  if live.summary.revision == revision { return live.paused }
+
+  next = campaigns.read_revision(planner, edit tx, campaign, revision)
+  next.plan.value.pauses_kept_from(live.plan.value, live.paused)
 }
 
 // This turns down a draft. If an editor has since approved it, it stays on the storefront.
