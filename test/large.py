@@ -5,7 +5,7 @@ import random
 import time
 from concurrent.futures import ThreadPoolExecutor
 
-from service import ADMIN, banner, call, campaigns_in, check_timeline, draft_impact, hour, hours, run, timed
+from service import ADMIN, banner, call, campaigns_in, check_timeline, draft_impact, hour, hours, quick, run, timed
 
 CAMPAIGNS = int(os.environ.get("CAMPAIGNS", 2000))
 
@@ -50,22 +50,12 @@ def busy_year(team):
     assert unseen == set(ids) - seen
 
 
-def quick_impact(team, path, body=None):
-    """The best of three tries counts, since other scripts share the machine."""
-    for _ in range(3):
-        began = time.monotonic()
-        impact = timed(team.editor, path, body)
-        if time.monotonic() - began < 2:
-            return impact
-    raise SystemExit(f"{path} takes over two seconds")
-
-
 def busy_impacts(team):
     """On that year, asks about a draft that never ends, and about two offers."""
     path = draft_impact(team, {"starts_at": hour(0)}, 90)
-    impact = quick_impact(team, path)
+    impact = quick(2, team.editor, path)
     assert len(impact["views"]) == 31 and impact["gaps"]
-    assert quick_impact(team, "/offers/o1/impact", {"available": []})["views"]
+    assert quick(2, team.editor, "/offers/o1/impact", {"available": []})["views"]
 
     listed = [call(team.editor, "GET", f"/revisions?{query}")["items"] for query in ["status=pending", "limit=19"]]
     preview = ",".join(f"{each['campaign']}.1" for items in listed for each in items)

@@ -40,6 +40,16 @@ def timed(token, path, body=None):
     return reply
 
 
+def quick(seconds, token, path, body=None):
+    """The best of three tries counts, since other scripts share the machine."""
+    for _ in range(3):
+        began = time.monotonic()
+        reply = timed(token, path, body)
+        if time.monotonic() - began < seconds:
+            return reply
+    raise SystemExit(f"{path} takes over {seconds} seconds")
+
+
 def wait_until_up():
     for _ in range(600):
         try:
@@ -57,8 +67,8 @@ def hours(first, count):
     return {"starts_at": hour(first), "ends_at": hour(first + count)}
 
 
-def banner(key, offers, **more):
-    depends_on = [{"offer": offer} for offer in offers]
+def banner(key, items, kind="offer", **more):
+    depends_on = [{kind: item} for item in items]
     return {"key": key, "headline": key, "image": "/a.png", "link": "/a", "depends_on": depends_on, **more}
 
 

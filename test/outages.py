@@ -1,0 +1,42 @@
+#!/usr/bin/env python3
+"""Asks for the report and timelines when a set's products are each out at different times."""
+from service import ADMIN, banner, call, hour, quick, run
+
+
+def all_but_a_minute_a_week(n):
+    """Product n is out for one minute of each of the first 99 weeks."""
+    outages = [week * 168 * 60 + 2 * n + 1 for week in range(99)]
+    starts = [0] + [minute + 1 for minute in outages]
+    dates = [{"starts_at": hour(start / 60), "ends_at": hour(end / 60)} for start, end in zip(starts, outages)]
+    return dates + [{"starts_at": hour(starts[-1] / 60)}]
+
+
+def launch_set(team, page, banners, products_each):
+    """Puts one set on the page for each of 200 audiences. Every banner has products of its own."""
+    call(ADMIN, "PUT", f"/pages/{page}", {"positions": [f"p{n}" for n in range(banners)]})
+    for n in range(banners * products_each):
+        call(team.catalog, "PUT", f"/products/x{n}", {"available": all_but_a_minute_a_week(n)})
+
+    def products(n):
+        return [f"x{n * products_each + k}" for k in range(products_each)]
+
+    slots = [{"position": f"p{n}", "banner": f"b{n}"} for n in range(banners)]
+    return team.launch({
+        "name": page,
+        "banners": [banner(f"b{n}", products(n), "product", set="s") for n in range(banners)],
+        "placements": [
+            {"page": page, "slots": slots, "dates": {"starts_at": hour(0)}, "priority": 1, "audiences": [f"a{n}"]}
+            for n in range(200)
+        ],
+    })
+
+
+def ten_banners(team):
+    launch_set(team, "home", 10, 20)
+    assert quick(5, team.editor, "/reports/never-seen")["campaigns"] == []
+    assert quick(5, team.editor, "/pages/home/timeline?audience=other")["changes"] == []
+    week = quick(5, team.editor, f"/pages/home/timeline?audience=a0&starts_at={hour(0)}&ends_at={hour(168)}")
+    assert len(week["changes"]) == 4000
+
+
+run(ten_banners)
