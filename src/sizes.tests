@@ -1,0 +1,116 @@
+// Large schedules of many shapes, in which every product has 100 dates. Each answer takes a second
+// or so. If the work grew with one list of dates times another, or if a banner's dates were worked
+// out again for each page or placement, it would take minutes and run out of time.
+import random
+import ./catalog { Availability, Item }
+import ./dates { Dates }
+import ./impact { ItemImpact, RevisionImpact }
+import ./names { Slug }
+import ./page { Page }
+import ./plan { Audiences, Banner, Placement }
+import ./samples { banner, campaign, day, place, schedule_of }
+import ./schedule { Campaign, Schedule }
+import ./timeline { Timeline }
+import ./unseen { Reason, Rival }
+
+const week = 7 * 24 * 60
+
+fn minute(n: Int) -> Moment { day(0) + 1m * n }
+
+fn minutes(first: Int, end: Int) -> Dates {
+  Dates { starts_at: minute(first), ends_at: minute(end) }
+}
+
+fn from_minute(first: Int) -> Dates { Dates { starts_at: minute(first) } }
+
+// Product n has the dates that the function gives for n, in any order.
+fn products(count: Int, dates_of: fn(Int) -> List<Dates>) -> List<(Item, List<Dates>)> {
+  var rng = random.new(1)
+  List.filled_by(count, n => {
+    var available = dates_of(n)
+    rng.shuffle(edit available)
+    (Item.product("x{n}"), available)
+  })
+}
+
+// All of the time, apart from this minute of each of the first 99 weeks.
+fn all_but(out: Int) -> List<Dates> {
+  List.filled_by(99, n => minutes(max(0, (n - 1) * week + out + 1), n * week + out))
+    + [from_minute(98 * week + out + 1)]
+}
+
+fn page(name: Slug, positions: Int) -> Page {
+  Page { name, positions: List.filled_by(positions, n => "p{n}") }
+}
+
+// Each banner of the set depends on products of its own.
+fn set_of(count: Int, products_each: Int) -> List<Banner> {
+  List.filled_by(count, n => {
+    banner("b{n}", List.filled_by(products_each, k => :product("x{n * products_each + k}")), "set")
+  })
+}
+
+fn place_set(count: Int, dates: Dates, audiences: Audiences? = none) -> Placement {
+  place(List.filled_by(count, n => ("p{n}", "b{n}")), 1, dates, audiences)
+}
+
+fn outranked(by_campaign: Int) -> Reason { :outranked(Rival { by_campaign }) }
+
+fn reasons(schedule: Schedule, pages: [Page]) -> List<(Int, List<Reason>)> {
+  unseen.find(schedule, pages, day(0)).map(row => (row.campaign, row.placements))
+}
+
+test "the report and timelines are quick when a set's products are out at different times" {
+  set_time_limit(60s)
+  (banners, products_each, audiences) = each((1, 50, 200), (10, 20, 200), (10, 20, 1), (50, 50, 2))
+  count = if banners == 50 { audiences } else { 200 }
+  placements = List.filled_by(count, n => place_set(banners, from_minute(-n), ["a{n % audiences}"]))
+  schedule = schedule_of(
+    [1, 2].map(id => campaign(id, set_of(banners, products_each), placements)),
+    products(banners * products_each, n => all_but(2 * n + 1)),
+  )
+
+  home = page("home", banners)
+  expect reasons(schedule, [home]) == [(2, List.filled(count, outranked(1)))]
+  expect Timeline(schedule, home, "other", from_minute(0)).changes.is_empty()
+  expect Timeline(schedule, home, "a0", minutes(0, week)).changes.size
+    == 2 * banners * banners * products_each
+}
+
+test "the report and impacts are quick when campaigns with products are on many pages" {
+  set_time_limit(60s)
+  (banners, products_each, campaigns) = each((1, 50, 20), (10, 10, 10), (20, 50, 2))
+  pages = List.filled_by(200, n => page("c{n}", banners))
+  placements =
+    pages.map(each => Placement { ..place_set(banners, from_minute(0)), page: each.name })
+  schedule = schedule_of(
+    List.filled_by(campaigns, n => campaign(n + 1, set_of(banners, products_each), placements)),
+    products(banners * products_each, _ => all_but(1)),
+  )
+
+  expect reasons(schedule, pages)
+    == List.filled_by(campaigns - 1, n => (n + 2, List.filled(200, outranked(1))))
+
+  // The other products are out at the same minutes, so nobody would notice.
+  always = Availability { available: [from_minute(0)] }
+  expect ItemImpact(:product("x0"), always, schedule, pages, from_minute(0)).views.is_empty()
+
+  // Each gap lists every product, so a longer range would be a very large reply.
+  impact = RevisionImpact(schedule.campaigns[0], schedule, pages, minutes(0, 2 * week))
+  expect impact.views.is_empty() and impact.gaps.size == 200 * 2
+}
+
+test "the report is quick when campaigns with weekly dates are outranked" {
+  set_time_limit(60s)
+  (times, positions) = each((168, 1), (168, 5), (49, 50), (2500, 1))
+  campaigns = List.filled_by(5000, n => {
+    placement = place([("p{n % positions}", "b")], 1, from_minute(0))
+    campaign(n, [banner("b", [:product("x{n % times}")])], [placement])
+  })
+
+  weekly =
+    products(times, n => List.filled_by(100, k => minutes(k * week + 2 * n, k * week + 2 * n + 1)))
+  winners = times * positions
+  expect reasons(schedule_of(campaigns, weekly), [page("home", positions)])
+    == List.filled_by(5000 - winners, n => (winners + n, List.filled(1, outranked(n % winners))))
+}
