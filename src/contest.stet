@@ -2,12 +2,12 @@
 // can answer for a moment, a week or all of the future.
 part proofs/contest
 
-import ./bookings { Bookings }
 import ./dates { Dates }
 import ./names { Slug }
 import ./page { Page }
 import ./rules { Visit }
 import ./schedule { Bid, Campaign, Schedule }
+import ./times { Times }
 
 pub data Win { bid: read Bid, shown: List<Dates> }
 
@@ -116,7 +116,7 @@ pub fn award(bids: [Bid], audience: Slug?) -> List<Win> {
 
 // When the wins so far have each position and each banner, so that a bid needn't be tried against
 // every one of them. A banner is known by its campaign and its key.
-type Taken { positions: Map<Slug, Bookings> = Map(), banners: Map<(Int, Slug), Bookings> = Map() }
+type Taken { positions: Map<Slug, Times> = Map(), banners: Map<(Int, Slug), Times> = Map() }
 
 spec fn Taken.has_position(self, position: Slug, at: Moment) -> Bool {
   @positions.get(position) is some(booked) and booked.has(at)
@@ -189,7 +189,7 @@ fn Taken.add(edit self, bid: Bid, shown: [Dates]) {
       }
     }
 
-    @positions.get_or_insert(slot.position, Bookings()).add(shown)
-    @banners.get_or_insert((bid.campaign.id, slot.banner), Bookings()).add(shown)
+    @positions.get_or_insert(slot.position, Times()).add(shown)
+    @banners.get_or_insert((bid.campaign.id, slot.banner), Times()).add(shown)
   }
 }

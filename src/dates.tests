@@ -1,4 +1,4 @@
-import ./bookings { Bookings }
+import ./times { Times }
 
 fn second(n: Int) -> Moment { Moment.epoch() + 1s * n }
 
@@ -26,7 +26,7 @@ test "intersecting and subtracting keep each right moment exactly once" {
   for one in small_dates() {
     for a in small_dates() {
       for b in small_dates().filter(other => not other.overlaps(a)) {
-        var booked = Bookings()
+        var booked = Times()
         booked.add([a, b])
         for at in List.filled_by(7, n => second(n - 1)) {
           is_in_others = a.has(at) or b.has(at)

@@ -3,7 +3,6 @@ part proofs/gaps
 
 import format { Flat }
 import json { Json }
-import ./bookings { Bookings }
 import ./catalog { Catalog, Item }
 import ./contest { Win }
 import ./dates { Dates }
@@ -12,6 +11,7 @@ import ./page { Page }
 import ./plan { Plan }
 import ./rules { Visit }
 import ./schedule { Bid, Campaign, Schedule }
+import ./times { Times }
 import ./unseen { Missing }
 
 // `placement` counts from 0 in the plan.
@@ -108,12 +108,7 @@ pub fn find(schedule: Schedule, campaign: Campaign, pages: [Page], range: Dates)
 }
 
 // For each of the campaign's placements, the times in the range at which someone sees it.
-fn times_seen(
-  schedule: Schedule,
-  campaign: Campaign,
-  pages: [Page],
-  range: Dates,
-) -> List<Bookings> {
+fn times_seen(schedule: Schedule, campaign: Campaign, pages: [Page], range: Dates) -> List<Times> {
   proved require schedule.campaigns.has(campaign)
   claim result.size == campaign.plan.placements.size
   claim every number in 0..result.size {
@@ -123,14 +118,14 @@ fn times_seen(
     }
   }
 
-  var seen = List.filled(campaign.plan.placements.size, Bookings())
+  var seen = List.filled(campaign.plan.placements.size, Times())
   for page in pages { add_page(edit seen, schedule, campaign, page, range) }
 
   seen
 }
 
 fn add_page(
-  edit seen: List<Bookings>,
+  edit seen: List<Times>,
   schedule: Schedule,
   campaign: Campaign,
   page: Page,
@@ -166,7 +161,7 @@ fn add_page(
   }
 }
 
-fn add_wins(edit seen: List<Bookings>, campaign: Campaign, wins: [Win]) {
+fn add_wins(edit seen: List<Times>, campaign: Campaign, wins: [Win]) {
   proved require every win in wins {
     win.bid.campaign.id != campaign.id or win.bid.campaign == campaign
   }
@@ -227,13 +222,13 @@ fn explain(number: Int, missed: Dates, needs: [Item], stock: Stock) -> List<Gap>
 
 // When each of a plan's products and offers is available. Dates that meet are joined, so that they
 // don't split a gap.
-type Stock { available: Map<Item, Bookings> }
+type Stock { available: Map<Item, Times> }
 
 fn Stock.new(catalog: Catalog, plan: Plan) -> Stock {
-  var available = Map<Item, Bookings>()
+  var available = Map<Item, Times>()
   for banner in plan.banners {
     for item in banner.depends_on {
-      var times = Bookings()
+      var times = Times()
       times.add(catalog.dates_of(item))
       available[item] = times
     }

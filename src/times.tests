@@ -1,7 +1,7 @@
 import ./samples { day, days }
 
-test "bookings that meet or overlap become one span" {
-  var booked = Bookings()
+test "dates that meet or overlap become one span" {
+  var booked = Times()
   booked.add([days(6, 7), days(0, 1), days(2, 3), days(9, 10)])
   booked.add([days(1, 2), days(5, 8)])
   expect booked.spans == [days(0, 3), days(5, 8), days(9, 10)]
@@ -10,8 +10,8 @@ test "bookings that meet or overlap become one span" {
   expect booked.spans == [days(0, 3), Dates { starts_at: day(5) }]
 }
 
-test "what's free is each gap between the bookings" {
-  var booked = Bookings()
+test "what's free is each gap between the spans" {
+  var booked = Times()
   booked.add([days(2, 3), days(5, 8)])
   expect booked.free_in([Dates { starts_at: day(0) }])
     == [days(0, 2), days(3, 5), Dates { starts_at: day(8) }]

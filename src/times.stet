@@ -1,20 +1,20 @@
-// The times at which something is taken. They're kept in order, so a question about some dates only
-// looks at the bookings that are near them, however many others there are.
+// A set of moments. Its spans are kept in order, so a question about some dates only looks at the
+// spans that are near them, however many others there are.
 import ./dates { Dates }
 
-pub type Bookings { spans: List<Dates> = [] }
+pub type Times { spans: List<Dates> = [] }
   // Each ends before the next starts. Two that meet are joined, so a full year is one span.
   claim every i in 0..@spans.size {
     every j in 0..i { is_before(@spans[j], @spans[i]) }
   }
 
-pub fn Bookings.new() -> Bookings {
+pub fn Times.new() -> Times {
   claim every at: Moment { not result.has(at) }
 
-  Bookings {}
+  Times {}
 }
 
-pub spec fn Bookings.has(self, at: Moment) -> Bool {
+pub spec fn Times.has(self, at: Moment) -> Bool {
   any span in @spans { span.has(at) }
 }
 
@@ -23,14 +23,14 @@ fn is_before(first: Dates, second: Dates) -> Bool {
   first.ends_at is some(end) and end < second.starts_at
 }
 
-pub fn Bookings.add(edit self, times: [Dates]) {
+pub fn Times.add(edit self, times: [Dates]) {
   claim every at: Moment { @has(at) == ((old self).has(at) or dates.covers(times, at)) }
 
   // Working backward moves the fewest spans.
   for new in reverse times { @add_one(new) }
 }
 
-fn Bookings.add_one(edit self, new: Dates) {
+fn Times.add_one(edit self, new: Dates) {
   claim every at: Moment { @has(at) == ((old self).has(at) or new.has(at)) }
 
   // The spans from `first` up to `end` overlap the new one, or meet it.
@@ -43,7 +43,7 @@ fn Bookings.add_one(edit self, new: Dates) {
 }
 
 // Whether the start of these dates is taken, and the part of them before that changes.
-pub fn Bookings.first_stretch(self, times: Dates) -> (Bool, Dates) {
+pub fn Times.first_stretch(self, times: Dates) -> (Bool, Dates) {
   claim result.1.is_first_part_of(times)
   claim every at: Moment {
     if result.1.has(at) { @has(at) == result.0 }
@@ -56,7 +56,7 @@ pub fn Bookings.first_stretch(self, times: Dates) -> (Bool, Dates) {
 }
 
 // The parts of these times that aren't taken.
-pub fn Bookings.free_in(self, times: [Dates]) -> List<Dates> {
+pub fn Times.free_in(self, times: [Dates]) -> List<Dates> {
   claim every at: Moment {
     dates.covers(result, at) == (dates.covers(times, at) and not @has(at))
   }
@@ -69,7 +69,7 @@ pub fn Bookings.free_in(self, times: [Dates]) -> List<Dates> {
   free
 }
 
-fn Bookings.gaps_in(self, wanted: Dates) -> List<Dates> {
+fn Times.gaps_in(self, wanted: Dates) -> List<Dates> {
   claim every at: Moment {
     dates.covers(result, at) == (wanted.has(at) and not @has(at))
   }
