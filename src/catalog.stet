@@ -2,6 +2,7 @@
 import json { Json }
 import ./dates { Dates }
 import ./names { Slug }
+import ./times { Times }
 
 pub type Item = product(Slug) | offer(Slug)
 pub Item is Json
@@ -45,22 +46,24 @@ pub spec fn Catalog.is_available(self, item: Item, at: Moment) -> Bool {
 pub fn Catalog.dates_of(self, item: Item) -> [Dates] {
   from self
   claim every at: Moment { dates.covers(result, at) == @is_available(item, at) }
-  claim dates.are_apart(result)
 
   availability = @items.get(item) else return []
   availability.available
 }
 
 // The times in the range at which all of the items are available.
-pub fn Catalog.dates_of_all(self, items: [Item], range: Dates) -> List<Dates> {
+pub fn Catalog.times_of_all(self, items: [Item], range: Dates) -> Times {
   claim every at: Moment {
-    dates.covers(result, at) == (range.has(at) and every item in items { @is_available(item, at) })
+    result.has(at) == (range.has(at) and every item in items { @is_available(item, at) })
   }
 
-  claim dates.are_apart(result)
-
-  var shared: List<Dates> = [range]
-  for item in items { shared = dates.intersect(shared, @dates_of(item)) }
-
-  shared
+  // Going by halves, no long list is worked through again for each item.
+  match items {
+    [] => Times.of([range])
+    [item] => Times.of(@dates_of(item).filter_map(each => each.shared_with(range)))
+    else => {
+      half = items.size / 2
+      @times_of_all(items[..half], range).shared_with(@times_of_all(items[half..], range))
+    }
+  }
 }

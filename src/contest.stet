@@ -9,7 +9,7 @@ import ./rules { Visit }
 import ./schedule { Bid, Campaign, Schedule }
 import ./times { Times }
 
-pub data Win { bid: read Bid, shown: List<Dates> }
+pub data Win { bid: read Bid, shown: Times }
 
 // Two bids clash if they want the same position, or would show the same banner.
 fn clash(first: Bid, second: Bid) -> Bool {
@@ -19,17 +19,19 @@ fn clash(first: Bid, second: Bid) -> Bool {
   }))
 }
 
-// Whether this win keeps the bid from being shown at any of these times.
-pub fn Win.blocks(self, bid: Bid, times: [Dates]) -> Bool {
-  dates.any_overlap(times, @shown) and clash(bid, @bid)
+// Whether this win ever keeps the bid from being shown. The cheaper tests come first.
+pub fn Win.blocks(self, bid: Bid) -> Bool {
+  bid.placement().dates.overlaps(@bid.placement().dates)
+    and clash(bid, @bid)
+    and bid.open.overlaps(@shown)
 }
 
 // Whenever the bid is open, it's shown itself, or one that clashes with it and ranks as high is.
 pub spec fn is_answered(bid: Bid, wins: [Win]) -> Bool {
   every at: Moment {
-    if dates.covers(bid.open, at) {
+    if bid.open.has(at) {
       any win in wins {
-        dates.covers(win.shown, at) and clash(bid, win.bid) and not bid.outranks(win.bid)
+        win.shown.has(at) and clash(bid, win.bid) and not bid.outranks(win.bid)
       }
     }
   }
@@ -40,9 +42,7 @@ pub spec fn never_clash(wins: [Win]) -> Bool {
   every i in 0..wins.size {
     every j in 0..i {
       every at: Moment {
-        if dates.covers(wins[i].shown, at) and dates.covers(wins[j].shown, at) {
-          not clash(wins[i].bid, wins[j].bid)
-        }
+        if wins[i].shown.has(at) and wins[j].shown.has(at) { not clash(wins[i].bid, wins[j].bid) }
       }
     }
   }
@@ -54,9 +54,8 @@ pub spec fn is_award(wins: [Win], bids: [Bid], audience: Slug?) -> Bool {
       bids.has(win.bid)
         and win.bid.placement().is_for(audience)
         and not win.shown.is_empty()
-        and (if dates.are_apart(win.bid.open) { dates.are_apart(win.shown) })
         and every at: Moment {
-          if dates.covers(win.shown, at) { dates.covers(win.bid.open, at) }
+          if win.shown.has(at) { win.bid.open.has(at) }
         }
     })
     and every bid in bids {
@@ -67,7 +66,7 @@ pub spec fn is_award(wins: [Win], bids: [Bid], audience: Slug?) -> Bool {
 // One of the wins shows the campaign's placement at this moment.
 pub spec fn has_won(wins: [Win], campaign: Campaign, number: Int, at: Moment) -> Bool {
   any win in wins {
-    win.bid.campaign == campaign and win.bid.number == number and dates.covers(win.shown, at)
+    win.bid.campaign == campaign and win.bid.number == number and win.shown.has(at)
   }
 }
 
@@ -136,33 +135,30 @@ spec fn Taken.blocks(self, bid: Bid, at: Moment) -> Bool {
 spec fn Taken.records(self, wins: [Win]) -> Bool {
   every bid: Bid {
     every at: Moment {
-      @blocks(bid, at) == any win in wins { dates.covers(win.shown, at) and clash(bid, win.bid) }
+      @blocks(bid, at) == any win in wins { win.shown.has(at) and clash(bid, win.bid) }
     }
   }
 }
 
-fn Taken.left_for(self, bid: Bid) -> List<Dates> {
+fn Taken.left_for(self, bid: Bid) -> Times {
   claim every at: Moment {
-    dates.covers(result, at) == (dates.covers(bid.open, at) and not @blocks(bid, at))
+    result.has(at) == (bid.open.has(at) and not @blocks(bid, at))
   }
-
-  claim if dates.are_apart(bid.open) { dates.are_apart(result) }
 
   var left = copy bid.open
   for slot in bid.placement().slots {
-    if @positions.get(slot.position) is some(booked) { left = booked.free_in(left) }
+    if @positions.get(slot.position) is some(booked) { left = left.without(booked) }
     if left.is_empty() { break }
-    if @banners.get((bid.campaign.id, slot.banner)) is some(booked) { left = booked.free_in(left) }
+    if @banners.get((bid.campaign.id, slot.banner)) is some(booked) { left = left.without(booked) }
   }
 
   left
 }
 
-fn Taken.add(edit self, bid: Bid, shown: [Dates]) {
+fn Taken.add(edit self, bid: Bid, shown: Times) {
   claim every other: Bid {
     every at: Moment {
-      @blocks(other, at)
-        == ((old self).blocks(other, at) or (dates.covers(shown, at) and clash(other, bid)))
+      @blocks(other, at) == ((old self).blocks(other, at) or (shown.has(at) and clash(other, bid)))
     }
   }
 
@@ -172,8 +168,7 @@ fn Taken.add(edit self, bid: Bid, shown: [Dates]) {
       every at: Moment {
         @has_position(position, at)
           == ((old self).has_position(position, at)
-            or (dates.covers(shown, at)
-              and any each in slots[..done] { each.position == position }))
+            or (shown.has(at) and any each in slots[..done] { each.position == position }))
       }
     }
 
@@ -182,7 +177,7 @@ fn Taken.add(edit self, bid: Bid, shown: [Dates]) {
         every at: Moment {
           @has_banner(id, key, at)
             == ((old self).has_banner(id, key, at)
-              or (dates.covers(shown, at)
+              or (shown.has(at)
                 and id == bid.campaign.id
                 and any each in slots[..done] { each.banner == key }))
         }

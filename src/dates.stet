@@ -36,10 +36,6 @@ pub spec fn Dates.is_within(self, other: Dates) -> Bool {
     and (other.ends_at is not some(limit) or (@ends_at is some(end) and end <= limit))
 }
 
-pub fn any_overlap(first: [Dates], second: [Dates]) -> Bool {
-  first.any(one => second.any(other => one.overlaps(other)))
-}
-
 pub fn Dates.shared_with(self, other: Dates) -> Dates? {
   claim every at: Moment {
     (result is some(shared) and shared.has(at)) == (@has(at) and other.has(at))
@@ -82,29 +78,4 @@ pub fn Dates.until(self, end: Moment?) -> Dates {
 pub fn Dates.after(self, first_part: Dates) -> Dates? {
   end = try first_part.ends_at
   if @ends_after(end) { Dates { starts_at: end, ends_at: @ends_at } } else { none }
-}
-
-// The times that are in both lists.
-pub fn intersect(first: [Dates], second: [Dates]) -> List<Dates> {
-  claim every at: Moment {
-    covers(result, at) == (covers(first, at) and covers(second, at))
-  }
-
-  claim if are_apart(first) and are_apart(second) { are_apart(result) }
-
-  var both = List<Dates>()
-  for i, one in first {
-    invariant if are_apart(first) and are_apart(second) { are_apart(both) }
-
-    for j, other in second {
-      invariant every made in both {
-        (any earlier in first[..i] { made.is_within(earlier) })
-          or (made.is_within(one) and any earlier in second[..j] { made.is_within(earlier) })
-      }
-
-      if one.shared_with(other) is some(shared) { both.push(shared) }
-    }
-  }
-
-  both
 }

@@ -26,13 +26,12 @@ test "intersecting and subtracting keep each right moment exactly once" {
   for one in small_dates() {
     for a in small_dates() {
       for b in small_dates().filter(other => not other.overlaps(a)) {
-        var booked = Times()
-        booked.add([a, b])
+        (first, booked) = (Times.of([one]), Times.of([a, b]))
         for at in List.filled_by(7, n => second(n - 1)) {
           is_in_others = a.has(at) or b.has(at)
-          expect intersect([one], [a, b]).count(dates => dates.has(at))
+          expect first.shared_with(booked).spans.count(dates => dates.has(at))
             == if one.has(at) and is_in_others { 1 } else { 0 }
-          expect booked.free_in([one]).count(dates => dates.has(at))
+          expect first.without(booked).spans.count(dates => dates.has(at))
             == if one.has(at) and not is_in_others { 1 } else { 0 }
         }
       }

@@ -100,7 +100,8 @@ pub fn find(schedule: Schedule, campaign: Campaign, pages: [Page], range: Dates)
       found.push(Gap { placement: number, dates: Flat(wanted), why: Flat(Reason.paused) })
     } else {
       needs = Set.of(plan.needs(placement)).keys()
-      found.append(explain_all(number, seen[number].free_in([wanted]), needs, stock))
+      missed = Times.of([wanted]).without(seen[number])
+      found.append(explain_all(number, missed.spans, needs, stock))
     }
   }
 
@@ -227,11 +228,7 @@ type Stock { available: Map<Item, Times> }
 fn Stock.new(catalog: Catalog, plan: Plan) -> Stock {
   var available = Map<Item, Times>()
   for banner in plan.banners {
-    for item in banner.depends_on {
-      var times = Times()
-      times.add(catalog.dates_of(item))
-      available[item] = times
-    }
+    for item in banner.depends_on { available[item] = Times.of(catalog.dates_of(item)) }
   }
 
   Stock { available }

@@ -111,8 +111,8 @@ pub fn resolve(schedule: Schedule, page: Page, audience: Slug?, at: Moment) -> L
   proof contest.award_follows_rules(wins, bids, schedule, page, audience, dates.instant(at))
 
   // The range is one moment, so whatever was won is that moment.
-  prove every win in wins { dates.covers(win.shown, at) } by {
-    prove dates.covers(win.shown, win.shown[0].starts_at)
+  prove every win in wins { win.shown.has(at) } by {
+    prove win.shown.has(win.shown.spans[0].starts_at)
   }
 
   var lineup = List<Shown>()

@@ -5,6 +5,7 @@ import ./names { Slug }
 import ./page { Page }
 import ./plan { Placement, Plan }
 import ./rules
+import ./times { Times }
 
 // `paused` has the keys of the revision's banners that an editor has taken down.
 pub data Campaign { id: Int, revision: Int, plan: Plan, paused: List<Slug> }
@@ -60,7 +61,7 @@ pub fn Schedule.with_approved(take self, revisions: [Campaign]) -> Schedule {
 }
 
 // A placement, with the times at which it's open.
-pub data Bid { campaign: read Campaign, number: Size, open: List<Dates> }
+pub data Bid { campaign: read Campaign, number: Size, open: Times }
   where number < campaign.plan.placements.size
 
 pub fn Bid.placement(self) -> read Placement { @campaign.plan.placements[@number] }
@@ -87,8 +88,8 @@ pub spec fn is_open(
 
 // The bid is for this page, and is open at just the right moments of the range.
 pub spec fn Bid.is_exact(self, catalog: Catalog, page: Page, range: Dates) -> Bool {
-  page.has_room_for(@placement()) and dates.are_apart(@open) and every at: Moment {
-    dates.covers(@open, at) == (range.has(at) and is_open(catalog, @campaign, @placement(), at))
+  page.has_room_for(@placement()) and every at: Moment {
+    @open.has(at) == (range.has(at) and is_open(catalog, @campaign, @placement(), at))
   }
 }
 
@@ -215,13 +216,13 @@ fn bids_of(campaign: Campaign, catalog: Catalog, page: Page, range: Dates) -> Li
   if not plan.placements.any(placement => page.has_room_for(placement)) { return [] }
 
   // Many placements can share a banner, so each banner's dates are worked out once.
-  promises = plan.banners.map(banner => catalog.dates_of_all(banner.depends_on, range))
+  promises = plan.banners.map(banner => catalog.times_of_all(banner.depends_on, range))
   var bids = List<Bid>()
   for number, placement in plan.placements {
     if not page.has_room_for(placement) or campaign.is_paused(placement) { continue }
     open = open_dates(plan, placement, promises, range)
     prove every at: Moment {
-      dates.covers(open, at) == (range.has(at) and is_open(catalog, campaign, placement, at))
+      open.has(at) == (range.has(at) and is_open(catalog, campaign, placement, at))
     }
 
     if not open.is_empty() { bids.push(Bid { campaign, number, open }) }
@@ -231,25 +232,18 @@ fn bids_of(campaign: Campaign, catalog: Catalog, page: Page, range: Dates) -> Li
 }
 
 // `promises` has the dates on which each of the plan's banners may be shown.
-fn open_dates(
-  plan: Plan,
-  placement: Placement,
-  promises: [List<Dates>],
-  range: Dates,
-) -> List<Dates> {
+fn open_dates(plan: Plan, placement: Placement, promises: [Times], range: Dates) -> Times {
   require promises.size == plan.banners.size
   claim every at: Moment {
-    dates.covers(result, at)
+    result.has(at)
       == (range.has(at) and placement.dates.has(at) and every i in 0..promises.size {
-        if placement.shows(plan.banners[i].key) { dates.covers(promises[i], at) }
+        if placement.shows(plan.banners[i].key) { promises[i].has(at) }
       })
   }
 
-  claim if every promise in promises { dates.are_apart(promise) } { dates.are_apart(result) }
-
-  var open = dates.intersect([placement.dates], [range])
+  var open = Times.of([placement.dates]).shared_with(Times.of([range]))
   for i, banner in plan.banners {
-    if placement.shows(banner.key) { open = dates.intersect(open, promises[i]) }
+    if placement.shows(banner.key) { open = open.shared_with(promises[i]) }
   }
 
   open

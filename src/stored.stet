@@ -59,7 +59,7 @@ fn around(
   drafts: [Campaign],
 ) -> (List<Page>, Schedule) {
   rows = tx.all<PlacedRow>("select page, starts_at, ends_at from {touched}")
-  times = dates.intersect(rows.map(row => row.dates), [range])
+  times = rows.filter_map(row => row.dates.shared_with(range))
   var span =
     times.first() else return ([], Schedule { campaigns: [], catalog: Catalog { items: Map() } })
   for each in times { span = dates.spanning(span, each) }

@@ -154,7 +154,7 @@ pub data Spell { dates: Dates, shown: Shown }
 
 pub fn spells_in(position: Slug, wins: [Win]) -> List<Spell> {
   from wins
-  proved require contest.never_clash(wins), every win in wins { dates.are_apart(win.shown) }
+  proved require contest.never_clash(wins)
   claim are_in_order(result)
   claim are_spells_of(result, position, wins)
 
@@ -165,7 +165,7 @@ pub fn spells_in(position: Slug, wins: [Win]) -> List<Spell> {
 
     slot = win.bid.placement().slots.first_where(each => each.position == position) else continue
     shown = Shown(win.bid.campaign, win.bid.placement(), slot)
-    spells.append(win.shown.map(dates => Spell { dates, shown }))
+    spells.append(win.shown.spans.map(dates => Spell { dates, shown }))
   }
 
   spells.sort_by(spell => spell.dates.starts_at)

@@ -1,8 +1,8 @@
-// A set of moments. Its spans are kept in order, so a question about some dates only looks at the
-// spans that are near them, however many others there are.
+// A set of moments. Its spans are kept in order, so no work here grows with the size of one set
+// times the size of another.
 import ./dates { Dates }
 
-pub type Times { spans: List<Dates> = [] }
+pub type Times { pub readonly spans: List<Dates> = [] }
   // Each ends before the next starts. Two that meet are joined, so a full year is one span.
   claim every i in 0..@spans.size {
     every j in 0..i { is_before(@spans[j], @spans[i]) }
@@ -14,20 +14,58 @@ pub fn Times.new() -> Times {
   Times {}
 }
 
+// The dates may be in any order, and may overlap.
+pub fn Times.of(take all: List<Dates>) -> Times {
+  claim every at: Moment { result.has(at) == dates.covers(old all, at) }
+
+  all.sort_by(each => each.starts_at)
+  var spans = List<Dates>()
+  for next in all {
+    if edit spans.last() is some(last) and not is_before(last, next) {
+      last = dates.spanning(last, next)
+    } else {
+      spans.push(next)
+    }
+  }
+
+  Times { spans }
+}
+
 pub spec fn Times.has(self, at: Moment) -> Bool {
   any span in @spans { span.has(at) }
 }
+
+pub fn Times.is_empty(self) -> Bool { @spans.is_empty() }
 
 // There's some time between the two.
 fn is_before(first: Dates, second: Dates) -> Bool {
   first.ends_at is some(end) and end < second.starts_at
 }
 
-pub fn Times.add(edit self, times: [Dates]) {
-  claim every at: Moment { @has(at) == ((old self).has(at) or dates.covers(times, at)) }
+// The index of the first span that hasn't ended by this moment.
+fn Times.next_from(self, at: Moment) -> Size {
+  @spans.partition_point(span => not span.ends_after(at))
+}
 
-  // Working backward moves the fewest spans.
-  for new in reverse times { @add_one(new) }
+pub fn Times.add(edit self, other: Times) {
+  claim every at: Moment { @has(at) == ((old self).has(at) or other.has(at)) }
+
+  if @is_empty() { return @spans.extend(other.spans) }
+  if other.spans is [only] { return @add_one(only) }
+  start = other.spans.first()?.starts_at else return
+
+  // The later spans are set aside, and put back between the new ones, so that none moves again and
+  // again.
+  later = @spans.split_off(@next_from(start))
+  var done = 0
+  for new in other.spans {
+    end = done + later[done..].partition_point(span => not is_before(new, span))
+    @spans.extend(later[done..end])
+    done = end
+    @add_one(new)
+  }
+
+  @spans.extend(later[done..])
 }
 
 fn Times.add_one(edit self, new: Dates) {
@@ -42,42 +80,31 @@ fn Times.add_one(edit self, new: Dates) {
   @spans.remove_range(first + 1, end)
 }
 
-// Whether the start of these dates is taken, and the part of them before that changes.
+// Whether the start of these dates is in the set, and the part of them before that changes.
 pub fn Times.first_stretch(self, times: Dates) -> (Bool, Dates) {
   claim result.1.is_first_part_of(times)
   claim every at: Moment {
     if result.1.has(at) { @has(at) == result.0 }
   }
 
-  next = @spans.partition_point(span => not span.ends_after(times.starts_at))
-  span = @spans.get(next) else return (false, times)
+  span = @spans.get(@next_from(times.starts_at)) else return (false, times)
   if times.starts_at < span.starts_at { return (false, times.until(span.starts_at)) }
   (true, times.until(span.ends_at))
 }
 
-// The parts of these times that aren't taken.
-pub fn Times.free_in(self, times: [Dates]) -> List<Dates> {
-  claim every at: Moment {
-    dates.covers(result, at) == (dates.covers(times, at) and not @has(at))
-  }
+pub fn Times.without(self, other: Times) -> Times {
+  claim every at: Moment { result.has(at) == (@has(at) and not other.has(at)) }
 
-  claim if dates.are_apart(times) { dates.are_apart(result) }
+  var spans = List<Dates>()
+  for wanted in @spans { other.push_gaps(wanted, edit spans) }
 
-  var free = List<Dates>()
-  for wanted in times { free.append(@gaps_in(wanted)) }
-
-  free
+  Times { spans }
 }
 
-fn Times.gaps_in(self, wanted: Dates) -> List<Dates> {
-  claim every at: Moment {
-    dates.covers(result, at) == (wanted.has(at) and not @has(at))
-  }
-
-  claim dates.are_apart(result)
-
-  first = @spans.partition_point(span => not span.ends_after(wanted.starts_at))
-  var gaps = List<Dates>(), rest = wanted
+// Adds the parts of these dates that aren't in the set to the list.
+fn Times.push_gaps(self, wanted: Dates, edit gaps: List<Dates>) {
+  first = @next_from(wanted.starts_at)
+  var rest = wanted
   for i in first..@spans.size {
     invariant rest.ends_at == wanted.ends_at and wanted.starts_at <= rest.starts_at
     invariant i == @spans.size or @spans[i].ends_after(rest.starts_at)
@@ -92,11 +119,38 @@ fn Times.gaps_in(self, wanted: Dates) -> List<Dates> {
       gaps.push(Dates { starts_at: rest.starts_at, ends_at: span.starts_at })
     }
 
-    end = span.ends_at else return gaps
-    if not rest.ends_after(end) { return gaps }
+    end = span.ends_at else return
+    if not rest.ends_after(end) { return }
     rest = Dates { starts_at: end, ends_at: rest.ends_at }
   }
 
   gaps.push(rest)
-  gaps
+}
+
+pub fn Times.shared_with(self, other: Times) -> Times {
+  claim every at: Moment { result.has(at) == (@has(at) and other.has(at)) }
+
+  var spans = List<Dates>()
+  for wanted in @spans {
+    for span in other.spans[other.next_from(wanted.starts_at)..] {
+      spans.push(span.shared_with(wanted) else break)
+    }
+  }
+
+  Times { spans }
+}
+
+pub fn Times.overlaps(self, other: Times) -> Bool {
+  var i = 0, j = 0
+  while i < @spans.size and j < other.spans.size {
+    if not @spans[i].ends_after(other.spans[j].starts_at) {
+      i += 1
+    } else if not other.spans[j].ends_after(@spans[i].starts_at) {
+      j += 1
+    } else {
+      return true
+    }
+  }
+
+  false
 }

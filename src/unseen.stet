@@ -164,7 +164,7 @@ fn Results.add_rivals(edit self, in_doubt: [Bid], wins: [Win], audience: Slug?) 
 
   for bid in in_doubt {
     if @seen.has(bid.campaign.id) or audience != first_audience(bid.placement()) { continue }
-    rival = wins.first_where(win => win.blocks(bid, bid.open))
+    rival = wins.first_where(win => win.blocks(bid))
       else panic("a bid that wins nothing has lost to a better one")
     @rivals[(bid.campaign.id, bid.number)] = rival.bid.campaign.id
   }
@@ -204,6 +204,6 @@ fn why_closed(
 
   items = Set.of(campaign.plan.needs(placement))
     .keys()
-    .filter(item => not dates.any_overlap(schedule.catalog.dates_of(item), [left]))
+    .filter(item => not schedule.catalog.dates_of(item).any(each => each.overlaps(left)))
   if items.is_empty() { :never_available_together } else { :unavailable(Missing { items }) }
 }

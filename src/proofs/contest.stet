@@ -43,13 +43,13 @@ proof fn award_is_fair(wins: [Win], bids: [Bid], visit: Visit, range: Dates) {
 spec fn is_fair(wins: [Win], visit: Visit) -> Bool {
   never_clash(wins)
     and (every win in wins {
-      if dates.covers(win.shown, visit.at) { visit.could_show(win.bid.campaign, win.bid.number) }
+      if win.shown.has(visit.at) { visit.could_show(win.bid.campaign, win.bid.number) }
     })
     and every campaign in visit.schedule.campaigns {
       every number in 0..campaign.plan.placements.size {
         if visit.could_show(campaign, number) {
           any win in wins {
-            dates.covers(win.shown, visit.at)
+            win.shown.has(visit.at)
               and rules.are_rivals(win.bid.campaign, win.bid.number, campaign, number)
               and not rules.outranks(campaign, number, win.bid.campaign, win.bid.number)
           }

@@ -22,7 +22,7 @@ pub spec fn are_spells_of(spells: [Spell], position: Slug, wins: [Win]) -> Bool 
   })
     and every win in wins {
       if any slot in win.bid.placement().slots { slot.position == position } {
-        every won in win.shown {
+        every won in win.shown.spans {
           any spell in spells { spell.dates == won and spell.is_from(win, position) }
         }
       }
@@ -30,7 +30,7 @@ pub spec fn are_spells_of(spells: [Spell], position: Slug, wins: [Win]) -> Bool 
 }
 
 spec fn Spell.is_from(self, win: Win, position: Slug) -> Bool {
-  win.shown.has(@dates)
+  win.shown.spans.has(@dates)
     and @shown.campaign == win.bid.campaign
     and win.bid.campaign.plan.banners.has(@shown.banner)
     and any slot in win.bid.placement().slots {

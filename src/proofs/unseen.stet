@@ -108,6 +108,6 @@ proof fn seen_has_win(
 
   contest.award_follows_rules(wins, bids, schedule, page, audience, Dates { starts_at: now })
   prove every win in wins { is_seen(win.bid.campaign, schedule, page, audience, now) } by {
-    prove contest.has_won(wins, win.bid.campaign, win.bid.number, win.shown[0].starts_at)
+    prove contest.has_won(wins, win.bid.campaign, win.bid.number, win.shown.spans[0].starts_at)
   }
 }
