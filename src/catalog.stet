@@ -53,6 +53,7 @@ pub fn Catalog.dates_of(self, item: Item) -> [Dates] {
 
 // The times in the range at which all of the items are available.
 pub fn Catalog.times_of_all(self, items: [Item], range: Dates) -> Times {
+  decreases items.size
   claim every at: Moment {
     result.has(at) == (range.has(at) and every item in items { @is_available(item, at) })
   }

@@ -20,10 +20,10 @@ fn clash(first: Bid, second: Bid) -> Bool {
 }
 
 // Whether this win ever keeps the bid from being shown. The cheaper tests come first.
-pub fn Win.blocks(self, bid: Bid) -> Bool {
+pub fn Win.blocks(self, bid: Bid, open: Times) -> Bool {
   bid.placement().dates.overlaps(@bid.placement().dates)
     and clash(bid, @bid)
-    and bid.open.overlaps(@shown)
+    and open.overlaps(@shown)
 }
 
 // Whenever the bid is open, it's shown itself, or one that clashes with it and ranks as high is.
@@ -145,7 +145,7 @@ fn Taken.left_for(self, bid: Bid) -> Times {
     result.has(at) == (bid.open.has(at) and not @blocks(bid, at))
   }
 
-  var left = copy bid.open
+  var left = bid.open.times()
   for slot in bid.placement().slots {
     if @positions.get(slot.position) is some(booked) { left = left.without(booked) }
     if left.is_empty() { break }

@@ -5,6 +5,7 @@ import format { Flat }
 import json { Json }
 import ./contest
 import ./dates { Dates }
+import ./entrants { Entrants }
 import ./lineup { Card }
 import ./names { Slug }
 import ./page { Page }
@@ -95,13 +96,13 @@ pub spec fn are_exact(
 pub fn views(before: Schedule, after: Schedule, pages: [Page], range: Dates) -> List<View> {
   claim are_exact(result, before, after, pages, range)
 
-  (entrants_before, entrants_after) = (before.entrants_by_page(), after.entrants_by_page())
+  (entrants_before, entrants_after) =
+    (Entrants(before, pages, range), Entrants(after, pages, range))
   var found = List<View>()
   for done, page in pages {
     invariant are_exact(found, before, after, pages[..done], range)
 
-    bids_before = before.bids_among(entrants_before.get(page.name) else [], page, range)
-    bids_after = after.bids_among(entrants_after.get(page.name) else [], page, range)
+    (bids_before, bids_after) = (entrants_before.bids(page), entrants_after.bids(page))
     found.append(Sides { before, after, page, range, bids_before, bids_after }.views())
   }
 

@@ -6,11 +6,12 @@ import json { Json }
 import ./catalog { Catalog, Item }
 import ./contest { Win }
 import ./dates { Dates }
+import ./entrants { Entrants }
 import ./names { Slug }
 import ./page { Page }
 import ./plan { Plan }
 import ./rules { Visit }
-import ./schedule { Bid, Campaign, Schedule }
+import ./schedule { Bid, Campaign, Schedule, are_ranked }
 import ./times { Times }
 import ./unseen { Missing }
 
@@ -119,8 +120,11 @@ fn times_seen(schedule: Schedule, campaign: Campaign, pages: [Page], range: Date
     }
   }
 
+  entrants = Entrants(schedule, pages, range)
   var seen = List.filled(campaign.plan.placements.size, Times())
-  for page in pages { add_page(edit seen, schedule, campaign, page, range) }
+  for page in pages {
+    add_page(edit seen, schedule, campaign, page, entrants.bids(page), range)
+  }
 
   seen
 }
@@ -130,8 +134,10 @@ fn add_page(
   schedule: Schedule,
   campaign: Campaign,
   page: Page,
+  bids: [Bid],
   range: Dates,
 ) {
+  proved require schedule.has_bids(bids, page, range), are_ranked(bids)
   proved require schedule.campaigns.has(campaign), seen.size == campaign.plan.placements.size
   claim seen.size == (old seen).size
   claim every number in 0..seen.size {
@@ -142,7 +148,6 @@ fn add_page(
     }
   }
 
-  bids = schedule.bids(page, range)
   audiences = unseen.audiences_of(bids)
   proof audiences_see_all(audiences, bids, schedule, campaign, page, range)
   for done, audience in audiences {

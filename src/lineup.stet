@@ -5,6 +5,7 @@ import json { Json }
 import ./catalog { Catalog }
 import ./contest
 import ./dates
+import ./entrants { Entrants }
 import ./names { Slug }
 import ./page { Page }
 import ./plan { Banner, Placement, Slot }
@@ -106,7 +107,8 @@ pub fn resolve(schedule: Schedule, page: Page, audience: Slug?, at: Moment) -> L
     }
   }
 
-  bids = schedule.bids(page, dates.instant(at))
+  entrants = Entrants(schedule, [page], dates.instant(at))
+  bids = entrants.bids(page)
   wins = contest.award(bids, audience)
   proof contest.award_follows_rules(wins, bids, schedule, page, audience, dates.instant(at))
 
@@ -127,7 +129,10 @@ pub fn resolve(schedule: Schedule, page: Page, audience: Slug?, at: Moment) -> L
       fills(lineup, earlier.bid.campaign, earlier.bid.placement())
     }
 
-    lineup.append(shown_by(win.bid.campaign, win.bid.number))
+    // The win's own campaign is only borrowed for as long as the entrants last.
+    campaign = schedule.campaigns.first_where(each => each.id == win.bid.campaign.id)
+      else panic("a bid is from the schedule")
+    lineup.append(shown_by(campaign, win.bid.number))
   }
 
   lineup

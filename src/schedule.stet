@@ -1,11 +1,11 @@
-// The approved campaigns, and when each of their placements could be shown if it had no rivals.
+// The approved campaigns, and the bids that their placements make for a page.
 import ./catalog { Catalog }
 import ./dates { Dates }
 import ./names { Slug }
 import ./page { Page }
 import ./plan { Placement, Plan }
 import ./rules
-import ./times { Times }
+import ./times { Part }
 
 // `paused` has the keys of the revision's banners that an editor has taken down.
 pub data Campaign { id: Int, revision: Int, plan: Plan, paused: List<Slug> }
@@ -61,7 +61,7 @@ pub fn Schedule.with_approved(take self, revisions: [Campaign]) -> Schedule {
 }
 
 // A placement, with the times at which it's open.
-pub data Bid { campaign: read Campaign, number: Size, open: Times }
+pub data Bid { campaign: read Campaign, number: Size, open: Part }
   where number < campaign.plan.placements.size
 
 pub fn Bid.placement(self) -> read Placement { @campaign.plan.placements[@number] }
@@ -127,124 +127,4 @@ pub spec fn Schedule.has_bids(self, bids: [Bid], page: Page, range: Dates) -> Bo
   (every bid in bids {
     @campaigns.has(bid.campaign) and bid.is_exact(@catalog, page, range)
   }) and every campaign in @campaigns { has_all_bids(bids, campaign, @catalog, page, range) }
-}
-
-// The page's placements that are open at some time in the range, best first.
-pub fn Schedule.bids(self, page: Page, range: Dates) -> List<Bid> {
-  from self
-  claim @has_bids(result, page, range)
-  claim are_ranked(result)
-
-  @bids_among(List.filled_by(@campaigns.size, i => i), page, range)
-}
-
-spec fn is_placed_on(campaign: Campaign, page: Slug) -> Bool {
-  any placement in campaign.plan.placements { placement.page == page }
-}
-
-// A page's entrants are indexes of campaigns, and include each that has a placement on it.
-pub spec fn are_entrants(entrants: [Int], campaigns: [Campaign], page: Slug) -> Bool {
-  (every i in entrants { 0 <= i < campaigns.size }) and every i, campaign in campaigns {
-    if is_placed_on(campaign, page) { entrants.has(i) }
-  }
-}
-
-// Each page's entrants, so that going through many pages doesn't search every plan for each.
-pub fn Schedule.entrants_by_page(self) -> Map<Slug, List<Int>> {
-  claim every page: Slug { are_entrants(result.get(page) else [], @campaigns, page) }
-
-  var by_page = Map<Slug, List<Int>>()
-  for i, campaign in @campaigns {
-    invariant every page: Slug {
-      are_entrants(by_page.get(page) else [], @campaigns[..i], page)
-    }
-
-    for done, placement in campaign.plan.placements {
-      invariant every page: Slug {
-        every k in by_page.get(page) else [] { 0 <= k <= i }
-      }
-
-      invariant every page: Slug {
-        every k, earlier in @campaigns[..i] {
-          if is_placed_on(earlier, page) { (by_page.get(page) else []).has(k) }
-        }
-      }
-
-      invariant every earlier in campaign.plan.placements[..done] {
-        (by_page.get(earlier.page) else []).has(i)
-      }
-
-      edit entrants = by_page.get_or_insert(placement.page, [])
-      if entrants.last() != i { entrants.push(i) }
-    }
-  }
-
-  by_page
-}
-
-// The same as `bids`, but it only looks at the entrants.
-pub fn Schedule.bids_among(self, entrants: [Int], page: Page, range: Dates) -> List<Bid> {
-  from self
-  proved require are_entrants(entrants, @campaigns, page.name)
-  claim @has_bids(result, page, range)
-  claim are_ranked(result)
-
-  var bids = List<Bid>()
-  for done, i in entrants {
-    invariant every k in entrants[..done] {
-      has_all_bids(bids, @campaigns[k], @catalog, page, range)
-    }
-
-    bids.append(bids_of(@campaigns[i], @catalog, page, range))
-  }
-
-  prove every campaign in @campaigns { has_all_bids(bids, campaign, @catalog, page, range) }
-
-  bids.sort_by(bid => bid.rank())
-  bids
-}
-
-fn bids_of(campaign: Campaign, catalog: Catalog, page: Page, range: Dates) -> List<Bid> {
-  from campaign
-  claim every bid in result {
-    bid.campaign == campaign and bid.is_exact(catalog, page, range)
-  }
-
-  claim has_all_bids(result, campaign, catalog, page, range)
-
-  plan = campaign.plan
-  if not plan.placements.any(placement => page.has_room_for(placement)) { return [] }
-
-  // Many placements can share a banner, so each banner's dates are worked out once.
-  promises = plan.banners.map(banner => catalog.times_of_all(banner.depends_on, range))
-  var bids = List<Bid>()
-  for number, placement in plan.placements {
-    if not page.has_room_for(placement) or campaign.is_paused(placement) { continue }
-    open = open_dates(plan, placement, promises, range)
-    prove every at: Moment {
-      open.has(at) == (range.has(at) and is_open(catalog, campaign, placement, at))
-    }
-
-    if not open.is_empty() { bids.push(Bid { campaign, number, open }) }
-  }
-
-  bids
-}
-
-// `promises` has the dates on which each of the plan's banners may be shown.
-fn open_dates(plan: Plan, placement: Placement, promises: [Times], range: Dates) -> Times {
-  require promises.size == plan.banners.size
-  claim every at: Moment {
-    result.has(at)
-      == (range.has(at) and placement.dates.has(at) and every i in 0..promises.size {
-        if placement.shows(plan.banners[i].key) { promises[i].has(at) }
-      })
-  }
-
-  var open = Times.of([placement.dates]).shared_with(Times.of([range]))
-  for i, banner in plan.banners {
-    if placement.shows(banner.key) { open = open.shared_with(promises[i]) }
-  }
-
-  open
 }

@@ -4,6 +4,7 @@ part proofs/timeline
 import json { Json }
 import ./contest { Win }
 import ./dates { Dates }
+import ./entrants { Entrants }
 import ./lineup { Card, Lineup, Position, Shown }
 import ./names { Slug }
 import ./page { Page }
@@ -97,7 +98,8 @@ fn changes(schedule: Schedule, page: Page, audience: Slug?, range: Dates) -> Lis
     misses_nothing(result, position, schedule, page, audience, range)
   }
 
-  bids = schedule.bids(page, range)
+  entrants = Entrants(schedule, [page], range)
+  bids = entrants.bids(page)
   wins = contest.award(bids, audience)
   proof contest.award_follows_rules(wins, bids, schedule, page, audience, range)
 

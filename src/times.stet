@@ -154,3 +154,29 @@ pub fn Times.overlaps(self, other: Times) -> Bool {
 
   false
 }
+
+// The part of a set that's within some dates. It borrows the set's spans, so many can share them.
+pub type Part { spans: [Dates], dates: Dates }
+
+pub fn Times.within(self, range: Dates) -> Part {
+  from self
+  claim every at: Moment { result.has(at) == (@has(at) and range.has(at)) }
+
+  later = @spans[@next_from(range.starts_at)..]
+  Part {
+    spans: later[..later.partition_point(span => range.ends_after(span.starts_at))],
+    dates: range,
+  }
+}
+
+pub spec fn Part.has(self, at: Moment) -> Bool { @dates.has(at) and dates.covers(@spans, at) }
+
+pub fn Part.is_empty(self) -> Bool { @spans.is_empty() }
+
+pub fn Part.times(self) -> Times {
+  claim every at: Moment { result.has(at) == @has(at) }
+
+  Times {
+    spans: @spans.map(span => span.shared_with(@dates) else panic("each span overlaps the dates")),
+  }
+}

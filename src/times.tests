@@ -49,6 +49,12 @@ test "sets of times combine as their days do" (seed: u64) {
   expect one.overlaps(other) == not both.is_empty()
   expect one.without(other).spans == runs(at => dates.covers(a, at) and not dates.covers(b, at))
 
+  for range in b {
+    part = one.within(range)
+    inside = runs(at => dates.covers(a, at) and range.has(at))
+    expect part.times().spans == inside and part.is_empty() == inside.is_empty()
+  }
+
   var either = copy one
   either.add(other)
   expect either.spans == runs(at => dates.covers(a + b, at))

@@ -5,11 +5,12 @@ import json { Json }
 import ./catalog { Item }
 import ./contest { Win }
 import ./dates { Dates }
+import ./entrants { Entrants }
 import ./names { Slug }
 import ./page { Page }
 import ./plan { Placement }
 import ./rules { Visit }
-import ./schedule { Bid, Campaign, Schedule, are_entrants }
+import ./schedule { Bid, Campaign, Schedule, are_ranked }
 
 // `placements` has a reason for each placement, in the order of the plan.
 pub data Unseen is Json { campaign: Int, revision: Int, name: Text, placements: List<Reason> }
@@ -85,7 +86,7 @@ pub fn find(schedule: Schedule, pages: [Page], now: Moment) -> List<Unseen> {
   claim lists_never_seen(result, schedule, pages, now)
 
   future = Dates { starts_at: now }
-  entrants = schedule.entrants_by_page()
+  entrants = Entrants(schedule, pages, future)
   var results = Results {}
   for done, page in pages {
     invariant every campaign in schedule.campaigns {
@@ -93,7 +94,7 @@ pub fn find(schedule: Schedule, pages: [Page], now: Moment) -> List<Unseen> {
         == any earlier in pages[..done] { is_seen_on(campaign, schedule, earlier, now) }
     }
 
-    results.add_page(schedule, page, entrants.get(page.name) else [], now)
+    results.add_page(schedule, page, entrants.bids(page), now)
   }
 
   pages_by_name = Map.of(pages, page => (page.name, page))
@@ -122,14 +123,13 @@ pub fn find(schedule: Schedule, pages: [Page], now: Moment) -> List<Unseen> {
 // What the contests have shown so far. `rivals` is keyed by a campaign and its placement's number.
 data Results { seen: Set<Int> = Set(), rivals: Map<(Int, Int), Int> = Map() }
 
-fn Results.add_page(edit self, schedule: Schedule, page: Page, entrants: [Int], now: Moment) {
-  proved require are_entrants(entrants, schedule.campaigns, page.name)
+fn Results.add_page(edit self, schedule: Schedule, page: Page, bids: [Bid], now: Moment) {
+  proved require schedule.has_bids(bids, page, Dates { starts_at: now }), are_ranked(bids)
   claim every campaign in schedule.campaigns {
     @seen.has(campaign.id)
       == ((old @seen).has(campaign.id) or is_seen_on(campaign, schedule, page, now))
   }
 
-  bids = schedule.bids_among(entrants, page, Dates { starts_at: now })
   audiences = audiences_of(bids)
   proof audiences_stand_for_all(audiences, bids, schedule, page, now)
   for done, audience in audiences {
@@ -164,7 +164,8 @@ fn Results.add_rivals(edit self, in_doubt: [Bid], wins: [Win], audience: Slug?) 
 
   for bid in in_doubt {
     if @seen.has(bid.campaign.id) or audience != first_audience(bid.placement()) { continue }
-    rival = wins.first_where(win => win.blocks(bid))
+    open = bid.open.times()
+    rival = wins.first_where(win => win.blocks(bid, open))
       else panic("a bid that wins nothing has lost to a better one")
     @rivals[(bid.campaign.id, bid.number)] = rival.bid.campaign.id
   }
