@@ -115,7 +115,16 @@ pub fn award(bids: [Bid], audience: Slug?) -> List<Win> {
 
 // When the wins so far have each position and each banner, so that a bid needn't be tried against
 // every one of them. A banner is known by its campaign and its key.
-type Taken { positions: Map<Slug, Times> = Map(), banners: Map<(Int, Slug), Times> = Map() }
+type Taken {
+  positions: Map<Slug, Times> = Map(),
+  banners: Map<(Int, Slug), Times> = Map(),
+  large_wins: List<Win> = [],
+}
+
+// A win whose spans times its slots are over this is kept whole in `large_wins`, and each bid is
+// tried against it. A copy for every position and banner of a large set wouldn't fit in a request's
+// memory.
+const most_spans_copied = 100_000
 
 spec fn Taken.has_position(self, position: Slug, at: Moment) -> Bool {
   @positions.get(position) is some(booked) and booked.has(at)
@@ -127,9 +136,9 @@ spec fn Taken.has_banner(self, campaign: Int, key: Slug, at: Moment) -> Bool {
 
 // At this moment, something that the bid wants is taken.
 spec fn Taken.blocks(self, bid: Bid, at: Moment) -> Bool {
-  any slot in bid.placement().slots {
+  (any slot in bid.placement().slots {
     @has_position(slot.position, at) or @has_banner(bid.campaign.id, slot.banner, at)
-  }
+  }) or any win in @large_wins { win.shown.has(at) and clash(bid, win.bid) }
 }
 
 spec fn Taken.records(self, wins: [Win]) -> Bool {
@@ -146,6 +155,10 @@ fn Taken.left_for(self, bid: Bid) -> Times {
   }
 
   var left = bid.open.times()
+  for win in @large_wins {
+    if clash(bid, win.bid) { left = left.without(win.shown) }
+  }
+
   for slot in bid.placement().slots {
     if @positions.get(slot.position) is some(booked) { left = left.without(booked) }
     if left.is_empty() { break }
@@ -156,6 +169,7 @@ fn Taken.left_for(self, bid: Bid) -> Times {
 }
 
 fn Taken.add(edit self, bid: Bid, shown: Times) {
+  from bid
   claim every other: Bid {
     every at: Moment {
       @blocks(other, at) == ((old self).blocks(other, at) or (shown.has(at) and clash(other, bid)))
@@ -163,6 +177,10 @@ fn Taken.add(edit self, bid: Bid, shown: Times) {
   }
 
   slots = bid.placement().slots
+  if shown.spans.size * slots.size > most_spans_copied {
+    return @large_wins.push(Win { bid, shown })
+  }
+
   for done, slot in slots {
     invariant every position: Slug {
       every at: Moment {

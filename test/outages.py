@@ -39,4 +39,12 @@ def ten_banners(team):
     assert len(week["changes"]) == 4000
 
 
-run(ten_banners)
+def largest_set(team):
+    """Every list in the set is at its limit, so it comes and goes a quarter of a million times."""
+    launch_set(team, "wall", 50, 50)
+    assert quick(5, team.editor, "/reports/never-seen")["campaigns"] == []
+    day = quick(5, team.editor, f"/pages/wall/timeline?audience=a0&starts_at={hour(0)}&ends_at={hour(24)}")
+    assert len(day["changes"]) == (24 * 60 - 1) * 50
+
+
+run(ten_banners, largest_set)
