@@ -155,11 +155,26 @@ fn Taken.left_for(self, bid: Bid) -> Times {
   }
 
   var left = bid.open.times()
-  for win in @large_wins {
+  for done, win in @large_wins {
+    invariant every at: Moment {
+      left.has(at)
+        == (bid.open.has(at) and not any earlier in @large_wins[..done] {
+          earlier.shown.has(at) and clash(bid, earlier.bid)
+        })
+    }
+
     if clash(bid, win.bid) { left = left.without(win.shown) }
   }
 
-  for slot in bid.placement().slots {
+  spec open = left
+  for done, slot in bid.placement().slots {
+    invariant every at: Moment {
+      left.has(at)
+        == (open.has(at) and not any earlier in bid.placement().slots[..done] {
+          @has_position(earlier.position, at) or @has_banner(bid.campaign.id, earlier.banner, at)
+        })
+    }
+
     if @positions.get(slot.position) is some(booked) { left = left.without(booked) }
     if left.is_empty() { break }
     if @banners.get((bid.campaign.id, slot.banner)) is some(booked) { left = left.without(booked) }

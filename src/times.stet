@@ -3,10 +3,14 @@
 import ./dates { Dates }
 
 pub type Times { pub readonly spans: List<Dates> = [] }
-  // Each ends before the next starts. Two that meet are joined, so a full year is one span.
-  claim every i in 0..@spans.size {
-    every j in 0..i { is_before(@spans[j], @spans[i]) }
+  claim are_in_order(@spans)
+
+// Each ends before the next starts. Two that meet are joined, so a full year is one span.
+spec fn are_in_order(spans: [Dates]) -> Bool {
+  every i in 0..spans.size {
+    every j in 0..i { is_before(spans[j], spans[i]) }
   }
+}
 
 pub fn Times.new() -> Times {
   claim every at: Moment { not result.has(at) }
@@ -20,7 +24,15 @@ pub fn Times.of(take all: List<Dates>) -> Times {
 
   all.sort_by(each => each.starts_at)
   var spans = List<Dates>()
-  for next in all {
+  spans.reserve_exact(all.size)
+  for done, next in all {
+    invariant are_in_order(spans)
+    invariant every span in spans {
+      every later in all[done..] { span.starts_at <= later.starts_at }
+    }
+
+    invariant every at: Moment { dates.covers(spans, at) == dates.covers(all[..done], at) }
+
     if edit spans.last() is some(last) and not is_before(last, next) {
       last = dates.spanning(last, next)
     } else {
@@ -103,6 +115,12 @@ pub fn Times.without(self, other: Times) -> Times {
 
 // Adds the parts of these dates that aren't in the set to the list.
 fn Times.push_gaps(self, wanted: Dates, edit gaps: List<Dates>) {
+  proved require are_in_order(gaps), every gap in gaps { is_before(gap, wanted) }
+  claim are_in_order(gaps) and every gap in gaps { is_before(gap, wanted) or gap.is_within(wanted) }
+  claim every at: Moment {
+    dates.covers(gaps, at) == (dates.covers(old gaps, at) or (wanted.has(at) and not @has(at)))
+  }
+
   first = @next_from(wanted.starts_at)
   var rest = wanted
   for i in first..@spans.size {
@@ -110,7 +128,13 @@ fn Times.push_gaps(self, wanted: Dates, edit gaps: List<Dates>) {
     invariant i == @spans.size or @spans[i].ends_after(rest.starts_at)
     invariant every passed in @spans[..i] { not passed.ends_after(rest.starts_at) }
     invariant every at: Moment {
-      dates.covers(gaps, at) == (wanted.starts_at <= at < rest.starts_at and not @has(at))
+      dates.covers(gaps, at)
+        == (dates.covers(old gaps, at)
+          or (wanted.starts_at <= at < rest.starts_at and not @has(at)))
+    }
+
+    invariant are_in_order(gaps) and every gap in gaps {
+      is_before(gap, rest) and (is_before(gap, wanted) or gap.is_within(wanted))
     }
 
     span = @spans[i]
@@ -131,11 +155,7 @@ pub fn Times.shared_with(self, other: Times) -> Times {
   claim every at: Moment { result.has(at) == (@has(at) and other.has(at)) }
 
   var spans = List<Dates>()
-  for wanted in @spans {
-    for span in other.spans[other.next_from(wanted.starts_at)..] {
-      spans.push(span.shared_with(wanted) else break)
-    }
-  }
+  for wanted in @spans { other.within(wanted).push_to(edit spans) }
 
   Times { spans }
 }
@@ -157,6 +177,7 @@ pub fn Times.overlaps(self, other: Times) -> Bool {
 
 // The part of a set that's within some dates. It borrows the set's spans, so many can share them.
 pub type Part { spans: [Dates], dates: Dates }
+  claim are_in_order(@spans) and every span in @spans { span.overlaps(@dates) }
 
 pub fn Times.within(self, range: Dates) -> Part {
   from self
@@ -171,12 +192,42 @@ pub fn Times.within(self, range: Dates) -> Part {
 
 pub spec fn Part.has(self, at: Moment) -> Bool { @dates.has(at) and dates.covers(@spans, at) }
 
-pub fn Part.is_empty(self) -> Bool { @spans.is_empty() }
+pub fn Part.is_empty(self) -> Bool {
+  claim if result {
+    every at: Moment { not @has(at) }
+  }
+
+  @spans.is_empty()
+}
 
 pub fn Part.times(self) -> Times {
   claim every at: Moment { result.has(at) == @has(at) }
 
-  Times {
-    spans: @spans.map(span => span.shared_with(@dates) else panic("each span overlaps the dates")),
+  var spans = List<Dates>()
+  spans.reserve_exact(@spans.size)
+  @push_to(edit spans)
+  Times { spans }
+}
+
+fn Part.push_to(self, edit found: List<Dates>) {
+  proved require are_in_order(found), every span in found { is_before(span, @dates) }
+  claim are_in_order(found)
+    and every span in found { is_before(span, @dates) or span.is_within(@dates) }
+  claim every at: Moment {
+    dates.covers(found, at) == (dates.covers(old found, at) or @has(at))
+  }
+
+  for done, span in @spans {
+    invariant are_in_order(found) and every each in found {
+      is_before(each, @dates)
+        or (each.is_within(@dates) and any earlier in @spans[..done] { each.is_within(earlier) })
+    }
+
+    invariant every at: Moment {
+      dates.covers(found, at)
+        == (dates.covers(old found, at) or (@dates.has(at) and dates.covers(@spans[..done], at)))
+    }
+
+    found.push(span.shared_with(@dates) else panic("each span overlaps the dates"))
   }
 }
