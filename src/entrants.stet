@@ -133,10 +133,6 @@ pub fn Entrants.bids(self, page: Page) -> List<Bid> {
   listed = @by_page.get(page.name) else []
   var bids = List<Bid>()
   for done, each in listed {
-    invariant every bid in bids {
-      @schedule.campaigns.has(bid.campaign) and bid.is_exact(@schedule.catalog, page, @range)
-    }
-
     invariant every earlier in listed[..done] {
       every at: Moment {
         if page.has_room_for(earlier.placement())

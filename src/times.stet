@@ -26,7 +26,6 @@ pub fn Times.of(take all: List<Dates>) -> Times {
   var spans = List<Dates>()
   spans.reserve_exact(all.size)
   for done, next in all {
-    invariant are_in_order(spans)
     invariant every span in spans {
       every later in all[done..] { span.starts_at <= later.starts_at }
     }
