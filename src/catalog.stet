@@ -51,16 +51,12 @@ pub fn Catalog.dates_of(self, item: Item) -> [Dates] {
   availability.available
 }
 
-// These are the times in the range at which all of the items are available.
-pub spec fn Catalog.are_times_of(self, times: Times, items: [Item], range: Dates) -> Bool {
-  every at: Moment {
-    times.has(at) == (range.has(at) and every item in items { @is_available(item, at) })
-  }
-}
-
+// The times in the range at which all of the items are available.
 pub fn Catalog.times_of_all(self, items: [Item], range: Dates) -> Times {
   decreases items.size
-  claim @are_times_of(result, items, range)
+  claim every at: Moment {
+    result.has(at) == (range.has(at) and every item in items { @is_available(item, at) })
+  }
 
   // Going by halves, no long list is worked through again for each item.
   match items {

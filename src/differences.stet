@@ -11,6 +11,7 @@ import ./names { Slug }
 import ./page { Page }
 import ./rules { Visit }
 import ./schedule { Bid, Schedule, are_ranked }
+import ./stock { Stock }
 import ./timeline { Spell }
 import ./unseen
 
@@ -98,11 +99,15 @@ pub fn views(before: Schedule, after: Schedule, pages: [Page], range: Dates) -> 
 
   (entrants_before, entrants_after) =
     (Entrants(before, pages, range), Entrants(after, pages, range))
+  var stock_before = Stock(before.catalog), stock_after = Stock(after.catalog)
   var found = List<View>()
   for done, page in pages {
     invariant are_exact(found, before, after, pages[..done], range)
 
-    (bids_before, bids_after) = (entrants_before.bids(page), entrants_after.bids(page))
+    entrants_before.stock_up(page, edit stock_before)
+    entrants_after.stock_up(page, edit stock_after)
+    bids_before = entrants_before.bids(page, stock_before)
+    bids_after = entrants_after.bids(page, stock_after)
     found.append(Sides { before, after, page, range, bids_before, bids_after }.views())
   }
 

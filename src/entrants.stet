@@ -1,34 +1,53 @@
-// The placements that compete for some pages in a range of time. When a banner's products and
-// offers are all available is worked out once, and shared by every placement, page and campaign
-// that needs the same ones.
+// The placements that compete for some pages in a range of time, and the bids that they make.
 import ./catalog { Catalog, Item }
 import ./dates { Dates }
 import ./names { Slug }
 import ./page { Page }
-import ./plan { Placement }
+import ./plan { Placement, Plan }
 import ./schedule { Bid, Campaign, Schedule, are_ranked, is_open }
-import ./times { Times }
+import ./stock { Needs, Stock, are_met }
 
 pub type Entrants {
   pub readonly schedule: read Schedule,
   pub readonly range: Dates,
   by_page: Map<Slug, List<Entrant>>,
-  stock: List<Times>,
 }
 
-// A placement that isn't paused. `in_stock` is the index of the times at which all that it depends
-// on is available.
-data Entrant { campaign: read Campaign, number: Size, in_stock: Size }
+// A placement that isn't paused, with the part of its dates that's in the range.
+data Entrant { campaign: read Campaign, number: Size, dates: Dates, needs: Needs }
   where number < campaign.plan.placements.size
 
 fn Entrant.placement(self) -> read Placement { @campaign.plan.placements[@number] }
 
-// With these times, the entrant is open at just the right moments of the range.
-spec fn Entrant.is_exact(self, stock: [Times], schedule: Schedule, range: Dates) -> Bool {
-  schedule.campaigns.has(@campaign) and @in_stock < stock.size and every at: Moment {
-    (@placement().dates.has(at) and stock[@in_stock].has(at))
-      == (range.has(at) and is_open(schedule.catalog, @campaign, @placement(), at))
+// In its dates, its needs are met just when its placement is open.
+spec fn Entrant.is_from(self, schedule: Schedule, range: Dates) -> Bool {
+  schedule.campaigns.has(@campaign) and every at: Moment {
+    @dates.has(at) == (@placement().dates.has(at) and range.has(at))
+      and if @dates.has(at) {
+        are_met(@needs, schedule.catalog, at)
+          == is_open(schedule.catalog, @campaign, @placement(), at)
+      }
   }
+}
+
+fn needs_of(plan: Plan, placement: Placement) -> Needs {
+  from plan
+  claim every catalog: Catalog {
+    every at: Moment {
+      are_met(result, catalog, at) == every banner in plan.banners {
+        if placement.shows(banner.key) {
+          every item in banner.depends_on { catalog.is_available(item, at) }
+        }
+      }
+    }
+  }
+
+  var needs = List<[Item]>()
+  for banner in plan.banners {
+    if placement.shows(banner.key) { needs.push(banner.depends_on) }
+  }
+
+  needs
 }
 
 // The placement is in the list if it's on one of the pages, and is open at some time in the range.
@@ -49,7 +68,7 @@ spec fn is_entered(
 // They include all of the page's.
 pub spec fn Entrants.are_for(self, page: Page) -> Bool {
   listed = @by_page.get(page.name) else []
-  (every each in listed { each.is_exact(@stock, @schedule, @range) })
+  (every each in listed { each.is_from(@schedule, @range) })
     and every campaign in @schedule.campaigns {
       every number, placement in campaign.plan.placements {
         every at: Moment {
@@ -69,70 +88,79 @@ pub fn Entrants.new(schedule: Schedule, pages: [Page], range: Dates) -> Entrants
   claim every page in pages { result.are_for(page) }
 
   names = Set.of(pages.map(page => page.name))
-  var all = List<Entrant>(), stock = Stock { catalog: schedule.catalog, range }
+  var all = List<Entrant>()
   for done, campaign in schedule.campaigns {
-    invariant identical(stock.catalog, schedule.catalog) and stock.range == range
-    invariant every each in all { each.is_exact(stock.times, schedule, range) }
+    invariant every each in all { each.is_from(schedule, range) }
     invariant every earlier in schedule.campaigns[..done] {
       every n in 0..earlier.plan.placements.size { is_entered(all, earlier, n, names, range) }
     }
 
     for number, placement in campaign.plan.placements {
-      invariant identical(stock.catalog, schedule.catalog) and stock.range == range
-      invariant every each in all { each.is_exact(stock.times, schedule, range) }
+      invariant every each in all { each.is_from(schedule, range) }
       invariant every earlier in schedule.campaigns[..done] {
         every n in 0..earlier.plan.placements.size { is_entered(all, earlier, n, names, range) }
       }
 
       invariant every n in 0..number { is_entered(all, campaign, n, names, range) }
 
-      if not placement.dates.overlaps(range) or not names.has(placement.page) { continue }
-      if campaign.is_paused(placement) { continue }
-      in_stock = stock.index_of(campaign.plan.needs(placement))
-      all.push(Entrant { campaign, number, in_stock })
+      wanted = placement.dates.shared_with(range) else continue
+      if not names.has(placement.page) or campaign.is_paused(placement) { continue }
+      all.push(Entrant {
+        campaign,
+        number,
+        dates: wanted,
+        needs: needs_of(campaign.plan, placement),
+      })
     }
   }
 
-  Entrants {
-    schedule,
-    range,
-    by_page: all.group_by(each => each.placement().page),
-    stock: stock.times,
+  by_page = all.group_by(each => each.placement().page)
+  Entrants { schedule, range, by_page }
+}
+
+// The stock knows when each of the page's entrants has what it needs.
+pub spec fn Entrants.are_stocked(self, page: Page, stock: Stock) -> Bool {
+  every each in @by_page.get(page.name) else [] {
+    every at: Moment {
+      if each.dates.has(at) and @range.has(at) { stock.knows(each.needs, at) }
+    }
   }
 }
 
-// For each list of items that has been asked about, the times in the range at which all are
-// available.
-type Stock {
-  catalog: read Catalog,
-  range: Dates,
-  times: List<Times> = [],
-  indexes: Map<List<Item>, Size> = Map(),
-}
-  claim every needs, index in @indexes {
-    index < @times.size and @catalog.are_times_of(@times[index], needs, @range)
+// Call this before asking for each page's bids.
+pub fn Entrants.stock_up(self, page: Page, edit stock: Stock) {
+  from self
+  claim @are_stocked(page, stock) and identical(stock.catalog, (old stock).catalog)
+
+  listed = @by_page.get(page.name) else []
+  var wanted = Map<Needs, List<Dates>>()
+  for done, each in listed {
+    invariant every earlier in listed[..done] {
+      wanted.get(earlier.needs) is some(all) and all.has(earlier.dates)
+    }
+
+    wanted.get_or_insert(each.needs, []).push(each.dates)
   }
 
-fn Stock.index_of(edit self, needs: List<Item>) -> Size {
-  claim result < @times.size and @catalog.are_times_of(@times[result], needs, @range)
-  claim @times.size >= (old @times).size and every i, earlier in old @times { @times[i] == earlier }
-
-  if @indexes.get(needs) is some(index) { return index }
-  @times.push(@catalog.times_of_all(needs, @range))
-  @indexes[needs] = @times.size - 1
-  @times.size - 1
+  stock.work_out(wanted, @range)
 }
 
 // The page's placements that are open at some time in the range, best first.
-pub fn Entrants.bids(self, page: Page) -> List<Bid> {
-  from self
-  proved require @are_for(page)
+pub fn Entrants.bids(self, page: Page, stock: Stock) -> List<Bid> {
+  from self, stock
+  proved require @are_for(page),
+    @are_stocked(page, stock),
+    identical(stock.catalog, @schedule.catalog)
   claim @schedule.has_bids(result, page, @range)
   claim are_ranked(result)
 
   listed = @by_page.get(page.name) else []
   var bids = List<Bid>()
   for done, each in listed {
+    invariant every bid in bids {
+      @schedule.campaigns.has(bid.campaign) and bid.is_exact(@schedule.catalog, page, @range)
+    }
+
     invariant every earlier in listed[..done] {
       every at: Moment {
         if page.has_room_for(earlier.placement())
@@ -146,7 +174,12 @@ pub fn Entrants.bids(self, page: Page) -> List<Bid> {
     }
 
     if not page.has_room_for(each.placement()) { continue }
-    open = @stock[each.in_stock].within(each.placement().dates)
+    open = stock.times_of(each.needs).within(each.dates)
+    prove every at: Moment {
+      open.has(at)
+        == (@range.has(at) and is_open(@schedule.catalog, each.campaign, each.placement(), at))
+    }
+
     if not open.is_empty() {
       bids.push(Bid { campaign: each.campaign, number: each.number, open })
     }

@@ -12,6 +12,7 @@ import ./page { Page }
 import ./plan { Plan }
 import ./rules { Visit }
 import ./schedule { Bid, Campaign, Schedule, are_ranked }
+import ./stock { Stock }
 import ./times { Times }
 import ./unseen { Missing }
 
@@ -83,7 +84,7 @@ pub fn find(schedule: Schedule, campaign: Campaign, pages: [Page], range: Dates)
 
   plan = campaign.plan
   seen = times_seen(schedule, campaign, pages, range)
-  stock = Stock(schedule.catalog, plan)
+  supply = Supply(schedule.catalog, plan)
   var found = List<Gap>()
   for number, placement in plan.placements {
     invariant never_overlap(found) and every gap in found { gap.placement < number }
@@ -102,7 +103,7 @@ pub fn find(schedule: Schedule, campaign: Campaign, pages: [Page], range: Dates)
     } else {
       needs = Set.of(plan.needs(placement)).keys()
       missed = Times.of([wanted]).without(seen[number])
-      found.append(explain_all(number, missed.spans, needs, stock))
+      found.append(explain_all(number, missed.spans, needs, supply))
     }
   }
 
@@ -121,9 +122,11 @@ fn times_seen(schedule: Schedule, campaign: Campaign, pages: [Page], range: Date
   }
 
   entrants = Entrants(schedule, pages, range)
+  var stock = Stock(schedule.catalog)
   var seen = List.filled(campaign.plan.placements.size, Times())
   for page in pages {
-    add_page(edit seen, schedule, campaign, page, entrants.bids(page), range)
+    entrants.stock_up(page, edit stock)
+    add_page(edit seen, schedule, campaign, page, entrants.bids(page, stock), range)
   }
 
   seen
@@ -186,7 +189,7 @@ fn add_wins(edit seen: List<Times>, campaign: Campaign, wins: [Win]) {
 }
 
 // Nobody sees the placement at these times, though its page has room for it and it isn't paused.
-fn explain_all(number: Int, times: [Dates], needs: [Item], stock: Stock) -> List<Gap> {
+fn explain_all(number: Int, times: [Dates], needs: [Item], supply: Supply) -> List<Gap> {
   proved require dates.are_apart(times)
   claim never_overlap(result) and every gap in result { gap.placement == number }
   claim every at: Moment { is_in_gap(result, number, at) == dates.covers(times, at) }
@@ -197,14 +200,14 @@ fn explain_all(number: Int, times: [Dates], needs: [Item], stock: Stock) -> List
       any earlier in times[..done] { gap.dates.value.is_within(earlier) }
     }
 
-    found.append(explain(number, missed, needs, stock))
+    found.append(explain(number, missed, needs, supply))
   }
 
   found
 }
 
 // Splits the time wherever its reason or its items change.
-fn explain(number: Int, missed: Dates, needs: [Item], stock: Stock) -> List<Gap> {
+fn explain(number: Int, missed: Dates, needs: [Item], supply: Supply) -> List<Gap> {
   claim never_overlap(result)
   claim every gap in result {
     gap.placement == number and gap.dates.value.is_within(missed)
@@ -219,7 +222,7 @@ fn explain(number: Int, missed: Dates, needs: [Item], stock: Stock) -> List<Gap>
       is_in_gap(found, number, at) == (missed.starts_at <= at < rest.starts_at)
     }
 
-    (items, stretch) = stock.first_missing(needs, rest)
+    (items, stretch) = supply.first_missing(needs, rest)
     why: Reason = if items.is_empty() { :outranked } else { :unavailable(Missing { items }) }
     found.push(Gap { placement: number, dates: Flat(stretch), why: Flat(why) })
     rest = rest.after(stretch) else return found
@@ -228,25 +231,25 @@ fn explain(number: Int, missed: Dates, needs: [Item], stock: Stock) -> List<Gap>
 
 // When each of a plan's products and offers is available. Dates that meet are joined, so that they
 // don't split a gap.
-type Stock { available: Map<Item, Times> }
+type Supply { available: Map<Item, Times> }
 
-fn Stock.new(catalog: Catalog, plan: Plan) -> Stock {
+fn Supply.new(catalog: Catalog, plan: Plan) -> Supply {
   var available = Map<Item, Times>()
   for banner in plan.banners {
     for item in banner.depends_on { available[item] = Times.of(catalog.dates_of(item)) }
   }
 
-  Stock { available }
+  Supply { available }
 }
 
 // The items that are unavailable as these dates start, and the part of the dates before that
 // changes.
-fn Stock.first_missing(self, needs: [Item], dates: Dates) -> (List<Item>, Dates) {
+fn Supply.first_missing(self, needs: [Item], dates: Dates) -> (List<Item>, Dates) {
   claim result.1.is_first_part_of(dates)
 
   var missing = List<Item>(), stretch = dates
   for item in needs {
-    times = @available.get(item) else panic("the stock has all that its plan depends on")
+    times = @available.get(item) else panic("the supply has all that its plan depends on")
     (is_available, steady) = times.first_stretch(stretch)
     if not is_available { missing.push(item) }
     stretch = steady

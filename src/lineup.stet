@@ -12,6 +12,7 @@ import ./plan { Banner, Placement, Slot }
 import ./promises
 import ./rules { Visit, fits }
 import ./schedule { Campaign, Schedule, is_open }
+import ./stock { Stock }
 
 pub data Shown {
   position: Slug,
@@ -108,7 +109,9 @@ pub fn resolve(schedule: Schedule, page: Page, audience: Slug?, at: Moment) -> L
   }
 
   entrants = Entrants(schedule, [page], dates.instant(at))
-  bids = entrants.bids(page)
+  var stock = Stock(schedule.catalog)
+  entrants.stock_up(page, edit stock)
+  bids = entrants.bids(page, stock)
   wins = contest.award(bids, audience)
   proof contest.award_follows_rules(wins, bids, schedule, page, audience, dates.instant(at))
 
@@ -129,7 +132,7 @@ pub fn resolve(schedule: Schedule, page: Page, audience: Slug?, at: Moment) -> L
       fills(lineup, earlier.bid.campaign, earlier.bid.placement())
     }
 
-    // The win's own campaign is only borrowed for as long as the entrants last.
+    // The win's own campaign is only borrowed for as long as the stock lasts.
     campaign = schedule.campaigns.first_where(each => each.id == win.bid.campaign.id)
       else panic("a bid is from the schedule")
     lineup.append(shown_by(campaign, win.bid.number))

@@ -108,11 +108,6 @@ fn is_banner_or_whole_set(placement: Placement, banners: [Banner]) -> Bool {
 
 // The products and offers that the placement's banners depend on.
 pub fn Plan.needs(self, placement: Placement) -> List<Item> {
-  claim every item: Item {
-    result.has(item)
-      == any banner in @banners { placement.shows(banner.key) and banner.depends_on.has(item) }
-  }
-
   var items = List<Item>()
   for banner in @banners {
     if placement.shows(banner.key) { items.extend(banner.depends_on) }

@@ -81,8 +81,12 @@ test "the report and impacts are quick when campaigns with products are on many 
   set_time_limit(60s)
   (banners, products_each, campaigns) = each((1, 50, 20), (10, 10, 10), (20, 50, 2))
   pages = List.filled_by(200, n => page("c{n}", banners))
-  placements =
-    pages.map(each => Placement { ..place_set(banners, from_minute(0)), page: each.name })
+  do_ends_differ = each(false, true)
+  placements = List.filled_by(200, n => {
+    dates = if do_ends_differ { minutes(0, 100 * week + n) } else { from_minute(0) }
+    Placement { ..place_set(banners, dates), page: pages[n].name }
+  })
+
   schedule = schedule_of(
     List.filled_by(campaigns, n => campaign(n + 1, set_of(banners, products_each), placements)),
     products(banners * products_each, _ => all_but(1)),

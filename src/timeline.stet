@@ -11,6 +11,7 @@ import ./page { Page }
 import ./promises
 import ./rules { Visit }
 import ./schedule { Campaign, Schedule }
+import ./stock { Stock }
 
 // From this moment, the position holds this banner, or nothing.
 pub data Change { at: Moment, position: Slug, banner: Card? }
@@ -99,7 +100,9 @@ fn changes(schedule: Schedule, page: Page, audience: Slug?, range: Dates) -> Lis
   }
 
   entrants = Entrants(schedule, [page], range)
-  bids = entrants.bids(page)
+  var stock = Stock(schedule.catalog)
+  entrants.stock_up(page, edit stock)
+  bids = entrants.bids(page, stock)
   wins = contest.award(bids, audience)
   proof contest.award_follows_rules(wins, bids, schedule, page, audience, range)
 

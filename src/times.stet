@@ -48,6 +48,15 @@ pub spec fn Times.has(self, at: Moment) -> Bool {
 
 pub fn Times.is_empty(self) -> Bool { @spans.is_empty() }
 
+// From the first start to the last end.
+pub fn Times.extent(self) -> Dates? {
+  claim every at: Moment {
+    if @has(at) { result is some(whole) and whole.has(at) }
+  }
+
+  dates.spanning(try @spans.first(), try @spans.last())
+}
+
 // There's some time between the two.
 fn is_before(first: Dates, second: Dates) -> Bool {
   first.ends_at is some(end) and end < second.starts_at

@@ -11,6 +11,7 @@ import ./page { Page }
 import ./plan { Placement }
 import ./rules { Visit }
 import ./schedule { Bid, Campaign, Schedule, are_ranked }
+import ./stock { Stock }
 
 // `placements` has a reason for each placement, in the order of the plan.
 pub data Unseen is Json { campaign: Int, revision: Int, name: Text, placements: List<Reason> }
@@ -87,6 +88,7 @@ pub fn find(schedule: Schedule, pages: [Page], now: Moment) -> List<Unseen> {
 
   future = Dates { starts_at: now }
   entrants = Entrants(schedule, pages, future)
+  var stock = Stock(schedule.catalog)
   var results = Results {}
   for done, page in pages {
     invariant every campaign in schedule.campaigns {
@@ -94,7 +96,8 @@ pub fn find(schedule: Schedule, pages: [Page], now: Moment) -> List<Unseen> {
         == any earlier in pages[..done] { is_seen_on(campaign, schedule, earlier, now) }
     }
 
-    results.add_page(schedule, page, entrants.bids(page), now)
+    entrants.stock_up(page, edit stock)
+    results.add_page(schedule, page, entrants.bids(page, stock), now)
   }
 
   pages_by_name = Map.of(pages, page => (page.name, page))

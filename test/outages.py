@@ -1,6 +1,8 @@
 #!/usr/bin/env python3
 """Asks for the report and timelines when a set's products are each out at different times."""
-from service import ADMIN, banner, call, hour, quick, run
+import random
+
+from service import ADMIN, banner, call, hour, hours, quick, run, timed
 
 
 def all_but_a_minute_a_week(n):
@@ -47,4 +49,26 @@ def largest_set(team):
     assert len(day["changes"]) == (24 * 60 - 1) * 50
 
 
-run(ten_banners, largest_set)
+def many_mixes(team, name, page_of, dates_of):
+    """50,000 banners each depend on three of those products. Their dates wouldn't all fit in memory."""
+    rng = random.Random(3)
+    for n in range(1000):
+        call(ADMIN, "PUT", f"/pages/{page_of(n)}", {"positions": [f"p{k}" for k in range(50)]})
+        banners = [banner(f"b{k}", [f"x{x}" for x in rng.sample(range(200), 3)], "product") for k in range(50)]
+        placements = [
+            {"page": page_of(n), "slots": [{"position": f"p{k}", "banner": f"b{k}"}], "dates": dates_of(n), "priority": 1}
+            for k in range(50)
+        ]
+        team.launch({"name": name, "banners": banners, "placements": placements})
+    assert timed(team.editor, "/reports/never-seen")["campaigns"] == []
+
+
+def a_day_each(team):
+    many_mixes(team, "daily", lambda n: "daily", lambda n: hours(n * 24, 24))
+
+
+def a_page_each(team):
+    many_mixes(team, "lasting", lambda n: f"c{n}", lambda n: {"starts_at": hour(0)})
+
+
+run(ten_banners, largest_set, a_day_each, a_page_each)
