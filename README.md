@@ -170,17 +170,45 @@ The report gives a reason for each placement: `ended`, `no_such_position`, `paus
 needs no token, and takes any query.
 
 ## How large it can get
-A request has 30 s and 256 MiB, and gets 504 or 507 past those. These were measured on four cores:
-- With a year of 2,000 campaigns on one page, a lineup takes 15 ms.
-- The report's time grows with a page's placements times its audiences. For that year it takes 0.1 s
-  with 30 audiences, and 5 s with 2,500.
-- A lineup loads every date of all that its campaigns depend on. With 100 dates for each offer, it
-  took 3 s for 30,000 offers, and ran out of memory at 40,000.
-- An impact loads only the pages and the dates that the change touches. For all of that year it takes
-  0.2 s with 30 audiences. With 2,500 it takes 14 s, or 0.03 s for a campaign that lasts a week.
-- An impact's reply is never paged or cut short. One of 97 MB was sent, but much larger ones get 507,
-  as for a plan whose 200 placements each lose 2,500 offers dozens of times. Ask for a shorter range
-  then.
+A request has 30 s and 256 MiB, and gets 504 or 507 past those. It gets 500 if reading what it has
+loaded takes over 5 s of CPU. These times were measured on four cores.
+
+**Loading** grows with the campaigns that are placed in the range, and with every date of all that
+they depend on. That's most of a lineup's time. An impact loads only the pages and the dates that its
+change touches.
+
+**Filling a page** grows with the stretches of time in which its placements are open. Products that
+are out at different times add up, so a set with 200 products of 100 dates can have 20,000 stretches.
+A banner's are worked out once, however many pages and placements have it. A timeline fills one page
+once. The report and an impact fill each page again for each audience that's named on it, though the
+report skips an audience once all of its campaigns have been seen.
+
+**Finding who outranks a campaign,** in the report, grows with the losers times the winners in their
+positions, times their stretches.
+
+| Schedule | Lineup | Timeline | Report | Impact |
+|-|-|-|-|-|
+| A year of 2,000 campaigns on one page, for 30 audiences | 5 ms | 0.04 s | 0.06 s | 0.15 s |
+| A set of 10 banners with 20,000 stretches, placed for 200 audiences | 15 ms | 0.2 s | 0.02 s | 0.4 s for a week |
+| Ten campaigns on 200 pages, with 5,000 offers of 100 dates | 0.3 s | 0.3 s | 0.3 s | 0.4 s |
+| 5,000 campaigns with 100 weekly dates, of which 4,160 are outranked | 0.04 s | 0.1 s | 0.15 s | 0.2 s |
+
+These are still slow, or too large:
+- **Many offers.** With 100 dates each, any answer that needs 30,000 takes 2 s, and 40,000 get 507. A
+  slower machine can reach the limit on CPU at 30,000.
+- **Many audiences on a busy page.** With 2,500 for that year, the report takes 3 s, and an impact 14 s,
+  or 0.03 s for a campaign that lasts a week. With 200 for the weekly campaigns, they take 3 s and 12 s.
+- **An impact over many stretches and audiences.** For all of that set's dates, a product's takes 11 s,
+  and the revision's gets 507 after 20 s, since it has four million gaps.
+- **The largest set, outranked.** 50 banners with 50 products each can have 250,000 stretches. If two
+  campaigns place that for 200 audiences, the report takes 3 s.
+- **Thousands of winners in one position,** each with 100 dates that meet no other's. With 2,500 and as
+  many losers, the report takes 2 s and an impact 3 s. With 5,000 of each they take 7 s and 12 s, and
+  the whole timeline gets 507.
+- **A very large reply,** which is never paged or cut short. An impact of 97 MB was sent, but much
+  larger ones get 507, as for a plan whose 200 placements each lose 2,500 offers dozens of times.
+
+For a timeline or an impact, ask for a shorter range then.
 
 ## What's proved, and what's tested
 Each answer is worked out from data that's first loaded from the database. The proofs are about the
@@ -253,8 +281,7 @@ isn't an editor's, and a second approved revision of a campaign.
 - A gap's reason and items. The order of an impact's lists, that each stretch is as long as it can
   be, and that no view or difference is repeated or needless.
 - Which images and links are accepted.
-- That the report and an impact are quick on a large schedule. In those tests each campaign is on
-  just one page.
+- That the report, a timeline and an impact are quick on a large schedule, and fit in memory.
 
 The lineup, the timeline, the report and the impacts are compared field by field with a plain model
 (src/model.tests). That's done in memory, and through the routes and the database on random
@@ -263,5 +290,7 @@ banners are paused and resumed, and offers and pages change. Previews are compar
 storefront gets once their revisions are approved. test/large.py runs the built server on a year of
 2,000 campaigns, checks that each is either in a timeline or in the report, and that an impact takes
 under two seconds. It also runs a plan with every list at its limit. test/stores.py asks for the
-report and an impact with 2,500 audiences. test/races.py races an approval against a reject and
+report and an impact with 2,500 audiences. test/outages.py, test/categories.py and test/weekly.py
+hold the last three schedules in the table above to 5 s, and src/sizes.tests varies their shapes.
+test/races.py races an approval against a reject and
 against a pause, 200 times each, and pauses 50 banners of one revision at once.
