@@ -179,7 +179,7 @@ change touches.
 
 **Filling a page** grows with the stretches of time in which its placements are open. Products that
 are out at different times add up, so a set with 200 products of 100 dates can have 20,000 stretches.
-A banner's are worked out once, however many pages and placements have it. A timeline fills one page
+Pages and placements that need the same products share that working out. A timeline fills one page
 once. The report and an impact fill each page again for each audience that's named on it, though the
 report skips an audience once all of its campaigns have been seen.
 

@@ -28,8 +28,7 @@ pub type Stock {
 // Some needs have been worked out for the `asked` times, and these are when they're met.
 data Known { asked: Times, met: Times }
 
-// Past this, nothing more is kept for later pages, or a large site wouldn't fit in a request's
-// memory.
+// Past this, the next page starts afresh, or a large site wouldn't fit in a request's memory.
 const most_spans_kept = 1_000_000
 
 pub fn Stock.new(catalog: Catalog) -> Stock {
