@@ -99,22 +99,28 @@ test "accounts are listed in order of id, and handing out a token changes nothin
 // ## Products and offers
 
 // A day in March 2027, at midnight. The 5th is next Friday.
-fn march(day: Int) -> Text { "2027-03-{day.zero_pad(2)}T00:00:00.000Z" }
+fn march(day: Int) -> Moment { samples.day(20_877 + day) }
 
-fn days(first: Int, end: Int) -> Text {
-  json.object().put("starts_at", march(first)).put("ends_at", march(end)).finish()
+fn march_days(first: Int, end: Int) -> Dates {
+  Dates { starts_at: march(first), ends_at: march(end) }
 }
 
-fn available(dates: [Text]) -> Text { "\{\"available\":[{dates.join(",")}]}" }
+fn moment_at(written: Str) -> Moment { json.decode<Moment>(json.quote(written)) }
+
+fn available(dates: [Dates]) -> Text { available_as_written(dates.map(each => json.encode(each))) }
+
+// This is for dates that no `Dates` can hold, or whose spelling matters.
+fn available_as_written(dates: [Text]) -> Text { "\{\"available\":[{dates.join(",")}]}" }
 
 test "a product and an offer each keep the dates that they were last given" {
   with_server(() => {
     team = add_account(:catalog)
     expect team.get("/products/boots").status() == 404
-    expect team.put("/products/boots", available([days(1, 9)])).status() == 204
-    expect team.put("/offers/boots", available([days(5, 6), days(2, 5)])).status() == 204
-    expect team.get("/products/boots").body == available([days(1, 9)])
-    expect team.get("/offers/boots").body == available([days(5, 6), days(2, 5)])
+    expect team.put("/products/boots", available([march_days(1, 9)])).status() == 204
+    expect team.put("/offers/boots", available([march_days(5, 6), march_days(2, 5)])).status()
+      == 204
+    expect team.get("/products/boots").body == available([march_days(1, 9)])
+    expect team.get("/offers/boots").body == available([march_days(5, 6), march_days(2, 5)])
 
     expect team.put("/products/boots", available([])).status() == 204
     expect team.get("/products/boots").body == available([])
@@ -124,18 +130,23 @@ test "a product and an offer each keep the dates that they were last given" {
 test "dates are kept to the microsecond, and may have no end" {
   with_server(() => {
     team = add_account(:catalog)
-    _ = team.put("/offers/sale", available([`{"starts_at":"2027-03-05T09:00:00.000001+01:00"}`]))
+    _ = team.put("/offers/sale", available_as_written([
+      `{"starts_at":"2027-03-05T09:00:00.000001+01:00"}`,
+    ]))
     expect team.get("/offers/sale").body
-      == available([`{"starts_at":"2027-03-05T08:00:00.000001Z"}`])
+      == available_as_written([`{"starts_at":"2027-03-05T08:00:00.000001Z"}`])
   })
 }
 
 test "dates that are empty, backward or overlapping are refused" {
+  no_time = `{"starts_at":"2027-03-05T00:00:00.000Z","ends_at":"2027-03-05T00:00:00.000Z"}`
+  backward = `{"starts_at":"2027-03-06T00:00:00.000Z","ends_at":"2027-03-05T00:00:00.000Z"}`
   with_server(() => {
     team = add_account(:catalog)
-    expect team.put("/offers/sale", available([days(5, 5)])).contains("end after it starts")
-    expect team.put("/offers/sale", available([days(6, 5)])).status() == 400
-    expect team.put("/offers/sale", available([days(4, 6), days(1, 5)])).contains("overlap")
+    expect team.put("/offers/sale", available_as_written([no_time])).contains("end after it starts")
+    expect team.put("/offers/sale", available_as_written([backward])).status() == 400
+    expect team.put("/offers/sale", available([march_days(4, 6), march_days(1, 5)]))
+      .contains("overlap")
     expect team.put("/offers/sale", `{}`).status() == 400
     expect team.get("/offers/sale").status() == 404
   })
@@ -155,15 +166,29 @@ test "a page keeps the positions that it was last given, and none can repeat" {
 
 // ## Campaigns
 
-// A campaign with one banner, which has the campaign's name, in the home page's hero position.
-fn hero_plan(name: Str, dates: Str, priority: Int = 1, depends_on: Str = "") -> Text {
+// A campaign with one banner, which has the campaign's name, in the home page's hero position. By
+// default it's running as a scene starts.
+fn hero_plan(
+  name: Str,
+  dates: Dates = march_days(1, 9),
+  priority: Int = 1,
+  depends_on: [Item] = [],
+) -> Text {
   """
     \{"name":"{name}",
      "banners":[\{"key":"{name}","headline":"{name}","image":"/a.png","link":"/a",
-                 "depends_on":[{depends_on}]}],
+                 "depends_on":{json.encode(depends_on)}}],
      "placements":[\{"page":"home","slots":[\{"position":"hero","banner":"{name}"}],
-                    "dates":{dates},"priority":{priority}}]}
+                    "dates":{json.encode(dates)},"priority":{priority}}]}
     """
+}
+
+// The scenes send dates and items as the service writes them, so this pins their spelling.
+test "dates and items are spelt as README.md shows" {
+  expect json.encode(march_days(1, 9))
+    == `{"starts_at":"2027-03-01T00:00:00.000Z","ends_at":"2027-03-09T00:00:00.000Z"}`
+  expect json.encode([Item.offer("spring"), :product("boots")])
+    == `[{"offer":"spring"},{"product":"boots"}]`
 }
 
 fn statuses(planner: TestClient) -> List<Text> {
@@ -174,10 +199,10 @@ fn statuses(planner: TestClient) -> List<Text> {
 test "a new revision replaces the pending one, which can still be read" {
   with_server(() => {
     author = add_account(:merchandiser)
-    expect author.post("/campaigns", hero_plan("first", days(1, 9))).body
+    expect author.post("/campaigns", hero_plan("first")).body
       == `{"campaign":1,"revision":1,"status":"pending"}`
 
-    second = hero_plan("second", days(1, 9))
+    second = hero_plan("second")
     expect author.put("/campaigns/1/revisions/{each(1, 3)}", second).status() == 409
     expect author.put("/campaigns/2/revisions/1", second).status() == 404
     expect author.put("/campaigns/1/revisions/2", second).status() == 201
@@ -190,9 +215,9 @@ test "a new revision replaces the pending one, which can still be read" {
 test "when two merchandisers revise a campaign at once, one is told" {
   with_server(() => {
     authors = [add_account(:merchandiser), add_account(:merchandiser)]
-    _ = authors[0].post("/campaigns", hero_plan("first", days(1, 9)))
+    _ = authors[0].post("/campaigns", hero_plan("first"))
     replies = tasks.map_index(2, i => {
-      authors[i].put("/campaigns/1/revisions/2", hero_plan("by{i}", days(1, 9))).status()
+      authors[i].put("/campaigns/1/revisions/2", hero_plan("by{i}")).status()
     })
 
     expect replies.sorted() == [201, 409]
@@ -204,7 +229,7 @@ test "when two merchandisers revise a campaign at once, one is told" {
 test "a retry doesn't add a campaign twice, even if a reply is lost" {
   with_server(() => {
     author = add_account(:merchandiser).with_header("idempotency-key", "k")
-    sale = hero_plan("sale", days(1, 9))
+    sale = hero_plan("sale")
     _ = simulate(only: [:lost_reply], () => author.post("/campaigns", sale))
     expect author.post("/campaigns", sale).status() == 201
     expect author.get("/revisions").int_at("items.size") == 1
@@ -239,13 +264,13 @@ fn Team.withdraw(self, campaign: Int, revision: Int = 1) -> Reply {
 }
 
 fn Team.revise(self, revision: Int) -> Reply {
-  @author.put("/campaigns/1/revisions/{revision}", hero_plan("v{revision}", days(1, 9)))
+  @author.put("/campaigns/1/revisions/{revision}", hero_plan("v{revision}"))
 }
 
 test "an approved revision stays until another is approved, or it's withdrawn" {
   with_server(() => {
     team = set_up()
-    _ = team.author.post("/campaigns", hero_plan("v1", days(1, 9)))
+    _ = team.author.post("/campaigns", hero_plan("v1"))
     expect team.approve(1).status() == 200 and team.approve(1).status() == 200
     expect team.author.get("/campaigns/1/revisions/1").int_at("summary.approver") == 3
 
@@ -267,7 +292,7 @@ test "an approved revision stays until another is approved, or it's withdrawn" {
 test "an approval that races a revision never covers the new plan" {
   with_server(() => {
     team = set_up()
-    _ = team.author.post("/campaigns", hero_plan("v1", days(1, 9)))
+    _ = team.author.post("/campaigns", hero_plan("v1"))
     first = each(0, 1)
     replies = tasks.map_index(2, i => {
       if i == first { team.approve(1).status() } else { team.revise(2).status() }
@@ -286,7 +311,7 @@ test "an approval that races a revision never covers the new plan" {
 test "a withdrawal that races an approval always stands" {
   with_server(() => {
     team = set_up()
-    _ = team.author.post("/campaigns", hero_plan("v1", days(1, 9)))
+    _ = team.author.post("/campaigns", hero_plan("v1"))
     first = each(0, 1)
     replies = tasks.map_index(2, i => {
       if i == first { team.approve(1).status() } else { team.withdraw(1).status() }
@@ -299,7 +324,7 @@ test "a withdrawal that races an approval always stands" {
 
 test "the database refuses a changed plan, an approval that isn't an editor's, and a second one" {
   with_server(() => {
-    _ = set_up().author.post("/campaigns", hero_plan("v1", days(1, 9)))
+    _ = set_up().author.post("/campaigns", hero_plan("v1"))
     with db.Pool = db.new_pool(), db.Db = test_db.of_scene() {
       expect db.execute("update revision set plan = '[]'") fails error.Error { .. }
       expect db.execute("update revision set status = 'approved'") fails error.Error { .. }
@@ -330,21 +355,21 @@ fn Team.hero(self, query: Str) -> Text {
 test "next Friday's lineup follows the offer as another team changes it" {
   with_server(() => {
     team = set_up()
-    team.launch(hero_plan("plain", `{"starts_at":"2027-01-01T00:00:00Z"}`))
-    team.launch(hero_plan("sale", days(4, 9), 5, `{"offer":"spring"},{"product":"boots"}`))
+    team.launch(hero_plan("plain", Dates { starts_at: moment_at("2027-01-01T00:00:00Z") }))
+    team.launch(hero_plan("sale", march_days(4, 9), 5, [:offer("spring"), :product("boots")]))
     friday = "at={march(5)}"
-    _ = team.catalog.put("/products/boots", available([days(1, 20)]))
-    _ = team.catalog.put("/products/spring", available([days(1, 20)]))
+    _ = team.catalog.put("/products/boots", available([march_days(1, 20)]))
+    _ = team.catalog.put("/products/spring", available([march_days(1, 20)]))
     expect team.hero(friday) == "plain"
 
-    _ = team.catalog.put("/offers/spring", available([days(1, 6)]))
+    _ = team.catalog.put("/offers/spring", available([march_days(1, 6)]))
     expect team.storefront.get("/pages/home/lineup?{friday}").body
       == `{"at":"2027-03-05T00:00:00.000Z","positions":[{"position":"hero","banner":`
         + `{"campaign":2,"revision":1,"key":"sale","headline":"sale","image":"/a.png","link":"/a"}},`
         + `{"position":"side","banner":null}]}`
     expect team.hero("at={march(4)}") == "sale" and team.hero("at={march(6)}") == "plain"
 
-    _ = team.catalog.put("/offers/spring", available([days(1, 5)]))
+    _ = team.catalog.put("/offers/spring", available([march_days(1, 5)]))
     expect team.hero(friday) == "plain"
   })
 }
@@ -352,7 +377,7 @@ test "next Friday's lineup follows the offer as another team changes it" {
 test "shoppers see a revision only while it's approved" {
   with_server(() => {
     team = set_up()
-    _ = team.author.post("/campaigns", hero_plan("v1", days(1, 9)))
+    _ = team.author.post("/campaigns", hero_plan("v1"))
     expect team.hero("") == "nothing"
     _ = team.approve(1)
     _ = team.revise(2)
@@ -371,7 +396,7 @@ test "shoppers see a revision only while it's approved" {
 test "the lineup answers for the first and the last moment that can be written" {
   with_server(() => {
     team = set_up()
-    team.launch(hero_plan("always", `{"starts_at":"0000-01-01T00:00:00Z"}`))
+    team.launch(hero_plan("always", Dates { starts_at: moment_at("0000-01-01T00:00:00Z") }))
     expect team.hero("at=0000-01-01T00:00:00Z") == "always"
     expect team.hero("at=9999-12-31T23:59:59.999999Z") == "always"
     expect team.storefront.get("/pages/home/lineup?at=friday").status() == 400
@@ -383,7 +408,7 @@ test "a placement that lasts one microsecond is loaded for just that one" {
   with_server(() => {
     team = set_up()
     at = model.moment(2)
-    team.launch(hero_plan("flash", json.encode(Dates { starts_at: at, ends_at: at + 1us })))
+    team.launch(hero_plan("flash", Dates { starts_at: at, ends_at: at + 1us }))
     expect team.hero("at={at}") == "flash"
     expect team.hero("at={at - 1us}") == "nothing" and team.hero("at={at + 1us}") == "nothing"
 
@@ -403,7 +428,7 @@ test "every placement of the longest plan is found" {
 }
 
 fn with_headline(json_text: Str) -> Text {
-  hero_plan("sale", days(1, 9)).replace(`"headline":"sale"`, "\"headline\":{json_text}")
+  hero_plan("sale").replace(`"headline":"sale"`, "\"headline\":{json_text}")
 }
 
 test "a headline reaches the storefront exactly as it was written" {
@@ -428,7 +453,7 @@ test "a headline with a NUL, which the database can't hold, is refused and not a
 // `field` is "image" or "link".
 fn with_link(field: Str, link: Str) -> Text {
   usual = if field == "image" { `"/a.png"` } else { `"/a"` }
-  hero_plan("sale", days(1, 9)).replace(usual, json.quote(link))
+  hero_plan("sale").replace(usual, json.quote(link))
 }
 
 test "an image or a link that has markup in it, or no host, is refused" {
@@ -474,7 +499,7 @@ test "an https link needs a host, in a new campaign and in a revision" {
 test "a saved plan whose link would now be refused doesn't take its page down" {
   with_server(() => {
     team = set_up()
-    team.launch(hero_plan("v1", days(1, 9)))
+    team.launch(hero_plan("v1"))
     saved = json.AsText(json.decode<Plan>(with_link("link", "https://")))
     with db.Pool = db.new_pool(), db.Db = test_db.of_scene() {
       _ = db.execute("""
@@ -497,8 +522,7 @@ const in_2030: Str = "at=2030-01-02T00:00:00Z"
 // everyone else. Its revision 2 is pending, and would show "next".
 fn set_up_with_draft() -> Team {
   team = set_up()
-  from_2030 = `{"starts_at":"2030-01-01T00:00:00Z"}`
-  dates = json.decode<Dates>(from_2030)
+  dates = hours(0)
   live = samples.campaign(
     1,
     [samples.banner("all"), samples.banner("gold")],
@@ -508,7 +532,7 @@ fn set_up_with_draft() -> Team {
     ],
   )
   team.launch(json.encode(live.plan))
-  expect team.author.put("/campaigns/1/revisions/2", hero_plan("next", from_2030)).status() == 201
+  expect team.author.put("/campaigns/1/revisions/2", hero_plan("next", dates)).status() == 201
   team
 }
 
@@ -670,15 +694,16 @@ test "an approval that asks for a dry run approves nothing, and doesn't use up i
 test "the timeline has the first lineup and each change after it" {
   with_server(() => {
     team = set_up()
-    team.launch(hero_plan("plain", days(1, 20)))
-    team.launch(hero_plan("sale", days(4, 9), 5, `{"offer":"spring"}`))
-    _ = team.catalog.put("/offers/spring", available([days(1, 6)]))
+    team.launch(hero_plan("plain", march_days(1, 20)))
+    team.launch(hero_plan("sale", march_days(4, 9), 5, [:offer("spring")]))
+    _ = team.catalog.put("/offers/spring", available([march_days(1, 6)]))
 
     all = team.author.get("/pages/home/timeline")
     expect all.text_at("first.positions.0.banner.key") == "plain"
     expect all.int_at("changes.size") == 3
-    expect all.text_at("changes.0.at") == march(4) and all.text_at("changes.0.banner.key") == "sale"
-    expect all.text_at("changes.1.at") == march(6)
+    expect all.text_at("changes.0.at") == "{march(4)}"
+      and all.text_at("changes.0.banner.key") == "sale"
+    expect all.text_at("changes.1.at") == "{march(6)}"
       and all.text_at("changes.1.banner.key") == "plain"
     expect all.json_at("changes.2")
       == `{"at":"2027-03-20T00:00:00.000Z","position":"hero","banner":null}`
@@ -695,22 +720,25 @@ test "the timeline has the first lineup and each change after it" {
 test "the report follows approvals and changes to offers" {
   with_server(() => {
     team = set_up()
-    team.launch(hero_plan("plain", days(4, 6)))
-    team.launch(hero_plan("sale", days(4, 9), 5, `{"offer":"spring"}`))
-    team.launch(
-      hero_plan("over", `{"starts_at":"2026-01-01T00:00:00Z","ends_at":"2026-02-01T00:00:00Z"}`)
-    )
-    _ = team.author.post("/campaigns", hero_plan("draft", days(4, 6), 0))
+    team.launch(hero_plan("plain", march_days(4, 6)))
+    team.launch(hero_plan("sale", march_days(4, 9), 5, [:offer("spring")]))
+    over = Dates {
+      starts_at: moment_at("2026-01-01T00:00:00Z"),
+      ends_at: moment_at("2026-02-01T00:00:00Z"),
+    }
+
+    team.launch(hero_plan("over", over))
+    _ = team.author.post("/campaigns", hero_plan("draft", march_days(4, 6), 0))
     expect team.editor.get("/reports/never-seen").json_at("campaigns")
       == `[{"campaign":2,"revision":1,"name":"sale",`
         + `"placements":[{"reason":"unavailable","items":[{"offer":"spring"}]}]}]`
 
-    _ = team.catalog.put("/offers/spring", available([days(1, 6)]))
+    _ = team.catalog.put("/offers/spring", available([march_days(1, 6)]))
     expect team.editor.get("/reports/never-seen").json_at("campaigns")
       == `[{"campaign":1,"revision":1,"name":"plain",`
         + `"placements":[{"reason":"outranked","by_campaign":2}]}]`
 
-    _ = team.catalog.put("/offers/spring", available([days(1, 5)]))
+    _ = team.catalog.put("/offers/spring", available([march_days(1, 5)]))
     expect team.editor.get("/reports/never-seen").json_at("campaigns") == "[]"
   })
 }
@@ -719,7 +747,7 @@ test "the report and the timeline look as far ahead as a campaign is scheduled" 
   with_server(() => {
     team = set_up()
     start = each("2027-04-15", "2028-06-01", "9000-01-01") + "T00:00:00.000Z"
-    far = json.object().put("starts_at", start).finish()
+    far = Dates { starts_at: moment_at(start) }
     team.launch(hero_plan("plain", far))
     team.launch(hero_plan("sale", far, 5))
     expect team.editor.get("/reports/never-seen").json_at("campaigns")
@@ -791,7 +819,7 @@ fn set_up_spring() -> Team {
     placements: [samples.place([("hero", "vip")], 9, hours(0, 20), ["gold"])],
   }))
 
-  _ = team.author.post("/campaigns", hero_plan("flash", json.encode(hours(6, 8)), 7))
+  _ = team.author.post("/campaigns", hero_plan("flash", hours(6, 8), 7))
   team
 }
 
@@ -874,7 +902,7 @@ test "a preview's list has to be well formed, with up to 20 campaigns and none t
   with_server(() => {
     team = set_up()
     for n in 1..=21 {
-      _ = team.author.post("/campaigns", hero_plan("c{n}", days(1, 9), n))
+      _ = team.author.post("/campaigns", hero_plan("c{n}", march_days(1, 9), n))
     }
 
     all = List.filled_by(21, i => "{i + 1}.1")
@@ -976,7 +1004,7 @@ test "an offer's impact has what cutting it short would do on each page, and cha
         + `"image":"/sale.png","link":"/sale"},"after":null}]}`
     expect team.item_impact(:offer("spring"), [hours(2, 6), hours(6, 10)]).body == `{"views":[]}`
     expect team.item_impact(:product("spring"), []).body == `{"views":[]}`
-    expect team.catalog.get("/offers/spring").body == available([json.encode(hours(2, 10))])
+    expect team.catalog.get("/offers/spring").body == available([hours(2, 10)])
     expect saved_rows() == before
   })
 }
@@ -984,8 +1012,8 @@ test "an offer's impact has what cutting it short would do on each page, and cha
 test "an offer that doesn't exist yet has an impact on approved campaigns, and not on drafts" {
   with_server(() => {
     team = set_up()
-    team.launch(hero_plan("live", json.encode(hours(0)), 1, `{"offer":"soon"}`))
-    draft = hero_plan("secret", json.encode(hours(0)), 9, `{"offer":"soon"}`)
+    team.launch(hero_plan("live", hours(0), 1, [:offer("soon")]))
+    draft = hero_plan("secret", hours(0), 9, [:offer("soon")])
     _ = team.author.post("/campaigns", draft)
     _ = team.author.put("/campaigns/1/revisions/2", draft)
 
@@ -1001,14 +1029,15 @@ test "an offer that doesn't exist yet has an impact on approved campaigns, and n
 test "an item's impact refuses just what a PUT does" {
   with_server(() => {
     team = set_up_spring()
-    many = List.filled_by(101, n => json.encode(hours(n, n + 1)))
+    many = List.filled_by(101, n => hours(n, n + 1))
+    no_time = `{"starts_at":"2027-03-05T00:00:00.000Z","ends_at":"2027-03-05T00:00:00.000Z"}`
     for (body, status) in [
-      (available([json.encode(hours(2, 6)), json.encode(hours(5, 10))]), 400),
-      (available([days(5, 5)]), 400),
+      (available([hours(2, 6), hours(5, 10)]), 400),
+      (available_as_written([no_time]), 400),
       (available(many), 400),
       (available(many[..100]), 200),
-      (available([`{"starts_at":"-010000-01-01T00:00:00Z"}`]), 200),
-      (available([" ".repeat(65_536)]), 413),
+      (available_as_written([`{"starts_at":"-010000-01-01T00:00:00Z"}`]), 200),
+      (available_as_written([" ".repeat(65_536)]), 413),
       (`{"available":[],"more":1}`, 400),
       (`{}`, 400),
       ("", 400),
@@ -1073,7 +1102,7 @@ test "an impact refuses a wrong role, a bad query, and a revision that can't be 
 test "an impact with no range starts now" {
   with_server(() => {
     team = set_up()
-    _ = team.author.post("/campaigns", hero_plan("sale", days(1, 9)))
+    _ = team.author.post("/campaigns", hero_plan("sale"))
     before = Clock.now()
     sent = json.decode<ViewsSent>(team.impact(1, 1).body)
     expect before <= sent.views[0].differences[0].dates.value.starts_at <= Clock.now()
@@ -1153,9 +1182,9 @@ fn set_up_sale() -> Team {
   put_page(Page { name: "home", positions: ["hero", "left"] })
   put_page(Page { name: "cart", positions: ["top"] })
   team.put_item(:offer("spring"), Availability { available: [hours(2, 10)] })
-  team.launch(hero_plan("new", json.encode(hours(0))))
+  team.launch(hero_plan("new", hours(0)))
   team.launch(sale_and_tips())
-  team.launch(hero_plan("spare", json.encode(hours(5, 9)), 3))
+  team.launch(hero_plan("spare", hours(5, 9), 3))
   team
 }
 
@@ -1324,7 +1353,7 @@ test "pausing one banner of a set takes down the set, until none of its banners 
 test "a banner whose key is a path's . or .. can't be named, so its pause is refused" {
   with_server(() => {
     team = set_up()
-    for key in [".", "..", "..."] { team.launch(hero_plan(key, days(1, 9))) }
+    for key in [".", "..", "..."] { team.launch(hero_plan(key)) }
     for (id, key) in [(1, "."), (1, "%2E"), (2, ".."), (2, "%2E%2E")] {
       expect (key, team.pause(id, 1, key).status()) == (key, 400)
     }
@@ -1421,7 +1450,7 @@ fn set_up_live(draft: Str = live_plan()) -> Team {
   team = set_up()
   put_page(Page { name: "home", positions: ["hero", "left"] })
   team.launch(live_plan())
-  team.launch(hero_plan("new", json.encode(hours(0))))
+  team.launch(hero_plan("new", hours(0)))
   expect team.author.put("/campaigns/1/revisions/2", draft).status() == 201
   team
 }
@@ -1588,7 +1617,7 @@ fn Team.enter(self, schedule: Schedule) {
 
   for item, availability in schedule.catalog.items { @put_item(item, availability) }
 
-  earlier = hero_plan("earlier", `{"starts_at":"1970-01-01T00:00:00Z"}`, 9)
+  earlier = hero_plan("earlier", Dates { starts_at: moment_at("1970-01-01T00:00:00Z") }, 9)
   for campaign in schedule.campaigns.sorted_by(entry => entry.id) {
     @launch(if campaign.revision == 1 { json.encode(campaign.plan) } else { earlier })
     for revision in 2..=campaign.revision {
@@ -1867,8 +1896,8 @@ test "previews and impacts say what their changes then do" (seed: History) {
 test "an impact that's asked for during an approval is wholly from before it or after it" {
   with_server(() => {
     team = set_up()
-    team.launch(hero_plan("v1", json.encode(hours(0, 4))))
-    _ = team.author.put("/campaigns/1/revisions/2", hero_plan("v2", json.encode(hours(6, 8))))
+    team.launch(hero_plan("v1", hours(0, 4)))
+    _ = team.author.put("/campaigns/1/revisions/2", hero_plan("v2", hours(6, 8)))
     replies = simulate(only: [], () => tasks.map_index(2, i => {
       if i == 0 { team.impact(1, 2) } else { team.approve(1, 2) }
     }))
@@ -1884,13 +1913,12 @@ test "an impact that's asked for during an approval is wholly from before it or 
 test "a shopper who asks during an approval sees one whole revision or the other" {
   with_server(() => {
     team = set_up()
-    _ = team.catalog.put("/offers/old", available([days(1, 9)]))
-    _ = team.catalog.put("/offers/new", available([days(1, 9)]))
-    team.launch(hero_plan("v1", days(1, 9), 1, `{"offer":"old"}`))
-    _ = team.author.put(
-      "/campaigns/1/revisions/2",
-      hero_plan("v2", days(1, 9), 1, `{"offer":"new"}`),
-    )
+    _ = team.catalog.put("/offers/old", available([march_days(1, 9)]))
+    _ = team.catalog.put("/offers/new", available([march_days(1, 9)]))
+    team.launch(hero_plan("v1", march_days(1, 9), 1, [:offer("old")]))
+    _ = team.author.put("/campaigns/1/revisions/2", hero_plan("v2", march_days(1, 9), 1, [
+      :offer("new"),
+    ]))
     simulate(only: [], () => {
       _ = tasks.map_index(2, i => {
         if i == 0 {
@@ -1909,7 +1937,7 @@ test "a shopper who asks during an approval sees one whole revision or the other
 // A method, a path, a body, and who may send it. Each works once those above it have.
 fn every_route() -> List<(Text, Text, Text, Text)> {
   everyone = "admin catalog merchandiser editor storefront"
-  sale = hero_plan("sale", days(1, 9))
+  sale = hero_plan("sale")
   [
     ("POST", "/accounts", `{"name":"ann","role":"editor"}`, "admin"),
     ("POST", "/accounts/5/token", "", "admin"),
@@ -2069,6 +2097,10 @@ test "no write succeeds while any of its body is ignored" {
   })
 }
 
+fn with_dates(json_text: Str, depends_on: [Item] = []) -> Text {
+  hero_plan("sale", hours(0), 1, depends_on).replace(json.encode(hours(0)), json_text)
+}
+
 // A plan that was saved and couldn't be read back would take its whole page down.
 test "a time that's outside the years 0 to 9999 in UTC is saved and read back" {
   with_server(() => {
@@ -2077,20 +2109,20 @@ test "a time that's outside the years 0 to 9999 in UTC is saved and read back" {
       `{"starts_at":"2027-01-01T00:00:00Z","ends_at":"9999-12-31T23:59:59-23:00"}`,
       `{"starts_at":"0000-01-01T00:00:00+23:00"}`,
     )
-    team.launch(hero_plan("far", dates, 1, `{"offer":"far"}`))
-    expect team.catalog.put("/offers/far", available([dates])).status() == 204
-    expect team.hero("") == "far"
+    team.launch(with_dates(dates, [:offer("far")]))
+    expect team.catalog.put("/offers/far", available_as_written([dates])).status() == 204
+    expect team.hero("") == "sale"
   })
 }
 
 test "a time that the database can't hold is refused, and the very last moment resolves" {
   with_server(() => {
     team = set_up()
-    ancient = hero_plan("ancient", `{"starts_at":"-010000-01-01T00:00:00Z"}`)
+    ancient = with_dates(`{"starts_at":"-010000-01-01T00:00:00Z"}`)
     expect team.author.post("/campaigns", ancient).status() == 400
     expect team.storefront.get("/pages/home/lineup?at=-010000-01-01T00:00:00Z").status() == 400
 
-    team.launch(hero_plan("always", `{"starts_at":"2027-01-01T00:00:00Z"}`))
+    team.launch(hero_plan("always", Dates { starts_at: moment_at("2027-01-01T00:00:00Z") }))
     last = Moment.epoch() + Duration.from_ms(Int.max_value())
     expect team.hero("at={"{last}".percent_encode()}") == "always"
   })
