@@ -346,11 +346,12 @@ fn Team.launch(self, plan: Str) {
   expect @approve(@author.post("/campaigns", plan).int_at("campaign")).status() == 200
 }
 
-fn Team.hero(self, query: Str) -> Text {
-  reply = @storefront.get("/pages/home/lineup?{query}")
-  if reply.json_at("positions.0.banner") == "null" { return "nothing" }
-  reply.text_at("positions.0.banner.key")
+// The banner in each of the page's positions, such as "sale.1 null".
+fn shown_to(client: TestClient, query: Str = "", page: Str = "home") -> Text {
+  labels(json.decode<LineupSent>(client.get("/pages/{page}/lineup?{query}").body))
 }
+
+fn at_hour(n: Int) -> Text { "at={hour(n)}" }
 
 test "next Friday's lineup follows the offer as another team changes it" {
   with_server(() => {
@@ -360,17 +361,18 @@ test "next Friday's lineup follows the offer as another team changes it" {
     friday = "at={march(5)}"
     _ = team.catalog.put("/products/boots", available([march_days(1, 20)]))
     _ = team.catalog.put("/products/spring", available([march_days(1, 20)]))
-    expect team.hero(friday) == "plain"
+    expect shown_to(team.storefront, friday) == "plain.1 null"
 
     _ = team.catalog.put("/offers/spring", available([march_days(1, 6)]))
     expect team.storefront.get("/pages/home/lineup?{friday}").body
       == `{"at":"2027-03-05T00:00:00.000Z","positions":[{"position":"hero","banner":`
         + `{"campaign":2,"revision":1,"key":"sale","headline":"sale","image":"/a.png","link":"/a"}},`
         + `{"position":"side","banner":null}]}`
-    expect team.hero("at={march(4)}") == "sale" and team.hero("at={march(6)}") == "plain"
+    expect shown_to(team.storefront, "at={march(4)}") == "sale.1 null"
+      and shown_to(team.storefront, "at={march(6)}") == "plain.1 null"
 
     _ = team.catalog.put("/offers/spring", available([march_days(1, 5)]))
-    expect team.hero(friday) == "plain"
+    expect shown_to(team.storefront, friday) == "plain.1 null"
   })
 }
 
@@ -378,18 +380,18 @@ test "shoppers see a revision only while it's approved" {
   with_server(() => {
     team = set_up()
     _ = team.author.post("/campaigns", hero_plan("v1"))
-    expect team.hero("") == "nothing"
+    expect shown_to(team.storefront) == "null null"
     _ = team.approve(1)
     _ = team.revise(2)
-    expect team.hero("") == "v1"
+    expect shown_to(team.storefront) == "v1.1 null"
     _ = team.approve(1, 2)
-    expect team.hero("") == "v2"
+    expect shown_to(team.storefront) == "v2.2 null"
 
     kill()
     start([])
-    expect team.hero("") == "v2"
+    expect shown_to(team.storefront) == "v2.2 null"
     _ = team.withdraw(1, 2)
-    expect team.hero("") == "nothing"
+    expect shown_to(team.storefront) == "null null"
   })
 }
 
@@ -397,8 +399,8 @@ test "the lineup answers for the first and the last moment that can be written" 
   with_server(() => {
     team = set_up()
     team.launch(hero_plan("always", Dates { starts_at: moment_at("0000-01-01T00:00:00Z") }))
-    expect team.hero("at=0000-01-01T00:00:00Z") == "always"
-    expect team.hero("at=9999-12-31T23:59:59.999999Z") == "always"
+    expect shown_to(team.storefront, "at=0000-01-01T00:00:00Z") == "always.1 null"
+    expect shown_to(team.storefront, "at=9999-12-31T23:59:59.999999Z") == "always.1 null"
     expect team.storefront.get("/pages/home/lineup?at=friday").status() == 400
     expect team.storefront.get("/pages/cart/lineup").status() == 404
   })
@@ -409,8 +411,9 @@ test "a placement that lasts one microsecond is loaded for just that one" {
     team = set_up()
     at = model.moment(2)
     team.launch(hero_plan("flash", Dates { starts_at: at, ends_at: at + 1us }))
-    expect team.hero("at={at}") == "flash"
-    expect team.hero("at={at - 1us}") == "nothing" and team.hero("at={at + 1us}") == "nothing"
+    expect shown_to(team.storefront, "at={at}") == "flash.1 null"
+    expect shown_to(team.storefront, "at={at - 1us}") == "null null"
+      and shown_to(team.storefront, "at={at + 1us}") == "null null"
 
     until_start = team.author.get("/pages/home/timeline?ends_at={at + 1us}")
     expect until_start.int_at("changes.size") == 1
@@ -423,7 +426,9 @@ test "every placement of the longest plan is found" {
     placements =
       List.filled_by(200, n => samples.place([("hero", "daily")], 1, samples.days(n, n + 1)))
     team.launch(json.encode(samples.campaign(1, [samples.banner("daily")], placements).plan))
-    for n in 0..200 { expect team.hero("at={samples.day(n)}") == "daily" }
+    for n in 0..200 {
+      expect shown_to(team.storefront, "at={samples.day(n)}") == "daily.1 null"
+    }
   })
 }
 
@@ -510,13 +515,11 @@ test "a saved plan whose link would now be refused doesn't take its page down" {
     }
 
     expect team.approve(1, 2).status() == 200
-    expect team.hero("") == "sale"
+    expect shown_to(team.storefront) == "sale.2 null"
   })
 }
 
 // ## Rejecting
-
-const in_2030: Str = "at=2030-01-02T00:00:00Z"
 
 // Campaign 1's revision 1 is approved. From 2030 on it shows "gold" to that audience, and "all" to
 // everyone else. Its revision 2 is pending, and would show "next".
@@ -550,7 +553,7 @@ test "rejecting a draft withdraws it, and leaves the live revision alone" {
       expect statuses(planner) == ["approved", "withdrawn"]
     }
 
-    expect team.hero(in_2030) == "all"
+    expect shown_to(team.storefront, at_hour(24)) == "all.1 null"
     expect is_conflict(team.approve(1, 2), "withdrawn")
   })
 }
@@ -562,10 +565,10 @@ test "once a draft is approved, it can be withdrawn but not rejected" {
     expect is_conflict(team.reject(1, 2), "approved")
     expect is_conflict(team.reject(1, 1), "replaced")
     expect statuses(team.editor) == ["replaced", "approved"]
-    expect team.hero(in_2030) == "next"
+    expect shown_to(team.storefront, at_hour(24)) == "next.2 null"
 
     expect team.withdraw(1, 2).status() == 200
-    expect team.hero(in_2030) == "nothing"
+    expect shown_to(team.storefront, at_hour(24)) == "null null"
   })
 }
 
@@ -596,7 +599,10 @@ test "when an approval and a reject race, just one succeeds, and the page is nev
     team = set_up_with_draft()
     first = each(0, 1)
     replies = simulate(only: [], () => tasks.map_index(3, i => {
-      if i == 2 { return team.storefront.get("/pages/home/lineup?{in_2030}") }
+      if i == 2 {
+        return team.storefront.get("/pages/home/lineup?{at_hour(24)}")
+      }
+
       if i == first { team.approve(1, 2) } else { team.reject(1, 2) }
     }))
 
@@ -605,11 +611,11 @@ test "when an approval and a reject race, just one succeeds, and the page is nev
     if approval.status() == 200 {
       expect is_conflict(rejection, "approved")
       expect statuses(team.editor) == ["replaced", "approved"]
-      expect meanwhile is "all" | "next" and team.hero(in_2030) == "next"
+      expect meanwhile is "all" | "next" and shown_to(team.storefront, at_hour(24)) == "next.2 null"
     } else {
       expect rejection.status() == 200 and is_conflict(approval, "withdrawn")
       expect statuses(team.editor) == ["approved", "withdrawn"]
-      expect meanwhile == "all" and team.hero(in_2030) == "all"
+      expect meanwhile == "all" and shown_to(team.storefront, at_hour(24)) == "all.1 null"
     }
   })
 }
@@ -625,7 +631,7 @@ fn is_unknown_name(reply: Reply, name: Str) -> Bool {
 test "a misspelt query name is refused, and the reply names the first" {
   with_server(() => {
     team = set_up_with_draft()
-    path = "/pages/home/lineup?{in_2030}"
+    path = "/pages/home/lineup?{at_hour(24)}"
     for (query, name) in [
       ("audiences=gold", "audiences"),
       ("Audience=gold&x=1", "Audience"),
@@ -650,18 +656,21 @@ test "a known query name may be encoded, have an empty value, or have a spare & 
   with_server(() => {
     team = set_up_with_draft()
     for query in ["audience=gold", "%61udience=gold", "&audience=gold&"] {
-      expect team.hero("{in_2030}&{query}") == "gold"
+      expect shown_to(team.storefront, "{at_hour(24)}&{query}") == "gold.1 null"
     }
 
-    for query in ["audience=", "audience", ""] { expect team.hero("{in_2030}&{query}") == "all" }
-    expect team.storefront.call("HEAD", "/pages/home/lineup?{in_2030}", "").status() == 200
+    for query in ["audience=", "audience", ""] {
+      expect shown_to(team.storefront, "{at_hour(24)}&{query}") == "all.1 null"
+    }
+
+    expect team.storefront.call("HEAD", "/pages/home/lineup?{at_hour(24)}", "").status() == 200
   })
 }
 
 test "one route's query name is unknown to another, and the health check takes any" {
   with_server(() => {
     editor = set_up_with_draft().editor
-    expect is_unknown_name(editor.get("/pages/home/timeline?{in_2030}"), "at")
+    expect is_unknown_name(editor.get("/pages/home/timeline?{at_hour(24)}"), "at")
     expect is_unknown_name(editor.get("/revisions?state=pending"), "state")
     expect is_unknown_name(editor.get("/reports/never-seen?page=home"), "page")
     expect editor.get("/revisions?campaign=1&status=pending&limit=1").int_at("items.0.revision")
@@ -684,7 +693,7 @@ test "an approval that asks for a dry run approves nothing, and doesn't use up i
       "dry_run",
     )
     expect statuses(team.editor) == ["approved", "pending"]
-    expect team.hero(in_2030) == "all"
+    expect shown_to(team.storefront, at_hour(24)) == "all.1 null"
     expect editor.post("/campaigns/1/revisions/2/approve", "").status() == 200
   })
 }
@@ -823,35 +832,31 @@ fn set_up_spring() -> Team {
   team
 }
 
-fn home_at_7(query: Str) -> Text { "/pages/home/lineup?at={hour(7)}&{query}" }
-
 // A banner's key and revision, such as "sale.1".
 fn label(banner: lineup.Card?) -> Text {
   card = banner else return "null"
   "{card.key}.{card.revision}"
 }
 
-fn labels(reply: Reply) -> Text {
-  json.decode<LineupSent>(reply.body).positions.map(each => label(each.banner)).join(" ")
-}
+fn labels(sent: LineupSent) -> Text { sent.positions.map(each => label(each.banner)).join(" ") }
 
 test "a preview shows a draft in the lineup and the timeline, and changes nothing" {
   with_server(() => {
     team = set_up_spring()
     before = saved_rows()
     for planner in [team.editor, team.author] {
-      expect labels(planner.get(home_at_7("preview=4.1"))) == "flash.1 tips.1"
-      expect labels(planner.get(home_at_7("preview=4.1&audience=gold"))) == "vip.1 tips.1"
+      expect shown_to(planner, "{at_hour(7)}&preview=4.1") == "flash.1 tips.1"
+      expect shown_to(planner, "{at_hour(7)}&preview=4.1&audience=gold") == "vip.1 tips.1"
 
       reply = planner.get("/pages/home/timeline?starts_at={hour(5)}&ends_at={hour(9)}&preview=4.1")
       sent = json.decode<TimelineSent>(reply.body)
-      expect sent.first.positions.map(each => label(each.banner)) == ["sale.1", "shoe.1"]
+      expect labels(sent.first) == "sale.1 shoe.1"
       expect sent.changes.map(change => (change.at, label(change.banner)))
         == [(hour(6), "flash.1"), (hour(6), "tips.1"), (hour(8), "sale.1"), (hour(8), "shoe.1")]
     }
 
     for query in ["", "preview=", "preview"] {
-      expect labels(team.storefront.get(home_at_7(query))) == "sale.1 shoe.1"
+      expect shown_to(team.storefront, "{at_hour(7)}&{query}") == "sale.1 shoe.1"
     }
 
     expect team.editor.get("/campaigns/4/revisions/1").text_at("summary.status") == "pending"
@@ -863,9 +868,9 @@ test "a tie between previewed revisions goes to the older campaign, in whichever
   with_server(() => {
     team = set_up_spring()
     _ = team.author.put("/campaigns/2/revisions/2", spring_plan(set_priority: 7))
-    expect labels(team.editor.get(home_at_7("preview=4.1,2.2"))) == "sale.2 shoe.2"
-    expect labels(team.editor.get(home_at_7("preview=2.2%2C4.1"))) == "sale.2 shoe.2"
-    expect labels(team.editor.get(home_at_7("preview=4.1,2.1"))) == "flash.1 tips.1"
+    expect shown_to(team.editor, "{at_hour(7)}&preview=4.1,2.2") == "sale.2 shoe.2"
+    expect shown_to(team.editor, "{at_hour(7)}&preview=2.2%2C4.1") == "sale.2 shoe.2"
+    expect shown_to(team.editor, "{at_hour(7)}&preview=4.1,2.1") == "flash.1 tips.1"
   })
 }
 
@@ -873,8 +878,8 @@ test "a previewed revision takes the approved one off a page that it doesn't nam
   with_server(() => {
     team = set_up_spring()
     _ = team.author.put("/campaigns/2/revisions/2", spring_plan(5, "sprnig", "kart"))
-    expect labels(team.editor.get("/pages/cart/lineup?at={hour(5)}")) == "code.1"
-    expect labels(team.editor.get("/pages/cart/lineup?at={hour(5)}&preview=2.2")) == "null"
+    expect shown_to(team.editor, at_hour(5), "cart") == "code.1"
+    expect shown_to(team.editor, "{at_hour(5)}&preview=2.2", "cart") == "null"
   })
 }
 
@@ -906,8 +911,7 @@ test "a preview's list has to be well formed, with up to 20 campaigns and none t
     }
 
     all = List.filled_by(21, i => "{i + 1}.1")
-    expect labels(team.editor.get("/pages/home/lineup?preview={all[..20].join(",")}"))
-      == "c20.1 null"
+    expect shown_to(team.editor, "preview={all[..20].join(",")}") == "c20.1 null"
 
     malformed = "4 4. .1 4.1.1 4.1, ,4.1 , a.1 -4.1 %2B4.1 4.1,+2.1 %20 %ff 9223372036854775808.1"
     for list in "{malformed} 4.1,4.1 4.1,2.1,04.2 99.1,99.2 {all.join(",")}".words() {
@@ -1065,7 +1069,7 @@ test "a revision's number alone is no difference, and an endless difference has 
     ]
     expect not reply.json_at("views.1").contains("ends_at")
     expect is_conflict(team.impact(1, 2), "replaced")
-    expect is_conflict(team.editor.get(home_at_7("preview=1.2")), "replaced")
+    expect is_conflict(team.editor.get("/pages/home/lineup?{at_hour(7)}&preview=1.2"), "replaced")
   })
 }
 
@@ -1200,10 +1204,6 @@ fn Team.paused_in(self, campaign: Int, revision: Int) -> Text {
   @author.get("/campaigns/{campaign}/revisions/{revision}").json_at("paused")
 }
 
-fn Team.shown(self, page: Str, at_hour: Int) -> Text {
-  labels(@storefront.get("/pages/{page}/lineup?at={hour(at_hour)}"))
-}
-
 test "a paused banner is off every page until it's resumed, and either can be repeated" {
   with_server(() => {
     team = set_up_sale()
@@ -1211,14 +1211,16 @@ test "a paused banner is off every page until it's resumed, and either can be re
     for _ in 0..2 {
       reply = team.pause(2, 1, "sale")
       expect reply.status() == 200 and reply.body == `{"paused":["sale"]}`
-      expect team.shown("home", 4) == "new.1 tips.1"
-      expect team.shown("home", 7) == "spare.1 tips.1" and team.shown("cart", 7) == "null"
+      expect shown_to(team.storefront, at_hour(4)) == "new.1 tips.1"
+      expect shown_to(team.storefront, at_hour(7)) == "spare.1 tips.1"
+        and shown_to(team.storefront, at_hour(7), "cart") == "null"
     }
 
     for _ in 0..2 {
       reply = team.resume(2, 1, "sale")
       expect reply.status() == 200 and reply.body == `{"paused":[]}`
-      expect team.shown("home", 7) == "sale.1 tips.1" and team.shown("cart", 7) == "sale.1"
+      expect shown_to(team.storefront, at_hour(7)) == "sale.1 tips.1"
+        and shown_to(team.storefront, at_hour(7), "cart") == "sale.1"
       expect saved_rows() == before
     }
   })
@@ -1231,7 +1233,7 @@ test "the timeline leaves out a paused banner, even after a restart" {
     path = "/pages/home/timeline?starts_at={hour(0)}"
     reply = team.storefront.get(path)
     sent = json.decode<TimelineSent>(reply.body)
-    expect sent.first.positions.map(each => label(each.banner)) == ["new.1", "null"]
+    expect labels(sent.first) == "new.1 null"
     expect sent.changes.map(change => (change.at, "{change.position} {label(change.banner)}")) == [
       (hour(4), "left tips.1"),
       (hour(5), "hero spare.1"),
@@ -1273,11 +1275,11 @@ test "a banner stays paused in previews and impacts, and when its revision is ap
     _ = team.pause(2, 1, "sale")
     expect views_in(team.impact(2, 1)).is_empty()
     expect_gaps(team.impact(2, 1), [gap(0, hours(4, 12), "paused"), gap(2, hours(4, 12), "paused")])
-    expect labels(team.editor.get(home_at_7("preview=2.1"))) == "spare.1 tips.1"
+    expect shown_to(team.editor, "{at_hour(7)}&preview=2.1") == "spare.1 tips.1"
     expect views_in(team.item_impact(:offer("spring"), [])).is_empty()
 
     expect team.approve(2, 1).status() == 200
-    expect team.shown("home", 7) == "spare.1 tips.1"
+    expect shown_to(team.storefront, at_hour(7)) == "spare.1 tips.1"
   })
 }
 
@@ -1297,7 +1299,7 @@ test "approving a revision that corrects a paused banner brings it back" {
     expect is_conflict(team.pause(2, 2, "sale"), "pending")
 
     _ = team.approve(2, 2)
-    expect team.paused_in(2, 2) == "[]" and team.shown("home", 7) == "sale.2 tips.2"
+    expect team.paused_in(2, 2) == "[]" and shown_to(team.storefront, at_hour(7)) == "sale.2 tips.2"
     expect is_conflict(team.resume(2, 1, "sale"), "replaced")
 
     _ = team.pause(2, 2, "tips")
@@ -1339,14 +1341,15 @@ test "pausing one banner of a set takes down the set, until none of its banners 
   with_server(() => {
     team = set_up_spring()
     expect team.pause(2, 1, "shoe").body == `{"paused":["shoe"]}`
-    expect team.shown("home", 7) == "new.1 tips.1" and team.shown("cart", 7) == "code.1"
+    expect shown_to(team.storefront, at_hour(7)) == "new.1 tips.1"
+      and shown_to(team.storefront, at_hour(7), "cart") == "code.1"
 
     _ = team.pause(2, 1, "code")
     expect team.pause(2, 1, "sale").body == `{"paused":["sale","shoe","code"]}`
     _ = team.resume(2, 1, "shoe")
-    expect team.shown("home", 7) == "new.1 tips.1"
+    expect shown_to(team.storefront, at_hour(7)) == "new.1 tips.1"
     _ = team.resume(2, 1, "sale")
-    expect team.shown("home", 7) == "sale.1 shoe.1"
+    expect shown_to(team.storefront, at_hour(7)) == "sale.1 shoe.1"
   })
 }
 
@@ -1386,7 +1389,8 @@ test "when editors pause and resume a revision's banners at once, no change is l
       `["sale","tips"]`,
       `["sale"]`,
     ) | (`["sale"]`, "[]")
-    expect team.paused_in(2, 1) == `["sale"]` and team.shown("home", 7) == "spare.1 tips.1"
+    expect team.paused_in(2, 1) == `["sale"]`
+      and shown_to(team.storefront, at_hour(7)) == "spare.1 tips.1"
   })
 }
 
@@ -1405,7 +1409,7 @@ test "a pause that races the approval of its correction never reaches the new re
       expect is_conflict(replies[first], "replaced") and team.paused_in(2, 1) == "[]"
     }
 
-    expect team.paused_in(2, 2) == "[]" and team.shown("home", 7) == "sale.2 tips.2"
+    expect team.paused_in(2, 2) == "[]" and shown_to(team.storefront, at_hour(7)) == "sale.2 tips.2"
   })
 }
 
@@ -1424,7 +1428,7 @@ test "a revision that was saved before there were pauses has none" {
   test_db.run(main, database.Migrations.steps[..10], inserts: [rows_before_pauses], () => {
     team = set_up()
     expect team.editor.get("/campaigns/1/revisions/1").json_at("paused") == "[]"
-    expect team.hero("") == "old"
+    expect shown_to(team.storefront) == "old.1 null"
   })
 }
 
@@ -1528,8 +1532,8 @@ test "an unchanged banner stays paused in a draft's preview, its impact and its 
     team =
       set_up_live(live_plan(tips: plan.Banner { ..samples.banner("tips"), headline: "More tips" }))
     for key in ["sale", "tips"] { _ = team.pause(1, 1, key) }
-    expect team.shown("home", 5) == "new.1 null"
-    expect labels(team.editor.get("/pages/home/lineup?at={hour(5)}&preview=1.2")) == "new.1 tips.2"
+    expect shown_to(team.storefront, at_hour(5)) == "new.1 null"
+    expect shown_to(team.editor, "{at_hour(5)}&preview=1.2") == "new.1 tips.2"
     expect views_in(team.impact(1, 2)) == ["home null [left 0- null > tips.2]"]
     expect_gaps(team.impact(1, 2), [gap(0, hours(0), "paused")])
     expect team.paused_in(1, 2) == "[]"
@@ -1537,15 +1541,15 @@ test "an unchanged banner stays paused in a draft's preview, its impact and its 
     for _ in 0..2 {
       expect team.approve(1, 2).body
         == `{"campaign":1,"revision":2,"status":"approved","paused":["sale"]}`
-      expect team.shown("home", 5) == "new.1 tips.2"
+      expect shown_to(team.storefront, at_hour(5)) == "new.1 tips.2"
     }
 
     kill()
     start([])
-    expect team.shown("home", 5) == "new.1 tips.2"
+    expect shown_to(team.storefront, at_hour(5)) == "new.1 tips.2"
 
     _ = team.resume(1, 2, "sale")
-    expect team.shown("home", 5) == "sale.2 tips.2"
+    expect shown_to(team.storefront, at_hour(5)) == "sale.2 tips.2"
     expect team.approve(1, 2).json_at("paused") == "[]"
   })
 }
@@ -1564,7 +1568,7 @@ test "a new headline, image or link ends a pause, and nothing else about a banne
     team.put_item(:offer("spring"), Availability { available: [hours(0)] })
     _ = team.pause(1, 1, "sale")
     expect team.approve(1, 2).json_at("paused") == paused
-    expect team.shown("home", 5) == "{hero} tips.2"
+    expect shown_to(team.storefront, at_hour(5)) == "{hero} tips.2"
   })
 }
 
@@ -1573,9 +1577,9 @@ test "no pause carries over from a withdrawn revision" {
     team = set_up_live()
     _ = team.pause(1, 1, "sale")
     _ = team.withdraw(1, 1)
-    expect labels(team.editor.get(home_at_7("preview=1.2"))) == "sale.2 tips.2"
+    expect shown_to(team.editor, "{at_hour(7)}&preview=1.2") == "sale.2 tips.2"
     expect team.approve(1, 2).json_at("paused") == "[]"
-    expect team.shown("home", 5) == "sale.2 tips.2"
+    expect shown_to(team.storefront, at_hour(5)) == "sale.2 tips.2"
   })
 }
 
@@ -1590,7 +1594,8 @@ test "a pause that races the approval of the same banner is either kept or refus
     (pause, approval) = (replies[first], replies[1 - first])
     expect approval.status() == 200
     if pause.status() == 200 {
-      expect team.paused_in(1, 2) == `["sale"]` and team.shown("home", 5) == "new.1 tips.2"
+      expect team.paused_in(1, 2) == `["sale"]`
+        and shown_to(team.storefront, at_hour(5)) == "new.1 tips.2"
     } else {
       expect is_conflict(pause, "replaced")
       expect team.paused_in(1, 1) == "[]" and team.paused_in(1, 2) == "[]"
@@ -1930,7 +1935,7 @@ test "a shopper who asks during an approval sees one whole revision or the other
       })
     })
 
-    expect team.hero("") == "v2"
+    expect shown_to(team.storefront) == "v2.2 null"
   })
 }
 
@@ -2111,7 +2116,7 @@ test "a time that's outside the years 0 to 9999 in UTC is saved and read back" {
     )
     team.launch(with_dates(dates, [:offer("far")]))
     expect team.catalog.put("/offers/far", available_as_written([dates])).status() == 204
-    expect team.hero("") == "sale"
+    expect shown_to(team.storefront) == "sale.1 null"
   })
 }
 
@@ -2124,6 +2129,6 @@ test "a time that the database can't hold is refused, and the very last moment r
 
     team.launch(hero_plan("always", Dates { starts_at: moment_at("2027-01-01T00:00:00Z") }))
     last = Moment.epoch() + Duration.from_ms(Int.max_value())
-    expect team.hero("at={"{last}".percent_encode()}") == "always"
+    expect shown_to(team.storefront, "at={"{last}".percent_encode()}") == "always.1 null"
   })
 }
