@@ -240,9 +240,9 @@ test "a retry doesn't add a campaign twice, even if a reply is lost" {
 
 data Team { catalog: TestClient, author: TestClient, editor: TestClient, storefront: TestClient }
 
-// Makes an account for each role, and the home page.
+// Makes an account for each role, and the page "home", with the positions "hero" and "left".
 fn set_up() -> Team {
-  expect admin().put("/pages/home", `{"positions":["hero","side"]}`).status() == 204
+  put_page(Page { name: "home", positions: ["hero", "left"] })
   Team {
     catalog: add_account(:catalog),
     author: add_account(:merchandiser),
@@ -263,8 +263,8 @@ fn Team.withdraw(self, campaign: Int, revision: Int = 1) -> Reply {
   @author.post("/campaigns/{campaign}/revisions/{revision}/withdraw", "")
 }
 
-fn Team.revise(self, revision: Int) -> Reply {
-  @author.put("/campaigns/1/revisions/{revision}", hero_plan("v{revision}"))
+fn Team.revise(self, campaign: Int, revision: Int, plan: Str) -> Reply {
+  @author.put("/campaigns/{campaign}/revisions/{revision}", plan)
 }
 
 test "an approved revision stays until another is approved, or it's withdrawn" {
@@ -274,14 +274,14 @@ test "an approved revision stays until another is approved, or it's withdrawn" {
     expect team.approve(1).status() == 200 and team.approve(1).status() == 200
     expect team.author.get("/campaigns/1/revisions/1").int_at("summary.approver") == 3
 
-    _ = team.revise(2)
-    _ = team.revise(3)
+    _ = team.revise(1, 2, hero_plan("v2"))
+    _ = team.revise(1, 3, hero_plan("v3"))
     expect team.approve(1, 2).text_at("code") == "replaced"
     expect team.withdraw(1, 3).status() == 200
     expect team.approve(1, 3).text_at("code") == "withdrawn"
     expect statuses(team.editor) == ["approved", "replaced", "withdrawn"]
 
-    _ = team.revise(4)
+    _ = team.revise(1, 4, hero_plan("v4"))
     expect team.approve(1, 4).status() == 200
     expect team.withdraw(1, 1).text_at("code") == "replaced"
     expect statuses(team.editor) == ["replaced", "replaced", "withdrawn", "approved"]
@@ -295,7 +295,11 @@ test "an approval that races a revision never covers the new plan" {
     _ = team.author.post("/campaigns", hero_plan("v1"))
     first = each(0, 1)
     replies = tasks.map_index(2, i => {
-      if i == first { team.approve(1).status() } else { team.revise(2).status() }
+      if i == first {
+        team.approve(1).status()
+      } else {
+        team.revise(1, 2, hero_plan("v2")).status()
+      }
     })
 
     expect replies[1 - first] == 201
@@ -367,7 +371,7 @@ test "next Friday's lineup follows the offer as another team changes it" {
     expect team.storefront.get("/pages/home/lineup?{friday}").body
       == `{"at":"2027-03-05T00:00:00.000Z","positions":[{"position":"hero","banner":`
         + `{"campaign":2,"revision":1,"key":"sale","headline":"sale","image":"/a.png","link":"/a"}},`
-        + `{"position":"side","banner":null}]}`
+        + `{"position":"left","banner":null}]}`
     expect shown_to(team.storefront, "at={march(4)}") == "sale.1 null"
       and shown_to(team.storefront, "at={march(6)}") == "plain.1 null"
 
@@ -382,7 +386,7 @@ test "shoppers see a revision only while it's approved" {
     _ = team.author.post("/campaigns", hero_plan("v1"))
     expect shown_to(team.storefront) == "null null"
     _ = team.approve(1)
-    _ = team.revise(2)
+    _ = team.revise(1, 2, hero_plan("v2"))
     expect shown_to(team.storefront) == "v1.1 null"
     _ = team.approve(1, 2)
     expect shown_to(team.storefront) == "v2.2 null"
@@ -521,31 +525,13 @@ test "a saved plan whose link would now be refused doesn't take its page down" {
 
 // ## Rejecting
 
-// Campaign 1's revision 1 is approved. From 2030 on it shows "gold" to that audience, and "all" to
-// everyone else. Its revision 2 is pending, and would show "next".
-fn set_up_with_draft() -> Team {
-  team = set_up()
-  dates = hours(0)
-  live = samples.campaign(
-    1,
-    [samples.banner("all"), samples.banner("gold")],
-    [
-      samples.place([("hero", "all")], 1, dates),
-      samples.place([("hero", "gold")], 5, dates, ["gold"]),
-    ],
-  )
-  team.launch(json.encode(live.plan))
-  expect team.author.put("/campaigns/1/revisions/2", hero_plan("next", dates)).status() == 201
-  team
-}
-
 fn is_conflict(reply: Reply, code: Str) -> Bool {
   reply.status() == 409 and reply.text_at("code") == code
 }
 
 test "rejecting a draft withdraws it, and leaves the live revision alone" {
   with_server(() => {
-    team = set_up_with_draft()
+    team = set_up_live_and_draft()
     for planner in [team.editor, team.author] {
       reply = planner.post("/campaigns/1/revisions/2/reject", "")
       expect reply.status() == 200
@@ -553,30 +539,30 @@ test "rejecting a draft withdraws it, and leaves the live revision alone" {
       expect statuses(planner) == ["approved", "withdrawn"]
     }
 
-    expect shown_to(team.storefront, at_hour(24)) == "all.1 null"
+    expect shown_to(team.storefront, at_hour(5)) == "sale.1 tips.1"
     expect is_conflict(team.approve(1, 2), "withdrawn")
   })
 }
 
 test "once a draft is approved, it can be withdrawn but not rejected" {
   with_server(() => {
-    team = set_up_with_draft()
+    team = set_up_live_and_draft()
     expect team.approve(1, 2).status() == 200
     expect is_conflict(team.reject(1, 2), "approved")
     expect is_conflict(team.reject(1, 1), "replaced")
     expect statuses(team.editor) == ["replaced", "approved"]
-    expect shown_to(team.storefront, at_hour(24)) == "next.2 null"
+    expect shown_to(team.storefront, at_hour(5)) == "sale.2 tips.2"
 
     expect team.withdraw(1, 2).status() == 200
-    expect shown_to(team.storefront, at_hour(24)) == "null null"
+    expect shown_to(team.storefront, at_hour(5)) == "new.1 null"
   })
 }
 
 test "a reject that's refused changes nothing" {
   with_server(() => {
-    team = set_up_with_draft()
+    team = set_up_live_and_draft()
     expect team.storefront.post("/campaigns/1/revisions/2/reject", "").status() == 403
-    expect team.reject(1, 3).status() == 404 and team.reject(2, 2).status() == 404
+    expect team.reject(1, 3).status() == 404 and team.reject(3, 2).status() == 404
     expect is_conflict(team.editor.post("/campaigns/1/revisions/1/reject", ""), "approved")
     expect statuses(team.editor) == ["approved", "pending"]
   })
@@ -584,10 +570,10 @@ test "a reject that's refused changes nothing" {
 
 test "a reject's idempotency key gets the same reply again, and can't be used for another" {
   with_server(() => {
-    team = set_up_with_draft()
+    team = set_up_live_and_draft()
     editor = team.editor.with_header("idempotency-key", "k")
     first = editor.post("/campaigns/1/revisions/2/reject", "")
-    _ = team.revise(3)
+    _ = team.revise(1, 3, hero_plan("v3"))
     expect editor.post("/campaigns/1/revisions/2/reject", "").body == first.body
     expect is_conflict(editor.post("/campaigns/1/revisions/3/reject", ""), "key_reused")
     expect statuses(team.editor) == ["approved", "withdrawn", "pending"]
@@ -596,26 +582,28 @@ test "a reject's idempotency key gets the same reply again, and can't be used fo
 
 test "when an approval and a reject race, just one succeeds, and the page is never empty" {
   with_server(() => {
-    team = set_up_with_draft()
+    team = set_up_live_and_draft()
     first = each(0, 1)
     replies = simulate(only: [], () => tasks.map_index(3, i => {
       if i == 2 {
-        return team.storefront.get("/pages/home/lineup?{at_hour(24)}")
+        return team.storefront.get("/pages/home/lineup?{at_hour(5)}")
       }
 
       if i == first { team.approve(1, 2) } else { team.reject(1, 2) }
     }))
 
     (approval, rejection) = (replies[first], replies[1 - first])
-    meanwhile = replies[2].text_at("positions.0.banner.key")
+    meanwhile = labels(json.decode<LineupSent>(replies[2].body))
     if approval.status() == 200 {
       expect is_conflict(rejection, "approved")
       expect statuses(team.editor) == ["replaced", "approved"]
-      expect meanwhile is "all" | "next" and shown_to(team.storefront, at_hour(24)) == "next.2 null"
+      expect meanwhile is "sale.1 tips.1" | "sale.2 tips.2"
+        and shown_to(team.storefront, at_hour(5)) == "sale.2 tips.2"
     } else {
       expect rejection.status() == 200 and is_conflict(approval, "withdrawn")
       expect statuses(team.editor) == ["approved", "withdrawn"]
-      expect meanwhile == "all" and shown_to(team.storefront, at_hour(24)) == "all.1 null"
+      expect meanwhile == "sale.1 tips.1"
+        and shown_to(team.storefront, at_hour(5)) == "sale.1 tips.1"
     }
   })
 }
@@ -630,8 +618,8 @@ fn is_unknown_name(reply: Reply, name: Str) -> Bool {
 
 test "a misspelt query name is refused, and the reply names the first" {
   with_server(() => {
-    team = set_up_with_draft()
-    path = "/pages/home/lineup?{at_hour(24)}"
+    team = set_up_live_and_draft()
+    path = "/pages/home/lineup?{at_hour(5)}"
     for (query, name) in [
       ("audiences=gold", "audiences"),
       ("Audience=gold&x=1", "Audience"),
@@ -654,23 +642,24 @@ test "a misspelt query name is refused, and the reply names the first" {
 
 test "a known query name may be encoded, have an empty value, or have a spare & beside it" {
   with_server(() => {
-    team = set_up_with_draft()
+    team = set_up_live_and_draft()
+    team.launch(vip_plan())
     for query in ["audience=gold", "%61udience=gold", "&audience=gold&"] {
-      expect shown_to(team.storefront, "{at_hour(24)}&{query}") == "gold.1 null"
+      expect shown_to(team.storefront, "{at_hour(5)}&{query}") == "vip.1 tips.1"
     }
 
     for query in ["audience=", "audience", ""] {
-      expect shown_to(team.storefront, "{at_hour(24)}&{query}") == "all.1 null"
+      expect shown_to(team.storefront, "{at_hour(5)}&{query}") == "sale.1 tips.1"
     }
 
-    expect team.storefront.call("HEAD", "/pages/home/lineup?{at_hour(24)}", "").status() == 200
+    expect team.storefront.call("HEAD", "/pages/home/lineup?{at_hour(5)}", "").status() == 200
   })
 }
 
 test "one route's query name is unknown to another, and the health check takes any" {
   with_server(() => {
-    editor = set_up_with_draft().editor
-    expect is_unknown_name(editor.get("/pages/home/timeline?{at_hour(24)}"), "at")
+    editor = set_up_live_and_draft().editor
+    expect is_unknown_name(editor.get("/pages/home/timeline?{at_hour(5)}"), "at")
     expect is_unknown_name(editor.get("/revisions?state=pending"), "state")
     expect is_unknown_name(editor.get("/reports/never-seen?page=home"), "page")
     expect editor.get("/revisions?campaign=1&status=pending&limit=1").int_at("items.0.revision")
@@ -682,7 +671,7 @@ test "one route's query name is unknown to another, and the health check takes a
 
 test "an approval that asks for a dry run approves nothing, and doesn't use up its key" {
   with_server(() => {
-    team = set_up_with_draft()
+    team = set_up_live_and_draft()
     var editor = team.editor.with_header("idempotency-key", "k")
     if each(false, true) {
       editor = editor.with_header("origin", "https://other.example")
@@ -693,7 +682,7 @@ test "an approval that asks for a dry run approves nothing, and doesn't use up i
       "dry_run",
     )
     expect statuses(team.editor) == ["approved", "pending"]
-    expect shown_to(team.storefront, at_hour(24)) == "all.1 null"
+    expect shown_to(team.storefront, at_hour(5)) == "sale.1 tips.1"
     expect editor.post("/campaigns/1/revisions/2/approve", "").status() == 200
   })
 }
@@ -813,21 +802,25 @@ fn spring_plan(
   })
 }
 
-// Campaigns 1 to 3 are approved: the fallbacks, the spring sale and "vip". 4.1 is pending.
-fn set_up_spring() -> Team {
+fn vip_plan() -> Text {
+  json.encode(Plan {
+    name: "vip",
+    banners: [samples.banner("vip")],
+    placements: [samples.place([("hero", "vip")], 9, hours(0, 20), ["gold"])],
+  })
+}
+
+// Campaign 2 has a set that depends on an offer and a product, with campaign 1's fallbacks behind
+// it. Campaign 3's "vip" outranks it for the audience "gold". Those are approved, and 4.1 is a
+// pending "flash" that would break up the set from hour 6 to hour 8.
+fn set_up_set_and_rivals() -> Team {
   team = set_up()
-  put_page(Page { name: "home", positions: ["hero", "left"] })
   put_page(Page { name: "cart", positions: ["top"] })
   team.put_item(:offer("spring"), Availability { available: [hours(2, 10)] })
   team.put_item(:product("boots"), Availability { available: [hours(0, 11)] })
   team.launch(fallback_plan())
   team.launch(spring_plan())
-  team.launch(json.encode(Plan {
-    name: "vip",
-    banners: [samples.banner("vip")],
-    placements: [samples.place([("hero", "vip")], 9, hours(0, 20), ["gold"])],
-  }))
-
+  team.launch(vip_plan())
   _ = team.author.post("/campaigns", hero_plan("flash", hours(6, 8), 7))
   team
 }
@@ -842,7 +835,7 @@ fn labels(sent: LineupSent) -> Text { sent.positions.map(each => label(each.bann
 
 test "a preview shows a draft in the lineup and the timeline, and changes nothing" {
   with_server(() => {
-    team = set_up_spring()
+    team = set_up_set_and_rivals()
     before = saved_rows()
     for planner in [team.editor, team.author] {
       expect shown_to(planner, "{at_hour(7)}&preview=4.1") == "flash.1 tips.1"
@@ -866,8 +859,8 @@ test "a preview shows a draft in the lineup and the timeline, and changes nothin
 
 test "a tie between previewed revisions goes to the older campaign, in whichever order they come" {
   with_server(() => {
-    team = set_up_spring()
-    _ = team.author.put("/campaigns/2/revisions/2", spring_plan(set_priority: 7))
+    team = set_up_set_and_rivals()
+    _ = team.revise(2, 2, spring_plan(set_priority: 7))
     expect shown_to(team.editor, "{at_hour(7)}&preview=4.1,2.2") == "sale.2 shoe.2"
     expect shown_to(team.editor, "{at_hour(7)}&preview=2.2%2C4.1") == "sale.2 shoe.2"
     expect shown_to(team.editor, "{at_hour(7)}&preview=4.1,2.1") == "flash.1 tips.1"
@@ -876,8 +869,8 @@ test "a tie between previewed revisions goes to the older campaign, in whichever
 
 test "a previewed revision takes the approved one off a page that it doesn't name itself" {
   with_server(() => {
-    team = set_up_spring()
-    _ = team.author.put("/campaigns/2/revisions/2", spring_plan(5, "sprnig", "kart"))
+    team = set_up_set_and_rivals()
+    _ = team.revise(2, 2, spring_plan(5, "sprnig", "kart"))
     expect shown_to(team.editor, at_hour(5), "cart") == "code.1"
     expect shown_to(team.editor, "{at_hour(5)}&preview=2.2", "cart") == "null"
   })
@@ -885,7 +878,7 @@ test "a previewed revision takes the approved one off a page that it doesn't nam
 
 test "only a planner may ask for a preview, whatever it names" {
   with_server(() => {
-    team = set_up_spring()
+    team = set_up_set_and_rivals()
     for path in ["/pages/home/lineup", "/pages/home/timeline", "/pages/gone/lineup"] {
       expect anonymous().get("{path}?preview=4.1").status() == 401
       for client in [team.storefront, team.catalog, admin()] {
@@ -925,8 +918,8 @@ test "a preview's list has to be well formed, with up to 20 campaigns and none t
 
 test "a preview refuses the revisions that an approval would" {
   with_server(() => {
-    team = set_up_spring()
-    for revision in [2, 3] { _ = team.revise(revision) }
+    team = set_up_set_and_rivals()
+    for revision in [2, 3] { _ = team.revise(1, revision, hero_plan("v{revision}")) }
     _ = team.reject(4)
     for route in ["lineup", "timeline"] {
       path = "/pages/home/{route}?preview="
@@ -976,7 +969,7 @@ fn views_in(reply: Reply) -> List<Text> {
 
 test "a draft's impact has the set that it breaks up, and the audience that wouldn't notice" {
   with_server(() => {
-    team = set_up_spring()
+    team = set_up_set_and_rivals()
     before = saved_rows()
     expect views_in(team.impact(4, 1))
       == ["home null [hero 6-8 sale.1 > flash.1, left 6-8 shoe.1 > tips.1]", "home gold []"]
@@ -997,7 +990,7 @@ fn without_spring_from(first: Int) -> List<Text> {
 
 test "an offer's impact has what cutting it short would do on each page, and changes nothing" {
   with_server(() => {
-    team = set_up_spring()
+    team = set_up_set_and_rivals()
     before = saved_rows()
     cut = team.item_impact(:offer("spring"), [hours(2, 5)])
     expect views_in(cut) == without_spring_from(5) and not cut.contains("gaps")
@@ -1019,7 +1012,7 @@ test "an offer that doesn't exist yet has an impact on approved campaigns, and n
     team.launch(hero_plan("live", hours(0), 1, [:offer("soon")]))
     draft = hero_plan("secret", hours(0), 9, [:offer("soon")])
     _ = team.author.post("/campaigns", draft)
-    _ = team.author.put("/campaigns/1/revisions/2", draft)
+    _ = team.revise(1, 2, draft)
 
     // A repeated key doesn't get the earlier answer.
     retrying = Team { ..team, catalog: team.catalog.with_header("idempotency-key", "k") }
@@ -1032,7 +1025,7 @@ test "an offer that doesn't exist yet has an impact on approved campaigns, and n
 
 test "an item's impact refuses just what a PUT does" {
   with_server(() => {
-    team = set_up_spring()
+    team = set_up_set_and_rivals()
     many = List.filled_by(101, n => hours(n, n + 1))
     no_time = `{"starts_at":"2027-03-05T00:00:00.000Z","ends_at":"2027-03-05T00:00:00.000Z"}`
     for (body, status) in [
@@ -1057,11 +1050,11 @@ test "an item's impact refuses just what a PUT does" {
 
 test "a revision's number alone is no difference, and an endless difference has no end" {
   with_server(() => {
-    team = set_up_spring()
-    _ = team.author.put("/campaigns/1/revisions/2", fallback_plan())
+    team = set_up_set_and_rivals()
+    _ = team.revise(1, 2, fallback_plan())
     expect views_in(team.impact(1, 2)).is_empty()
 
-    _ = team.author.put("/campaigns/1/revisions/3", fallback_plan("More tips"))
+    _ = team.revise(1, 3, fallback_plan("More tips"))
     reply = team.impact(1, 3)
     expect views_in(reply) == [
       "home null [left 0-4 tips.1 > tips.3, left 10- tips.1 > tips.3]",
@@ -1075,15 +1068,15 @@ test "a revision's number alone is no difference, and an endless difference has 
 
 test "a revision's impact has the pages that only the approved revision is on" {
   with_server(() => {
-    team = set_up_spring()
-    _ = team.author.put("/campaigns/2/revisions/2", spring_plan(5, "sprnig", "kart"))
+    team = set_up_set_and_rivals()
+    _ = team.revise(2, 2, spring_plan(5, "sprnig", "kart"))
     expect views_in(team.impact(2, 2)) == without_spring_from(4)
   })
 }
 
 test "an impact refuses a wrong role, a bad query, and a revision that can't be approved" {
   with_server(() => {
-    team = set_up_spring()
+    team = set_up_set_and_rivals()
     for client in [team.storefront, team.catalog, admin()] {
       for id in [4, 99] {
         expect client.get("/campaigns/{id}/revisions/1/impact").status() == 403
@@ -1130,7 +1123,7 @@ fn expect_gaps(reply: Reply, expected: [Text]) {
 
 test "an approved revision has no views, but may have gaps" {
   with_server(() => {
-    team = set_up_spring()
+    team = set_up_set_and_rivals()
     expect_gaps(team.impact(4, 1), [])
     expect views_in(team.impact(2, 1)).is_empty()
     expect_gaps(team.impact(2, 1), [
@@ -1145,8 +1138,8 @@ test "an approved revision has no views, but may have gaps" {
 
 test "a draft's gaps show a misspelt offer and a misspelt page" {
   with_server(() => {
-    team = set_up_spring()
-    _ = team.author.put("/campaigns/2/revisions/2", spring_plan(5, "sprnig", "kart"))
+    team = set_up_set_and_rivals()
+    _ = team.revise(2, 2, spring_plan(5, "sprnig", "kart"))
     expect_gaps(team.impact(2, 2), [
       gap(0, hours(4, 11), "unavailable", [:offer("sprnig")]),
       gap(0, hours(11, 12), "unavailable", [:offer("sprnig"), :product("boots")]),
@@ -1157,7 +1150,7 @@ test "a draft's gaps show a misspelt offer and a misspelt page" {
 
 test "a position that's taken off its page leaves a gap with no end" {
   with_server(() => {
-    team = set_up_spring()
+    team = set_up_set_and_rivals()
     put_page(Page { name: "home", positions: ["hero"] })
     expect_gaps(team.impact(1, 1), [gap(1, hours(0), "no_such_position")])
   })
@@ -1165,9 +1158,9 @@ test "a position that's taken off its page leaves a gap with no end" {
 
 // ## Pausing
 
-fn sale_and_tips(sale_headline: plan.Line = "Sale") -> Text {
+fn two_page_sale(sale_headline: plan.Line = "Sale") -> Text {
   json.encode(Plan {
-    name: "sale and tips",
+    name: "two-page sale",
     banners: [
       plan.Banner { ..samples.banner("sale", [:offer("spring")]), headline: sale_headline },
       samples.banner("tips"),
@@ -1180,14 +1173,14 @@ fn sale_and_tips(sale_headline: plan.Line = "Sale") -> Text {
   })
 }
 
-// Campaigns 1 to 3 are approved: "new", "sale" with "tips", and "spare".
-fn set_up_sale() -> Team {
+// Campaign 2 has "sale" on the home page and the cart, and "tips" beside it. Behind "sale" on the
+// home page are campaign 3's "spare", and then campaign 1's "new". All are approved.
+fn set_up_two_page_sale() -> Team {
   team = set_up()
-  put_page(Page { name: "home", positions: ["hero", "left"] })
   put_page(Page { name: "cart", positions: ["top"] })
   team.put_item(:offer("spring"), Availability { available: [hours(2, 10)] })
   team.launch(hero_plan("new", hours(0)))
-  team.launch(sale_and_tips())
+  team.launch(two_page_sale())
   team.launch(hero_plan("spare", hours(5, 9), 3))
   team
 }
@@ -1206,7 +1199,7 @@ fn Team.paused_in(self, campaign: Int, revision: Int) -> Text {
 
 test "a paused banner is off every page until it's resumed, and either can be repeated" {
   with_server(() => {
-    team = set_up_sale()
+    team = set_up_two_page_sale()
     before = saved_rows()
     for _ in 0..2 {
       reply = team.pause(2, 1, "sale")
@@ -1228,7 +1221,7 @@ test "a paused banner is off every page until it's resumed, and either can be re
 
 test "the timeline leaves out a paused banner, even after a restart" {
   with_server(() => {
-    team = set_up_sale()
+    team = set_up_two_page_sale()
     _ = team.pause(2, 1, "sale")
     path = "/pages/home/timeline?starts_at={hour(0)}"
     reply = team.storefront.get(path)
@@ -1249,7 +1242,7 @@ test "the timeline leaves out a paused banner, even after a restart" {
 
 test "a campaign whose banners are all paused is reported, and keeps its plan and its status" {
   with_server(() => {
-    team = set_up_sale()
+    team = set_up_two_page_sale()
     before = team.editor.get("/campaigns/2/revisions/1")
     expect team.editor.get("/reports/never-seen").json_at("campaigns")
       == `[{"campaign":3,"revision":1,"name":"spare",`
@@ -1261,7 +1254,7 @@ test "a campaign whose banners are all paused is reported, and keeps its plan an
       == before.body.replace(`"paused":[]`, `"paused":["sale","tips"]`)
     expect team.paused_in(2, 1) == `["sale","tips"]`
     expect team.editor.get("/reports/never-seen").json_at("campaigns")
-      == `[{"campaign":2,"revision":1,"name":"sale and tips",`
+      == `[{"campaign":2,"revision":1,"name":"two-page sale",`
         + `"placements":[{"reason":"paused"},{"reason":"paused"},{"reason":"paused"}]}]`
 
     expect team.resume(2, 1, "tips").body == `{"paused":["sale"]}`
@@ -1271,7 +1264,7 @@ test "a campaign whose banners are all paused is reported, and keeps its plan an
 
 test "a banner stays paused in previews and impacts, and when its revision is approved again" {
   with_server(() => {
-    team = set_up_sale()
+    team = set_up_two_page_sale()
     _ = team.pause(2, 1, "sale")
     expect views_in(team.impact(2, 1)).is_empty()
     expect_gaps(team.impact(2, 1), [gap(0, hours(4, 12), "paused"), gap(2, hours(4, 12), "paused")])
@@ -1285,9 +1278,9 @@ test "a banner stays paused in previews and impacts, and when its revision is ap
 
 test "approving a revision that corrects a paused banner brings it back" {
   with_server(() => {
-    team = set_up_sale()
+    team = set_up_two_page_sale()
     _ = team.pause(2, 1, "sale")
-    _ = team.author.put("/campaigns/2/revisions/2", sale_and_tips("The right price"))
+    _ = team.revise(2, 2, two_page_sale("The right price"))
     expect views_in(team.impact(2, 2)) == [
       "cart null [top 4-10 null > sale.2]",
       "home null [hero 4-5 new.1 > sale.2, hero 5-9 spare.1 > sale.2, hero 9-10 new.1 > sale.2]",
@@ -1309,7 +1302,7 @@ test "approving a revision that corrects a paused banner brings it back" {
 
 test "a pause or a resume refuses a wrong role, then what's unknown, then a wrong status" {
   with_server(() => {
-    team = set_up_sale()
+    team = set_up_two_page_sale()
     action = each("pause", "resume")
     sale = "/campaigns/2/revisions/1/banners/sale/{action}"
     unknown = [
@@ -1339,7 +1332,7 @@ test "a pause or a resume refuses a wrong role, then what's unknown, then a wron
 
 test "pausing one banner of a set takes down the set, until none of its banners is paused" {
   with_server(() => {
-    team = set_up_spring()
+    team = set_up_set_and_rivals()
     expect team.pause(2, 1, "shoe").body == `{"paused":["shoe"]}`
     expect shown_to(team.storefront, at_hour(7)) == "new.1 tips.1"
       and shown_to(team.storefront, at_hour(7), "cart") == "code.1"
@@ -1367,7 +1360,7 @@ test "a banner whose key is a path's . or .. can't be named, so its pause is ref
 
 test "a pause that's retried under its idempotency key doesn't undo a later resume" {
   with_server(() => {
-    team = set_up_sale()
+    team = set_up_two_page_sale()
     retrying = Team { ..team, editor: team.editor.with_header("idempotency-key", "k") }
     first = retrying.pause(2, 1, "sale")
     _ = team.resume(2, 1, "sale")
@@ -1378,7 +1371,7 @@ test "a pause that's retried under its idempotency key doesn't undo a later resu
 
 test "when editors pause and resume a revision's banners at once, no change is lost" {
   with_server(() => {
-    team = set_up_sale()
+    team = set_up_two_page_sale()
     other = Team { ..team, editor: add_account(:editor) }
     _ = team.pause(2, 1, "tips")
     replies = simulate(only: [], () => tasks.map_index(2, i => {
@@ -1396,8 +1389,8 @@ test "when editors pause and resume a revision's banners at once, no change is l
 
 test "a pause that races the approval of its correction never reaches the new revision" {
   with_server(() => {
-    team = set_up_sale()
-    _ = team.author.put("/campaigns/2/revisions/2", sale_and_tips("The right price"))
+    team = set_up_two_page_sale()
+    _ = team.revise(2, 2, two_page_sale("The right price"))
     first = each(0, 1)
     replies = simulate(only: [], () => tasks.map_index(2, i => {
       if i == first { team.pause(2, 1, "sale") } else { team.approve(2, 2) }
@@ -1434,7 +1427,7 @@ test "a revision that was saved before there were pauses has none" {
 
 // ## Bodies
 
-fn live_plan(
+fn sale_and_tips(
   sale: plan.Banner = samples.banner("sale"),
   tips: plan.Banner = samples.banner("tips"),
   sale_priority: i32 = 5,
@@ -1449,19 +1442,19 @@ fn live_plan(
   })
 }
 
-// Campaign 1 has "sale" and "tips", and campaign 2 has "new" behind "sale". The draft is 1.2.
-fn set_up_live(draft: Str = live_plan()) -> Team {
+// Revision 1.1 is approved, with "sale" and "tips", and the draft is pending as 1.2. Campaign 2 has
+// "new" behind "sale".
+fn set_up_live_and_draft(draft: Str = sale_and_tips()) -> Team {
   team = set_up()
-  put_page(Page { name: "home", positions: ["hero", "left"] })
-  team.launch(live_plan())
+  team.launch(sale_and_tips())
   team.launch(hero_plan("new", hours(0)))
-  expect team.author.put("/campaigns/1/revisions/2", draft).status() == 201
+  expect team.revise(1, 2, draft).status() == 201
   team
 }
 
 test "a write that reads no body refuses one, and changes nothing" {
   with_server(() => {
-    team = set_up_live()
+    team = set_up_live_and_draft()
     revisions = "/campaigns/1/revisions"
     before = saved_rows()
     for (client, path, body, member) in [
@@ -1485,7 +1478,7 @@ test "a write that reads no body refuses one, and changes nothing" {
 
 test "a refused object's field is one of its members, however odd they are" {
   with_server(() => {
-    editor = set_up_live().editor
+    editor = set_up_live_and_draft().editor
     path = "/campaigns/1/revisions/1/withdraw"
     deep = "[".repeat(500) + "]".repeat(500)
     for (body, member) in [
@@ -1504,7 +1497,7 @@ test "a refused object's field is one of its members, however odd they are" {
 
 test "a body is refused after an unknown query name and 403, and before 404 and 409" {
   with_server(() => {
-    team = set_up_live()
+    team = set_up_live_and_draft()
     body = `{"banner": "sale"}`
     (live, unknown) = ("/campaigns/1/revisions/1/withdraw", "/campaigns/99/revisions/1/withdraw")
     expect team.catalog.post(live, body).status() == 403
@@ -1529,8 +1522,11 @@ test "a body is refused after an unknown query name and 403, and before 404 and 
 
 test "an unchanged banner stays paused in a draft's preview, its impact and its approval" {
   with_server(() => {
-    team =
-      set_up_live(live_plan(tips: plan.Banner { ..samples.banner("tips"), headline: "More tips" }))
+    team = set_up_live_and_draft(sale_and_tips(tips: plan.Banner {
+      ..samples.banner("tips"),
+      headline: "More tips",
+    }))
+
     for key in ["sale", "tips"] { _ = team.pause(1, 1, key) }
     expect shown_to(team.storefront, at_hour(5)) == "new.1 null"
     expect shown_to(team.editor, "{at_hour(5)}&preview=1.2") == "new.1 tips.2"
@@ -1557,14 +1553,14 @@ test "an unchanged banner stays paused in a draft's preview, its impact and its 
 test "a new headline, image or link ends a pause, and nothing else about a banner does" {
   sale = samples.banner("sale")
   (draft, paused, hero) = each(
-    (live_plan(plan.Banner { ..sale, headline: "The right price" }), "[]", "sale.2"),
-    (live_plan(plan.Banner { ..sale, image: "/other.png" }), "[]", "sale.2"),
-    (live_plan(plan.Banner { ..sale, link: "/other" }), "[]", "sale.2"),
-    (live_plan(sale_priority: 9), `["sale"]`, "new.1"),
-    (live_plan(samples.banner("sale", [:offer("spring")], "alone")), `["sale"]`, "new.1"),
+    (sale_and_tips(plan.Banner { ..sale, headline: "The right price" }), "[]", "sale.2"),
+    (sale_and_tips(plan.Banner { ..sale, image: "/other.png" }), "[]", "sale.2"),
+    (sale_and_tips(plan.Banner { ..sale, link: "/other" }), "[]", "sale.2"),
+    (sale_and_tips(sale_priority: 9), `["sale"]`, "new.1"),
+    (sale_and_tips(samples.banner("sale", [:offer("spring")], "alone")), `["sale"]`, "new.1"),
   )
   with_server(() => {
-    team = set_up_live(draft)
+    team = set_up_live_and_draft(draft)
     team.put_item(:offer("spring"), Availability { available: [hours(0)] })
     _ = team.pause(1, 1, "sale")
     expect team.approve(1, 2).json_at("paused") == paused
@@ -1574,7 +1570,7 @@ test "a new headline, image or link ends a pause, and nothing else about a banne
 
 test "no pause carries over from a withdrawn revision" {
   with_server(() => {
-    team = set_up_live()
+    team = set_up_live_and_draft()
     _ = team.pause(1, 1, "sale")
     _ = team.withdraw(1, 1)
     expect shown_to(team.editor, "{at_hour(7)}&preview=1.2") == "sale.2 tips.2"
@@ -1585,7 +1581,7 @@ test "no pause carries over from a withdrawn revision" {
 
 test "a pause that races the approval of the same banner is either kept or refused" {
   with_server(() => {
-    team = set_up_live()
+    team = set_up_live_and_draft()
     first = each(0, 1)
     replies = simulate(only: [], () => tasks.map_index(2, i => {
       if i == first { team.pause(1, 1, "sale") } else { team.approve(1, 2) }
@@ -1627,7 +1623,7 @@ fn Team.enter(self, schedule: Schedule) {
     @launch(if campaign.revision == 1 { json.encode(campaign.plan) } else { earlier })
     for revision in 2..=campaign.revision {
       plan = if revision == campaign.revision { json.encode(campaign.plan) } else { earlier }
-      _ = @author.put("/campaigns/{campaign.id}/revisions/{revision}", plan)
+      _ = @revise(campaign.id, revision, plan)
       expect @approve(campaign.id, revision).status() == 200
     }
 
@@ -1724,8 +1720,7 @@ fn Office.take_step(edit self, team: Team, step: Step, edit rng: random.Rng) {
   match step {
     :revise => {
       latest = model.random_successor(edit rng, latest)
-      path = "/campaigns/{id}/revisions/{latest.revision}"
-      expect team.author.put(path, json.encode(latest.plan)).status() == 201
+      expect team.revise(id, latest.revision, json.encode(latest.plan)).status() == 201
       @pending.add(id)
     }
     :approve => if @pending.swap_remove(id) {
@@ -1838,7 +1833,7 @@ fn Team.try_drafts(self, take schedule: Schedule, range: Dates, edit rng: random
   var drafts = List<Campaign>()
   for live in rng.sample(schedule.campaigns, min(schedule.campaigns.size, rng.between(1, 3))) {
     draft = model.random_successor(edit rng, live)
-    _ = @author.put("/campaigns/{draft.id}/revisions/{draft.revision}", json.encode(draft.plan))
+    _ = @revise(draft.id, draft.revision, json.encode(draft.plan))
     drafts.push(model.once_approved(schedule, draft))
   }
 
@@ -1902,7 +1897,7 @@ test "an impact that's asked for during an approval is wholly from before it or 
   with_server(() => {
     team = set_up()
     team.launch(hero_plan("v1", hours(0, 4)))
-    _ = team.author.put("/campaigns/1/revisions/2", hero_plan("v2", hours(6, 8)))
+    _ = team.revise(1, 2, hero_plan("v2", hours(6, 8)))
     replies = simulate(only: [], () => tasks.map_index(2, i => {
       if i == 0 { team.impact(1, 2) } else { team.approve(1, 2) }
     }))
@@ -1921,9 +1916,7 @@ test "a shopper who asks during an approval sees one whole revision or the other
     _ = team.catalog.put("/offers/old", available([march_days(1, 9)]))
     _ = team.catalog.put("/offers/new", available([march_days(1, 9)]))
     team.launch(hero_plan("v1", march_days(1, 9), 1, [:offer("old")]))
-    _ = team.author.put("/campaigns/1/revisions/2", hero_plan("v2", march_days(1, 9), 1, [
-      :offer("new"),
-    ]))
+    _ = team.revise(1, 2, hero_plan("v2", march_days(1, 9), 1, [:offer("new")]))
     simulate(only: [], () => {
       _ = tasks.map_index(2, i => {
         if i == 0 {
