@@ -4,52 +4,40 @@ import error
 import json
 import keys { FakeKeys }
 import random
-import sql
+import sql { Sql }
 import tasks
 import server/db { Schema }
-import server/scenarios { Reply, TestClient, anonymous, as_user, kill, start, wait }
+import server/scenarios { TestClient, anonymous, kill, start, wait }
 import server/test_db
-import ./access { Role }
 import ./catalog { Availability, Item }
 import ./dates { Dates }
 import ./differences { View }
 import ./gaps { Gap }
-import ./lineup
+import ./lineup { Card }
 import ./model
 import ./names { Slug }
 import ./page { Page }
-import ./plan { Placement, Plan }
+import ./plan { Banner, Line, Placement, Plan }
 import ./samples
+import ./scenes/calendar { at_hour, hour, hours, march, march_days, moment_at, range_query }
+import ./scenes/replies {
+  LineupSent, PositionSent, TimelineSent, ViewsSent, expect_gaps, gap, is_conflict, is_unknown_name,
+  label, labels, shown_to, views_in,
+}
+import ./scenes/team {
+  Team, add_account, add_without_token, admin, admin_token, available, available_as_written,
+  new_token, put_page, saved_rows, set_up, statuses, with_token,
+}
 import ./schedule { Campaign, Schedule }
-import ./timeline
-import ./unseen
+import ./unseen { Unseen }
 
 with scenarios
-
-const admin_token: Str = "the admin's token for tests"
 
 // The test database accepts any client, so its password is empty.
 with Keys, KeyChecks =
   FakeKeys.with_keys([("DATABASE_URL", "".bytes), ("ADMIN_TOKEN", admin_token.bytes)])
 
 fn with_server(scene: fn()) { test_db.run(main, database.Migrations.steps, scene) }
-
-fn with_token(name: Str, token: Str) -> TestClient {
-  as_user(name).with_header("authorization", "Bearer {token}")
-}
-
-fn admin() -> TestClient { with_token("admin", admin_token) }
-
-fn add_without_token(name: Str, role: Role) -> Int {
-  body = json.object().text("name", name).text("role", role.name).finish()
-  admin().post("/accounts", body).int_at("id")
-}
-
-fn new_token(id: Int) -> Text { admin().post("/accounts/{id}/token", "").text_at("token") }
-
-fn add_account(role: Role) -> TestClient {
-  with_token(role.name, new_token(add_without_token(role.name, role)))
-}
 
 // ## Accounts
 
@@ -97,20 +85,6 @@ test "accounts are listed in order of id, and handing out a token changes nothin
 }
 
 // ## Products and offers
-
-// A day in March 2027, at midnight. The 5th is next Friday.
-fn march(day: Int) -> Moment { samples.day(20_877 + day) }
-
-fn march_days(first: Int, end: Int) -> Dates {
-  Dates { starts_at: march(first), ends_at: march(end) }
-}
-
-fn moment_at(written: Str) -> Moment { json.decode<Moment>(json.quote(written)) }
-
-fn available(dates: [Dates]) -> Text { available_as_written(dates.map(each => json.encode(each))) }
-
-// This is for dates that no `Dates` can hold, or whose spelling matters.
-fn available_as_written(dates: [Text]) -> Text { "\{\"available\":[{dates.join(",")}]}" }
 
 test "a product and an offer each keep the dates that they were last given" {
   with_server(() => {
@@ -191,11 +165,6 @@ test "dates and items are spelt as README.md shows" {
     == `[{"offer":"spring"},{"product":"boots"}]`
 }
 
-fn statuses(planner: TestClient) -> List<Text> {
-  listed = planner.get("/revisions?campaign=1")
-  List.filled_by(listed.int_at("items.size"), i => listed.text_at("items.{i}.status"))
-}
-
 test "a new revision replaces the pending one, which can still be read" {
   with_server(() => {
     author = add_account(:merchandiser)
@@ -237,35 +206,6 @@ test "a retry doesn't add a campaign twice, even if a reply is lost" {
 }
 
 // ## Approval
-
-data Team { catalog: TestClient, author: TestClient, editor: TestClient, storefront: TestClient }
-
-// Makes an account for each role, and the page "home", with the positions "hero" and "left".
-fn set_up() -> Team {
-  put_page(Page { name: "home", positions: ["hero", "left"] })
-  Team {
-    catalog: add_account(:catalog),
-    author: add_account(:merchandiser),
-    editor: add_account(:editor),
-    storefront: add_account(:storefront),
-  }
-}
-
-fn Team.approve(self, campaign: Int, revision: Int = 1) -> Reply {
-  @editor.post("/campaigns/{campaign}/revisions/{revision}/approve", "")
-}
-
-fn Team.reject(self, campaign: Int, revision: Int = 1) -> Reply {
-  @author.post("/campaigns/{campaign}/revisions/{revision}/reject", "")
-}
-
-fn Team.withdraw(self, campaign: Int, revision: Int = 1) -> Reply {
-  @author.post("/campaigns/{campaign}/revisions/{revision}/withdraw", "")
-}
-
-fn Team.revise(self, campaign: Int, revision: Int, plan: Str) -> Reply {
-  @author.put("/campaigns/{campaign}/revisions/{revision}", plan)
-}
 
 test "an approved revision stays until another is approved, or it's withdrawn" {
   with_server(() => {
@@ -345,17 +285,6 @@ test "the database refuses a changed plan, an approval that isn't an editor's, a
 }
 
 // ## The lineup
-
-fn Team.launch(self, plan: Str) {
-  expect @approve(@author.post("/campaigns", plan).int_at("campaign")).status() == 200
-}
-
-// The banner in each of the page's positions, such as "sale.1 null".
-fn shown_to(client: TestClient, query: Str = "", page: Str = "home") -> Text {
-  labels(json.decode<LineupSent>(client.get("/pages/{page}/lineup?{query}").body))
-}
-
-fn at_hour(n: Int) -> Text { "at={hour(n)}" }
 
 test "next Friday's lineup follows the offer as another team changes it" {
   with_server(() => {
@@ -525,10 +454,6 @@ test "a saved plan whose link would now be refused doesn't take its page down" {
 
 // ## Rejecting
 
-fn is_conflict(reply: Reply, code: Str) -> Bool {
-  reply.status() == 409 and reply.text_at("code") == code
-}
-
 test "rejecting a draft withdraws it, and leaves the live revision alone" {
   with_server(() => {
     team = set_up_live_and_draft()
@@ -609,12 +534,6 @@ test "when an approval and a reject race, just one succeeds, and the page is nev
 }
 
 // ## Query names
-
-fn is_unknown_name(reply: Reply, name: Str) -> Bool {
-  reply.status() == 400
-    and reply.body.contains(`"code":"unknown_name"`)
-    and reply.text_at("field") == name
-}
 
 test "a misspelt query name is refused, and the reply names the first" {
   with_server(() => {
@@ -760,22 +679,10 @@ test "the report and the timeline look as far ahead as a campaign is scheduled" 
 
 // ## Previews
 
-// An hour of 2030-01-01.
-fn hour(n: Int) -> Moment { samples.day(21_915) + 1h * n }
-
-expect "{hour(7)}" == "2030-01-01T07:00:00.000Z"
-
-fn hours(first: Int, end: Int? = none) -> Dates {
-  Dates { starts_at: hour(first), ends_at: end.map(n => hour(n)) }
-}
-
-fn fallback_plan(tips_headline: plan.Line = "Tips") -> Text {
+fn fallback_plan(tips_headline: Line = "Tips") -> Text {
   json.encode(Plan {
     name: "fallbacks",
-    banners: [
-      samples.banner("new"),
-      plan.Banner { ..samples.banner("tips"), headline: tips_headline },
-    ],
+    banners: [samples.banner("new"), Banner { ..samples.banner("tips"), headline: tips_headline }],
     placements: [
       samples.place([("hero", "new")], 1, hours(0)),
       samples.place([("left", "tips")], 1, hours(0)),
@@ -824,14 +731,6 @@ fn set_up_set_and_rivals() -> Team {
   _ = team.author.post("/campaigns", hero_plan("flash", hours(6, 8), 7))
   team
 }
-
-// A banner's key and revision, such as "sale.1".
-fn label(banner: lineup.Card?) -> Text {
-  card = banner else return "null"
-  "{card.key}.{card.revision}"
-}
-
-fn labels(sent: LineupSent) -> Text { sent.positions.map(each => label(each.banner)).join(" ") }
 
 test "a preview shows a draft in the lineup and the timeline, and changes nothing" {
   with_server(() => {
@@ -935,37 +834,6 @@ test "a preview refuses the revisions that an approval would" {
 }
 
 // ## Impacts
-
-data ViewsSent is json.Json { views: List<View> }
-
-fn Team.impact(self, campaign: Int, revision: Int, query: Str = "") -> Reply {
-  @editor.get("/campaigns/{campaign}/revisions/{revision}/impact?{query}")
-}
-
-fn Team.item_impact(self, item: Item, take times: List<Dates>, query: Str = "") -> Reply {
-  body = json.encode(Availability { available: times })
-  @catalog.post("/{item.kind()}s/{item.key()}/impact?{query}", body)
-}
-
-fn range_query(range: Dates) -> Text {
-  "starts_at={range.starts_at}&ends_at={range.ends_at.map(end => "{end}") else ""}"
-}
-
-// Such as "4-12", or "10-" if they never end.
-fn in_hours(times: Dates) -> Text {
-  end = times.ends_at.map(at => "{(at - hour(0)).seconds() / 3600}") else ""
-  "{(times.starts_at - hour(0)).seconds() / 3600}-{end}"
-}
-
-fn views_in(reply: Reply) -> List<Text> {
-  json.decode<ViewsSent>(reply.body).views.map(view => {
-    listed = view.differences.map(each => {
-      "{each.position} {in_hours(each.dates.value)} {label(each.before)} > {label(each.after)}"
-    })
-
-    "{view.page} {view.audience else "null"} [{listed.join(", ")}]"
-  })
-}
 
 test "a draft's impact has the set that it breaks up, and the audience that wouldn't notice" {
   with_server(() => {
@@ -1108,19 +976,6 @@ test "an impact with no range starts now" {
 
 // ## Gaps
 
-fn gap(placement: Int, times: Dates, reason: Str, missing: [Item] = []) -> Text {
-  var fields = json.object()
-    .put("reason", reason)
-    .put("placement", placement)
-    .put("starts_at", times.starts_at)
-  if times.ends_at is some(end) { fields = fields.put("ends_at", end) }
-  if missing.is_empty() { fields.finish() } else { fields.put("items", missing).finish() }
-}
-
-fn expect_gaps(reply: Reply, expected: [Text]) {
-  expect reply.json_at("gaps") == "[{expected.join(",")}]"
-}
-
 test "an approved revision has no views, but may have gaps" {
   with_server(() => {
     team = set_up_set_and_rivals()
@@ -1158,11 +1013,11 @@ test "a position that's taken off its page leaves a gap with no end" {
 
 // ## Pausing
 
-fn two_page_sale(sale_headline: plan.Line = "Sale") -> Text {
+fn two_page_sale(sale_headline: Line = "Sale") -> Text {
   json.encode(Plan {
     name: "two-page sale",
     banners: [
-      plan.Banner { ..samples.banner("sale", [:offer("spring")]), headline: sale_headline },
+      Banner { ..samples.banner("sale", [:offer("spring")]), headline: sale_headline },
       samples.banner("tips"),
     ],
     placements: [
@@ -1183,18 +1038,6 @@ fn set_up_two_page_sale() -> Team {
   team.launch(two_page_sale())
   team.launch(hero_plan("spare", hours(5, 9), 3))
   team
-}
-
-fn Team.pause(self, campaign: Int, revision: Int, key: Str) -> Reply {
-  @editor.post("/campaigns/{campaign}/revisions/{revision}/banners/{key}/pause", "")
-}
-
-fn Team.resume(self, campaign: Int, revision: Int, key: Str) -> Reply {
-  @editor.post("/campaigns/{campaign}/revisions/{revision}/banners/{key}/resume", "")
-}
-
-fn Team.paused_in(self, campaign: Int, revision: Int) -> Text {
-  @author.get("/campaigns/{campaign}/revisions/{revision}").json_at("paused")
 }
 
 test "a paused banner is off every page until it's resumed, and either can be repeated" {
@@ -1428,8 +1271,8 @@ test "a revision that was saved before there were pauses has none" {
 // ## Bodies
 
 fn sale_and_tips(
-  sale: plan.Banner = samples.banner("sale"),
-  tips: plan.Banner = samples.banner("tips"),
+  sale: Banner = samples.banner("sale"),
+  tips: Banner = samples.banner("tips"),
   sale_priority: i32 = 5,
 ) -> Text {
   json.encode(Plan {
@@ -1522,7 +1365,7 @@ test "a body is refused after an unknown query name and 403, and before 404 and 
 
 test "an unchanged banner stays paused in a draft's preview, its impact and its approval" {
   with_server(() => {
-    team = set_up_live_and_draft(sale_and_tips(tips: plan.Banner {
+    team = set_up_live_and_draft(sale_and_tips(tips: Banner {
       ..samples.banner("tips"),
       headline: "More tips",
     }))
@@ -1553,9 +1396,9 @@ test "an unchanged banner stays paused in a draft's preview, its impact and its 
 test "a new headline, image or link ends a pause, and nothing else about a banner does" {
   sale = samples.banner("sale")
   (draft, paused, hero) = each(
-    (sale_and_tips(plan.Banner { ..sale, headline: "The right price" }), "[]", "sale.2"),
-    (sale_and_tips(plan.Banner { ..sale, image: "/other.png" }), "[]", "sale.2"),
-    (sale_and_tips(plan.Banner { ..sale, link: "/other" }), "[]", "sale.2"),
+    (sale_and_tips(Banner { ..sale, headline: "The right price" }), "[]", "sale.2"),
+    (sale_and_tips(Banner { ..sale, image: "/other.png" }), "[]", "sale.2"),
+    (sale_and_tips(Banner { ..sale, link: "/other" }), "[]", "sale.2"),
     (sale_and_tips(sale_priority: 9), `["sale"]`, "new.1"),
     (sale_and_tips(samples.banner("sale", [:offer("spring")], "alone")), `["sale"]`, "new.1"),
   )
@@ -1603,15 +1446,6 @@ test "a pause that races the approval of the same banner is either kept or refus
 
 // ## The whole service
 
-fn put_page(page: Page) {
-  layout = json.object().put("positions", page.positions).finish()
-  expect admin().put("/pages/{page.name}", layout).status() == 204
-}
-
-fn Team.put_item(self, item: Item, availability: Availability) {
-  expect @catalog.put("/{item.kind()}s/{item.key()}", json.encode(availability)).status() == 204
-}
-
 // Each campaign's earlier revisions are approved too, and would take the hero position for good.
 fn Team.enter(self, schedule: Schedule) {
   for page in model.pages() { put_page(page) }
@@ -1633,10 +1467,7 @@ fn Team.enter(self, schedule: Schedule) {
   }
 }
 
-data PositionSent is json.Json { position: Slug, banner: lineup.Card? }
-data LineupSent is json.Json { at: Moment, positions: List<PositionSent> }
-data TimelineSent is json.Json { first: LineupSent, changes: List<timeline.Change> }
-data ReportSent is json.Json { as_of: Moment, campaigns: List<unseen.Unseen> }
+data ReportSent is json.Json { as_of: Moment, campaigns: List<Unseen> }
 
 fn model_lineup(schedule: Schedule, page: Page, audience: Slug?, at: Moment) -> LineupSent {
   banners = model.banners(schedule, page, audience, at)
@@ -1923,7 +1754,7 @@ test "a shopper who asks during an approval sees one whole revision or the other
           expect team.approve(1, 2).status() == 200
         } else {
           card = team.storefront.get("/pages/home/lineup").json_at("positions.0.banner")
-          expect json.try_decode<lineup.Card>(card) is some(sent) and sent.key == "v{sent.revision}"
+          expect json.try_decode<Card>(card) is some(sent) and sent.key == "v{sent.revision}"
         }
       })
     })
@@ -1985,17 +1816,6 @@ test "each route lets in just the roles that it's for" {
       }
     }
   })
-}
-
-fn saved_rows() -> List<Text> {
-  with db.Pool = db.new_pool(), db.Db = test_db.of_scene() {
-    db.all<Text>("""
-      select account::text from account union all select item::text from item
-      union all select page::text from page union all select campaign::text from campaign
-      union all select r::text from revision r union all select placement::text from placement
-      order by 1
-      """)
-  }
 }
 
 test "each route refuses an unknown query name from anyone who's signed in, and saves nothing" {
