@@ -2,7 +2,6 @@
 // clock starts on Monday 2027-03-01, just after 09:00 UTC.
 import error
 import json
-import keys { FakeKeys }
 import random
 import sql { Sql }
 import tasks
@@ -24,150 +23,32 @@ import ./scenes/replies {
   LineupSent, PositionSent, TimelineSent, ViewsSent, expect_gaps, gap, is_conflict, is_unknown_name,
   label, labels, shown_to, views_in,
 }
+import ./scenes/shops {
+  fallback_plan, hero_plan, sale_and_tips, set_up_live_and_draft, set_up_set_and_rivals,
+  spring_plan, vip_plan,
+}
 import ./scenes/team {
-  Team, add_account, add_without_token, admin, admin_token, available, available_as_written,
-  new_token, put_page, saved_rows, set_up, statuses, with_token,
+  Team, admin, available, available_as_written, put_page, saved_rows, set_up, signed_in_as,
+  statuses,
 }
 import ./schedule { Campaign, Schedule }
 import ./unseen { Unseen }
 
-with scenarios
+with main
 
-// The test database accepts any client, so its password is empty.
-with Keys, KeyChecks =
-  FakeKeys.with_keys([("DATABASE_URL", "".bytes), ("ADMIN_TOKEN", admin_token.bytes)])
+// Runs a scene beside the real server and an empty database, on a simulated network and clock.
+pub fn with_server(scene: fn()) { with_server_on(database.Migrations.steps, [], scene) }
 
-fn with_server(scene: fn()) { test_db.run(main, database.Migrations.steps, scene) }
-
-// ## Accounts
-
-test "only the admin hands out tokens, and a new token ends the last one" {
-  with_server(() => {
-    editor = add_account(:editor)
-    expect anonymous().post("/accounts/1/token", "").status() == 401
-    expect editor.post("/accounts/1/token", "").status() == 403
-    expect admin().post("/accounts/1/token", "").status() == 201
-    expect editor.post("/accounts/1/token", "").status() == 401
-    expect admin().post("/accounts", `{"name":"eve","role":"admin"}`).status() == 400
-  })
-}
-
-test "the admin lists each account's id, name and role, even if it has no token" {
-  with_server(() => {
-    expect admin().get("/accounts").body == `{"items":[]}`
-    _ = new_token(add_without_token("ann", :merchandiser))
-    bo = with_token("bo", new_token(add_without_token("bo", :editor)))
-    _ = new_token(add_without_token("shop", :storefront))
-    _ = add_without_token("ann", :catalog)
-
-    first = admin().get("/accounts?limit=3")
-    expect first.json_at("items")
-      == `[{"id":1,"name":"ann","role":"merchandiser"},{"id":2,"name":"bo","role":"editor"},`
-        + `{"id":3,"name":"shop","role":"storefront"}]`
-    expect admin().get("/accounts?limit=3&after={first.text_at("next")}").body
-      == `{"items":[{"id":4,"name":"ann","role":"catalog"}]}`
-    expect bo.get("/accounts").status() == 403
-  })
-}
-
-test "accounts are listed in order of id, and handing out a token changes nothing in the list" {
-  with_server(() => {
-    for n in 0..101 { _ = add_without_token("{101 - n}", :editor) }
-    before = admin().get("/accounts")
-    for id in [100, 1, 1] { _ = new_token(id) }
-    expect admin().get("/accounts").body == before.body
-
-    expect before.int_at("items.size") == 100
-    for i in 0..100 { expect before.int_at("items.{i}.id") == i + 1 }
-    expect admin().get("/accounts?after={before.text_at("next")}").body
-      == `{"items":[{"id":101,"name":"1","role":"editor"}]}`
-  })
-}
-
-// ## Products and offers
-
-test "a product and an offer each keep the dates that they were last given" {
-  with_server(() => {
-    team = add_account(:catalog)
-    expect team.get("/products/boots").status() == 404
-    expect team.put("/products/boots", available([march_days(1, 9)])).status() == 204
-    expect team.put("/offers/boots", available([march_days(5, 6), march_days(2, 5)])).status()
-      == 204
-    expect team.get("/products/boots").body == available([march_days(1, 9)])
-    expect team.get("/offers/boots").body == available([march_days(5, 6), march_days(2, 5)])
-
-    expect team.put("/products/boots", available([])).status() == 204
-    expect team.get("/products/boots").body == available([])
-  })
-}
-
-test "dates are kept to the microsecond, and may have no end" {
-  with_server(() => {
-    team = add_account(:catalog)
-    _ = team.put("/offers/sale", available_as_written([
-      `{"starts_at":"2027-03-05T09:00:00.000001+01:00"}`,
-    ]))
-    expect team.get("/offers/sale").body
-      == available_as_written([`{"starts_at":"2027-03-05T08:00:00.000001Z"}`])
-  })
-}
-
-test "dates that are empty, backward or overlapping are refused" {
-  no_time = `{"starts_at":"2027-03-05T00:00:00.000Z","ends_at":"2027-03-05T00:00:00.000Z"}`
-  backward = `{"starts_at":"2027-03-06T00:00:00.000Z","ends_at":"2027-03-05T00:00:00.000Z"}`
-  with_server(() => {
-    team = add_account(:catalog)
-    expect team.put("/offers/sale", available_as_written([no_time])).contains("end after it starts")
-    expect team.put("/offers/sale", available_as_written([backward])).status() == 400
-    expect team.put("/offers/sale", available([march_days(4, 6), march_days(1, 5)]))
-      .contains("overlap")
-    expect team.put("/offers/sale", `{}`).status() == 400
-    expect team.get("/offers/sale").status() == 404
-  })
-}
-
-// ## Pages
-
-test "a page keeps the positions that it was last given, and none can repeat" {
-  with_server(() => {
-    expect admin().put("/pages/home", `{"positions":["top"]}`).status() == 204
-    expect admin().put("/pages/home", `{"positions":["hero","side"]}`).status() == 204
-    expect admin().put("/pages/home", `{"positions":["hero","hero"]}`).status() == 400
-    expect admin().put("/pages/home", `{"positions":["the top"]}`).status() == 400
-    expect admin().get("/pages").json_at("items") == `[{"name":"home","positions":["hero","side"]}]`
-  })
+// The database starts with just these migrations and rows, and the server upgrades it.
+pub fn with_server_on(migrations: [db.Step], inserts: [Sql], scene: fn()) {
+  test_db.run(main, migrations, inserts: inserts, scene)
 }
 
 // ## Campaigns
 
-// A campaign with one banner, which has the campaign's name, in the home page's hero position. By
-// default it's running as a scene starts.
-fn hero_plan(
-  name: Str,
-  dates: Dates = march_days(1, 9),
-  priority: Int = 1,
-  depends_on: [Item] = [],
-) -> Text {
-  """
-    \{"name":"{name}",
-     "banners":[\{"key":"{name}","headline":"{name}","image":"/a.png","link":"/a",
-                 "depends_on":{json.encode(depends_on)}}],
-     "placements":[\{"page":"home","slots":[\{"position":"hero","banner":"{name}"}],
-                    "dates":{json.encode(dates)},"priority":{priority}}]}
-    """
-}
-
-// The scenes send dates and items as the service writes them, so this pins their spelling.
-test "dates and items are spelt as README.md shows" {
-  expect json.encode(march_days(1, 9))
-    == `{"starts_at":"2027-03-01T00:00:00.000Z","ends_at":"2027-03-09T00:00:00.000Z"}`
-  expect json.encode([Item.offer("spring"), :product("boots")])
-    == `[{"offer":"spring"},{"product":"boots"}]`
-}
-
 test "a new revision replaces the pending one, which can still be read" {
   with_server(() => {
-    author = add_account(:merchandiser)
+    author = signed_in_as(:merchandiser)
     expect author.post("/campaigns", hero_plan("first")).body
       == `{"campaign":1,"revision":1,"status":"pending"}`
 
@@ -183,7 +64,7 @@ test "a new revision replaces the pending one, which can still be read" {
 
 test "when two merchandisers revise a campaign at once, one is told" {
   with_server(() => {
-    authors = [add_account(:merchandiser), add_account(:merchandiser)]
+    authors = [signed_in_as(:merchandiser), signed_in_as(:merchandiser)]
     _ = authors[0].post("/campaigns", hero_plan("first"))
     replies = tasks.map_index(2, i => {
       authors[i].put("/campaigns/1/revisions/2", hero_plan("by{i}")).status()
@@ -197,7 +78,7 @@ test "when two merchandisers revise a campaign at once, one is told" {
 
 test "a retry doesn't add a campaign twice, even if a reply is lost" {
   with_server(() => {
-    author = add_account(:merchandiser).with_header("idempotency-key", "k")
+    author = signed_in_as(:merchandiser).with_header("idempotency-key", "k")
     sale = hero_plan("sale")
     _ = simulate(only: [:lost_reply], () => author.post("/campaigns", sale))
     expect author.post("/campaigns", sale).status() == 201
@@ -396,7 +277,7 @@ fn with_link(field: Str, link: Str) -> Text {
 
 test "an image or a link that has markup in it, or no host, is refused" {
   with_server(() => {
-    author = add_account(:merchandiser)
+    author = signed_in_as(:merchandiser)
     link = each(`/"><script>alert(1)</script>`, "https://")
     field = each("image", "link")
     reply = author.post("/campaigns", with_link(field, link))
@@ -412,7 +293,7 @@ test "a link may have any character after its host, except one that could end it
   field = each("image", "link")
   start = each("/a", "https://shop.example/?a=", "/a#")
   with_server(() => {
-    author = add_account(:merchandiser)
+    author = signed_in_as(:merchandiser)
     for c in List.filled_by(128, n => Char(u8(n))) + "é靴".char_list() {
       reply = author.post("/campaigns", with_link(field, "{start}{c}b"))
       expect (c, reply.status()) == (c, if is_unsafe_in_link(c) { 400 } else { 201 })
@@ -422,7 +303,7 @@ test "a link may have any character after its host, except one that could end it
 
 test "an https link needs a host, in a new campaign and in a revision" {
   with_server(() => {
-    author = add_account(:merchandiser)
+    author = signed_in_as(:merchandiser)
     expect author.post("/campaigns", with_link("link", "https://shop.example:8443")).status() == 201
     for authority in ["", ":443", "ann@", "shop.example:x"] {
       for rest in ["", "/", "/shop.example", "?a", "#a"] {
@@ -678,59 +559,6 @@ test "the report and the timeline look as far ahead as a campaign is scheduled" 
 }
 
 // ## Previews
-
-fn fallback_plan(tips_headline: Line = "Tips") -> Text {
-  json.encode(Plan {
-    name: "fallbacks",
-    banners: [samples.banner("new"), Banner { ..samples.banner("tips"), headline: tips_headline }],
-    placements: [
-      samples.place([("hero", "new")], 1, hours(0)),
-      samples.place([("left", "tips")], 1, hours(0)),
-    ],
-  })
-}
-
-fn spring_plan(
-  set_priority: i32 = 5,
-  sale_offer: Slug = "spring",
-  code_page: Slug = "cart",
-) -> Text {
-  json.encode(Plan {
-    name: "spring",
-    banners: [
-      samples.banner("sale", [:offer(sale_offer)], "pair"),
-      samples.banner("shoe", [:product("boots")], "pair"),
-      samples.banner("code", [:offer("spring")]),
-    ],
-    placements: [
-      samples.place([("hero", "sale"), ("left", "shoe")], set_priority, hours(4, 12)),
-      Placement { ..samples.place([("top", "code")], 5, hours(4, 12)), page: code_page },
-    ],
-  })
-}
-
-fn vip_plan() -> Text {
-  json.encode(Plan {
-    name: "vip",
-    banners: [samples.banner("vip")],
-    placements: [samples.place([("hero", "vip")], 9, hours(0, 20), ["gold"])],
-  })
-}
-
-// Campaign 2 has a set that depends on an offer and a product, with campaign 1's fallbacks behind
-// it. Campaign 3's "vip" outranks it for the audience "gold". Those are approved, and 4.1 is a
-// pending "flash" that would break up the set from hour 6 to hour 8.
-fn set_up_set_and_rivals() -> Team {
-  team = set_up()
-  put_page(Page { name: "cart", positions: ["top"] })
-  team.put_item(:offer("spring"), Availability { available: [hours(2, 10)] })
-  team.put_item(:product("boots"), Availability { available: [hours(0, 11)] })
-  team.launch(fallback_plan())
-  team.launch(spring_plan())
-  team.launch(vip_plan())
-  _ = team.author.post("/campaigns", hero_plan("flash", hours(6, 8), 7))
-  team
-}
 
 test "a preview shows a draft in the lineup and the timeline, and changes nothing" {
   with_server(() => {
@@ -1215,7 +1043,7 @@ test "a pause that's retried under its idempotency key doesn't undo a later resu
 test "when editors pause and resume a revision's banners at once, no change is lost" {
   with_server(() => {
     team = set_up_two_page_sale()
-    other = Team { ..team, editor: add_account(:editor) }
+    other = Team { ..team, editor: signed_in_as(:editor) }
     _ = team.pause(2, 1, "tips")
     replies = simulate(only: [], () => tasks.map_index(2, i => {
       if i == 0 { team.pause(2, 1, "sale") } else { other.resume(2, 1, "tips") }
@@ -1261,7 +1089,7 @@ const rows_before_pauses: Sql = """
   """
 
 test "a revision that was saved before there were pauses has none" {
-  test_db.run(main, database.Migrations.steps[..10], inserts: [rows_before_pauses], () => {
+  with_server_on(database.Migrations.steps[..10], [rows_before_pauses], () => {
     team = set_up()
     expect team.editor.get("/campaigns/1/revisions/1").json_at("paused") == "[]"
     expect shown_to(team.storefront) == "old.1 null"
@@ -1269,31 +1097,6 @@ test "a revision that was saved before there were pauses has none" {
 }
 
 // ## Bodies
-
-fn sale_and_tips(
-  sale: Banner = samples.banner("sale"),
-  tips: Banner = samples.banner("tips"),
-  sale_priority: i32 = 5,
-) -> Text {
-  json.encode(Plan {
-    name: "sale and tips",
-    banners: [sale, tips],
-    placements: [
-      samples.place([("hero", "sale")], sale_priority, hours(0)),
-      samples.place([("left", "tips")], 5, hours(0)),
-    ],
-  })
-}
-
-// Revision 1.1 is approved, with "sale" and "tips", and the draft is pending as 1.2. Campaign 2 has
-// "new" behind "sale".
-fn set_up_live_and_draft(draft: Str = sale_and_tips()) -> Team {
-  team = set_up()
-  team.launch(sale_and_tips())
-  team.launch(hero_plan("new", hours(0)))
-  expect team.revise(1, 2, draft).status() == 201
-  team
-}
 
 test "a write that reads no body refuses one, and changes nothing" {
   with_server(() => {

@@ -6,11 +6,10 @@ import server/test_db
 import /src/access { Role }
 import /src/catalog { Availability, Item }
 import /src/dates { Dates }
+import /src/main { admin_token }
 import /src/page { Page }
 
 // ## Accounts
-
-pub const admin_token: Str = "the admin's token for tests"
 
 pub fn with_token(name: Str, token: Str) -> TestClient {
   as_user(name).with_header("authorization", "Bearer {token}")
@@ -25,7 +24,7 @@ pub fn add_without_token(name: Str, role: Role) -> Int {
 
 pub fn new_token(id: Int) -> Text { admin().post("/accounts/{id}/token", "").text_at("token") }
 
-pub fn add_account(role: Role) -> TestClient {
+pub fn signed_in_as(role: Role) -> TestClient {
   with_token(role.name, new_token(add_without_token(role.name, role)))
 }
 
@@ -40,10 +39,10 @@ pub data Team {
 pub fn set_up() -> Team {
   put_page(Page { name: "home", positions: ["hero", "left"] })
   Team {
-    catalog: add_account(:catalog),
-    author: add_account(:merchandiser),
-    editor: add_account(:editor),
-    storefront: add_account(:storefront),
+    catalog: signed_in_as(:catalog),
+    author: signed_in_as(:merchandiser),
+    editor: signed_in_as(:editor),
+    storefront: signed_in_as(:storefront),
   }
 }
 
