@@ -1,0 +1,49 @@
+import /src/main { with_server }
+import /src/scenes/calendar { march_days, moment_at }
+import /src/scenes/shops { hero_plan }
+import /src/scenes/team { available, set_up }
+
+with main
+
+test "the report follows approvals and changes to offers" {
+  with_server(() => {
+    team = set_up()
+    team.launch(hero_plan("plain", march_days(4, 6)))
+    team.launch(hero_plan("sale", march_days(4, 9), 5, [:offer("spring")]))
+    over = Dates {
+      starts_at: moment_at("2026-01-01T00:00:00Z"),
+      ends_at: moment_at("2026-02-01T00:00:00Z"),
+    }
+
+    team.launch(hero_plan("over", over))
+    _ = team.author.post("/campaigns", hero_plan("draft", march_days(4, 6), 0))
+    expect team.editor.get("/reports/never-seen").json_at("campaigns")
+      == `[{"campaign":2,"revision":1,"name":"sale",`
+        + `"placements":[{"reason":"unavailable","items":[{"offer":"spring"}]}]}]`
+
+    _ = team.catalog.put("/offers/spring", available([march_days(1, 6)]))
+    expect team.editor.get("/reports/never-seen").json_at("campaigns")
+      == `[{"campaign":1,"revision":1,"name":"plain",`
+        + `"placements":[{"reason":"outranked","by_campaign":2}]}]`
+
+    _ = team.catalog.put("/offers/spring", available([march_days(1, 5)]))
+    expect team.editor.get("/reports/never-seen").json_at("campaigns") == "[]"
+  })
+}
+
+test "the report and the timeline look as far ahead as a campaign is scheduled" {
+  with_server(() => {
+    team = set_up()
+    start = each("2027-04-15", "2028-06-01", "9000-01-01") + "T00:00:00.000Z"
+    far = Dates { starts_at: moment_at(start) }
+    team.launch(hero_plan("plain", far))
+    team.launch(hero_plan("sale", far, 5))
+    expect team.editor.get("/reports/never-seen").json_at("campaigns")
+      == `[{"campaign":1,"revision":1,"name":"plain",`
+        + `"placements":[{"reason":"outranked","by_campaign":2}]}]`
+
+    ahead = team.author.get("/pages/home/timeline")
+    expect ahead.int_at("changes.size") == 1 and ahead.text_at("changes.0.at") == start
+    expect ahead.text_at("changes.0.banner.key") == "sale"
+  })
+}
