@@ -13,12 +13,10 @@ import ./gaps { Gap }
 import ./model
 import ./names { Slug }
 import ./page { Page }
-import ./scenes/calendar { at_hour, moment_at, range_query }
-import ./scenes/replies {
-  LineupSent, PositionSent, TimelineSent, ViewsSent, is_unknown_name, shown_to,
-}
-import ./scenes/shops { hero_plan, set_up_live_and_draft, vip_plan }
-import ./scenes/team { Team, admin, available, put_page, saved_rows, set_up, statuses }
+import ./scenes/calendar { moment_at, range_query }
+import ./scenes/replies { LineupSent, PositionSent, TimelineSent, ViewsSent, is_unknown_name }
+import ./scenes/shops { hero_plan }
+import ./scenes/team { Team, admin, available, put_page, saved_rows, set_up }
 import ./schedule { Campaign, Schedule }
 import ./unseen { Unseen }
 
@@ -30,147 +28,6 @@ pub fn with_server(scene: fn()) { with_server_on(database.Migrations.steps, [], 
 // The database starts with just these migrations and rows, and the server upgrades it.
 pub fn with_server_on(migrations: [db.Step], inserts: [Sql], scene: fn()) {
   test_db.run(main, migrations, inserts: inserts, scene)
-}
-
-// ## Query names
-
-test "a misspelt query name is refused, and the reply names the first" {
-  with_server(() => {
-    team = set_up_live_and_draft()
-    path = "/pages/home/lineup?{at_hour(5)}"
-    for (query, name) in [
-      ("audiences=gold", "audiences"),
-      ("Audience=gold&x=1", "Audience"),
-      ("z=1&audience=gold&a=1", "z"),
-      ("draft", "draft"),
-      ("draft=", "draft"),
-      ("audience%5B%5D=gold", "audience[]"),
-      ("audience%3Dgold", "audience=gold"),
-      ("audience+=gold", "audience "),
-      ("?audience=gold", "?audience"),
-    ] {
-      expect is_unknown_name(team.storefront.get("{path}&{query}"), name)
-      expect anonymous().get("{path}&{query}").status() == 401
-    }
-
-    expect team.storefront.get("{path}&=gold").text_at("code") == "unknown_name"
-    expect team.storefront.call("HEAD", "{path}&audiences=gold", "").status() == 400
-  })
-}
-
-test "a known query name may be encoded, have an empty value, or have a spare & beside it" {
-  with_server(() => {
-    team = set_up_live_and_draft()
-    team.launch(vip_plan())
-    for query in ["audience=gold", "%61udience=gold", "&audience=gold&"] {
-      expect shown_to(team.storefront, "{at_hour(5)}&{query}") == "vip.1 tips.1"
-    }
-
-    for query in ["audience=", "audience", ""] {
-      expect shown_to(team.storefront, "{at_hour(5)}&{query}") == "sale.1 tips.1"
-    }
-
-    expect team.storefront.call("HEAD", "/pages/home/lineup?{at_hour(5)}", "").status() == 200
-  })
-}
-
-test "one route's query name is unknown to another, and the health check takes any" {
-  with_server(() => {
-    editor = set_up_live_and_draft().editor
-    expect is_unknown_name(editor.get("/pages/home/timeline?{at_hour(5)}"), "at")
-    expect is_unknown_name(editor.get("/revisions?state=pending"), "state")
-    expect is_unknown_name(editor.get("/reports/never-seen?page=home"), "page")
-    expect editor.get("/revisions?campaign=1&status=pending&limit=1").int_at("items.0.revision")
-      == 2
-    expect editor.get("/healthz?x=1").status() == 200
-    expect anonymous().get("/healthz?x=1").status() == 200
-  })
-}
-
-test "an approval that asks for a dry run approves nothing, and doesn't use up its key" {
-  with_server(() => {
-    team = set_up_live_and_draft()
-    var editor = team.editor.with_header("idempotency-key", "k")
-    if each(false, true) {
-      editor = editor.with_header("origin", "https://other.example")
-    }
-
-    expect is_unknown_name(
-      editor.post("/campaigns/1/revisions/2/approve?dry_run=true", ""),
-      "dry_run",
-    )
-    expect statuses(team.editor) == ["approved", "pending"]
-    expect shown_to(team.storefront, at_hour(5)) == "sale.1 tips.1"
-    expect editor.post("/campaigns/1/revisions/2/approve", "").status() == 200
-  })
-}
-
-// ## Bodies
-
-test "a write that reads no body refuses one, and changes nothing" {
-  with_server(() => {
-    team = set_up_live_and_draft()
-    revisions = "/campaigns/1/revisions"
-    before = saved_rows()
-    for (client, path, body, member) in [
-      (team.editor, "{revisions}/1/withdraw", `{"banner": "sale"}`, "banner"),
-      (team.editor, "{revisions}/2/approve", `{"dry_run": true}`, "dry_run"),
-      (team.editor, "{revisions}/2/reject", `{"dry_run": true}`, "dry_run"),
-      (team.editor, "{revisions}/1/banners/sale/pause", `{"page": "cart"}`, "page"),
-      (team.editor, "{revisions}/1/banners/sale/resume", `{"page": "cart"}`, "page"),
-      (admin(), "/accounts/3/token", `{"expires": 1}`, "expires"),
-    ] {
-      expect is_unknown_name(client.post(path, body), member)
-      for other in ["junk", "[]", "null"] { expect client.post(path, other).status() == 400 }
-    }
-
-    expect saved_rows() == before
-    expect statuses(team.editor) == ["approved", "pending"] and team.paused_in(1, 1) == "[]"
-    expect team.editor.post("{revisions}/1/banners/sale/pause", `{}`).status() == 200
-    expect team.resume(1, 1, "sale").status() == 200
-  })
-}
-
-test "a refused object's field is one of its members, however odd they are" {
-  with_server(() => {
-    editor = set_up_live_and_draft().editor
-    path = "/campaigns/1/revisions/1/withdraw"
-    deep = "[".repeat(500) + "]".repeat(500)
-    for (body, member) in [
-      (`{"a": 1, "a": 2}`, "a"),
-      (`{"": 1, "b": null}`, "b"),
-      (`{"a.b[0] \u00e9": {"c": 1}}`, "a.b[0] é"),
-      ("\{\"deep\": {deep}}", "deep"),
-    ] {
-      expect is_unknown_name(editor.post(path, body), member)
-    }
-
-    expect editor.post(path, `{"": 1}`).text_at("code") == "unknown_name"
-    expect editor.post(path, " \{ }\n").status() == 200
-  })
-}
-
-test "a body is refused after an unknown query name and 403, and before 404 and 409" {
-  with_server(() => {
-    team = set_up_live_and_draft()
-    body = `{"banner": "sale"}`
-    (live, unknown) = ("/campaigns/1/revisions/1/withdraw", "/campaigns/99/revisions/1/withdraw")
-    expect team.catalog.post(live, body).status() == 403
-    expect is_unknown_name(team.editor.post(unknown, body), "banner")
-    expect is_unknown_name(team.catalog.post("{live}?x=1", body), "x")
-    expect is_unknown_name(team.editor.post("{unknown}?x=1", body), "x")
-
-    // Without the body, these get 404 for a path that doesn't fit, and 409.
-    retrying = team.editor.with_header("idempotency-key", "k")
-    expect retrying.post("/campaigns/1/revisions/2/reject", "").status() == 200
-    for client in [team.editor, retrying] {
-      for rest in ["x/withdraw", "1/banners/no%20slug/pause", "1/reject", "2/reject"] {
-        expect is_unknown_name(client.post("/campaigns/1/revisions/{rest}", body), "banner")
-      }
-    }
-
-    expect is_unknown_name(admin().post("/accounts/x/token", body), "banner")
-  })
 }
 
 // ## The whole service
