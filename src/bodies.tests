@@ -1,6 +1,7 @@
 // main.tests also adds junk to the body of every write.
 import ./main { with_server }
-import ./scenes/replies { is_unknown_name }
+import ./scenes/calendar { at_hour }
+import ./scenes/replies { is_unknown_name, shown_to }
 import ./scenes/shops { set_up_live_and_draft }
 import ./scenes/team { admin, saved_rows, statuses }
 
@@ -69,5 +70,14 @@ test "a body is refused after an unknown query name and 403, and before 404 and 
     }
 
     expect is_unknown_name(admin().post("/accounts/x/token", body), "banner")
+  })
+}
+
+test "a body that's too large is refused, even if it's only \{} and white space" {
+  with_server(() => {
+    team = set_up_live_and_draft()
+    padded = `{}` + " ".repeat(70_000)
+    expect team.editor.post("/campaigns/1/revisions/1/withdraw", padded).status() == 413
+    expect shown_to(team.storefront, at_hour(5)) == "sale.1 tips.1"
   })
 }

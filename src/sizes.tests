@@ -77,6 +77,23 @@ test "the report and timelines are quick when a set's products are out at differ
     == 2 * banners * banners * products_each
 }
 
+test "a fallback behind a set with 20,000 stretches is seen, and has a gap for each" {
+  set_time_limit(60s)
+  fallback = campaign(2, [banner("plain")], [place([("p0", "plain")], 0, from_minute(0))])
+  schedule = schedule_of(
+    [campaign(1, set_of(10, 20), [place_set(10, from_minute(0))]), fallback],
+    products(200, n => all_but(2 * n + 1)),
+  )
+
+  pages = [page("home", 10)]
+  expect reasons(schedule, pages).is_empty()
+  impact = RevisionImpact(fallback, schedule, pages, from_minute(0))
+  expect impact.views.is_empty() and impact.gaps.size == 19_801
+  expect impact.gaps.all(gap => gap.why.value is :outranked)
+  expect impact.gaps[0].dates.value == minutes(0, 1)
+  expect impact.gaps[19_800].dates.value == from_minute(98 * week + 400)
+}
+
 test "the report and impacts are quick when campaigns with products are on many pages" {
   set_time_limit(60s)
   (banners, products_each, campaigns) = each((1, 50, 20), (10, 10, 10), (20, 50, 2))

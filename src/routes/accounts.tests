@@ -15,6 +15,18 @@ test "only the admin hands out tokens, and a new token ends the last one" {
   })
 }
 
+test "a token that's asked for again under one idempotency key is a new one" {
+  with_server(() => {
+    path = "/accounts/{add_without_token("bo", :editor)}/token"
+    retrying = admin().with_header("idempotency-key", "k")
+    first = retrying.post(path, "").text_at("token")
+    second = retrying.post(path, "").text_at("token")
+    expect first != second
+    expect with_token("first", first).get("/pages").status() == 401
+    expect with_token("second", second).get("/pages").status() == 200
+  })
+}
+
 test "the admin lists each account's id, name and role, even if it has no token" {
   with_server(() => {
     expect admin().get("/accounts").body == `{"items":[]}`

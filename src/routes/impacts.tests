@@ -4,7 +4,9 @@ import /src/main { with_server }
 import /src/page { Page }
 import /src/scenes/calendar { at_hour, hour, hours, range_query }
 import /src/scenes/replies { ViewsSent, expect_gaps, gap, is_conflict, is_unknown_name, views_in }
-import /src/scenes/shops { fallback_plan, hero_plan, set_up_set_and_rivals, spring_plan }
+import /src/scenes/shops {
+  fallback_plan, hero_plan, sale_and_tips, set_up_set_and_rivals, spring_plan,
+}
 import /src/scenes/team {
   Team, admin, available, available_as_written, put_page, saved_rows, set_up,
 }
@@ -139,6 +141,23 @@ test "an impact refuses a wrong role, a bad query, and a revision that can't be 
 
     _ = team.reject(4)
     expect is_conflict(team.impact(4, 1), "withdrawn")
+  })
+}
+
+test "an empty range is refused before an unknown revision is, and a timeline has its own words" {
+  with_server(() => {
+    team = set_up()
+    team.launch(sale_and_tips())
+    no_time = "starts_at={hour(5)}&ends_at={hour(5)}"
+    timeline = team.storefront.get("/pages/home/timeline?{no_time}")
+    expect timeline.status() == 400 and timeline.contains("the timeline has to end after it starts")
+    for reply in [
+      team.impact(1, 1, no_time),
+      team.impact(99, 1, no_time),
+      team.item_impact(:offer("spring"), [], no_time),
+    ] {
+      expect reply.status() == 400 and reply.contains("the range has to end after it starts")
+    }
   })
 }
 

@@ -283,6 +283,49 @@ test "a new headline, image or link ends a pause, and nothing else about a banne
   })
 }
 
+// Puts "sale" and "tips" on the home page, and has a "spare" that isn't placed.
+fn plan_with_spare(
+  order: [Slug] = ["sale", "tips", "spare"],
+  sale_headline: Line = "Sale",
+) -> Text {
+  banners = order.map(key => {
+    Banner { ..samples.banner(key), headline: if key == "sale" { sale_headline } else { "Other" } }
+  })
+
+  json.encode(Plan { ..json.decode<Plan>(sale_and_tips()), banners })
+}
+
+test "a banner with no placement can be paused, and kept pauses are in the new plan's order" {
+  with_server(() => {
+    team = set_up()
+    team.launch(plan_with_spare())
+    expect team.pause(1, 1, "spare").json_at("paused") == `["spare"]`
+    expect shown_to(team.storefront, at_hour(5)) == "sale.1 tips.1"
+    expect team.pause(1, 1, "sale").json_at("paused") == `["sale","spare"]`
+
+    _ = team.revise(1, 2, plan_with_spare(["spare", "tips", "sale"]))
+    expect team.approve(1, 2).json_at("paused") == `["spare","sale"]`
+    expect shown_to(team.storefront, at_hour(5)) == "null tips.2"
+    expect team.paused_in(1, 1) == `["sale","spare"]`
+  })
+}
+
+test "a banner that's put back as it was stays paused only if its correction was never approved" {
+  (is_approved, paused, shown) =
+    each((true, "[]", "sale.3 tips.3"), (false, `["sale"]`, "null tips.3"))
+  with_server(() => {
+    team = set_up()
+    team.launch(plan_with_spare())
+    _ = team.pause(1, 1, "sale")
+    _ = team.revise(1, 2, plan_with_spare(sale_headline: "The right price"))
+    if is_approved { expect team.approve(1, 2).status() == 200 }
+
+    _ = team.revise(1, 3, plan_with_spare())
+    expect team.approve(1, 3).json_at("paused") == paused
+    expect shown_to(team.storefront, at_hour(5)) == shown
+  })
+}
+
 test "no pause carries over from a withdrawn revision" {
   with_server(() => {
     team = set_up_live_and_draft()

@@ -1,5 +1,7 @@
 import /src/main { with_server }
-import /src/scenes/calendar { march_days, moment_at }
+import /src/plan { Audiences, Plan }
+import /src/samples
+import /src/scenes/calendar { hours, march_days, moment_at }
 import /src/scenes/shops { hero_plan }
 import /src/scenes/team { available, set_up }
 
@@ -45,5 +47,31 @@ test "the report and the timeline look as far ahead as a campaign is scheduled" 
     ahead = team.author.get("/pages/home/timeline")
     expect ahead.int_at("changes.size") == 1 and ahead.text_at("changes.0.at") == start
     expect ahead.text_at("changes.0.banner.key") == "sale"
+  })
+}
+
+test "the report names the campaign that outranks a placement for its first audience" {
+  with_server(() => {
+    team = set_up()
+    entries: List<(i32, Audiences)> = [
+      (9, ["gold"]),
+      (5, ["silver"]),
+      (1, ["silver", "gold"]),
+      (1, ["gold", "silver"]),
+    ]
+    for (priority, audiences) in entries {
+      placement = samples.place([("hero", "a")], priority, hours(0), audiences)
+      team.launch(json.encode(Plan {
+        name: "a",
+        banners: [samples.banner("a")],
+        placements: [placement],
+      }))
+    }
+
+    expect team.editor.get("/reports/never-seen").json_at("campaigns")
+      == `[{"campaign":3,"revision":1,"name":"a",`
+        + `"placements":[{"reason":"outranked","by_campaign":2}]},`
+        + `{"campaign":4,"revision":1,"name":"a",`
+        + `"placements":[{"reason":"outranked","by_campaign":1}]}]`
   })
 }

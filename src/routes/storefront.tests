@@ -5,7 +5,7 @@ import /src/model
 import /src/samples
 import /src/scenes/calendar { at_hour, hour, march, march_days, moment_at }
 import /src/scenes/replies { TimelineSent, is_conflict, label, labels, shown_to }
-import /src/scenes/shops { hero_plan, set_up_set_and_rivals, spring_plan }
+import /src/scenes/shops { hero_plan, sale_and_tips, set_up_set_and_rivals, spring_plan }
 import /src/scenes/team { admin, available, saved_rows, set_up }
 
 with main
@@ -197,6 +197,18 @@ test "a preview refuses the revisions that an approval would" {
       expect is_conflict(team.editor.get(path + "1.2"), "replaced")
       expect is_conflict(team.editor.get(path + "4.1"), "withdrawn")
       expect is_conflict(team.editor.get(path + "1.3,4.1,99.1"), "withdrawn")
+    }
+  })
+}
+
+test "a preview's revision is refused before an unknown page is" {
+  with_server(() => {
+    team = set_up()
+    team.launch(sale_and_tips())
+    _ = team.withdraw(1, 1)
+    for path in ["/pages/gone/lineup", "/pages/gone/timeline"] {
+      expect is_conflict(team.editor.get("{path}?preview=1.1"), "withdrawn")
+      expect team.editor.get(path).status() == 404
     }
   })
 }
