@@ -127,11 +127,11 @@ type Taken {
 const most_spans_copied = 100_000
 
 spec fn Taken.has_position(self, position: Slug, at: Moment) -> Bool {
-  @positions.get(position) is some(booked) and booked.has(at)
+  @positions.get(position) is some(taken) and taken.has(at)
 }
 
 spec fn Taken.has_banner(self, campaign: Int, key: Slug, at: Moment) -> Bool {
-  @banners.get((campaign, key)) is some(booked) and booked.has(at)
+  @banners.get((campaign, key)) is some(taken) and taken.has(at)
 }
 
 // At this moment, something that the bid wants is taken.
@@ -175,9 +175,9 @@ fn Taken.left_for(self, bid: Bid) -> Times {
         })
     }
 
-    if @positions.get(slot.position) is some(booked) { left = left.without(booked) }
+    if @positions.get(slot.position) is some(taken) { left = left.without(taken) }
     if left.is_empty() { break }
-    if @banners.get((bid.campaign.id, slot.banner)) is some(booked) { left = left.without(booked) }
+    if @banners.get((bid.campaign.id, slot.banner)) is some(taken) { left = left.without(taken) }
   }
 
   left

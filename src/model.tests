@@ -304,6 +304,9 @@ expect "{moment(1)}" == "2027-03-01T00:00:00.000Z"
 
 pub const last_moment = 8
 
+// The number of one of those moments.
+pub type Turn = Int where 0 <= it <= last_moment
+
 fn between(first: Int, end: Int) -> Dates {
   Dates { starts_at: moment(first), ends_at: moment(end) }
 }

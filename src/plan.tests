@@ -1,6 +1,4 @@
-fn banner(key: Slug, set: Slug? = none) -> Banner {
-  Banner { key, headline: "Sale", image: "/sale.png", link: "/sale", depends_on: [], set }
-}
+import ./samples { banner }
 
 // Reads a plan with one placement, whose slots are pairs of a position and a banner. Returns why
 // it's refused, if it is.
@@ -26,11 +24,11 @@ fn is_refused(banners: [Banner], slots: [(Slug, Slug)], words: Str) -> Bool {
 
 test "a placement has one banner or one whole set" {
   banners = [
-    banner("a", "pair"),
-    banner("b", "pair"),
+    banner("a", set: "pair"),
+    banner("b", set: "pair"),
     banner("c"),
     banner("d"),
-    banner("e", "other"),
+    banner("e", set: "other"),
   ]
   expect refusal(banners, [("hero", "c")]) is none
   expect refusal(banners, [("hero", "e")]) is none
@@ -43,7 +41,7 @@ test "a placement has one banner or one whole set" {
 }
 
 test "a placement can't repeat a position or a banner" {
-  pair = [banner("a", "pair"), banner("b", "pair")]
+  pair = [banner("a", set: "pair"), banner("b", set: "pair")]
   expect is_refused(pair, [("hero", "a"), ("hero", "b")], "twice")
   expect is_refused(pair, [("hero", "a"), ("side", "b"), ("foot", "a")], "twice")
 }

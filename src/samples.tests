@@ -41,6 +41,11 @@ pub fn campaign(
   Campaign { id, revision: 1, plan: Plan { name: "campaign {id}", banners, placements }, paused }
 }
 
+// A campaign with just one banner, in the hero position.
+pub fn alone(id: Int, priority: i32, dates: Dates, audiences: Audiences? = none) -> Campaign {
+  campaign(id, [banner("a")], [place([("hero", "a")], priority, dates, audiences)])
+}
+
 pub fn schedule_of(take campaigns: List<Campaign>, items: [(Item, List<Dates>)] = []) -> Schedule {
   Schedule {
     campaigns,

@@ -1,6 +1,4 @@
-// Large schedules of many shapes, in which every product has 100 dates. Each answer takes a second
-// or so. If the work grew with one list of dates times another, or if a banner's dates were worked
-// out again for each page or placement, it would take minutes and run out of time.
+// The tests of speed, on large schedules of many shapes. test/ has others, on the built server.
 import random
 import ./catalog { Availability, Item }
 import ./dates { Dates }
@@ -8,10 +6,61 @@ import ./impact { ItemImpact, RevisionImpact }
 import ./names { Slug }
 import ./page { Page }
 import ./plan { Audiences, Banner, Placement }
-import ./samples { banner, campaign, day, place, schedule_of }
+import ./samples { alone, banner, campaign, day, days, place, schedule_of }
 import ./schedule { Campaign, Schedule }
 import ./timeline { Timeline }
-import ./unseen { Reason, Rival }
+import ./unseen { Missing, Reason, Rival }
+
+fn outranked(by_campaign: Int) -> Reason { :outranked(Rival { by_campaign }) }
+
+fn reasons(schedule: Schedule, pages: [Page]) -> List<(Int, List<Reason>)> {
+  unseen.find(schedule, pages, day(0)).map(row => (row.campaign, row.placements))
+}
+
+// ## Many campaigns, audiences and pages
+// Each of these takes a second or two. If the work grew with the square of the campaigns, or with
+// the campaigns times the pages, it would take minutes and run out of time.
+
+// A deal on every other day, a fallback between them, and then a campaign that they all shut out.
+fn daily_deals(count: Int) -> List<Campaign> {
+  all_days = days(0, 2 * count)
+  List.filled_by(count, n => alone(n + 1, 9, days(2 * n, 2 * n + 1)))
+    + [alone(count + 1, 5, all_days), alone(count + 2, 1, all_days)]
+}
+
+test "the report is quick with many campaigns on one page" {
+  set_time_limit(30s)
+  expect reasons(schedule_of(daily_deals(50_000)), [samples.home()]) == [(50_002, [outranked(1)])]
+}
+
+test "the report is quick with many audiences on a busy page" {
+  set_time_limit(30s)
+  stores = List.filled_by(50, n => {
+    campaign(10_000 + n, [banner("a")], [place([("side", "a")], 1, audiences: ["store{n}"])])
+  })
+
+  expect reasons(schedule_of(daily_deals(6000) + stores), [samples.home()])
+    == [(6002, [outranked(1)])]
+}
+
+test "the report is quick with many pages, whether their campaigns are seen or not" {
+  set_time_limit(30s)
+  count = 60_000
+  pages = List.filled_by(count, n => Page { name: "p{n}", positions: ["hero"] })
+  needs: List<Item> = each([], [:offer("gone")])
+  campaigns = List.filled_by(count, n => {
+    campaign(n, [banner("a", needs)], [Placement { ..place([("hero", "a")], 1), page: "p{n}" }])
+  })
+
+  found = unseen.find(schedule_of(campaigns), pages, day(0))
+  expect found.size == if needs.is_empty() { 0 } else { count }
+  expect found.all(row => row.placements == [:unavailable(Missing { items: needs })])
+}
+
+// ## Products with 100 dates each
+// Each answer takes a second or so. If the work grew with one list of dates times another, or if a
+// banner's dates were worked out again for each page or placement, it would take minutes and run
+// out of time.
 
 const week = 7 * 24 * 60
 
@@ -52,12 +101,6 @@ fn set_of(count: Int, products_each: Int) -> List<Banner> {
 
 fn place_set(count: Int, dates: Dates, audiences: Audiences? = none) -> Placement {
   place(List.filled_by(count, n => ("p{n}", "b{n}")), 1, dates, audiences)
-}
-
-fn outranked(by_campaign: Int) -> Reason { :outranked(Rival { by_campaign }) }
-
-fn reasons(schedule: Schedule, pages: [Page]) -> List<(Int, List<Reason>)> {
-  unseen.find(schedule, pages, day(0)).map(row => (row.campaign, row.placements))
 }
 
 test "the report and timelines are quick when a set's products are out at different times" {

@@ -1,4 +1,4 @@
-import ./model
+import ./model { Turn }
 import ./samples { banner, campaign, day, days, home, place, schedule_of }
 
 fn described(schedule: Schedule, range: Dates) -> List<(Moment, Text)> {
@@ -38,8 +38,6 @@ test "a banner that stays where it is makes no change" {
   )
   expect described(schedule, days(0, 20)) == [(day(8), "hero=-")]
 }
-
-type Turn = Int where 0 <= it <= model.last_moment
 
 test "the timeline has exactly the differences between the model's lineups" (
   seed: u64,

@@ -2,20 +2,48 @@ import random
 import ./samples { day, days }
 
 test "dates that meet or overlap become one span" {
-  var booked = Times.of([days(6, 7), days(0, 1), days(2, 3), days(9, 10)])
-  booked.add(Times.of([days(1, 2), days(5, 8)]))
-  expect booked.spans == [days(0, 3), days(5, 8), days(9, 10)]
+  var times = Times.of([days(6, 7), days(0, 1), days(2, 3), days(9, 10)])
+  times.add(Times.of([days(1, 2), days(5, 8)]))
+  expect times.spans == [days(0, 3), days(5, 8), days(9, 10)]
 
-  booked.add(Times.of([Dates { starts_at: day(8) }]))
-  expect booked.spans == [days(0, 3), Dates { starts_at: day(5) }]
+  times.add(Times.of([Dates { starts_at: day(8) }]))
+  expect times.spans == [days(0, 3), Dates { starts_at: day(5) }]
 }
 
 test "what's free is each gap between the spans" {
-  booked = Times.of([days(2, 3), days(5, 8)])
-  expect Times.of([Dates { starts_at: day(0) }]).without(booked).spans
+  times = Times.of([days(2, 3), days(5, 8)])
+  expect Times.of([Dates { starts_at: day(0) }]).without(times).spans
     == [days(0, 2), days(3, 5), Dates { starts_at: day(8) }]
-  expect Times.of([days(6, 9), days(2, 3), days(3, 5)]).without(booked).spans
+  expect Times.of([days(6, 9), days(2, 3), days(3, 5)]).without(times).spans
     == [days(3, 5), days(8, 9)]
+}
+
+// All the dates that start and end within four days, or never end.
+fn small_dates() -> List<Dates> {
+  var all = List<Dates>()
+  for start in 0..4 {
+    all.push(Dates { starts_at: day(start) })
+    for end in start + 1..=4 { all.push(days(start, end)) }
+  }
+
+  all
+}
+
+test "intersecting and subtracting keep each right moment exactly once" {
+  for one in small_dates() {
+    for a in small_dates() {
+      for b in small_dates().filter(other => not other.overlaps(a)) {
+        (first, others) = (Times.of([one]), Times.of([a, b]))
+        for at in List.filled_by(7, n => day(n - 1)) {
+          is_in_others = a.has(at) or b.has(at)
+          expect first.shared_with(others).spans.count(span => span.has(at))
+            == if one.has(at) and is_in_others { 1 } else { 0 }
+          expect first.without(others).spans.count(span => span.has(at))
+            == if one.has(at) and not is_in_others { 1 } else { 0 }
+        }
+      }
+    }
+  }
 }
 
 // These start in the first 40 days, and may overlap.

@@ -1,12 +1,8 @@
-import ./model
-import ./samples { banner, campaign, day, days, home, place, schedule_of }
+import ./model { Turn }
+import ./samples { alone, banner, campaign, day, days, home, place, schedule_of }
 
 fn reasons(schedule: Schedule, now: Int = 0) -> List<(Int, List<Reason>)> {
   find(schedule, [home()], day(now)).map(each => (each.campaign, each.placements))
-}
-
-fn alone(id: Int, priority: i32, dates: Dates, audiences: plan.Audiences? = none) -> Campaign {
-  campaign(id, [banner("a")], [place([("hero", "a")], priority, dates, audiences)])
 }
 
 test "each placement of an unseen campaign has its reason" {
@@ -77,8 +73,6 @@ test "a campaign for everyone may be seen only where an audience's banner breaks
   expect reasons(schedule_of([pair, alone(2, 1, days(0, 10)), gold])).is_empty()
 }
 
-type Turn = Int where 0 <= it <= model.last_moment
-
 test "a campaign is reported just when it has dates ahead and the model never shows it" (
   seed: u64,
   today: Turn,
@@ -86,45 +80,4 @@ test "a campaign is reported just when it has dates ahead and the model never sh
   schedule = model.random_schedule(seed)
   expect find(schedule, model.pages(), model.moment(today))
     == model.never_seen(schedule, model.pages(), model.moment(today))
-}
-
-// ## Large schedules
-// Each of these takes a second or two. If the work grew with the square of the campaigns, or with
-// the campaigns times the pages, it would take minutes and run out of time.
-
-// A deal on every other day, a fallback between them, and then a campaign that they all shut out.
-fn daily_deals(count: Int) -> List<Campaign> {
-  all_days = days(0, 2 * count)
-  List.filled_by(count, n => alone(n + 1, 9, days(2 * n, 2 * n + 1)))
-    + [alone(count + 1, 5, all_days), alone(count + 2, 1, all_days)]
-}
-
-test "the report is quick with many campaigns on one page" {
-  set_time_limit(30s)
-  expect reasons(schedule_of(daily_deals(50_000)))
-    == [(50_002, [:outranked(Rival { by_campaign: 1 })])]
-}
-
-test "the report is quick with many audiences on a busy page" {
-  set_time_limit(30s)
-  stores = List.filled_by(50, n => {
-    campaign(10_000 + n, [banner("a")], [place([("side", "a")], 1, audiences: ["store{n}"])])
-  })
-
-  expect reasons(schedule_of(daily_deals(6000) + stores))
-    == [(6002, [:outranked(Rival { by_campaign: 1 })])]
-}
-
-test "the report is quick with many pages, whether their campaigns are seen or not" {
-  set_time_limit(30s)
-  count = 60_000
-  pages = List.filled_by(count, n => Page { name: "p{n}", positions: ["hero"] })
-  needs: List<Item> = each([], [:offer("gone")])
-  campaigns = List.filled_by(count, n => {
-    campaign(n, [banner("a", needs)], [Placement { ..place([("hero", "a")], 1), page: "p{n}" }])
-  })
-
-  found = find(schedule_of(campaigns), pages, day(0))
-  expect found.size == if needs.is_empty() { 0 } else { count }
-  expect found.all(row => row.placements == [:unavailable(Missing { items: needs })])
 }
