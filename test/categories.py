@@ -2,31 +2,23 @@
 """Asks for the report and impacts when campaigns with offers run on each of 200 category pages."""
 from concurrent.futures import ThreadPoolExecutor
 
-from service import ADMIN, banner, call, hour, hours, quick, run
+from service import banner, call, hours, place, plan, put_page, quick, run
 
 
-def plan(campaign):
+def category_plan(campaign):
     banners = [banner(f"b{n}", [f"o{campaign * 500 + n * 10 + k}" for k in range(10)]) for n in range(50)]
-    placements = [
-        {
-            "page": f"c{n}",
-            "slots": [{"position": "hero", "banner": f"b{n % 50}"}],
-            "dates": {"starts_at": hour(0)},
-            "priority": 1,
-        }
-        for n in range(200)
-    ]
-    return {"name": f"c{campaign}", "banners": banners, "placements": placements}
+    placements = [place(f"c{n}", [("hero", f"b{n % 50}")], hours(0)) for n in range(200)]
+    return plan(f"c{campaign}", banners, placements)
 
 
 def many_pages(team):
     for n in range(200):
-        call(ADMIN, "PUT", f"/pages/c{n}", {"positions": ["hero"]})
+        put_page(f"c{n}", ["hero"])
 
-    daytime = {"available": [hours(day * 24 + 8, 12) for day in range(100)]}
+    daytime = {"available": [hours(day * 24 + 8, day * 24 + 20) for day in range(100)]}
     with ThreadPoolExecutor(4) as pool:
         list(pool.map(lambda n: call(team.catalog, "PUT", f"/offers/o{n}", daytime), range(5000)))
-    assert [team.launch(plan(n)) for n in range(10)] == list(range(1, 11))
+    assert [team.launch(category_plan(n)) for n in range(10)] == list(range(1, 11))
 
     unseen = quick(5, team.editor, "/reports/never-seen")["campaigns"]
     assert [row["campaign"] for row in unseen] == list(range(2, 11))

@@ -2,35 +2,29 @@
 """Asks for the report and timelines when a set's products are each out at different times."""
 import random
 
-from service import ADMIN, banner, call, hour, hours, quick, run, timed
+from service import banner, call, hour, hours, place, plan, put_page, quick, run, timed
 
 
 def all_but_a_minute_a_week(n):
     """Product n is out for one minute of each of the first 99 weeks."""
     outages = [week * 168 * 60 + 2 * n + 1 for week in range(99)]
     starts = [0] + [minute + 1 for minute in outages]
-    dates = [{"starts_at": hour(start / 60), "ends_at": hour(end / 60)} for start, end in zip(starts, outages)]
-    return dates + [{"starts_at": hour(starts[-1] / 60)}]
+    dates = [hours(start / 60, end / 60) for start, end in zip(starts, outages)]
+    return dates + [hours(starts[-1] / 60)]
 
 
 def launch_set(team, page, banners, products_each):
     """Puts one set on the page for each of 200 audiences. Every banner has products of its own."""
-    call(ADMIN, "PUT", f"/pages/{page}", {"positions": [f"p{n}" for n in range(banners)]})
+    put_page(page, [f"p{n}" for n in range(banners)])
     for n in range(banners * products_each):
         call(team.catalog, "PUT", f"/products/x{n}", {"available": all_but_a_minute_a_week(n)})
 
     def products(n):
         return [f"x{n * products_each + k}" for k in range(products_each)]
 
-    slots = [{"position": f"p{n}", "banner": f"b{n}"} for n in range(banners)]
-    return team.launch({
-        "name": page,
-        "banners": [banner(f"b{n}", products(n), "product", set="s") for n in range(banners)],
-        "placements": [
-            {"page": page, "slots": slots, "dates": {"starts_at": hour(0)}, "priority": 1, "audiences": [f"a{n}"]}
-            for n in range(200)
-        ],
-    })
+    members = [banner(f"b{n}", products(n), "product", set="s") for n in range(banners)]
+    slots = [(f"p{n}", f"b{n}") for n in range(banners)]
+    team.launch(plan(page, members, [place(page, slots, hours(0), audiences=[f"a{n}"]) for n in range(200)]))
 
 
 def ten_banners(team):
@@ -53,22 +47,19 @@ def many_mixes(team, name, page_of, dates_of):
     """50,000 banners each depend on three of those products. Their dates wouldn't all fit in memory."""
     rng = random.Random(3)
     for n in range(1000):
-        call(ADMIN, "PUT", f"/pages/{page_of(n)}", {"positions": [f"p{k}" for k in range(50)]})
+        put_page(page_of(n), [f"p{k}" for k in range(50)])
         banners = [banner(f"b{k}", [f"x{x}" for x in rng.sample(range(200), 3)], "product") for k in range(50)]
-        placements = [
-            {"page": page_of(n), "slots": [{"position": f"p{k}", "banner": f"b{k}"}], "dates": dates_of(n), "priority": 1}
-            for k in range(50)
-        ]
-        team.launch({"name": name, "banners": banners, "placements": placements})
+        placements = [place(page_of(n), [(f"p{k}", f"b{k}")], dates_of(n)) for k in range(50)]
+        team.launch(plan(name, banners, placements))
     assert timed(team.editor, "/reports/never-seen")["campaigns"] == []
 
 
 def a_day_each(team):
-    many_mixes(team, "daily", lambda n: "daily", lambda n: hours(n * 24, 24))
+    many_mixes(team, "daily", lambda n: "daily", lambda n: hours(n * 24, n * 24 + 24))
 
 
 def a_page_each(team):
-    many_mixes(team, "lasting", lambda n: f"c{n}", lambda n: {"starts_at": hour(0)})
+    many_mixes(team, "lasting", lambda n: f"c{n}", lambda n: hours(0))
 
 
 run(ten_banners, largest_set, a_day_each, a_page_each)

@@ -4,20 +4,18 @@ from collections import Counter
 from concurrent.futures import ThreadPoolExecutor
 from threading import Barrier
 
-from service import ADMIN, banner, call, hour, hours, run, send
+from service import banner, call, hour, hours, place, plan, put_page, run, send
 
 
-def plan(key, page):
-    slots = [{"position": "hero", "banner": key}]
-    placement = {"page": page, "slots": slots, "priority": 1, "dates": hours(0, 1)}
-    return {"name": key, "banners": [banner(key, [])], "placements": [placement]}
+def hero_plan(key, page):
+    return plan(key, [banner(key)], [place(page, [("hero", key)], hours(0, 1))])
 
 
 def race(team, page):
     """Returns the status that the draft ends with."""
-    call(ADMIN, "PUT", f"/pages/{page}", {"positions": ["hero"]})
-    draft = f"/campaigns/{team.launch(plan('live', page))}/revisions/2"
-    call(team.author, "PUT", draft, plan("next", page))
+    put_page(page, ["hero"])
+    draft = f"/campaigns/{team.launch(hero_plan('live', page))}/revisions/2"
+    call(team.author, "PUT", draft, hero_plan("next", page))
     together = Barrier(2)
 
     def decide(token, action):
@@ -44,8 +42,8 @@ def many_races(team):
 
 def pause_during_approval(team):
     """Returns the pause's status. The draft has the very same banner."""
-    revisions = f"/campaigns/{team.launch(plan('sale', 'home'))}/revisions"
-    call(team.author, "PUT", f"{revisions}/2", plan("sale", "home"))
+    revisions = f"/campaigns/{team.launch(hero_plan('sale', 'home'))}/revisions"
+    call(team.author, "PUT", f"{revisions}/2", hero_plan("sale", "home"))
     together = Barrier(2)
 
     def post(path):
@@ -68,7 +66,7 @@ def pauses_during_approvals(team):
 def many_pauses(team):
     """All 50 banners of one revision are paused at once, and then resumed at once."""
     keys = [f"b{n}" for n in range(50)]
-    campaign = team.launch({**plan("b0", "home"), "banners": [banner(key, []) for key in keys]})
+    campaign = team.launch({**hero_plan("b0", "home"), "banners": [banner(key) for key in keys]})
     revision = f"/campaigns/{campaign}/revisions/1"
     together = Barrier(len(keys))
 

@@ -63,13 +63,33 @@ def hour(n):
     return (TOMORROW + timedelta(hours=n)).strftime("%Y-%m-%dT%H:%M:%S.000Z")
 
 
-def hours(first, count):
-    return {"starts_at": hour(first), "ends_at": hour(first + count)}
+def hours(first, end=None):
+    """With no end, they go on forever."""
+    return {"starts_at": hour(first)} if end is None else {"starts_at": hour(first), "ends_at": hour(end)}
 
 
-def banner(key, items, kind="offer", **more):
+def banner(key, items=(), kind="offer", **more):
     depends_on = [{kind: item} for item in items]
     return {"key": key, "headline": key, "image": "/a.png", "link": "/a", "depends_on": depends_on, **more}
+
+
+def place(page, slots, dates, priority=1, audiences=None):
+    """Each slot is a position and a banner's key."""
+    placement = {
+        "page": page,
+        "slots": [{"position": position, "banner": key} for position, key in slots],
+        "dates": dates,
+        "priority": priority,
+    }
+    return placement if audiences is None else {**placement, "audiences": audiences}
+
+
+def plan(name, banners, placements):
+    return {"name": name, "banners": banners, "placements": placements}
+
+
+def put_page(name, positions):
+    call(ADMIN, "PUT", f"/pages/{name}", {"positions": positions})
 
 
 class Team:
@@ -81,18 +101,24 @@ class Team:
         account = call(ADMIN, "POST", "/accounts", {"name": role, "role": role})
         return call(ADMIN, "POST", f"/accounts/{account['id']}/token")["token"]
 
+    def add_campaign(self, plan):
+        """Returns the campaign's id. Its revision 1 is pending."""
+        return call(self.author, "POST", "/campaigns", plan)["campaign"]
+
     def launch(self, plan):
-        campaign = call(self.author, "POST", "/campaigns", plan)["campaign"]
+        """Adds a campaign and approves it. Returns its id."""
+        campaign = self.add_campaign(plan)
         call(self.editor, "POST", f"/campaigns/{campaign}/revisions/1/approve")
         return campaign
 
 
-def campaigns_in(changes):
-    return {change["banner"]["campaign"] for change in changes if change["banner"]}
+def campaigns_in(timeline):
+    """The campaigns that its changes bring onto the page."""
+    return {change["banner"]["campaign"] for change in timeline["changes"] if change["banner"]}
 
 
-def check_timeline(team, page, query):
-    """Plays the timeline forward, and compares it with the lineup at some of its changes."""
+def checked_timeline(team, page, query):
+    """Returns the timeline, once it has been compared with the lineup at some of its changes."""
     timeline = timed(team.editor, f"/pages/{page}/timeline?{query}")
     held = {each["position"]: each["banner"] for each in timeline["first"]["positions"]}
     changes = timeline["changes"]
@@ -104,14 +130,7 @@ def check_timeline(team, page, query):
             done += 1
         lineup = timed(team.editor, f"/pages/{page}/lineup?at={at}&{query}")
         assert held == {each["position"]: each["banner"] for each in lineup["positions"]}, at
-    return campaigns_in(changes)
-
-
-def draft_impact(team, dates, priority):
-    """Writes a campaign for everyone in the home page's p0, and returns the path of its impact."""
-    placement = {"page": "home", "slots": [{"position": "p0", "banner": "draft"}], "priority": priority, "dates": dates}
-    plan = {"name": "draft", "banners": [banner("draft", [])], "placements": [placement]}
-    return f"/campaigns/{call(team.author, 'POST', '/campaigns', plan)['campaign']}/revisions/1/impact"
+    return timeline
 
 
 def run(*checks):

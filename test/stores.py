@@ -3,33 +3,33 @@
 import random
 from concurrent.futures import ThreadPoolExecutor
 
-from service import ADMIN, banner, call, check_timeline, draft_impact, hours, run, timed
+from service import banner, campaigns_in, checked_timeline, hours, place, plan, put_page, run, timed
 
 
 def many_stores(team):
     """A year of 2,000 campaigns on one page. Half of them are for ten stores each."""
     rng = random.Random(2)
     positions = [f"p{n}" for n in range(10)]
-    call(ADMIN, "PUT", "/pages/home", {"positions": positions})
+    put_page("home", positions)
 
-    def plan(n):
-        when = {"page": "home", "dates": hours(rng.randrange(8760), rng.randrange(24, 100))}
-        if n % 2:
-            when["audiences"] = [f"store{k}" for k in rng.sample(range(2500), 10)]
-        placements = [
-            {"slots": [{"position": position, "banner": key}], "priority": rng.randrange(100), **when}
-            for position, key in zip(rng.sample(positions, 3), "abc")
-        ]
-        return {"name": f"c{n}", "banners": [banner(key, []) for key in "abc"], "placements": placements}
+    def random_plan(n):
+        start = rng.randrange(8760)
+        dates = hours(start, start + rng.randrange(24, 100))
+        audiences = [f"store{k}" for k in rng.sample(range(2500), 10)] if n % 2 else None
+        slots = zip(rng.sample(positions, 3), "abc")
+        placements = [place("home", [slot], dates, rng.randrange(100), audiences) for slot in slots]
+        return plan(f"c{n}", [banner(key) for key in "abc"], placements)
 
     with ThreadPoolExecutor(8) as pool:
-        list(pool.map(team.launch, [plan(n) for n in range(2000)]))
+        list(pool.map(team.launch, [random_plan(n) for n in range(2000)]))
 
     unseen = {each["campaign"] for each in timed(team.editor, "/reports/never-seen")["campaigns"]}
-    seen = check_timeline(team, "home", "audience=store1")
+    seen = campaigns_in(checked_timeline(team, "home", "audience=store1"))
     assert seen and unseen and not seen & unseen
 
-    assert timed(team.editor, draft_impact(team, hours(4000, 168), 90))["views"]
+    week = place("home", [("p0", "draft")], hours(4000, 4168), 90)
+    draft = team.add_campaign(plan("draft", [banner("draft")], [week]))
+    assert timed(team.editor, f"/campaigns/{draft}/revisions/1/impact")["views"]
 
 
 run(many_stores)
