@@ -1,16 +1,91 @@
-// Reads the part of the schedule that a question needs. Callers read it all in one snapshot, so an
-// answer never mixes the data from before and after a change.
+// Reads one revision, or the part of the schedule that a question needs. Callers read it all in one
+// transaction, so an answer never mixes the data from before and after a change.
 import error
-import json { AsText }
+import json { AsText, Json }
 import sql { Row }
 import server/db { Tx }
-import ./access
+import ./access { Planner }
 import ./catalog { Availability, Catalog, Item }
 import ./dates { Dates }
 import ./names { Slug }
 import ./page { Page }
 import ./plan { Plan }
 import ./schedule { Campaign, Schedule }
+import ./status { Status }
+
+// ## One revision
+
+pub data Summary is Json, Row {
+  campaign: Int,
+  revision: Int,
+  status: Status,
+  name: Text,
+  author: Int,
+  written_at: Moment,
+  approver: Int?,
+}
+
+pub data StoredRevision is Row { summary: Summary, plan: AsText<Plan>, paused: List<Slug> }
+
+pub fn read_revision(
+  planner: Planner,
+  edit tx: Tx,
+  campaign: Int,
+  revision: Int,
+) -> StoredRevision {
+  error.found(tx.one<StoredRevision>("""
+    select * from {access.revisions_for(planner)}
+    where campaign = {campaign} and revision = {revision}
+    """))
+}
+
+pub fn status_of(planner: Planner, edit tx: Tx, campaign: Int, revision: Int) -> Status {
+  error.found(tx.one<Status>("""
+    select status from {access.revisions_for(planner)}
+    where campaign = {campaign} and revision = {revision}
+    """))
+}
+
+// Reads a revision as it would be once it's approved. It refuses the same ones as an approval.
+pub fn read_approvable(planner: Planner, edit tx: Tx, campaign: Int, revision: Int) -> Campaign {
+  status = approvable_status(planner, edit tx, campaign, revision)
+  stored = read_revision(planner, edit tx, campaign, revision)
+  paused = if status is :pending {
+    paused_once_approved(planner, edit tx, campaign, revision)
+  } else {
+    stored.paused
+  }
+
+  Campaign { id: campaign, revision, plan: stored.plan.value, paused }
+}
+
+pub fn approvable_status(planner: Planner, edit tx: Tx, campaign: Int, revision: Int) -> Status {
+  status = status_of(planner, edit tx, campaign, revision)
+  match status {
+    :pending | :approved => status
+    :replaced | :withdrawn => fail status.conflict()
+  }
+}
+
+// The pauses that the revision keeps from its campaign's approved one, which may be itself.
+pub fn paused_once_approved(
+  planner: Planner,
+  edit tx: Tx,
+  campaign: Int,
+  revision: Int,
+) -> List<Slug> {
+  live = tx.one<StoredRevision>("""
+    select * from {access.approved_revisions()}
+    where campaign = {campaign} and cardinality(paused) > 0
+    """)
+    else return []
+  if live.summary.revision == revision { return live.paused }
+
+  next = read_revision(planner, edit tx, campaign, revision)
+  next.plan.value.pauses_kept_from(live.plan.value, live.paused)
+}
+
+// ## Schedules
 
 // Returns the page, and the campaigns that are placed on it at some time in the range, as if the
 // previewed revisions had been approved.

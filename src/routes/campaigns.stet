@@ -11,6 +11,8 @@ import /src/access { Merchandiser, Planner }
 import /src/dates { Dates }
 import /src/names { Slug }
 import /src/plan { Link, Plan, is_well_formed }
+import /src/status { Status }
+import /src/stored { Summary }
 
 pub fn add_routes(edit router: http.Router<Text>) {
   router.with(http.Options { max_body: 1 << 20 }, group => {
@@ -21,11 +23,6 @@ pub fn add_routes(edit router: http.Router<Text>) {
   router.read("GET /campaigns/:campaign/revisions/:revision", show_revision)
   router.read("GET /revisions", list_revisions)
 }
-
-// A campaign has at most one revision that's pending, and one that's approved. Shoppers see that.
-pub type Status = pending | approved | replaced | withdrawn
-pub Status is Json
-pub Status is Row
 
 pub data Receipt is Json { campaign: Int, revision: Int, status: Status }
 
@@ -103,35 +100,11 @@ fn check_link(field: Str, link: Link) {
   )
 }
 
-pub data Summary is Json, Row {
-  campaign: Int,
-  revision: Int,
-  status: Status,
-  name: Text,
-  author: Int,
-  written_at: Moment,
-  approver: Int?,
-}
-
-pub data StoredRevision is Row { summary: Summary, plan: AsText<Plan>, paused: List<Slug> }
-
-pub fn read_revision(
-  planner: Planner,
-  edit tx: Tx,
-  campaign: Int,
-  revision: Int,
-) -> StoredRevision {
-  error.found(tx.one<StoredRevision>("""
-    select * from {access.revisions_for(planner)}
-    where campaign = {campaign} and revision = {revision}
-    """))
-}
-
 data Revision is Json { summary: Summary, plan: Plan, paused: List<Slug> }
 
 fn show_revision(planner: Planner, campaign: Int, revision: Int) -> Revision {
-  stored = db.snapshot(tx => read_revision(planner, edit tx, campaign, revision))
-  Revision { summary: stored.summary, plan: stored.plan.value, paused: stored.paused }
+  found = db.snapshot(tx => stored.read_revision(planner, edit tx, campaign, revision))
+  Revision { summary: found.summary, plan: found.plan.value, paused: found.paused }
 }
 
 data Filter is http.Query { campaign: Int? = none, status: Status? = none }

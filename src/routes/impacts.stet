@@ -8,7 +8,6 @@ import /src/impact { ItemImpact, RevisionImpact }
 import /src/names { Slug }
 import /src/ranges { RangeQuery }
 import /src/stored
-import ./approvals
 
 pub fn add_routes(edit router: http.Router<Text>) {
   router.with(http.Options { slow: :finish }, group => {
@@ -37,7 +36,7 @@ fn of_revision(
 
   range = query.range()
   (draft, (pages, before)) = db.snapshot(tx => {
-    named = approvals.read_approvable(planner, edit tx, campaign, revision)
+    named = stored.read_approvable(planner, edit tx, campaign, revision)
     (named, stored.around_revision(edit tx, named, range))
   })
 

@@ -9,8 +9,7 @@ import /src/access { Editor }
 import /src/bodies { NoBody }
 import /src/names { Slug }
 import /src/plan { Plan }
-import ./approvals
-import ./campaigns
+import /src/stored
 
 pub fn add_routes(edit router: http.Router<Text>) {
   router.change("POST /campaigns/:campaign/revisions/:revision/banners/:key/pause", pause)
@@ -57,22 +56,17 @@ fn set_paused(
   claim before save_paused(_, _, id, number, _) {
     id == campaign
       and number == revision
-      and any campaigns.read_revision(_, _, read_id, read_number) returned found {
+      and any stored.read_revision(_, _, read_id, read_number) returned found {
         read_id == id and read_number == number and found.summary.status is :approved
       }
   }
 
-  stored = campaigns.read_revision(editor.as_planner(), edit tx, campaign, revision)
-  if not stored.plan.value.banners.any(banner => banner.key == key) { fail error.not_found() }
-  match stored.summary.status {
-    :approved => {}
-    :pending => fail error.conflict("that revision hasn't been approved", code: "pending")
-    :replaced => fail approvals.was_replaced()
-    :withdrawn => fail approvals.was_withdrawn()
-  }
+  current = stored.read_revision(editor.as_planner(), edit tx, campaign, revision)
+  if not current.plan.value.banners.any(banner => banner.key == key) { fail error.not_found() }
+  if current.summary.status is not :approved { fail current.summary.status.conflict() }
 
-  paused = paused_after(stored.plan.value, stored.paused, key, is_paused)
-  if paused != stored.paused { save_paused(editor, edit tx, campaign, revision, paused) }
+  paused = paused_after(current.plan.value, current.paused, key, is_paused)
+  if paused != current.paused { save_paused(editor, edit tx, campaign, revision, paused) }
   Pauses { paused }
 }
 

@@ -12,7 +12,6 @@ import /src/rules { Visit }
 import /src/schedule { Campaign }
 import /src/stored
 import /src/timeline { Timeline }
-import ./approvals
 
 pub fn add_routes(edit router: http.Router<Text>) {
   router.read("GET /pages/:name/lineup", show_lineup)
@@ -96,6 +95,6 @@ fn show_timeline(
 fn read_previewed(viewer: Viewer, edit tx: Tx) -> List<Campaign> {
   asked = viewer.preview else return []
   preview.parse(asked.list).map(named => {
-    approvals.read_approvable(asked.planner, edit tx, named.campaign, named.revision)
+    stored.read_approvable(asked.planner, edit tx, named.campaign, named.revision)
   })
 }
