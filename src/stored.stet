@@ -46,43 +46,35 @@ pub fn status_of(planner: Planner, edit tx: Tx, campaign: Int, revision: Int) ->
     """))
 }
 
-// Reads a revision as it would be once it's approved. It refuses the same ones as an approval.
+// Reads a revision as it would be once it's approved, with the pauses that it would keep. Like an
+// approval, it refuses one that's replaced or withdrawn, and without reading its plan.
 pub fn read_approvable(planner: Planner, edit tx: Tx, campaign: Int, revision: Int) -> Campaign {
-  status = approvable_status(planner, edit tx, campaign, revision)
-  stored = read_revision(planner, edit tx, campaign, revision)
-  paused = if status is :pending {
-    paused_once_approved(planner, edit tx, campaign, revision)
-  } else {
-    stored.paused
-  }
-
-  Campaign { id: campaign, revision, plan: stored.plan.value, paused }
-}
-
-pub fn approvable_status(planner: Planner, edit tx: Tx, campaign: Int, revision: Int) -> Status {
-  status = status_of(planner, edit tx, campaign, revision)
-  match status {
-    :pending | :approved => status
-    :replaced | :withdrawn => fail status.conflict()
-  }
-}
-
-// The pauses that the revision keeps from its campaign's approved one, which may be itself.
-pub fn paused_once_approved(
-  planner: Planner,
-  edit tx: Tx,
-  campaign: Int,
-  revision: Int,
-) -> List<Slug> {
-  live = tx.one<StoredRevision>("""
-    select * from {access.approved_revisions()}
-    where campaign = {campaign} and cardinality(paused) > 0
+  found = tx.one<StoredRevision>("""
+    select * from {access.revisions_for(planner)}
+    where campaign = {campaign} and revision = {revision} and status in ('pending', 'approved')
     """)
-    else return []
-  if live.summary.revision == revision { return live.paused }
+    else fail status_of(planner, edit tx, campaign, revision).conflict()
 
-  next = read_revision(planner, edit tx, campaign, revision)
-  next.plan.value.pauses_kept_from(live.plan.value, live.paused)
+  paused = if found.summary.status is :approved {
+    found.paused
+  } else {
+    match tx.one<StoredRevision>("select * from {approved_with_pauses(campaign)}") {
+      some(live) => found.plan.value.pauses_kept_from(live.plan.value, live.paused)
+      none => []
+    }
+  }
+
+  Campaign { id: campaign, revision, plan: found.plan.value, paused }
+}
+
+pub fn has_pauses(edit tx: Tx, campaign: Int) -> Bool {
+  tx.one<Int>("select revision from {approved_with_pauses(campaign)}") is not none
+}
+
+// The campaign's approved revision, if any of its banners is paused. Otherwise there's no pause to
+// keep, so its plan needn't be read, and that can be 1 MiB.
+fn approved_with_pauses(campaign: Int) -> sql.Rows<access.Revisions> {
+  access.approved_revisions().where("campaign = {campaign} and cardinality(paused) > 0")
 }
 
 // ## Schedules

@@ -26,8 +26,16 @@ Approval is row_ids.Searchable { skip paused }
 // The revision takes over from the one that was approved before, in one step.
 fn approve(editor: Editor, edit tx: Tx, _: NoBody, campaign: Int, revision: Int) -> Approval {
   planner = editor.as_planner()
-  status = stored.approvable_status(planner, edit tx, campaign, revision)
-  paused = stored.paused_once_approved(planner, edit tx, campaign, revision)
+  status = status_of(planner, edit tx, campaign, revision)
+  if status is :replaced | :withdrawn { fail status.conflict() }
+
+  // A large plan is slow to read, and it's only needed if there are pauses that it might keep.
+  paused: List<Slug> = if stored.has_pauses(edit tx, campaign) {
+    stored.read_approvable(planner, edit tx, campaign, revision).paused
+  } else {
+    []
+  }
+
   if status is :pending {
     revisions = access.revisions_for(planner)
     tx.execute("""
