@@ -20,6 +20,9 @@ pub fn Item.key(self) -> Str {
   }
 }
 
+// What keeps a placement closed, as the report or a gap lists it.
+pub data Missing { items: List<Item> }
+
 // The dates may be in any order. With none, the item is never available.
 pub data Availability { available: List<Dates> }
   where available.size <= 100, "can have at most 100 dates",

@@ -11,9 +11,9 @@ import ./names { Slug }
 import ./page { Page }
 import ./rules { Visit }
 import ./schedule { Bid, Schedule, are_ranked }
+import ./shoppers
 import ./stock { Stock }
 import ./timeline { Spell }
-import ./unseen
 
 // Throughout its dates, the position holds `before`, and would hold `after` instead.
 pub data Difference { position: Slug, dates: Flat<Dates>, before: Card?, after: Card? }
@@ -145,7 +145,8 @@ fn Sides.views(self) -> List<View> {
   claim @compared().is_covered_by(result)
 
   usual = @seen_by(none)
-  audiences = Set.of(unseen.audiences_of(@bids_before) + unseen.audiences_of(@bids_after)).keys()
+  audiences =
+    Set.of(shoppers.audiences_of(@bids_before) + shoppers.audiences_of(@bids_after)).keys()
   proof others_need_no_view(self, audiences)
 
   var found = List<View>()

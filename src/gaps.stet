@@ -3,7 +3,7 @@ part proofs/gaps
 
 import format { Flat }
 import json { Json }
-import ./catalog { Catalog, Item }
+import ./catalog { Catalog, Item, Missing }
 import ./contest { Win }
 import ./dates { Dates }
 import ./entrants { Entrants }
@@ -12,9 +12,9 @@ import ./page { Page }
 import ./plan { Plan }
 import ./rules { Visit }
 import ./schedule { Bid, Campaign, Schedule, are_ranked }
+import ./shoppers
 import ./stock { Stock }
 import ./times { Times }
-import ./unseen { Missing }
 
 // `placement` counts from 0 in the plan.
 pub data Gap is Json { placement: Int, dates: Flat<Dates>, why: Flat<Reason> }
@@ -151,7 +151,7 @@ fn add_page(
     }
   }
 
-  audiences = unseen.audiences_of(bids)
+  audiences = shoppers.audiences_of(bids)
   proof audiences_see_all(audiences, bids, schedule, campaign, page, range)
   for done, audience in audiences {
     invariant every number in 0..seen.size {

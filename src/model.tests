@@ -2,7 +2,7 @@
 // service, and random schedules to compare the two on.
 import format { Flat }
 import random
-import ./catalog { Item }
+import ./catalog { Item, Missing }
 import ./dates { Dates }
 import ./differences { Difference, View }
 import ./gaps { Gap }
@@ -13,7 +13,7 @@ import ./plan { Audiences, Banner, Placement }
 import ./samples { campaign, day, place, schedule_of }
 import ./schedule { Campaign, Schedule }
 import ./timeline { Change }
-import ./unseen { Missing, Reason, Rival, Unseen }
+import ./unseen { Reason, Rival, Unseen }
 
 // ## The lineup
 

@@ -1,6 +1,6 @@
 // The tests of speed, on large schedules of many shapes. test/ has others, on the built server.
 import random
-import ./catalog { Availability, Item }
+import ./catalog { Availability, Item, Missing }
 import ./dates { Dates }
 import ./impact { ItemImpact, RevisionImpact }
 import ./names { Slug }
@@ -9,7 +9,7 @@ import ./plan { Audiences, Banner, Placement }
 import ./samples { alone, banner, campaign, day, days, place, schedule_of }
 import ./schedule { Campaign, Schedule }
 import ./timeline { Timeline }
-import ./unseen { Missing, Reason, Rival }
+import ./unseen { Reason, Rival }
 
 fn outranked(by_campaign: Int) -> Reason { :outranked(Rival { by_campaign }) }
 

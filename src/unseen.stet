@@ -2,7 +2,7 @@
 part proofs/unseen
 
 import json { Json }
-import ./catalog { Item }
+import ./catalog { Missing }
 import ./contest { Win }
 import ./dates { Dates }
 import ./entrants { Entrants }
@@ -11,11 +11,13 @@ import ./page { Page }
 import ./plan { Placement }
 import ./rules { Visit }
 import ./schedule { Bid, Campaign, Schedule, are_ranked }
+import ./shoppers
 import ./stock { Stock }
 
 // `placements` has a reason for each placement, in the order of the plan.
 pub data Unseen is Json { campaign: Int, revision: Int, name: Text, placements: List<Reason> }
 
+// The missing items aren't available at any time in what's left of the placement's dates.
 pub type Reason =
   | ended
   | no_such_position
@@ -25,9 +27,6 @@ pub type Reason =
   | outranked(Rival)
 
 pub Reason is Json { tag = :member("reason") }
-
-// These aren't available at any time in what's left of the placement's dates.
-pub data Missing { items: List<Item> }
 
 // Of the campaigns that take the placement's place for its first audience, the best ranked.
 pub data Rival { by_campaign: Int }
@@ -133,7 +132,7 @@ fn Results.add_page(edit self, schedule: Schedule, page: Page, bids: [Bid], now:
       == ((old @seen).has(campaign.id) or is_seen_on(campaign, schedule, page, now))
   }
 
-  audiences = audiences_of(bids)
+  audiences = shoppers.audiences_of(bids)
   proof audiences_stand_for_all(audiences, bids, schedule, page, now)
   for done, audience in audiences {
     invariant every campaign in schedule.campaigns {
@@ -172,23 +171,6 @@ fn Results.add_rivals(edit self, in_doubt: [Bid], wins: [Win], audience: Slug?) 
       else panic("a bid that wins nothing has lost to a better one")
     @rivals[(bid.campaign.id, bid.number)] = rival.bid.campaign.id
   }
-}
-
-// An audience that no bid names sees what a shopper with none does, so these stand for everyone.
-// A bid that's for everyone has to be tried with each, since an audience's own banner can break up
-// a set, and so free a position.
-pub fn audiences_of(bids: [Bid]) -> List<Slug?> {
-  claim stand_for_all(result, bids)
-
-  var audiences = Set<Slug?>()
-  audiences.add(none)
-  for bid in bids {
-    if bid.placement().audiences is some(named) {
-      for name in named { audiences.add(name) }
-    }
-  }
-
-  audiences.keys()
 }
 
 fn first_audience(placement: Placement) -> Slug? { placement.audiences.map(named => named[0]) }

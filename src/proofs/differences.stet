@@ -11,8 +11,8 @@ spec fn Swap.is_between(self, position: Slug, was: [Spell], would_be: [Spell]) -
 
 proof fn others_need_no_view(sides: Sides, audiences: [Slug?]) {
   require sides.have_bids()
-  require unseen.stand_for_all(audiences, sides.bids_before),
-    unseen.stand_for_all(audiences, sides.bids_after)
+  require shoppers.stand_for_all(audiences, sides.bids_before),
+    shoppers.stand_for_all(audiences, sides.bids_after)
   claim every audience: Slug? {
     audiences.has(audience) or sides.compared().needs_no_view(audience)
   }
@@ -45,9 +45,9 @@ proof fn holds_alike(
   position: Slug,
   banner: Card?,
 ) {
-  require visit.schedule.has_bids(bids, visit.page, range), unseen.stand_for_all(audiences, bids)
+  require visit.schedule.has_bids(bids, visit.page, range), shoppers.stand_for_all(audiences, bids)
   require range.has(visit.at), not audiences.has(visit.audience)
   claim visit.holds(position, banner) == Visit { ..visit, audience: none }.holds(position, banner)
 
-  unseen.unnamed_is_like_none(audiences, bids, visit, range)
+  shoppers.unnamed_is_like_none(audiences, bids, visit.schedule, visit.page, range)
 }

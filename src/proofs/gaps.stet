@@ -9,7 +9,7 @@ proof fn audiences_see_all(
   page: Page,
   range: Dates,
 ) {
-  require schedule.has_bids(bids, page, range), unseen.stand_for_all(audiences, bids)
+  require schedule.has_bids(bids, page, range), shoppers.stand_for_all(audiences, bids)
   claim every number in 0..campaign.plan.placements.size {
     every at: Moment {
       if range.has(at) {
@@ -20,16 +20,5 @@ proof fn audiences_see_all(
     }
   }
 
-  prove every audience: Slug? {
-    every at: Moment {
-      every number in 0..campaign.plan.placements.size {
-        if range.has(at) and not audiences.has(audience) {
-          Visit { schedule, page, audience, at }.shows(campaign, number)
-            == Visit { schedule, page, audience: none, at }.shows(campaign, number)
-        }
-      }
-    }
-  } by {
-    unseen.unnamed_is_like_none(audiences, bids, Visit { schedule, page, audience, at }, range)
-  }
+  shoppers.unnamed_is_like_none(audiences, bids, schedule, page, range)
 }
