@@ -45,6 +45,24 @@ pub spec fn Catalog.is_available(self, item: Item, at: Moment) -> Bool {
   }
 }
 
+// What each of a placement's banners depends on. The lists are borrowed, since a set's can have
+// 2,500 items in all, and a plan can place it 200 times.
+pub type Needs = List<[Item]>
+
+// Each item once, in the order that it's first needed.
+pub fn items_in(needs: Needs) -> List<Item> {
+  var all = Set<Item>()
+  for items in needs { all.extend(items) }
+
+  all.keys()
+}
+
+pub spec fn are_met(needs: Needs, catalog: Catalog, at: Moment) -> Bool {
+  every items in needs {
+    every item in items { catalog.is_available(item, at) }
+  }
+}
+
 // An item that nobody has entered yet is never available.
 pub fn Catalog.dates_of(self, item: Item) -> [Dates] {
   from self

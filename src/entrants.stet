@@ -1,11 +1,11 @@
 // The placements that compete for some pages in a range of time, and the bids that they make.
-import ./catalog { Catalog, Item }
+import ./catalog { Needs, are_met }
 import ./dates { Dates }
 import ./names { Slug }
 import ./page { Page }
-import ./plan { Placement, Plan }
+import ./plan { Placement }
 import ./schedule { Bid, Campaign, Schedule, are_ranked, is_open }
-import ./stock { Needs, Stock, are_met }
+import ./stock { Stock }
 
 pub type Entrants {
   pub readonly schedule: read Schedule,
@@ -28,26 +28,6 @@ spec fn Entrant.is_from(self, schedule: Schedule, range: Dates) -> Bool {
           == is_open(schedule.catalog, @campaign, @placement(), at)
       }
   }
-}
-
-fn needs_of(plan: Plan, placement: Placement) -> Needs {
-  from plan
-  claim every catalog: Catalog {
-    every at: Moment {
-      are_met(result, catalog, at) == every banner in plan.banners {
-        if placement.shows(banner.key) {
-          every item in banner.depends_on { catalog.is_available(item, at) }
-        }
-      }
-    }
-  }
-
-  var needs = List<[Item]>()
-  for banner in plan.banners {
-    if placement.shows(banner.key) { needs.push(banner.depends_on) }
-  }
-
-  needs
 }
 
 // The placement is in the list if it's on one of the pages, and is open at some time in the range.
@@ -105,12 +85,7 @@ pub fn Entrants.new(schedule: Schedule, pages: [Page], range: Dates) -> Entrants
 
       wanted = placement.dates.shared_with(range) else continue
       if not names.has(placement.page) or campaign.is_paused(placement) { continue }
-      all.push(Entrant {
-        campaign,
-        number,
-        dates: wanted,
-        needs: needs_of(campaign.plan, placement),
-      })
+      all.push(Entrant { campaign, number, dates: wanted, needs: campaign.plan.needs(placement) })
     }
   }
 

@@ -3,7 +3,7 @@ part proofs/gaps
 
 import format { Flat }
 import json { Json }
-import ./catalog { Catalog, Item, Missing }
+import ./catalog { Catalog, Item, Missing, items_in }
 import ./contest { Win }
 import ./dates { Dates }
 import ./entrants { Entrants }
@@ -84,7 +84,7 @@ pub fn find(schedule: Schedule, campaign: Campaign, pages: [Page], range: Dates)
 
   plan = campaign.plan
   seen = times_seen(schedule, campaign, pages, range)
-  supply = Supply(schedule.catalog, plan)
+  item_times = ItemTimes(schedule.catalog, plan)
   var found = List<Gap>()
   for number, placement in plan.placements {
     invariant never_overlap(found) and every gap in found { gap.placement < number }
@@ -101,9 +101,9 @@ pub fn find(schedule: Schedule, campaign: Campaign, pages: [Page], range: Dates)
     } else if campaign.is_paused(placement) {
       found.push(Gap { placement: number, dates: Flat(wanted), why: Flat(Reason.paused) })
     } else {
-      needs = Set.of(plan.needs(placement)).keys()
+      needs = items_in(plan.needs(placement))
       missed = Times.of([wanted]).without(seen[number])
-      found.append(explain_all(number, missed.spans, needs, supply))
+      found.append(explain_all(number, missed.spans, needs, item_times))
     }
   }
 
@@ -189,7 +189,7 @@ fn add_wins(edit seen: List<Times>, campaign: Campaign, wins: [Win]) {
 }
 
 // Nobody sees the placement at these times, though its page has room for it and it isn't paused.
-fn explain_all(number: Int, times: [Dates], needs: [Item], supply: Supply) -> List<Gap> {
+fn explain_all(number: Int, times: [Dates], needs: [Item], item_times: ItemTimes) -> List<Gap> {
   proved require dates.are_apart(times)
   claim never_overlap(result) and every gap in result { gap.placement == number }
   claim every at: Moment { is_in_gap(result, number, at) == dates.covers(times, at) }
@@ -200,14 +200,14 @@ fn explain_all(number: Int, times: [Dates], needs: [Item], supply: Supply) -> Li
       any earlier in times[..done] { gap.dates.value.is_within(earlier) }
     }
 
-    found.append(explain(number, missed, needs, supply))
+    found.append(explain(number, missed, needs, item_times))
   }
 
   found
 }
 
 // Splits the time wherever its reason or its items change.
-fn explain(number: Int, missed: Dates, needs: [Item], supply: Supply) -> List<Gap> {
+fn explain(number: Int, missed: Dates, needs: [Item], item_times: ItemTimes) -> List<Gap> {
   claim never_overlap(result)
   claim every gap in result {
     gap.placement == number and gap.dates.value.is_within(missed)
@@ -222,34 +222,35 @@ fn explain(number: Int, missed: Dates, needs: [Item], supply: Supply) -> List<Ga
       is_in_gap(found, number, at) == (missed.starts_at <= at < rest.starts_at)
     }
 
-    (items, stretch) = supply.first_missing(needs, rest)
+    (items, stretch) = item_times.first_missing(needs, rest)
     why: Reason = if items.is_empty() { :outranked } else { :unavailable(Missing { items }) }
     found.push(Gap { placement: number, dates: Flat(stretch), why: Flat(why) })
     rest = rest.after(stretch) else return found
   }
 }
 
-// When each of a plan's products and offers is available. Dates that meet are joined, so that they
-// don't split a gap.
-type Supply { available: Map<Item, Times> }
+// When each of a plan's products and offers is available. A gap lists the ones that are missing,
+// and the `Stock` behind the bids only knows when all of them are there. Dates that meet are
+// joined, so that they don't split a gap.
+type ItemTimes { available: Map<Item, Times> }
 
-fn Supply.new(catalog: Catalog, plan: Plan) -> Supply {
+fn ItemTimes.new(catalog: Catalog, plan: Plan) -> ItemTimes {
   var available = Map<Item, Times>()
   for banner in plan.banners {
     for item in banner.depends_on { available[item] = Times.of(catalog.dates_of(item)) }
   }
 
-  Supply { available }
+  ItemTimes { available }
 }
 
 // The items that are unavailable as these dates start, and the part of the dates before that
 // changes.
-fn Supply.first_missing(self, needs: [Item], dates: Dates) -> (List<Item>, Dates) {
+fn ItemTimes.first_missing(self, needs: [Item], dates: Dates) -> (List<Item>, Dates) {
   claim result.1.is_first_part_of(dates)
 
   var missing = List<Item>(), stretch = dates
   for item in needs {
-    times = @available.get(item) else panic("the supply has all that its plan depends on")
+    times = @available.get(item) else panic("it has all that its plan depends on")
     (is_available, steady) = times.first_stretch(stretch)
     if not is_available { missing.push(item) }
     stretch = steady

@@ -3,7 +3,7 @@
 // database.
 import json { Json }
 import url
-import ./catalog { Item }
+import ./catalog { Catalog, Item, Needs, are_met }
 import ./dates { Dates }
 import ./names { Slug }
 
@@ -107,13 +107,24 @@ fn is_banner_or_whole_set(placement: Placement, banners: [Banner]) -> Bool {
 }
 
 // The products and offers that the placement's banners depend on.
-pub fn Plan.needs(self, placement: Placement) -> List<Item> {
-  var items = List<Item>()
-  for banner in @banners {
-    if placement.shows(banner.key) { items.extend(banner.depends_on) }
+pub fn Plan.needs(self, placement: Placement) -> Needs {
+  from self
+  claim every catalog: Catalog {
+    every at: Moment {
+      are_met(result, catalog, at) == every banner in @banners {
+        if placement.shows(banner.key) {
+          every item in banner.depends_on { catalog.is_available(item, at) }
+        }
+      }
+    }
   }
 
-  items
+  var needs = List<[Item]>()
+  for banner in @banners {
+    if placement.shows(banner.key) { needs.push(banner.depends_on) }
+  }
+
+  needs
 }
 
 // The keys that stay paused when this plan replaces an earlier one, in this plan's order.

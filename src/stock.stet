@@ -1,17 +1,9 @@
-// When lists of products and offers are all available. Many placements can need the same ones, on
-// many pages, so the times are shared, and kept from one page to the next.
-import ./catalog { Catalog, Item }
+// When all of a placement's needs are met. Many placements can need the same items, on many pages,
+// so the times are shared, and kept from one page to the next. They don't say which item is missing
+// at other times, so gaps.stet has `ItemTimes` for that.
+import ./catalog { Catalog, Needs, are_met }
 import ./dates { Dates }
 import ./times { Times }
-
-// What each of a placement's banners depends on.
-pub type Needs = List<[Item]>
-
-pub spec fn are_met(needs: Needs, catalog: Catalog, at: Moment) -> Bool {
-  every items in needs {
-    every item in items { catalog.is_available(item, at) }
-  }
-}
 
 // `spans` counts those that have been worked out since `known` was empty.
 pub type Stock {

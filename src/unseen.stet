@@ -2,7 +2,7 @@
 part proofs/unseen
 
 import json { Json }
-import ./catalog { Missing }
+import ./catalog { Missing, items_in }
 import ./contest { Win }
 import ./dates { Dates }
 import ./entrants { Entrants }
@@ -188,8 +188,7 @@ fn why_closed(
   if not page.has_room_for(placement) { return :no_such_position }
   if campaign.is_paused(placement) { return :paused }
 
-  items = Set.of(campaign.plan.needs(placement))
-    .keys()
+  items = items_in(campaign.plan.needs(placement))
     .filter(item => not schedule.catalog.dates_of(item).any(each => each.overlaps(left)))
   if items.is_empty() { :never_available_together } else { :unavailable(Missing { items }) }
 }
