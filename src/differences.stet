@@ -12,7 +12,6 @@ import ./page { Page }
 import ./rules { Visit }
 import ./schedule { Bid, Schedule, are_ranked }
 import ./shoppers
-import ./stock { Stock }
 import ./timeline { Spell }
 
 // Throughout its dates, the position holds `before`, and would hold `after` instead.
@@ -97,18 +96,17 @@ pub spec fn are_exact(
 pub fn views(before: Schedule, after: Schedule, pages: [Page], range: Dates) -> List<View> {
   claim are_exact(result, before, after, pages, range)
 
-  (entrants_before, entrants_after) =
-    (Entrants(before, pages, range), Entrants(after, pages, range))
-  var stock_before = Stock(before.catalog), stock_after = Stock(after.catalog)
+  var entrants_before = Entrants(before, pages, range)
+  var entrants_after = Entrants(after, pages, range)
   var found = List<View>()
   for done, page in pages {
     invariant are_exact(found, before, after, pages[..done], range)
 
-    entrants_before.stock_up(page, edit stock_before)
-    entrants_after.stock_up(page, edit stock_after)
-    bids_before = entrants_before.bids(page, stock_before)
-    bids_after = entrants_after.bids(page, stock_after)
-    found.append(Sides { before, after, page, range, bids_before, bids_after }.views())
+    entrants_before.with_bids(page, bids_before => {
+      entrants_after.with_bids(page, bids_after => {
+        found.append(Sides { before, after, page, range, bids_before, bids_after }.views())
+      })
+    })
   }
 
   found.sort_by(view => (view.page[..], view.audience else ""))
@@ -121,8 +119,8 @@ data Sides {
   after: read Schedule,
   page: read Page,
   range: Dates,
-  bids_before: List<Bid>,
-  bids_after: List<Bid>,
+  bids_before: [Bid],
+  bids_after: [Bid],
 }
 
 spec fn Sides.have_bids(self) -> Bool {

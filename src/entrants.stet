@@ -11,7 +11,9 @@ pub type Entrants {
   pub readonly schedule: read Schedule,
   pub readonly range: Dates,
   by_page: Map<Slug, List<Entrant>>,
+  stock: Stock,
 }
+  claim identical(@stock.catalog, @schedule.catalog)
 
 // A placement that isn't paused, with the part of its dates that's in the range.
 data Entrant { campaign: read Campaign, number: Size, dates: Dates, needs: Needs }
@@ -90,22 +92,27 @@ pub fn Entrants.new(schedule: Schedule, pages: [Page], range: Dates) -> Entrants
   }
 
   by_page = all.group_by(each => each.placement().page)
-  Entrants { schedule, range, by_page }
+  Entrants { schedule, range, by_page, stock: Stock(schedule.catalog) }
+}
+
+// Gives the function the page's placements that are open at some time in the range, best first.
+// They're only lent, since their times are the stock's, which the next page may change.
+pub inline fn Entrants.with_bids(edit self, page: Page, work: fn([Bid])) {
+  @stock_up(page)
+  work(@bids(page))
 }
 
 // The stock knows when each of the page's entrants has what it needs.
-pub spec fn Entrants.are_stocked(self, page: Page, stock: Stock) -> Bool {
+spec fn Entrants.are_stocked(self, page: Page) -> Bool {
   every each in @by_page.get(page.name) else [] {
     every at: Moment {
-      if each.dates.has(at) and @range.has(at) { stock.knows(each.needs, at) }
+      if each.dates.has(at) and @range.has(at) { @stock.knows(each.needs, at) }
     }
   }
 }
 
-// Call this before asking for each page's bids.
-pub fn Entrants.stock_up(self, page: Page, edit stock: Stock) {
-  from self
-  claim @are_stocked(page, stock) and identical(stock.catalog, (old stock).catalog)
+fn Entrants.stock_up(edit self, page: Page) {
+  claim @are_stocked(page)
 
   listed = @by_page.get(page.name) else []
   var wanted = Map<Needs, List<Dates>>()
@@ -114,18 +121,15 @@ pub fn Entrants.stock_up(self, page: Page, edit stock: Stock) {
       wanted.get(earlier.needs) is some(all) and all.has(earlier.dates)
     }
 
-    wanted.get_or_insert(each.needs, []).push(each.dates)
+    wanted.get_or_insert(copy each.needs, []).push(each.dates)
   }
 
-  stock.work_out(wanted, @range)
+  @stock.work_out(wanted, @range)
 }
 
-// The page's placements that are open at some time in the range, best first.
-pub fn Entrants.bids(self, page: Page, stock: Stock) -> List<Bid> {
-  from self, stock
-  proved require @are_for(page),
-    @are_stocked(page, stock),
-    identical(stock.catalog, @schedule.catalog)
+fn Entrants.bids(self, page: Page) -> List<Bid> {
+  from self
+  proved require @are_for(page), @are_stocked(page)
   claim @schedule.has_bids(result, page, @range)
   claim are_ranked(result)
 
@@ -149,7 +153,7 @@ pub fn Entrants.bids(self, page: Page, stock: Stock) -> List<Bid> {
     }
 
     if not page.has_room_for(each.placement()) { continue }
-    open = stock.times_of(each.needs).within(each.dates)
+    open = @stock.times_of(each.needs).within(each.dates)
     prove every at: Moment {
       open.has(at)
         == (@range.has(at) and is_open(@schedule.catalog, each.campaign, each.placement(), at))

@@ -13,7 +13,6 @@ import ./plan { Plan }
 import ./rules { Visit }
 import ./schedule { Bid, Campaign, Schedule, are_ranked }
 import ./shoppers
-import ./stock { Stock }
 import ./times { Times }
 
 // `placement` counts from 0 in the plan.
@@ -121,12 +120,10 @@ fn times_seen(schedule: Schedule, campaign: Campaign, pages: [Page], range: Date
     }
   }
 
-  entrants = Entrants(schedule, pages, range)
-  var stock = Stock(schedule.catalog)
+  var entrants = Entrants(schedule, pages, range)
   var seen = List.filled(campaign.plan.placements.size, Times())
   for page in pages {
-    entrants.stock_up(page, edit stock)
-    add_page(edit seen, schedule, campaign, page, entrants.bids(page, stock), range)
+    entrants.with_bids(page, bids => add_page(edit seen, schedule, campaign, page, bids, range))
   }
 
   seen

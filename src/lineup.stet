@@ -12,7 +12,6 @@ import ./plan { Banner, Placement, Slot }
 import ./promises
 import ./rules { Visit, fits }
 import ./schedule { Campaign, Schedule, is_open }
-import ./stock { Stock }
 
 pub data Shown {
   position: Slug,
@@ -108,35 +107,34 @@ pub fn resolve(schedule: Schedule, page: Page, audience: Slug?, at: Moment) -> L
     }
   }
 
-  entrants = Entrants(schedule, [page], dates.instant(at))
-  var stock = Stock(schedule.catalog)
-  entrants.stock_up(page, edit stock)
-  bids = entrants.bids(page, stock)
-  wins = contest.award(bids, audience)
-  proof contest.award_follows_rules(wins, bids, schedule, page, audience, dates.instant(at))
-
-  // The range is one moment, so whatever was won is that moment.
-  prove every win in wins { win.shown.has(at) } by {
-    prove win.shown.has(win.shown.spans[0].starts_at)
-  }
-
+  var entrants = Entrants(schedule, [page], dates.instant(at))
   var lineup = List<Shown>()
-  for done, win in wins {
-    invariant every shown in lineup {
-      any earlier in wins[..done] { shown.is_from(earlier.bid.campaign, earlier.bid.placement()) }
+  entrants.with_bids(page, bids => {
+    wins = contest.award(bids, audience)
+    proof contest.award_follows_rules(wins, bids, schedule, page, audience, dates.instant(at))
+
+    // The range is one moment, so whatever was won is that moment.
+    prove every win in wins { win.shown.has(at) } by {
+      prove win.shown.has(win.shown.spans[0].starts_at)
     }
 
-    invariant every shown in lineup { keeps_promise(shown, schedule.catalog, at) }
-    invariant has_no_repeats(lineup)
-    invariant every earlier in wins[..done] {
-      fills(lineup, earlier.bid.campaign, earlier.bid.placement())
-    }
+    for done, win in wins {
+      invariant every shown in lineup {
+        any earlier in wins[..done] { shown.is_from(earlier.bid.campaign, earlier.bid.placement()) }
+      }
 
-    // The win's own campaign is only borrowed for as long as the stock lasts.
-    campaign = schedule.campaigns.first_where(each => each.id == win.bid.campaign.id)
-      else panic("a bid is from the schedule")
-    lineup.append(shown_by(campaign, win.bid.number))
-  }
+      invariant every shown in lineup { keeps_promise(shown, schedule.catalog, at) }
+      invariant has_no_repeats(lineup)
+      invariant every earlier in wins[..done] {
+        fills(lineup, earlier.bid.campaign, earlier.bid.placement())
+      }
+
+      // The win's own campaign is only borrowed for as long as the stock lasts.
+      campaign = schedule.campaigns.first_where(each => each.id == win.bid.campaign.id)
+        else panic("a bid is from the schedule")
+      lineup.append(shown_by(campaign, win.bid.number))
+    }
+  })
 
   lineup
 }

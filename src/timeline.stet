@@ -11,7 +11,6 @@ import ./page { Page }
 import ./promises
 import ./rules { Visit }
 import ./schedule { Campaign, Schedule }
-import ./stock { Stock }
 
 // From this moment, the position holds this banner, or nothing.
 pub data Change { at: Moment, position: Slug, banner: Card? }
@@ -99,21 +98,20 @@ fn changes(schedule: Schedule, page: Page, audience: Slug?, range: Dates) -> Lis
     misses_nothing(result, position, schedule, page, audience, range)
   }
 
-  entrants = Entrants(schedule, [page], range)
-  var stock = Stock(schedule.catalog)
-  entrants.stock_up(page, edit stock)
-  bids = entrants.bids(page, stock)
-  wins = contest.award(bids, audience)
-  proof contest.award_follows_rules(wins, bids, schedule, page, audience, range)
-
+  var entrants = Entrants(schedule, [page], range)
   var all = List<Change>()
-  for position in page.positions {
-    spells = spells_in(position, wins)
-    found = changes_in(position, spells, range)
-    proof spells_follow_rules(spells, wins, position, schedule, page, audience, range)
-    proof edges_are_changes(found, spells, position, schedule, page, audience, range)
-    all.append(found)
-  }
+  entrants.with_bids(page, bids => {
+    wins = contest.award(bids, audience)
+    proof contest.award_follows_rules(wins, bids, schedule, page, audience, range)
+
+    for position in page.positions {
+      spells = spells_in(position, wins)
+      found = changes_in(position, spells, range)
+      proof spells_follow_rules(spells, wins, position, schedule, page, audience, range)
+      proof edges_are_changes(found, spells, position, schedule, page, audience, range)
+      all.append(found)
+    }
+  })
 
   all.sort_by(change => change.at)
   all

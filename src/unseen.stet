@@ -12,7 +12,6 @@ import ./plan { Placement }
 import ./rules { Visit }
 import ./schedule { Bid, Campaign, Schedule, are_ranked }
 import ./shoppers
-import ./stock { Stock }
 
 // `placements` has a reason for each placement, in the order of the plan.
 pub data Unseen is Json { campaign: Int, revision: Int, name: Text, placements: List<Reason> }
@@ -86,8 +85,7 @@ pub fn find(schedule: Schedule, pages: [Page], now: Moment) -> List<Unseen> {
   claim lists_never_seen(result, schedule, pages, now)
 
   future = Dates { starts_at: now }
-  entrants = Entrants(schedule, pages, future)
-  var stock = Stock(schedule.catalog)
+  var entrants = Entrants(schedule, pages, future)
   var results = Results {}
   for done, page in pages {
     invariant every campaign in schedule.campaigns {
@@ -95,8 +93,7 @@ pub fn find(schedule: Schedule, pages: [Page], now: Moment) -> List<Unseen> {
         == any earlier in pages[..done] { is_seen_on(campaign, schedule, earlier, now) }
     }
 
-    entrants.stock_up(page, edit stock)
-    results.add_page(schedule, page, entrants.bids(page, stock), now)
+    entrants.with_bids(page, bids => results.add_page(schedule, page, bids, now))
   }
 
   pages_by_name = Map.of(pages, page => (page.name, page))
