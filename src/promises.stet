@@ -1,9 +1,10 @@
-// Rules 1 to 4 and 13 of NOTES.md, said of the positions and cards that are sent. They don't
+// Rules 1 to 5 and 13 of NOTES.md, said of the positions and cards that are sent. They don't
 // mention how a page is filled, so they'd also catch a mistake in rules.stet.
 part proofs/promises
 
 import ./lineup { Card, Position }
-import ./plan { Banner }
+import ./names { Slug }
+import ./plan { Banner, Placement }
 import ./rules { Visit }
 import ./schedule { Campaign }
 
@@ -12,6 +13,7 @@ pub spec fn are_kept(sent: [Position], visit: Visit) -> Bool {
     and have_no_repeats(sent)
     and have_whole_sets(sent, visit)
     and are_as_approved(sent, visit)
+    and leave_out_only_for_rivals(sent, visit)
     and have_nothing_paused(sent, visit)
 }
 
@@ -70,18 +72,44 @@ spec fn are_as_approved(sent: [Position], visit: Visit) -> Bool {
       any campaign in visit.schedule.campaigns {
         (any banner in campaign.plan.banners { rules.is_card_of(card, campaign, banner) })
           and any placement in campaign.plan.placements {
-            placement.page == visit.page.name
-              and (any slot in placement.slots {
-                slot.position == each.position and slot.banner == card.key
-              })
-              and placement.dates.starts_at <= visit.at
-              and (placement.dates.ends_at is not some(end) or visit.at < end)
-              and (placement.audiences is not some(named)
-                or any name in named { visit.audience == name })
+            is_planned(placement, each.position, card, visit)
           }
       }
     }
   }
+}
+
+spec fn is_planned(placement: Placement, position: Slug, card: Card, visit: Visit) -> Bool {
+  placement.page == visit.page.name
+    and (any slot in placement.slots { slot.position == position and slot.banner == card.key })
+    and placement.dates.starts_at <= visit.at
+    and (placement.dates.ends_at is not some(end) or visit.at < end)
+    and (placement.audiences is not some(named) or any name in named { visit.audience == name })
+}
+
+// A placement that could be shown is only left out for a rival, so a fallback is never missed.
+spec fn leave_out_only_for_rivals(sent: [Position], visit: Visit) -> Bool {
+  every campaign in visit.schedule.campaigns {
+    every number, placement in campaign.plan.placements {
+      if visit.could_show(campaign, number) {
+        any each in sent { serves(each, campaign, placement, visit) }
+      }
+    }
+  }
+}
+
+// It's one of the placement's positions, or has one of its banners, and is filled at a priority
+// that's at least as high.
+spec fn serves(sent: Position, campaign: Campaign, placement: Placement, visit: Visit) -> Bool {
+  sent.banner is some(card)
+    and (any slot in placement.slots {
+      slot.position == sent.position or (card.campaign == campaign.id and slot.banner == card.key)
+    })
+    and any holder in visit.schedule.campaigns {
+      holder.id == card.campaign and any other in holder.plan.placements {
+        other.priority >= placement.priority and is_planned(other, sent.position, card, visit)
+      }
+    }
 }
 
 // While a banner is paused, no lineup has it.

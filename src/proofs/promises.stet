@@ -31,12 +31,37 @@ pub proof fn follow_from_rules(sent: [Position], visit: Visit) {
   }
 
   prove have_whole_sets(sent, visit)
+  prove leave_out_only_for_rivals(sent, visit) by { rivals_are_sent(sent, visit) }
+}
+
+proof fn rivals_are_sent(sent: [Position], visit: Visit) {
+  require visit.sees(sent)
+  claim leave_out_only_for_rivals(sent, visit)
+
+  prove every campaign in visit.schedule.campaigns {
+    every number, placement in campaign.plan.placements {
+      every rival in visit.schedule.campaigns {
+        every n, other in rival.plan.placements {
+          if visit.shows(rival, n)
+              and rules.are_rivals(rival, n, campaign, number)
+              and other.priority >= placement.priority {
+            any each in sent { serves(each, campaign, placement, visit) }
+          }
+        }
+      }
+    }
+  } by {
+    shown_is_sent(sent, visit, rival, n)
+  }
 }
 
 spec fn has_all_slots(sent: [Position], campaign: Campaign, number: Int) -> Bool {
   campaign.plan.placements.get(number) is some(placement) and every slot in placement.slots {
     any each in sent {
-      each.banner is some(card) and card.campaign == campaign.id and card.key == slot.banner
+      each.position == slot.position
+        and each.banner is some(card)
+        and card.campaign == campaign.id
+        and card.key == slot.banner
     }
   }
 }
@@ -47,7 +72,10 @@ proof fn shown_is_sent(sent: [Position], visit: Visit, campaign: Campaign, numbe
 
   prove every slot in campaign.plan.placements[number].slots {
     any each in sent {
-      each.banner is some(card) and card.campaign == campaign.id and card.key == slot.banner
+      each.position == slot.position
+        and each.banner is some(card)
+        and card.campaign == campaign.id
+        and card.key == slot.banner
     }
   } by {
     if visit.page.positions.find(slot.position) is some(i) {
