@@ -2,8 +2,9 @@ import ./model
 import ./samples { banner, campaign, day, days, home, place, schedule_of }
 
 fn shown(schedule: Schedule, at: Moment, audience: Slug? = none) -> Text {
-  lineup = resolve(schedule, home(), audience, at)
-  lineup.map(each => "{each.position}={each.banner.key}").sorted().join(" ")
+  Lineup(schedule, home(), audience, at).positions
+    .filter_map(each => each.banner.map(card => "{each.position}={card.key}"))
+    .join(" ")
 }
 
 test "a banner falls back outside the dates that its offer and its product share" {
@@ -100,12 +101,9 @@ test "the lineup agrees with the model, on each side of every boundary" (seed: u
     for audience in model.audiences() {
       for n in 0..=model.last_moment {
         for at in [model.moment(n) - 1us, model.moment(n)] {
-          lineup = resolve(schedule, page, audience, at)
-          expected = model.banners(schedule, page, audience, at)
-          expect lineup.size == expected.count(banner => banner is not none)
-          expect page.positions.map(
-            name => lineup.first_where(each => each.position == name)?.card()
-          ) == expected
+          sent = Lineup(schedule, page, audience, at).positions
+          expect sent.map(each => each.position) == page.positions
+          expect sent.map(each => each.banner) == model.banners(schedule, page, audience, at)
         }
       }
     }
