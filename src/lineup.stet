@@ -6,22 +6,18 @@ import ./dates
 import ./entrants { Entrants }
 import ./names { Slug }
 import ./page { Page }
-import ./plan { Banner, Placement, Slot }
+import ./plan { Banner, Slot }
 import ./promises
 import ./rules { Visit }
 import ./schedule { Campaign, Schedule }
 
-pub data Shown {
-  position: Slug,
-  campaign: read Campaign,
-  placement: read Placement,
-  banner: read Banner,
-}
+// A banner, and the revision that it's from.
+pub data Shown { campaign: read Campaign, banner: read Banner }
 
-pub fn Shown.new(campaign: Campaign, placement: Placement, slot: Slot) -> Shown {
-  from campaign, placement
+pub fn Shown.new(campaign: Campaign, slot: Slot) -> Shown {
+  from campaign
 
-  Shown { position: slot.position, campaign, placement, banner: campaign.plan.banner(slot.banner) }
+  Shown { campaign, banner: campaign.plan.banner(slot.banner) }
 }
 
 // What the storefront needs to draw a banner, and to say where it came from.
@@ -84,7 +80,7 @@ fn card_in(position: Slug, wins: [Win]) -> Card? {
 
   for win in wins {
     slot = win.bid.placement().slots.first_where(each => each.position == position) else continue
-    return Shown(win.bid.campaign, win.bid.placement(), slot).card()
+    return Shown(win.bid.campaign, slot).card()
   }
 
   none

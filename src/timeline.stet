@@ -167,7 +167,7 @@ pub fn spells_in(position: Slug, wins: [Win]) -> List<Spell> {
     invariant never_overlap(spells)
 
     slot = win.bid.placement().slots.first_where(each => each.position == position) else continue
-    shown = Shown(win.bid.campaign, win.bid.placement(), slot)
+    shown = Shown(win.bid.campaign, slot)
     spells.append(win.shown.spans.map(dates => Spell { dates, shown }))
   }
 
