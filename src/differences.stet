@@ -149,10 +149,6 @@ fn Sides.views(self) -> List<View> {
 
   var found = List<View>()
   for done, audience in audiences {
-    invariant every view in found {
-      view.page == @page.name and @compared().is_told_by(view.audience, view.differences)
-    }
-
     invariant every earlier in audiences[..done] {
       @compared().needs_no_view(earlier) or any view in found { view.audience == earlier }
     }

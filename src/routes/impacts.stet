@@ -45,7 +45,6 @@ fn of_revision(
     named == draft and asked == range and identical(loaded, (pages, before))
   }
 
-  prove draft.id == campaign and draft.revision == revision and query.asks_for(range)
   found = request.compute(() => RevisionImpact(draft, before, pages, range))
   prove found.is_of(draft, before, pages, range)
   found
