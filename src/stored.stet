@@ -46,29 +46,37 @@ pub fn status_of(planner: Planner, edit tx: Tx, campaign: Int, revision: Int) ->
     """))
 }
 
-// Reads a revision as it would be once it's approved, with the pauses that it would keep. Like an
-// approval, it refuses one that's replaced or withdrawn, and without reading its plan.
-pub fn read_approvable(planner: Planner, edit tx: Tx, campaign: Int, revision: Int) -> Campaign {
-  found = tx.one<StoredRevision>("""
-    select * from {access.revisions_for(planner)}
-    where campaign = {campaign} and revision = {revision} and status in ('pending', 'approved')
-    """)
-    else fail status_of(planner, edit tx, campaign, revision).conflict()
+// It has no plan if it can't be approved, so a refusal needn't read one.
+data ApprovableRow is Row { status: Status, paused: List<Slug>, plan: AsText<Plan>? }
 
-  paused = if found.summary.status is :approved {
-    found.paused
+// Reads a revision as it would be once it's approved, with the pauses that it would keep. It
+// refuses the same ones as an approval.
+pub fn read_approvable(planner: Planner, edit tx: Tx, campaign: Int, revision: Int) -> Campaign {
+  row = error.found(tx.one<ApprovableRow>("""
+    select status, paused, case when status in ('pending', 'approved') then plan end as plan
+    from {access.revisions_for(planner)} where campaign = {campaign} and revision = {revision}
+    """))
+  saved = row.plan else fail row.status.conflict()
+  paused = if row.status is :approved {
+    row.paused
   } else {
     match tx.one<StoredRevision>("select * from {approved_with_pauses(campaign)}") {
-      some(live) => found.plan.value.pauses_kept_from(live.plan.value, live.paused)
+      some(live) => saved.value.pauses_kept_from(live.plan.value, live.paused)
       none => []
     }
   }
 
-  Campaign { id: campaign, revision, plan: found.plan.value, paused }
+  Campaign { id: campaign, revision, plan: saved.value, paused }
 }
 
-pub fn has_pauses(edit tx: Tx, campaign: Int) -> Bool {
-  tx.one<Int>("select revision from {approved_with_pauses(campaign)}") is not none
+// What an approval can find out about a revision without reading a plan.
+pub data Standing is Row { status: Status, campaign_has_pauses: Bool }
+
+pub fn standing_of(planner: Planner, edit tx: Tx, campaign: Int, revision: Int) -> Standing {
+  error.found(tx.one<Standing>("""
+    select status, exists (select 1 from {approved_with_pauses(campaign)}) as campaign_has_pauses
+    from {access.revisions_for(planner)} where campaign = {campaign} and revision = {revision}
+    """))
 }
 
 // The campaign's approved revision, if any of its banners is paused. Otherwise there's no pause to

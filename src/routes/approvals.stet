@@ -9,7 +9,7 @@ import /src/access { Editor, Planner }
 import /src/bodies { NoBody }
 import /src/names { Slug }
 import /src/status { Status }
-import /src/stored { status_of }
+import /src/stored { Standing, status_of }
 import ./campaigns { Receipt }
 
 pub fn add_routes(edit router: http.Router<Text>) {
@@ -26,11 +26,12 @@ Approval is row_ids.Searchable { skip paused }
 // The revision takes over from the one that was approved before, in one step.
 fn approve(editor: Editor, edit tx: Tx, _: NoBody, campaign: Int, revision: Int) -> Approval {
   planner = editor.as_planner()
-  status = status_of(planner, edit tx, campaign, revision)
+  Standing { status, campaign_has_pauses } =
+    stored.standing_of(planner, edit tx, campaign, revision)
   if status is :replaced | :withdrawn { fail status.conflict() }
 
   // A large plan is slow to read, and it's only needed if there are pauses that it might keep.
-  paused: List<Slug> = if stored.has_pauses(edit tx, campaign) {
+  paused: List<Slug> = if campaign_has_pauses {
     stored.read_approvable(planner, edit tx, campaign, revision).paused
   } else {
     []
