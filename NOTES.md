@@ -61,8 +61,6 @@
   and stands or falls on each by itself.
 - A request names one audience, or none. Audiences aren't registered, so the report assumes that
   every audience that a placement names has shoppers, and that some shoppers are in none.
-- "Never seen" counts from now. A campaign that ran yesterday, still has dates ahead, and is shut out
-  of all of them, is reported.
 - A timeline has no change where a banner stays in its position under another of its placements.
 - A placement is `outranked` even when it gives way to its own campaign, as when its banner is on the
   page under another placement.

@@ -1,33 +1,56 @@
 # The Storefront Next Friday
 
-An HTTP service on Postgres that resolves scheduled banners for any moment and audience, and shows
-each only while the products and offers that it mentions are available. It also gives a timeline of
-each page's changes, and lists the campaigns that are scheduled but will never be seen. Before
-a plan is approved or an offer is cut short, it can say what shoppers would lose.
+This is an HTTP service that decides which banners an online shop shows. Merchandisers schedule
+banners weeks ahead, editors approve them, and other teams keep changing the products and offers
+behind them. The storefront asks for a page's **lineup**, which is the banner in each position for one
+moment and one audience. A banner is shown only while all that it mentions is available, and
+otherwise the next in line takes its place.
+
+Staff can also get a timeline of a page's changes, a report of the campaigns that will never be seen,
+and a preview of what a change would do. The data is kept in Postgres.
 
 ## Running it
-It needs Postgres 14 or later. `stet build` writes the program to tmp/main.
+You need Stet and Postgres 14 or later. These commands build the server, start it on a development
+database, and wait until it answers at http://127.0.0.1:8080.
 
-    export ADMIN_TOKEN=$(openssl rand -hex 16)
-    kit/bin/with-database tmp/main &
+```sh
+stet build
+export ADMIN_TOKEN=$(openssl rand -hex 16)
+kit/bin/with-database tmp/main &
+curl -s --retry 30 --retry-delay 1 --retry-connrefused -o /dev/null 127.0.0.1:8080/healthz
+```
 
-That serves http://127.0.0.1:8080, on a development database. In production, set DATABASE_URL and
-run the program by itself. HOST and PORT say where it listens, and HOSTS lists the names that it
-answers to. Several copies can share a database.
+In production, set DATABASE_URL and run tmp/main by itself. HOST and PORT say where it listens, and
+HOSTS lists the names that it answers to. Several copies can share a database.
 
 ## An example
+Run this in the same shell, with curl 7.82 or later, while the database is still empty. Each reply is
+shown in a comment under its request. It's sent as one line, and the long ones are wrapped here.
+
+First the admin makes an account for each role, and a home page with two positions. The catalog team
+says that the spring offer ends on 9 March.
+
 ```sh
-call() { t=$1 m=$2 p=$3; shift 3; curl -s -X $m "127.0.0.1:8080$p" -H "Authorization: Bearer $t" "$@"; }
+call() {
+  token=$1 method=$2 route=$3; shift 3
+  curl -s -X "$method" "127.0.0.1:8080$route" -H "Authorization: Bearer $token" "$@" | grep .
+}
 account() {
   id=$(call $ADMIN_TOKEN POST /accounts --json "{\"name\": \"$1\", \"role\": \"$2\"}" | tr -dc 0-9)
   call $ADMIN_TOKEN POST /accounts/$id/token | cut -d '"' -f 4
 }
-offers=$(account offers catalog) ann=$(account ann merchandiser) bo=$(account bo editor)
+offers=$(account offers catalog) ann=$(account ann merchandiser)
+bo=$(account bo editor) shop=$(account shop storefront)
 
 call $ADMIN_TOKEN PUT /pages/home --json '{"positions": ["hero", "side"]}'
 call $offers PUT /offers/spring --json '{"available": [
   {"starts_at": "2030-03-01T00:00:00Z", "ends_at": "2030-03-09T00:00:00Z"}]}'
+```
 
+Ann writes a campaign. From 4 March it shows members a sale that depends on the offer, and it has a
+fallback for everyone.
+
+```sh
 call $ann POST /campaigns --json '{
   "name": "Spring",
   "banners": [
@@ -39,18 +62,44 @@ call $ann POST /campaigns --json '{
      "dates": {"starts_at": "2030-03-04T00:00:00Z"}, "audiences": ["members"]},
     {"page": "home", "slots": [{"position": "hero", "banner": "new"}], "priority": 1,
      "dates": {"starts_at": "2030-03-01T00:00:00Z"}}]}'
+# {"campaign":1,"revision":1,"status":"pending"}
+```
 
-# The editor's check: look at the page, and then read the impact's views and gaps.
-call $bo GET '/pages/home/lineup?at=2030-03-08T12:00:00Z&audience=members&preview=1.1'  # "20% off"
-call $bo GET /campaigns/1/revisions/1/impact
-# Its one gap says that nobody sees the sale from the 9th on, when the offer ends:
-#   {"reason": "unavailable", "placement": 0, "starts_at": "2030-03-09T00:00:00.000Z",
-#    "items": [{"offer": "spring"}]}
+Bo, the editor, previews it, and asks what approving it would do from the 9th on. The one gap says
+that nobody will see the sale by then, since the offer has ended. Bo approves it.
+
+```sh
+call $bo GET '/pages/home/lineup?at=2030-03-08T12:00:00Z&audience=members&preview=1.1'
+# {"at":"2030-03-08T12:00:00.000Z","positions":[
+#   {"position":"hero","banner":{"campaign":1,"revision":1,"key":"sale","headline":"20% off",
+#     "image":"/sale.png","link":"/sale"}},
+#   {"position":"side","banner":null}]}
+call $bo GET '/campaigns/1/revisions/1/impact?starts_at=2030-03-09T00:00:00Z'
+# {"views":[{"page":"home","audience":null,"differences":[
+#   {"position":"hero","starts_at":"2030-03-09T00:00:00.000Z","before":null,"after":{"campaign":1,
+#     "revision":1,"key":"new","headline":"New in","image":"/new.png","link":"/new"}}]}],
+#  "gaps":[{"reason":"unavailable","placement":0,"starts_at":"2030-03-09T00:00:00.000Z",
+#    "items":[{"offer":"spring"}]}]}
 call $bo POST /campaigns/1/revisions/1/approve
+# {"campaign":1,"revision":1,"status":"approved","paused":[]}
+```
 
-call $bo GET '/pages/home/lineup?at=2030-03-08T12:00:00Z&audience=members'  # "20% off"
-call $bo GET '/pages/home/timeline?audience=members'  # "New in" is back on the 9th
-call $bo GET /reports/never-seen
+Now the storefront gets the sale for a member on Friday the 8th. The timeline starts with that
+lineup, and shows the fallback taking over when the offer ends.
+
+```sh
+call $shop GET '/pages/home/lineup?at=2030-03-08T12:00:00Z&audience=members'
+# {"at":"2030-03-08T12:00:00.000Z","positions":[
+#   {"position":"hero","banner":{"campaign":1,"revision":1,"key":"sale","headline":"20% off",
+#     "image":"/sale.png","link":"/sale"}},
+#   {"position":"side","banner":null}]}
+call $shop GET '/pages/home/timeline?starts_at=2030-03-08T12:00:00Z&audience=members'
+# {"first":{"at":"2030-03-08T12:00:00.000Z","positions":[
+#   {"position":"hero","banner":{"campaign":1,"revision":1,"key":"sale","headline":"20% off",
+#     "image":"/sale.png","link":"/sale"}},
+#   {"position":"side","banner":null}]},
+#  "changes":[{"at":"2030-03-09T00:00:00.000Z","position":"hero","banner":{"campaign":1,
+#    "revision":1,"key":"new","headline":"New in","image":"/new.png","link":"/new"}}]}
 ```
 
 ## How a page is filled
@@ -76,8 +125,10 @@ Two things may surprise you:
 It's off every page at once, its position goes to the next in line, and the rest of the campaign
 carries on. Only an editor can do it.
 ```sh
-call $bo POST /campaigns/1/revisions/1/banners/sale/pause   # {"paused":["sale"]}
-call $bo POST /campaigns/1/revisions/1/banners/sale/resume  # {"paused":[]}
+call $bo POST /campaigns/1/revisions/1/banners/sale/pause
+# {"paused":["sale"]}
+call $bo POST /campaigns/1/revisions/1/banners/sale/resume
+# {"paused":[]}
 ```
 - **Pausing one banner of a set takes down the whole set,** since a set is never shown in part.
 - **A banner stays paused when the next revision is approved, if its key, headline, image and link
@@ -125,8 +176,24 @@ placement. Each is `{placement, starts_at, ends_at, reason}`, in order of placem
 - `unavailable`: `items` lists what its banners depend on that's unavailable then.
 - `outranked`: it's open, but is skipped for every audience, and for a shopper in none.
 
+## Campaigns that will never be seen
+`GET /reports/never-seen` lists each approved campaign that has dates ahead, but that no shopper will
+see from now on. That includes one that ran yesterday, and is shut out of all its remaining dates.
+The campaign's `placements` has a reason for each one, in the plan's order. It's the first of these
+that applies:
+- `ended` means that the placement's dates are over.
+- `no_such_position` means that its page or one of its positions doesn't exist.
+- `paused` means that one of its banners is paused.
+- `unavailable` means that the products and offers in `items` aren't available at any time in what's
+  left of its dates.
+- `never_available_together` means that each is available at some time in those dates, but never all
+  at once.
+- `outranked` means that it's open at times, but always gives way to a better placement.
+  `by_campaign` is the campaign of the best of those, for the first audience that the placement names,
+  or for a shopper in no audience if it names none.
+
 ## Routes
-Each takes a bearer token. An account's role is `merchandiser`, `editor`, `catalog` (the teams
+Each route takes a bearer token. An account's role is `merchandiser`, `editor`, `catalog` (the teams
 behind products and offers) or `storefront`. A write may have an `Idempotency-Key` header, apart from
 one for a token. The three lists take `limit` and `after`, which is the last reply's `next`.
 
@@ -165,9 +232,7 @@ must not be shown, whatever its status.** If it's the approved one, the campaign
 until a new revision is approved. Both give 409 `replaced` for a revision that a later one has
 replaced, and 200 for one that's already withdrawn.
 
-The report gives a reason for each placement: `ended`, `no_such_position`, `paused`, `unavailable`
-(with the `items`), `never_available_together` or `outranked` (with `by_campaign`). `GET /healthz`
-needs no token, and takes any query.
+`GET /healthz` needs no token, and takes any query.
 
 ## How large it can get
 A request has 30 s and 256 MiB, and gets 504 or 507 past those. It gets 500 if reading what it has
@@ -210,87 +275,82 @@ These are still slow, or too large:
 
 For a timeline or an impact, ask for a shorter range then.
 
-## What's proved, and what's tested
+## What's proved, and what's only tested
 Each answer is worked out from data that's first loaded from the database. The proofs are about the
-working out. **That the right data is saved and loaded is only tested.**
+working out, and hold for any loaded data. They can't see what SQL does, and say nothing about a
+request that fails, panics or runs out of time. `stet prove` checks the proofs, and
+`stet test --scripts` runs the tests.
 
-**Proved,** for any page, moment and audience. These hold of a lineup, and of a timeline at every
-moment in its range (src/promises.stet):
-- A banner never appears outside the dates of any offer or product that it depends on.
+### Proved
+**A lineup** keeps these rules, for any page, moment and audience (src/promises.stet):
+- A banner never appears outside the dates of any offer or product that it depends on, or while it's
+  paused.
 - Each position holds at most one banner, and no banner appears twice on a page.
 - Banners marked as a set appear together or not at all.
-- A banner never appears while the loaded data has it as paused.
-- A banner is sent with its own key, headline, image and link, and its campaign's id and revision.
-  It appears only where one of that revision's placements puts it, in that placement's dates and
-  for its audiences.
-- The page is filled exactly as "How a page is filled" says of open placements, including ties and
-  fallbacks (src/rules.stet). So a position is never left empty by mistake.
+- A banner is sent with its own key, headline, image and link, and its campaign's id and revision. It
+  appears only where one of that revision's placements puts it, in that placement's dates and for its
+  audiences.
+- A placement that could be shown is left out only if one of its positions or banners is taken, at a
+  priority that's at least as high. In fact the page is filled exactly as "How a page is filled" says
+  of open placements, including ties and fallbacks (src/rules.stet).
 
-These are proved too:
-- Given the same data, the timeline has what the lineup does at every moment in its range. Its
-  changes are in order of time, and each differs from what the position held just before.
+**The other answers agree with the lineup,** given the same data:
+- A timeline has what the lineup does at every moment in its range. Its changes are in order of time,
+  and each differs from what the position held just before.
 - The report lists just the campaigns that have dates ahead, and that no lineup from then on will
   show, on any page or to any audience. It gives each one's own name and revision.
-- A lineup or a timeline is for the page, the times and the audience that were asked for.
+- A preview keeps all the rules of a lineup or a timeline, with the revisions that were loaded for it
+  in place of their campaigns' approved ones.
 - An impact's views have just the differences between the lineups before and after the change, at
-  every moment of the range that was asked for. An audience with no view has the same differences as
-  a shopper in no audience, who has a view if they have any.
+  every moment in its range. An audience with no view has the same differences as a shopper in no
+  audience, who has a view if they have any.
 - At each moment of its dates in an impact's range, a revision's placement is either shown to some
   shopper or is in exactly one gap. At any other moment it's in no gap.
-- A preview keeps all the rules of a lineup or a timeline, with the previewed revisions in place of
-  their campaigns' approved ones. That it uses the revisions that you listed is only tested.
+
+**Requests** keep these rules:
+- A lineup or a timeline is for the page, the times and the audience that were asked for, and an
+  impact is for the range that was asked for.
 - A reject changes a revision only if it finds it pending, and fails if it finds it approved.
 - A pause or a resume changes a revision only if it finds it approved. Adding a banner to the list of
-  paused ones, or taking it off, leaves the other banners as they were. That a pause adds the banner
-  that you named, and that a resume takes it off, are only tested.
+  paused ones, or taking it off, leaves the other banners as they were.
 - The pauses that a plan keeps from an earlier one are just those on banners whose key, headline,
-  image and link are unchanged. That an approval, a preview and an impact each use those, with the
-  approved revision as the earlier one, is only tested.
-- The check on query names lets a route run only if all of them are on its list. That every route has
-  the check, with the request's names and the right list, is only tested.
+  image and link are unchanged.
+- The check on query names lets a route run only if all of them are on its list.
 
-**Where the proofs stop.** They can't see what SQL does (src/stored.stet and src/routes), so they
-don't show:
-- that the loaded campaigns are the approved ones, or all of them, or that the loaded pages, pauses
-  and dates of products and offers are the ones that were saved.
-- that an impact loads enough. It loads only the pages and the times that its change touches, and
-  working those out is only tested.
-- what an approval, a reject, a pause or a resume saves, or that another request can't change the revision's status
-  between the check and the save.
+### Checked in other ways
+The compiler checks that a preview or an impact can't write to the database.
 
-They say nothing about a request that fails, panics or runs out of time.
+A plan that splits a set, or repeats a position or a banner in a placement, is refused whenever it's
+read, and so are an item's dates that overlap. Loading two revisions of one campaign would fail the
+request. The database refuses a change to a saved plan, an approval that isn't an editor's, and a
+second approved revision of a campaign.
 
-**Checked by the compiler:** a preview or an impact can't write to the database.
+### Only tested
+- **Loading** is only tested: that an answer gets all of the approved campaigns that matter and no
+  unapproved ones, with the pages, pauses and dates that were saved. So is that a preview loads the
+  revisions that you listed, and that an impact loads all the pages and times that its change touches.
+- **Saving** is only tested, for plans, pages and dates, and for approvals, rejects and withdrawals.
+  So is what happens when requests race.
+- **Pausing** is only tested beyond the rules above: that a pause adds the banner that you named and
+  leaves the plan and the status alone, that a resume puts everything back, and that a pending revision
+  has nothing paused. So is that an approval, a preview and an impact each keep the approved
+  revision's pauses by the proved rule.
+- **Access** is only tested: which roles may use each route, that only merchandisers and editors get
+  anything of an unapproved revision, and that the list of accounts gives away nothing of a token.
+- **Reading a request and writing its reply** are only tested. That covers taking "now" for a missing
+  time, which images and links are accepted, that every route has the check on query names with the
+  right list, and that no write succeeds while any of its body is ignored.
+- **Reasons and order** are only tested: the reasons and items in the report and in gaps, and the order
+  of the report's rows, of changes at one moment, of paused keys and of an impact's lists. So is that
+  no entry is repeated or needless, and that each stretch in an impact is as long as it can be.
+- **Speed and memory** are only tested.
 
-**Checked at run time:** a plan that splits a set, or repeats a position or a banner in a placement,
-is refused whenever it's read, and so are an item's dates that overlap. Loading two revisions of one
-campaign would fail the request. The database refuses a change to a saved plan, an approval that
-isn't an editor's, and a second approved revision of a campaign.
+The tests compare the lineup, the timeline, the report and the impacts field by field with a plain
+model (src/model.tests). They do that in memory, and through the routes and the database on random
+schedules that keep changing (src/scenes/histories.tests). Previews are compared with what the
+storefront gets once their revisions are approved.
 
-**Only tested:**
-- Saving plans, pages and dates, and loading the right approved ones for a page and a range.
-- Reading a request, taking "now" for a missing time, and writing a reply as JSON.
-- The report's reasons, the order of its rows and of changes at one moment, and that neither list
-  repeats an entry.
-- That no write succeeds while any of its body is ignored.
-- Approving, rejecting and withdrawing, roles, and requests that race.
-- Saving and loading pauses, and their order. That a pause leaves the plan and the status alone, that
-  a resume puts the saved rows back just as they were, and that a pending revision has nothing paused.
-- That only the admin can list accounts, and that the list gives away nothing of a token.
-- That only merchandisers and editors get anything of an unapproved revision.
-- A gap's reason and items. The order of an impact's lists, that each stretch is as long as it can
-  be, and that no view or difference is repeated or needless.
-- Which images and links are accepted.
-- That the report, a timeline and an impact are quick on a large schedule, and fit in memory.
-
-The lineup, the timeline, the report and the impacts are compared field by field with a plain model
-(src/model.tests). That's done in memory, and through the routes and the database on random
-schedules that reach 11 years ahead, while campaigns are revised, approved, rejected and withdrawn,
-banners are paused and resumed, and offers and pages change. Previews are compared with what the
-storefront gets once their revisions are approved. test/large.py runs the built server on a year of
-2,000 campaigns, checks that each is either in a timeline or in the report, and that an impact takes
-under two seconds. It also runs a plan with every list at its limit. test/stores.py asks for the
-report and an impact with 2,500 audiences. test/outages.py, test/categories.py and test/weekly.py
+The scripts in test/ run the built server. large.py has the year of 2,000 campaigns, where an impact
+has to take under 2 s, and a plan with every list at its limit. outages.py, categories.py and weekly.py
 hold the last three schedules in the table above to 5 s, and src/sizes.tests varies their shapes.
-test/races.py races an approval against a reject and
-against a pause, 200 times each, and pauses 50 banners of one revision at once.
+stores.py has 2,500 audiences, and races.py races approvals, rejects and pauses.
